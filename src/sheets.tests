@@ -1,0 +1,38 @@
+import time
+
+// Returns each row's line and its cells in the columns a and b_c, of which only a is required.
+fn rows_of(text: Str) -> List<Text> {
+  var rows = List<Text>()
+  each_row(text, ["a"], row => {
+    rows.push("{row.line}: {row.cell("a")} {row.cell("b_c")}" catch e { "{e}" })
+  })
+
+  rows
+}
+
+test "columns are found by heading, however the spreadsheet saved them" {
+  text = each("a,b_c\n1,2\n", "\u{feff} B C ,A,other\r\n2, 1 ,3\r\n", "a;b_c\n1;2", "a\tb_c\n1\t2")
+  expect rows_of(text) == ["2: 1 2"]
+}
+
+expect rows_of("a\n1\n") == ["2: 1 "]
+expect rows_of("a,b_c\n\n,\n\"1,5\",2\n") == ["4: 1,5 2"]
+
+test "a row of the wrong length doesn't stop the rest" {
+  expect rows_of("a,b_c\n1,5,2\n1\n3,4\n")
+    == ["line 2: the row has 3 cells, not 2", "line 3: the row has 1 cell, not 2", "4: 3 4"]
+}
+
+expect rows_of("") fails Problem { line: 1, message: "the file is empty" }
+expect rows_of("x,y\n") fails Problem { line: 1, message: "there's no a column" }
+expect rows_of("a,A\n") fails Problem { line: 1, message: "there are two a columns" }
+expect rows_of("a,b_c\n1,2\n\"3,4\n") fails Problem { line: 3, .. }
+
+test "a cell that doesn't fit its type is named" {
+  each_row("day\n2027-02-30\n", ["day"], row => {
+    expect row.value<time.Date>("day") fails Problem {
+      line: 2,
+      message: "day \"2027-02-30\" must be a date, such as 2026-01-02",
+    }
+  })
+}
