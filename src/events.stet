@@ -34,6 +34,8 @@ pub Event is Shown {
 }
 
 pub Event is FromText {
+  misfit = "must be an individual track or field event, such as 800m or long jump"
+
   // Reads a name such as "10,000 m", "110mH", "Discus Throw" or "LJ".
   fn read(written: Str) -> Event? {
     name = squeezed(written)
@@ -67,6 +69,14 @@ pub fn Event.is_wind_affected(self) -> Bool {
 pub fn Event.read_mark(self, written: Str) -> Mark? {
   mark = try Mark.read(written)
   if self is :field(_) and mark.notation is :with_minutes { none } else { mark }
+}
+
+// Says what's wrong with a text that `read_mark` refuses.
+pub fn Event.mark_misfit(self) -> Str {
+  match self {
+    :track(_, _) | :mile => "must be a time, such as 10.21 or 1:52.34"
+    :field(_) => "must be in metres, such as 7.81"
+  }
 }
 
 pub fn Event.is_as_good(self, mark: Mark, other: Mark) -> Bool {

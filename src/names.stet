@@ -1,0 +1,49 @@
+// Names and addresses, which different people type in different ways.
+import unicode
+
+// Compare names by `key`, which ignores case and spacing, and show them as `written`.
+pub type Name { pub readonly written: Text, pub readonly key: Text }
+
+pub Name is Shown {
+  fn text(self) -> Text { @written }
+}
+
+pub Name is FromText {
+  misfit = "can't be blank"
+
+  fn read(written: Str) -> Name? {
+    key = unicode.name_key(written).words().list().join(" ")
+    if key.is_empty() { none } else { Name { written, key } }
+  }
+}
+
+// A mail address in lower case. Only ASCII is folded, since Unicode's rules would let a look-alike,
+// such as the Kelvin sign for K, pass for a director's address.
+pub type Address { lower_case: Text }
+
+pub Address is Shown {
+  fn text(self) -> Text { @lower_case }
+}
+
+pub Address is FromText {
+  misfit = "must be a bare mail address, such as ann@example.org"
+
+  fn read(written: Str) -> Address? {
+    (local, some(domain)) = written.cut('@') else return none
+    if local.is_empty() or domain.is_empty() or domain.has('@') { return none }
+    if written.find_in(ascii_set(" \t<>,;")) is not none { return none }
+    Address { lower_case: written.lower_ascii() }
+  }
+}
+
+test "names match whatever their case and spacing" {
+  expect Name.read(each("Zürich Open", " ZÜRICH  open", "Zu\u{308}rich\tOpen"))?.key
+    == "zürich open"
+  expect Name.read(each("", "  ")) is none
+}
+
+test "addresses match whatever their case, and look-alikes don't" {
+  expect Address.read("Kim@Example.ORG")?.text() == "kim@example.org"
+  expect Address.read("\u{212a}im@example.org") != Address.read("kim@example.org")
+  expect Address.read(each("", "kim", "@example.org", "kim@", "a@b@c", "Kim <k@b>")) is none
+}

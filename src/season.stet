@@ -1,0 +1,50 @@
+// What the federation decides: who may send results, which meets are sanctioned, and the standards.
+import time
+import ./events { Event }
+import ./marks { Mark }
+import ./names { Address, Name }
+import ./sheets
+
+pub data Season { roster: Set<Address>, calendar: Set<MeetDay>, standards: Map<Contest, Mark> }
+
+// A meet keeps its name from year to year, so it's only sanctioned for the days that are listed.
+pub data MeetDay { name_key: Text, date: time.Date }
+
+// One event for one category, such as the women's long jump.
+pub data Contest { category_key: Text, event: Event }
+
+pub fn read_roster(text: Str) -> Set<Address> {
+  var roster = Set<Address>()
+  sheets.each_row(text, ["address"], row => { _ = roster.add(row.value<Address>("address")) })
+  roster
+}
+
+pub fn read_calendar(text: Str) -> Set<MeetDay> {
+  var calendar = Set<MeetDay>()
+  sheets.each_row(text, ["meet", "date"], row => {
+    name = row.value<Name>("meet")
+    _ = calendar.add(MeetDay { name_key: name.key, date: row.value<time.Date>("date") })
+  })
+
+  calendar
+}
+
+pub fn read_standards(text: Str) -> Map<Contest, Mark> {
+  var standards = Map<Contest, Mark>()
+  sheets.each_row(text, ["category", "event", "standard"], row => {
+    category = row.value<Name>("category")
+    event = row.value<Event>("event")
+    contest = Contest { category_key: category.key, event }
+    if standards.has(contest) {
+      fail row.problem("{category} {event} already has a standard")
+    }
+
+    standards[contest] = mark_in(row, "standard", event)
+  })
+
+  standards
+}
+
+pub fn mark_in(row: sheets.Row, column: Str, event: Event) -> Mark {
+  event.read_mark(row.cell(column)) else fail row.bad_cell(column, event.mark_misfit())
+}
