@@ -1,0 +1,52 @@
+const heading = "meet,date,athlete_id,athlete,category,event,mark,wind\n"
+
+fn sender() -> Address {
+  Address.read("ann@example.org") else panic("that's an address")
+}
+
+// Reads a row that ends with these cells, and returns its mark and wind, or what's wrong with it.
+fn reading_of(event_mark_wind: Str) -> Text {
+  lines = read_file("{heading}Open,2027-05-01,7,Bo Li,W,{event_mark_wind}\n", sender())
+  match lines[0] {
+    :readable(_, performance) => "{performance.mark} ({performance.wind_text()})"
+    :unreadable(problem) => problem.message
+  }
+}
+
+test "a row becomes a performance" {
+  lines = read_file("{heading}\nOpen,2027-05-01,A7,\"Li, Bo\",W,800m,2:05.10,\n", sender())
+  expect lines is [:readable(3, found)]
+    and "{found.sender}|{found.meet}|{found.date}|{found.athlete_id}|{found.athlete}|{found.category}"
+      == "ann@example.org|Open|2027-05-01|A7|Li, Bo|W"
+    and found.event == :track(:flat, 800)
+    and found.mark.hundredths == 12_510
+}
+
+test "a wind reading is read exactly" {
+  expect reading_of("100m,11.50,{each("+2.0", "2.0", "2", "+2.00")}") == "11.50 (+2.0)"
+  expect reading_of("100m,11.50,+2.1") == "11.50 (+2.1)"
+  expect reading_of("100m,11.50,-0.4") == "11.50 (-0.4)"
+  expect reading_of("100m,11.50,{each("0.0", "-0.0")}") == "11.50 (0.0)"
+}
+
+test "a missing reading isn't taken for calm" {
+  expect reading_of("100m,11.50,{each("", " ", "NWI", "nwi")}") == "11.50 ()"
+}
+
+test "a reading is never rounded or cut short" {
+  wind = each("+2.04", "2,1", "+", "-", ".", "2.0w", "--3.0", "99999999999999999999")
+  expect reading_of("100m,11.50,\"{wind}\"")
+    == "wind \"{wind}\" must be a reading, such as +1.2 or -0.4"
+}
+
+expect reading_of("800m,2:05.10,n/a") == "2:05.10 ()"
+expect reading_of("800m,DNF,") == "mark \"DNF\" must be a time, such as 10.21 or 1:52.34"
+
+test "the wind column may be left out, but no other" {
+  text = "meet,date,athlete_id,athlete,category,event,mark\nOpen,2027-05-01,7,Bo,W,LJ,6.20\n"
+  expect read_file(text, sender()) is [:readable(2, Performance { wind: none, .. })]
+  expect read_file(text.replace("date", "day"), sender()) fails sheets.Problem {
+    line: 1,
+    message: "there's no date column",
+  }
+}
