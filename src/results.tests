@@ -1,4 +1,4 @@
-const heading = "meet,date,athlete_id,athlete,category,event,mark,wind\n"
+import ./helpers { heading }
 
 fn sender() -> Address {
   Address.read("ann@example.org") else panic("that's an address")
