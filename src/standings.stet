@@ -1,0 +1,106 @@
+// Each athlete's best counted mark in each event, and who has qualified.
+import ./eligibility { counts }
+import ./events { Event }
+import ./marks { Mark }
+import ./results { Performance }
+import ./season { Contest, Season }
+
+// One athlete in one contest.
+pub data Entry { athlete_key: Text, contest: Contest }
+
+fn entry_of(performance: Performance) -> Entry {
+  Entry { athlete_key: performance.athlete_id.key, contest: performance.contest() }
+}
+
+// The claims use these terms, which share no helper with the code.
+pub spec fn same_entry(a: Performance, b: Performance) -> Bool {
+  a.athlete_id.key == b.athlete_id.key and a.category.key == b.category.key and a.event == b.event
+}
+
+pub spec fn no_worse(event: Event, mark: Mark, other: Mark) -> Bool {
+  if event is :field(_) {
+    mark.hundredths >= other.hundredths
+  } else {
+    mark.hundredths <= other.hundredths
+  }
+}
+
+// Whether the list has a mark by the same athlete in the same contest that's at least as good.
+pub spec fn is_matched(performance: Performance, list: [Performance]) -> Bool {
+  any other in list {
+    same_entry(other, performance) and no_worse(performance.event, other.mark, performance.mark)
+  }
+}
+
+pub spec fn has_no_entry_twice(list: [Performance]) -> Bool {
+  every i in 0..list.size {
+    every j in 0..i { not same_entry(list[i], list[j]) }
+  }
+}
+
+// Returns each athlete's best counted mark in each contest. Of two equal marks, it's the earlier.
+pub fn best_marks(season: Season, performances: [Performance]) -> List<Performance> {
+  claim every best in result { performances.has(best) and counts(season, best) }
+  claim every performance in performances {
+    if counts(season, performance) { is_matched(performance, result) }
+  }
+
+  claim has_no_entry_twice(result)
+
+  var bests = Map<Entry, Performance>()
+  for at, performance in performances {
+    invariant every entry, best in bests { entry == entry_of(best) }
+    invariant every done in performances[..at] {
+      if counts(season, done) {
+        bests.get(entry_of(done)) is some(best) and no_worse(done.event, best.mark, done.mark)
+      }
+    }
+
+    if eligibility.refusal(season, performance) is not none { continue }
+    entry = entry_of(performance)
+    if bests.get(entry) is some(best) and not replaces(performance, best) { continue }
+    bests[entry] = performance
+  }
+
+  bests.values()
+}
+
+fn replaces(challenger: Performance, best: Performance) -> Bool {
+  if challenger.mark.hundredths == best.mark.hundredths { return challenger.date < best.date }
+  challenger.event.is_as_good(challenger.mark, best.mark)
+}
+
+// Whatever is added, and in whatever order, every best mark is kept or bettered.
+pub proof fn more_results_never_make_a_best_worse(
+  season: Season,
+  before: [Performance],
+  after: [Performance],
+) {
+  require every performance in before { after.has(performance) }
+
+  claim every best in best_marks(season, before) { is_matched(best, best_marks(season, after)) }
+}
+
+pub spec fn is_qualifying(season: Season, performance: Performance) -> Bool {
+  contest = Contest { category_key: performance.category.key, event: performance.event }
+  counts(season, performance)
+    and season.standards.get(contest) is some(standard)
+    and no_worse(performance.event, performance.mark, standard)
+}
+
+// Returns the best marks that equal or better their contest's standard.
+pub fn qualifiers(season: Season, performances: [Performance]) -> List<Performance> {
+  claim every listed in result { performances.has(listed) and is_qualifying(season, listed) }
+  claim every performance in performances {
+    if is_qualifying(season, performance) { is_matched(performance, result) }
+  }
+
+  claim has_no_entry_twice(result)
+
+  best_marks(season, performances).filter(best => meets_standard(season, best))
+}
+
+pub fn meets_standard(season: Season, performance: Performance) -> Bool {
+  season.standards.get(performance.contest()) is some(standard)
+    and performance.event.is_as_good(performance.mark, standard)
+}
