@@ -1,4 +1,5 @@
 // A small season that the tests share.
+import codec
 import ./names { Address }
 import ./results { Performance }
 import ./season { Season }
@@ -27,4 +28,18 @@ pub fn performance_of(row: Str, sender: Str = "ann@example.org") -> Performance 
   }
 
   performance
+}
+
+// Makes a message with a few words of text, and these files attached by name.
+pub fn message_with(from: Str, files: [(Str, Str)]) -> Text {
+  var message = "From: {from}\nSubject: Results\nContent-Type: multipart/mixed; boundary=cut\n\n"
+  message.add("--cut\n\nHere they are.\n")
+  for (name, content) in files {
+    message.add(
+      "--cut\nContent-Type: application/octet-stream\nContent-Transfer-Encoding: base64\n"
+    )
+    message.add("Content-Disposition: attachment; filename={name}\n\n{codec.base64(content)}\n")
+  }
+
+  message + "--cut--\n"
 }
