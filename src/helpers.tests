@@ -43,3 +43,7 @@ pub fn message_with(from: Str, files: [(Str, Str)]) -> Text {
 
   message + "--cut--\n"
 }
+
+pub fn mailbox_of(messages: [Text]) -> Text {
+  messages.map(message => "From MAILER-DAEMON Sat May  1 18:00:00 2027\n{message}\n").join("")
+}

@@ -1,0 +1,80 @@
+import tasks
+import ./helpers { heading, mailbox_of, message_with, sample_season }
+
+const good_row = "Open,2027-05-01,1,Bo,W,100m,11.50,+2.0\n"
+
+fn intake_of(mailbox: [u8]) -> Intake {
+  var intake = Intake.new(), unread: List<u8>? = copy mailbox
+  intake.add_mailbox(sample_season(), "in", () => unread.take())
+  intake
+}
+
+fn from_ann(rows: Str) -> Text {
+  message_with("ann@example.org", [("a.csv", "{heading}{rows}")])
+}
+
+test "each row is counted or reported" {
+  rows = """
+    Open,2027-05-01,2,Cy,W,100m,11.40,+2.1
+    Open,2027-05-01,3,Di,W,LJ,6.30,
+    Fete,2027-05-01,4,Em,W,800m,2:01.00,
+    Open,2027-05-01,5,Flo,W,800m,DNF,
+    """
+  intake = intake_of(mailbox_of([from_ann("{rows}\n{good_row}")]))
+  expect intake.counted.map(performance => performance.athlete.written) == ["Bo"]
+  expect intake.set_aside.join("\n") == """
+    in, message 1 (Results), a.csv, line 2: Cy, 100m 11.40: the wind was +2.1, which is over +2.0
+    in, message 1 (Results), a.csv, line 3: Di, long jump 6.30: there's no wind reading
+    in, message 1 (Results), a.csv, line 4: Em, 800m 2:01.00: Fete on 2027-05-01 isn't on the calendar
+    in, message 1 (Results), a.csv, line 5: mark "DNF" must be a time, such as 10.21 or 1:52.34
+    """
+}
+
+test "each message and file that gives no results is reported, and the rest are still read" {
+  results = "{heading}{good_row}"
+  intake = intake_of(mailbox_of([
+    message_with("eve@evil.test", [("a.csv", results)]),
+    message_with("ann@example.org", []),
+    "Status: RO\nX-Status: D\n{from_ann(good_row)}",
+    "X-Mozilla-Status: 0009\n{from_ann(good_row)}",
+    "To: stats@example.org\n\nHello\n",
+    from_ann("{good_row}\"Open"),
+    message_with("kim@example.org", [("a.pdf", "%PDF"), ("b.csv", heading), ("c.csv", results)]),
+  ]))
+  expect intake.message_count == 7
+  expect intake.counted.map(performance => performance.sender.text()) == ["kim@example.org"]
+  expect intake.set_aside.join("\n") == """
+    in, message 1 (Results): eve@evil.test isn't on the roster
+    in, message 2 (Results): nothing is attached
+    in, message 3 (Results): it's marked as deleted
+    in, message 4 (Results): it's marked as deleted
+    in, message 5: it isn't from exactly one address
+    in, message 6 (Results), a.csv, line 3: a quote isn't closed, so the whole file is left out
+    in, message 7 (Results), a.pdf: it isn't a CSV file
+    in, message 7 (Results), b.csv: it has no results
+    """
+}
+
+test "a false Content-Length doesn't hide the next message" {
+  hidden = mailbox_of([from_ann(good_row)])
+  size = "Hello\n\n".size + hidden.size - 1
+  mailbox = mailbox_of(["From: eve@evil.test\nContent-Length: {size}\n\nHello\n"]) + hidden
+  expect intake_of(mailbox).counted.size == 1
+}
+
+expect intake_of("").message_count == 0
+expect intake_of(heading) fails mbox.FormatError {}
+
+test "damaged mail gives a result or a report, and never a panic or a hang" (
+  position: u16,
+  new_byte: u8?,
+) {
+  message = "From: Ann <ann@example.org>\nContent-Type: text/csv\n\n{heading}{good_row}"
+  var mailbox = mailbox_of([message]).into_bytes()
+  index = Int(position) % mailbox.size
+  if new_byte is some(byte) { mailbox[index] = byte } else { mailbox.truncate(index) }
+  expect tasks.isolated(limits: tasks.Limits { cpu: :total(1s), memory: 1 << 28 }, () => {
+    intake = intake_of(mailbox) catch mbox.FormatError(_) { return true }
+    intake.counted.size + intake.set_aside.size >= intake.message_count
+  })
+}
