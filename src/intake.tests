@@ -62,6 +62,15 @@ test "a false Content-Length doesn't hide the next message" {
   expect intake_of(mailbox).counted.size == 1
 }
 
+test "a wind-aided mark doesn't count, wherever the mailbox is cut" {
+  results = "{heading}Open,2027-05-01,1,Bo,W,100m,11.50,+2.1\n"
+  mailbox = mailbox_of(["From: ann@example.org\nContent-Type: text/csv\n\n{results}"])
+  for end in mailbox.size - results.size..=mailbox.size {
+    intake = intake_of(mailbox[..end])
+    expect intake.counted == [] and intake.set_aside.size == 1
+  }
+}
+
 expect intake_of("").message_count == 0
 expect intake_of(heading) fails mbox.FormatError {}
 

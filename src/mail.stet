@@ -14,6 +14,11 @@ pub fn open(message: [u8]) -> Letter {
   // A damaged message may have lost a minus sign or a digit, or may hide who it's from.
   if problems.first() is some(problem) { fail Unreadable { reason: "it's damaged: {problem}" } }
 
+  // A message with one part has no closing boundary, and a cut could turn its last +2.1 into +2.
+  if not root.is_multipart and not message.ends_with("\n") {
+    fail Unreadable { reason: "it's cut short" }
+  }
+
   sender = sender_of(root.headers)
     else fail Unreadable { reason: "it isn't from exactly one address" }
   Letter { sender, attachments: root.attachments().map(part => read_attachment(part)) }

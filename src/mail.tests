@@ -4,7 +4,7 @@ fn sender_named_by(from: Str) -> Text { open(message_with(from, [])).sender.text
 
 // Returns what's made of a message whose whole body is one file.
 fn content_with(headers: Str, body: [u8]) -> Content {
-  open(concat(["From: ann@example.org\n{headers}\n\n", body])).attachments[0].content
+  open(concat(["From: ann@example.org\n{headers}\n\n", body, "\n"])).attachments[0].content
 }
 
 test "the sender is the address, and never the name that's shown" {
@@ -41,7 +41,7 @@ test "CSV files are decoded, and other files are named" {
 
 test "a file is read in the character set that it names, and none is guessed" {
   body = concat(["Zo", [u8(0xeb)]])
-  expect content_with("Content-Type: text/csv; charset=windows-1252", body) == :csv("Zoë")
+  expect content_with("Content-Type: text/csv; charset=windows-1252", body) == :csv("Zoë\n")
   expect content_with("Content-Type: text/csv", body) is :unusable(_)
 }
 
