@@ -1,0 +1,46 @@
+// The list that the statistician reads.
+import unicode
+import ./events { Event }
+import ./results { Performance }
+import ./season { Season }
+import ./standings
+
+const headings: List<Text> = ["Category", "Event", "Mark", "Wind", "Athlete", "ID", "Meet", "Date"]
+
+pub fn qualifiers(season: Season, performances: [Performance]) -> Text {
+  listed = standings.qualifiers(season, performances)
+  if listed.is_empty() { return "Nobody has qualified yet.\n" }
+  format([headings] + ranked(listed).map(best => cells(best)))
+}
+
+// Sorts by category and event, and then puts the best mark first.
+fn ranked(bests: [Performance]) -> List<Performance> {
+  bests.sorted_by(best => {
+    rank = if best.event is :field(_) { -best.mark.hundredths } else { best.mark.hundredths }
+    (best.category.key[..], program_order(best.event), rank, best.date, best.athlete_id.key[..])
+  })
+}
+
+// Flat races come first, from the shortest, then the other races, and then the field events.
+fn program_order(event: Event) -> (Int, Int) {
+  match event {
+    :track(race, metres) => (Int(race), metres)
+    :mile => (Int(events.Race.flat), 1609)
+    :field(field) => (events.Race.all.size, Int(field))
+  }
+}
+
+fn cells(best: Performance) -> List<Text> {
+  [
+    "{best.category}",
+    "{best.event}",
+    "{best.mark}",
+    best.wind_text(),
+    "{best.athlete}",
+    "{best.athlete_id}",
+    "{best.meet}",
+    "{best.date}",
+  ]
+}
+
+fn format(rows: [List<Text>]) -> Text { unicode.format_table(rows, [:left, :left, :right, :right]) }

@@ -1,0 +1,26 @@
+import ./helpers { performance_of, sample_season }
+
+test "qualifiers are listed by category and event, with the best first" {
+  rows = [
+    "Open,2027-05-01,1,Bo Li,W,LJ,6.12,-0.3",
+    "Open,2027-05-01,2,Zoë Hart,W,LJ,6.40,2",
+    "Cup,2027-06-12,3,Di Moss,W,800m,2:07.10,",
+    "Open,2027-05-02,4,Em Cole,W,800m,2:07.10,",
+    "Open,2027-05-02,5,Flo Kerr,W,800m,2:01.55,",
+    "Open,2027-05-01,1,Bo Li,W,100m,11.80,0.0",
+    "Open,2027-05-01,6,Al\u{1b}[2J,M,100m,10.41,+1.1",
+  ]
+  expect qualifiers(sample_season(), rows.map(row => performance_of(row))) == """
+    Category  Event         Mark  Wind  Athlete   ID  Meet  Date
+    M         100m         10.41  +1.1  Al\u{fffd}[2J    6   Open  2027-05-01
+    W         100m         11.80   0.0  Bo Li     1   Open  2027-05-01
+    W         800m       2:01.55        Flo Kerr  5   Open  2027-05-02
+    W         800m       2:07.10        Em Cole   4   Open  2027-05-02
+    W         800m       2:07.10        Di Moss   3   Cup   2027-06-12
+    W         long jump     6.40  +2.0  Zoë Hart  2   Open  2027-05-01
+    W         long jump     6.12  -0.3  Bo Li     1   Open  2027-05-01
+
+    """
+}
+
+expect qualifiers(sample_season(), []) == "Nobody has qualified yet.\n"
