@@ -1,0 +1,28 @@
+// Every result that counted when it was read. The best marks are worked out from these on each run,
+// and aren't saved, so that a meet that loses its sanction gives way to the athlete's next best.
+import json { Json }
+import ./results { Performance }
+
+// It's a set, so reading the same mail again adds nothing.
+pub type Ledger { results: Set<Performance> }
+
+Ledger is Json { is_saved = true }
+
+pub fn Ledger.new() -> Ledger { Ledger { results: Set() } }
+
+pub fn Ledger.performances(self) -> List<Performance> { @results.keys() }
+
+// Returns how many of the results are new.
+pub fn Ledger.add(edit self, performances: [Performance]) -> Int {
+  claim every performance: Performance {
+    @results.has(performance) == ((old @results).has(performance) or performances.has(performance))
+  }
+
+  size_before = @results.size
+  @results.extend(performances)
+  @results.size - size_before
+}
+
+pub fn Ledger.encode(self) -> List<u8> { (json.pretty(json.encode(self)) + "\n").into_bytes() }
+
+pub fn decode(saved: [u8]) -> Ledger { json.decode_saved<Ledger>(saved) }

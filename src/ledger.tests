@@ -1,0 +1,24 @@
+import ./helpers { performance_of }
+
+fn sprint() -> Performance { performance_of("Open,2027-05-01,A1,Zoë Li,W,100,11.50,-0.4") }
+
+fn race() -> Performance {
+  performance_of("Cup,2027-06-12,2,\"Cy \"\"C\"\" O\",W,800m,2:05.10,")
+}
+
+test "a result is only added once" {
+  var ledger = Ledger.new()
+  expect ledger.add([sprint(), sprint()]) == 1
+  expect ledger.add([race(), sprint()]) == 1
+  expect ledger.performances() == [sprint(), race()]
+}
+
+test "a ledger reads back as it was saved" {
+  var ledger = Ledger.new()
+  _ = ledger.add([sprint(), race()])
+  expect decode(ledger.encode()).performances() == [sprint(), race()]
+}
+
+test "a damaged file isn't taken for an empty ledger" {
+  expect decode(each("", `{}`, `{"results":[`, `{"results":[{}]}`)) fails json.Error { .. }
+}
