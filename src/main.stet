@@ -14,7 +14,8 @@ import ./sheets
 type Command =
   // add the results in mbox files, and list the qualifiers
   | update(season: cli.File, mail: Mailboxes)
-  | list(season: cli.File)  // list the qualifiers
+  | list(season: cli.File)   // list the qualifiers
+  | bests(season: cli.File)  // list every athlete's best marks, qualified or not
 
 type Mailboxes = List<cli.File> where it.size > 0
 
@@ -43,15 +44,20 @@ fn main() -> u8 {
 
 // Returns the list to print.
 fn run(command: Command) -> Text {
+  folder = match command {
+    :update(named, _) | :list(named) | :bests(named) => named.path()
+  }
+
+  rules = read_season(folder)
+  saved = match command {
+    :update(_, mailboxes) => update(folder, rules, mailboxes)
+    :list(_) | :bests(_) => read_ledger(folder)
+  }
+
+  performances = saved.performances()
   match command {
-    :update(folder, mailboxes) => {
-      rules = read_season(folder.path())
-      report.qualifiers(rules, update(folder.path(), rules, mailboxes).performances())
-    }
-    :list(folder) => {
-      rules = read_season(folder.path())
-      report.qualifiers(rules, read_ledger(folder.path()).performances())
-    }
+    :update(_, _) | :list(_) => report.qualifiers(rules, performances)
+    :bests(_) => report.best_marks(rules, performances)
   }
 }
 

@@ -57,6 +57,16 @@ test "marks carry over between runs, and older or repeated mail changes nothing"
   })
 }
 
+test "a best mark that misses the standard is only shown by bests" with scenarios {
+  with_tool(() => {
+    expect run_command("bests s") == CommandResult { stdout: "No marks count yet.\n" }
+    write_file("in", mail_from("ann@example.org", "Open,2027-05-01,1,Bo,W,100m,11.81,0.0\n"))
+    expect run_command("update s in").stdout == "Nobody has qualified yet.\n"
+    expect run_command("bests s").stdout.lines()[1..]
+      == ["W         100m   11.81   0.0  Bo       1   Open  2027-05-01  no, needs 11.80"]
+  })
+}
+
 test "a sender can't add a line to the report" with scenarios {
   with_tool(() => {
     write_file("in", mailbox_of(["From: eve@evil.test\nSubject: =?utf-8?Q?a=0Ab=1B?=\n\nHi\n"]))

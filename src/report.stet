@@ -13,6 +13,19 @@ pub fn qualifiers(season: Season, performances: [Performance]) -> Text {
   format([headings] + ranked(listed).map(best => cells(best)))
 }
 
+// Lists every athlete's best counted marks, whether or not they meet a standard.
+pub fn best_marks(season: Season, performances: [Performance]) -> Text {
+  listed = standings.best_marks(season, performances)
+  if listed.is_empty() { return "No marks count yet.\n" }
+  rows = ranked(listed).map(best => cells(best) + [status(season, best)])
+  format([headings + ["Qualified"]] + rows)
+}
+
+fn status(season: Season, best: Performance) -> Text {
+  standard = season.standards.get(best.contest()) else return "no standard"
+  if standings.meets_standard(season, best) { "yes" } else { "no, needs {standard}" }
+}
+
 // Sorts by category and event, and then puts the best mark first.
 fn ranked(bests: [Performance]) -> List<Performance> {
   bests.sorted_by(best => {

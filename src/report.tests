@@ -24,3 +24,16 @@ test "qualifiers are listed by category and event, with the best first" {
 }
 
 expect qualifiers(sample_season(), []) == "Nobody has qualified yet.\n"
+
+test "the list of best marks says who has qualified" {
+  rows = ["1,Bo,W,HJ,1.70,", "2,Cy,W,LJ,6.09,0", "3,Di,W,LJ,6.10,0", "4,Em,W,mile,4:40.00,"]
+  expect best_marks(sample_season(), rows.map(row => performance_of("Open,2027-05-01,{row}")))
+    == """
+      Category  Event         Mark  Wind  Athlete  ID  Meet  Date        Qualified
+      W         mile       4:40.00        Em       4   Open  2027-05-01  no standard
+      W         high jump     1.70        Bo       1   Open  2027-05-01  no standard
+      W         long jump     6.10   0.0  Di       3   Open  2027-05-01  yes
+      W         long jump     6.09   0.0  Cy       2   Open  2027-05-01  no, needs 6.10
+
+      """
+}
