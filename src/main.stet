@@ -8,6 +8,7 @@ import ./ledger { Ledger }
 import ./report
 import ./season { Season }
 import ./sheets
+import ./warnings
 
 // Tracks who has met the championship standards. SEASON is a folder that holds roster.csv,
 // calendar.csv and standards.csv.
@@ -55,6 +56,7 @@ fn run(command: Command) -> Text {
   }
 
   performances = saved.performances()
+  for warning in warnings.find(rules, performances) { tell("warning: {warning}") }
   match command {
     :update(_, _) | :list(_) => report.qualifiers(rules, performances)
     :bests(_) => report.best_marks(rules, performances)

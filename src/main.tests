@@ -67,6 +67,26 @@ test "a best mark that misses the standard is only shown by bests" with scenario
   })
 }
 
+test "a saved mark only counts while its meet and its sender are approved" with scenarios {
+  (path, without, reason) = each(
+    ("s/calendar.csv", "meet,date\nOpen,2027-05-01\n", "Cup on 2027-06-12 isn't on the calendar"),
+    ("s/roster.csv", "address\nann@example.org\n", "kim@example.org isn't on the roster"),
+  )
+  with_tool(() => {
+    expect run_command("update s may june").stdout == june_list
+    original = read_file(path) else panic("the season has that file")
+    write_file(path, without)
+    expect run_command("list s") == CommandResult {
+      stdout: may_list,
+      stderr: "warning: a saved mark no longer counts: Bo, 100m 11.65: {reason}\n",
+    }
+
+    expect run_command("update s may").stdout == may_list
+    write_file(path, original)
+    expect run_command("list s") == CommandResult { stdout: june_list }
+  })
+}
+
 test "a sender can't add a line to the report" with scenarios {
   with_tool(() => {
     write_file("in", mailbox_of(["From: eve@evil.test\nSubject: =?utf-8?Q?a=0Ab=1B?=\n\nHi\n"]))
