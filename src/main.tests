@@ -152,3 +152,96 @@ test "a reader that goes away ends the tool with 141" with scenarios {
     expect process.wait_for_exit(1m) == 141
   })
 }
+
+// A model of the spec, which calls none of the program's code. Its few values often collide.
+table Sender | address: Str                          | is_rostered: Bool {
+  ann        | "Ann <ANN@example.org>"               | true
+  kim        | "kim@example.org"                     | true
+  eve        | "\"ann@example.org\" <eve@evil.test>" | false
+}
+
+table Meet   | cells: Str        | is_sanctioned: Bool {
+  open       | "Open,2027-05-01" | true
+  cup        | "Cup,2027-06-12"  | true
+  last_years | "Open,2026-05-01" | false
+}
+
+table Reading | cell: Str | is_legal: Bool {
+  headwind    | "-2.5"    | true
+  limit       | "+2.0"    | true
+  over        | "+2.1"    | false
+  missing     | ""        | false
+}
+
+// The marks go from best to worst, and the third is the standard. The events are in the list's
+// order.
+table Discipline | title: Str  | needs_wind: Bool | marks: Str {
+  sprint         | "100m"      | true             | "9.99 11.79 11.80 11.81"
+  race           | "800m"      | false            | "1:59.99 2:07.99 2:08.00 2:08.01"
+  jump           | "long jump" | true             | "10.00 6.11 6.10 6.09"
+}
+
+type Athlete = bo | cy
+type Rank = Int where 0 <= it <= 3
+
+data Sent {
+  sender: Sender,
+  meet: Meet,
+  athlete: Athlete,
+  discipline: Discipline,
+  rank: Rank,
+  reading: Reading,
+}
+
+type Batch = List<Sent> where it.size <= 12
+
+fn Discipline.mark(self, rank: Rank) -> Text { @marks.words().list()[rank] }
+
+fn Sent.counts(self) -> Bool {
+  @sender.is_rostered and @meet.is_sanctioned and (@reading.is_legal or not @discipline.needs_wind)
+}
+
+fn Sent.mail(self) -> Text {
+  result = "{@discipline.title},{@discipline.mark(@rank)},{@reading.cell}"
+  mail_from(@sender.address, "{@meet.cells},{@athlete.name},{@athlete.name},W,{result}\n")
+}
+
+fn model_qualifiers(all_sent: [Sent]) -> List<Text> {
+  var lines = List<Text>()
+  for discipline in Discipline.all {
+    for athlete in Athlete.all {
+      own = all_sent.filter(
+        sent => sent.counts() and sent.discipline == discipline and sent.athlete == athlete
+      )
+      if own.map(sent => sent.rank).min() is some(best) and best <= 2 {
+        lines.push("{discipline.title} {discipline.mark(best)} {athlete.name}")
+      }
+    }
+  }
+
+  lines.sorted()
+}
+
+// Returns the event, the mark and the athlete from each row of a printed list.
+fn printed_qualifiers(listing: Str) -> List<Text> {
+  lines = listing.lines()[1..].map(line => {
+    cells = line.split_text("  ").map(cell => cell.trim()).filter(cell => cell != "")
+    "{cells[1]} {cells[2]} {cells[cells.size - 4]}"
+  })
+
+  lines.sorted()
+}
+
+test "two updates match a simple model" (first: Batch, second: Batch) with scenarios {
+  with_tool(() => {
+    var all_sent = List<Sent>()
+    for batch in [first, second] {
+      all_sent.extend(batch)
+      write_file("in", batch.map(sent => sent.mail()).join(""))
+      outcome = run_command("update s in")
+      expect outcome.exit_code == 0
+      expect printed_qualifiers(outcome.stdout) == model_qualifiers(all_sent)
+      expect outcome.stderr.count("set aside: ") == batch.count(sent => not sent.counts())
+    }
+  })
+}
