@@ -3,6 +3,7 @@ import cli
 import io
 import printf
 import system
+import extra/mbox
 import ./intake { Intake }
 import ./ledger { Ledger }
 import ./report
@@ -30,6 +31,7 @@ fn main() -> u8 {
   listing = run(command) catch e {
     message = match e {
       BadFile(bad) => bad.message
+      mbox.TooLargeError(_) => panic("a message's size has no limit")
       io.Error(error) => "{error.unquoted()}"
     }
 
@@ -81,7 +83,7 @@ fn update(folder: Path, rules: Season, mailboxes: [cli.File]) -> Ledger {
   var found = Intake.new()
   for mailbox in mailboxes {
     var reader = io.reader(mailbox.path())
-    found.add_mailbox(rules, mailbox.text(), () => reader.next()) catch e {
+    found.add_mailbox(rules, mailbox.text(), () => reader.next()) catch mbox.FormatError(e) {
       fail BadFile { message: "{mailbox.text()}: {e}" }
     }
   }
@@ -95,10 +97,15 @@ fn update(folder: Path, rules: Season, mailboxes: [cli.File]) -> Ledger {
   })
 
   for line in found.set_aside { tell("set aside: {line}") }
+  tell(summary(found, new_count))
+  updated
+}
+
+fn summary(found: Intake, new_count: Int) -> Text {
   messages = found.message_count.with_noun("message", "messages")
   counted = found.counted.size.with_noun("result", "results")
-  tell("read {messages}: {counted} counted ({new_count} new), {found.set_aside.size} set aside")
-  updated
+  set_aside = found.set_aside.size.with_commas()
+  "read {messages}: {counted} counted ({new_count.with_commas()} new), {set_aside} set aside"
 }
 
 fn ledger_path(folder: Path) -> Path { "{folder}/results.json" }

@@ -105,6 +105,7 @@ test "a file that can't be used stops the run, and nothing is saved" with scenar
     expect run_command("update s may s/roster.csv") == failure(
       "s/roster.csv: the file isn't an mbox, because it doesn't begin with a From line that ends in LF or CR LF"
     )
+    expect run_command("update s may s") == failure("s: it's a folder")
     expect run_command("update t may") == failure("t/roster.csv: no such file or folder")
     expect run_command("update s").exit_code == 2
     write_file("s/calendar.csv", "meet,date\n,2027-05-01\n")

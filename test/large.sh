@@ -1,0 +1,36 @@
+#!/bin/sh
+# Runs far more than a region's season through the built program: 400 meets of 500 results each.
+set -eu
+
+mkdir season
+printf 'address\nann@example.org\n' > season/roster.csv
+printf 'category,event,standard\nW,100m,11.00\n' > season/standards.csv
+awk 'BEGIN { print "meet,date"; for (m = 0; m < 400; m++) print "Meet " m ",2027-05-01" }' \
+  > season/calendar.csv
+
+# Each of 20,000 athletes runs ten times, a tenth faster each time, and the last run is wind-aided.
+# Only the 10,000 with even ids get down to the standard before that.
+awk 'BEGIN {
+  for (m = 0; m < 400; m++) {
+    print "From ann@example.org Sat May  1 18:00:00 2027\nFrom: ann@example.org"
+    print "Content-Type: text/csv\n\nmeet,date,athlete_id,athlete,category,event,mark,wind"
+    run = int(m / 40)
+    for (i = 0; i < 500; i++) {
+      id = m % 40 * 500 + i
+      mark = 1180 - 10 * run + id % 2
+      printf "Meet %d,2027-05-01,%d,Athlete %d,W,100m,%d.%02d,%s\n",
+        m, id, id, mark / 100, mark % 100, run == 9 ? "+2.1" : "+2.0"
+    }
+    print ""
+  }
+}' > mail
+
+"$PROGRAM" update season mail > out 2> err
+[ "$(tail -n 1 err)" = 'read 400 messages: 180,000 results counted (180,000 new), 20,000 set aside' ]
+[ "$(wc -l < out)" -eq 10001 ]
+[ "$(grep -c ' 11\.00  +2\.0  Athlete [0-9]*[02468] ' out)" -eq 10000 ]
+
+"$PROGRAM" list season > listed
+cmp out listed
+"$PROGRAM" bests season > bests
+[ "$(grep -c ' 11\.01 .* no, needs 11\.00$' bests)" -eq 10000 ]
