@@ -1,4 +1,8 @@
+import time
+import ./events { Event }
 import ./helpers { performance_of }
+import ./marks { Mark }
+import ./names { Name }
 
 fn sprint() -> Performance { performance_of("Open,2027-05-01,A1,Zoë Li,W,100,11.50,-0.4") }
 
@@ -21,4 +25,19 @@ test "a ledger reads back as it was saved" {
 
 test "a damaged file isn't taken for an empty ledger" {
   expect decode(each("", `{}`, `{"results":[`, `{"results":[{}]}`)) fails json.Error { .. }
+}
+
+// One result that didn't read back would lock the statistician out of all the others.
+test "whatever a director writes reads back" (
+  text: Text,
+  date: time.Date,
+  event: Event,
+  mark: Mark,
+  wind: results.Wind?,
+) {
+  name = Name.read("{text}\u{0}") else panic("that isn't blank")
+  original = Performance { ..sprint(), meet: name, athlete: name, date, event, mark, wind }
+  var ledger = Ledger.new()
+  _ = ledger.add([original])
+  expect decode(ledger.encode()).performances() == [original]
 }
