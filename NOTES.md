@@ -19,5 +19,24 @@
 3. A mark from an unrostered sender or an unsanctioned meet never counts.
 4. Adding results never makes an athlete's best counted mark worse.
 5. An athlete is listed exactly when a counted mark of theirs meets the standard, and with their best.
-6. Nothing is dropped in silence: whatever doesn't count is reported, with the reason.
+6. Nothing is dropped in silence: each message, file or row that doesn't count is reported, with why.
 7. A run that fails or is interrupted loses no saved result.
+
+## Other rules
+- A mark needs both decimal places and no leading zero. So 10.9 (perhaps a hand time), 7.8, 10.21w,
+  0.00, DNF and times with hours are set aside. 62.34 and 1:02.34 are equal, and each is shown as sent.
+- A mark isn't checked for being plausible, and a disqualification has to be in the mark column.
+- A wind reading that's blank or NWI is missing. One that's finer than a tenth is set aside, not rounded.
+- Relays, combined events and road races such as the marathon are set aside.
+- Addresses, meets, categories and ids match whatever their case. The last three also ignore extra spaces.
+- A best is kept for each id, category and event, and a mark only meets its own category's standard.
+- The list is sorted by category, event and mark. Of two equal marks, the earlier comes first or is kept.
+- A message is set aside whole if it's damaged, marked as deleted, or not from exactly one address.
+- Results in a message's text aren't read, and a forwarded message is reported but not opened.
+- A bad row costs only that row. Broken quoting or a missing column costs the whole attachment.
+- Cells may be separated by commas, semicolons, tabs or bars.
+- An attachment that names no character set has to be UTF-8.
+- What's set aside isn't saved. After adding to the roster or the calendar, update from that mail again.
+- A mistake in the season's own files, or a mailbox that can't be read, stops the run with nothing saved.
+- Every command warns of saved marks that no longer count, of marks with no standard, and of an id
+  that has two names.

@@ -1,0 +1,3 @@
+meet,date
+Riverside Open,2027-05-01
+Hilltop Games,2027-06-12

@@ -1,0 +1,3 @@
+name,address
+Ann Okafor,ann@riverside.example
+Kim Larsen,kim@hilltop.example
