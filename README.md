@@ -54,15 +54,17 @@ These are proved, for the results and the season as they've been read from their
 - A mark that's read is written back character for character, and every mark reads back.
 - A mark counts exactly when its sender is on the roster, its meet and day are on the calendar and,
   in a wind-affected event, it has a reading of at most +2.0.
-- An athlete's best in an event is a counted mark of theirs, and no counted mark of theirs beats it.
+- An athlete's best for a category and event is a counted mark of theirs, and none of their other
+  counted marks there beats it.
 - Adding results loses none of the earlier ones, and never makes a best mark worse.
 - The qualifiers are exactly the athletes with a counted mark that equals or betters the standard,
   each once for a category and event, with their best.
 
 The rest is only tested: finding a message's sender and files, reading the CSV files (wind readings,
-event names and the matching of names included), the reports, printing the list, and saving. The
-tests compare whole runs with a simple model, kill an update at each of its file operations, run two
-at once, and put 200,000 results through the built program, which takes about a second and 300 MB.
+event names and the matching of names included), passing each row on or reporting it, printing the
+list, and saving. The tests compare whole runs with a simple model, kill an update at each of its
+file operations, run two at once, and put 200,000 results through the built program, which takes
+about a second and 300 MB.
 
 A sender is known only by the From line, which can be forged. NOTES.md has that and the other open
 questions.

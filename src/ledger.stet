@@ -10,7 +10,11 @@ Ledger is Json { is_saved = true }
 
 pub fn Ledger.new() -> Ledger { Ledger { results: Set() } }
 
-pub fn Ledger.performances(self) -> List<Performance> { @results.keys() }
+pub fn Ledger.performances(self) -> List<Performance> {
+  claim every performance: Performance { result.has(performance) == @results.has(performance) }
+
+  @results.keys()
+}
 
 // Returns how many of the results are new.
 pub fn Ledger.add(edit self, performances: [Performance]) -> Int {

@@ -50,6 +50,8 @@ pub fn best_marks(season: Season, performances: [Performance]) -> List<Performan
   var bests = Map<Entry, Performance>()
   for at, performance in performances {
     invariant every entry, best in bests { entry == entry_of(best) }
+
+    // No counted mark so far beats the best that's kept for its entry.
     invariant every done in performances[..at] {
       if counts(season, done) {
         bests.get(entry_of(done)) is some(best) and no_worse(done.event, best.mark, done.mark)
