@@ -67,6 +67,15 @@ pub fn Event.is_wind_affected(self) -> Bool {
 
 // A distance or a height never has minutes.
 pub fn Event.read_mark(self, written: Str) -> Mark? {
+  claim if result is some(mark) {
+    mark.text() == written and mark.hundredths == marks.worth(written)
+  }
+
+  claim (result is not none)
+    == (Mark.read(written) is some(mark) and (self is not :field(_) or mark.notation is :plain))
+
+  proof marks.a_mark_is_written_back_as_it_was_read(written)
+  proof marks.a_mark_is_worth_what_was_written(written)
   mark = try Mark.read(written)
   if self is :field(_) and mark.notation is :with_minutes { none } else { mark }
 }

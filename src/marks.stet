@@ -68,3 +68,31 @@ pub proof fn a_mark_is_written_back_as_it_was_read(written: Str) {
 }
 
 pub proof fn every_mark_reads_back(mark: Mark) { claim Mark.read(mark.text()) == mark }
+
+// What a written mark is worth in hundredths, going by the place of each digit, as in 7.81 or
+// 1:52.34. It shares no helper with the code above.
+pub spec fn worth(written: [u8]) -> Int {
+  if written.size < 3 { return 0 }
+  point = written.size - 3
+  hundredths = value_of_digits(written[point + 1..], 10)
+  if point >= 3 and written[point - 3] == ':' {
+    minutes = value_of_digits(written[..point - 3], 10)
+    seconds = value_of_digits(written[point - 2..point], 10)
+    (minutes * 60 + seconds) * 100 + hundredths
+  } else {
+    value_of_digits(written[..point], 10) * 100 + hundredths
+  }
+}
+
+pub proof fn a_mark_is_worth_what_was_written(written: Str) {
+  claim if Mark.read(written) is some(mark) { mark.hundredths == worth(written) }
+}
+
+pub proof fn a_mark_is_shown_at_its_worth(mark: Mark) {
+  claim worth(mark.text()) == mark.hundredths
+}
+
+// The spec's own examples, which hold `worth` to the right units.
+pub proof fn the_examples_have_their_worth() {
+  claim worth("1:52.34") == 11_234 and worth("7.81") == 781
+}
