@@ -26,7 +26,8 @@
 - A mark needs both decimal places and no leading zero. So 10.9 (perhaps a hand time), 7.8, 10.21w,
   0.00, DNF and times with hours are set aside. 62.34 and 1:02.34 are equal, and each is shown as sent.
 - A mark isn't checked for being plausible, and a disqualification has to be in the mark column.
-- A wind reading that's blank or NWI is missing. One that's finer than a tenth is set aside, not rounded.
+- A wind reading that's blank or NWI is missing. One that's finer than a tenth is set aside, not rounded,
+  and so is one with an exponent.
 - Relays, combined events and road races such as the marathon are set aside.
 - Addresses, meets, categories and ids match whatever their case. The last three also ignore extra spaces.
 - A best is kept for each id, category and event, and a mark only meets its own category's standard.

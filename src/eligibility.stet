@@ -1,7 +1,8 @@
 // Which marks count.
 import ./events { Event }
-import ./results { Performance, Wind }
+import ./results { Performance }
 import ./season { MeetDay, Season }
+import ./winds { Wind }
 
 const max_tailwind: Wind = 2.0
 

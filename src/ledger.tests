@@ -3,6 +3,7 @@ import ./events { Event }
 import ./helpers { performance_of }
 import ./marks { Mark }
 import ./names { Name }
+import ./winds { Wind }
 
 fn sprint() -> Performance { performance_of("Open,2027-05-01,A1,Zoë Li,W,100,11.50,-0.4") }
 
@@ -33,7 +34,7 @@ test "whatever a director writes reads back" (
   date: time.Date,
   event: Event,
   mark: Mark,
-  wind: results.Wind?,
+  wind: Wind?,
 ) {
   name = Name.read("{text}\u{0}") else panic("that isn't blank")
   original = Performance { ..sprint(), meet: name, athlete: name, date, event, mark, wind }

@@ -5,9 +5,7 @@ import ./marks { Mark }
 import ./names { Address, Name }
 import ./season { Contest, MeetDay }
 import ./sheets
-
-// In metres per second. A tailwind is positive.
-pub type Wind = Decimal(1)
+import ./winds { Wind }
 
 pub data Performance {
   sender: Address,
@@ -28,8 +26,7 @@ pub fn Performance.contest(self) -> Contest {
 }
 
 pub fn Performance.wind_text(self) -> Text {
-  wind = @wind else return ""
-  if wind > 0 { "+{wind}" } else { "{wind}" }
+  if @wind is some(wind) { winds.text(wind) } else { "" }
 }
 
 pub type Line = readable(line: Size, Performance) | unreadable(sheets.Problem)
@@ -66,11 +63,16 @@ fn read_row(row: sheets.Row, sender: Address) -> Performance {
   }
 }
 
-// NWI is the usual way to write "no wind information".
 fn read_wind(row: sheets.Row) -> Wind? {
+  claim if succeeds {
+    row.cell("wind") returns written and winds.is_read_as(written, result)
+  }
+
+  claim if row.cell("wind") returns written and winds.is_readable(written) { succeeds }
+
   written = row.cell("wind")
-  if written == "" or written.equals_no_case_ascii("NWI") { return none }
+  if winds.is_missing(written) { return none }
   wind =
-    Wind.read(written) else fail row.bad_cell("wind", "must be a reading, such as +1.2 or -0.4")
+    winds.read(written) else fail row.bad_cell("wind", "must be a reading, such as +1.2 or -0.4")
   wind
 }

@@ -34,7 +34,7 @@ test "a missing reading isn't taken for calm" {
 }
 
 test "a reading is never rounded or cut short" {
-  wind = each("+2.04", "2,1", "+", "-", ".", "2.0w", "--3.0", "99999999999999999999")
+  wind = each("+2.04", "2,1", "+", "-", ".", "2.0w", "--3.0", "20e-1", "99999999999999999999")
   expect reading_of("100m,11.50,\"{wind}\"")
     == "wind \"{wind}\" must be a reading, such as +1.2 or -0.4"
 }
