@@ -38,14 +38,9 @@ const required_columns: [Str] = [
 
 // Returns an item for each row. It only fails if the file as a whole can't be read.
 pub fn read_file(text: Str, sender: Address) -> List<Line> {
-  var lines = List<Line>()
-  sheets.each_row(text, required_columns, row => {
-    lines.push(Line.readable(row.line, read_row(row, sender)) catch problem {
-      :unreadable(problem)
-    })
+  sheets.read_rows(text, required_columns).map(row => {
+    Line.readable(row.line, read_row(row, sender)) catch problem { :unreadable(problem) }
   })
-
-  lines
 }
 
 fn read_row(row: sheets.Row, sender: Address) -> Performance {

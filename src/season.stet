@@ -15,23 +15,23 @@ pub data Contest { category_key: Text, event: Event }
 
 pub fn read_roster(text: Str) -> Set<Address> {
   var roster = Set<Address>()
-  sheets.each_row(text, ["address"], row => { _ = roster.add(row.value<Address>("address")) })
+  for row in sheets.read_rows(text, ["address"]) { _ = roster.add(row.value<Address>("address")) }
   roster
 }
 
 pub fn read_calendar(text: Str) -> Set<MeetDay> {
   var calendar = Set<MeetDay>()
-  sheets.each_row(text, ["meet", "date"], row => {
+  for row in sheets.read_rows(text, ["meet", "date"]) {
     name = row.value<Name>("meet")
     _ = calendar.add(MeetDay { name_key: name.key, date: row.value<time.Date>("date") })
-  })
+  }
 
   calendar
 }
 
 pub fn read_standards(text: Str) -> Map<Contest, Mark> {
   var standards = Map<Contest, Mark>()
-  sheets.each_row(text, ["category", "event", "standard"], row => {
+  for row in sheets.read_rows(text, ["category", "event", "standard"]) {
     category = row.value<Name>("category")
     event = row.value<Event>("event")
     contest = Contest { category_key: category.key, event }
@@ -40,7 +40,7 @@ pub fn read_standards(text: Str) -> Map<Contest, Mark> {
     }
 
     standards[contest] = mark_in(row, "standard", event)
-  })
+  }
 
   standards
 }

@@ -1,5 +1,6 @@
 // Reads CSV files that people keep in spreadsheets, whose columns are found by their headings.
 import csv
+import system
 import unicode
 
 pub data Problem { line: Size, message: Text }
@@ -8,44 +9,122 @@ pub Problem is Shown {
   fn text(self) -> Text { "line {@line}: {@message}" }
 }
 
-pub type Row { pub readonly line: Size, headings: [Text], cells: [Text] }
+pub type Row {
+  pub readonly line: Size,
+  pub readonly headings: Frozen<List<Text>>,
+  pub readonly cells: List<Text>,
+}
 
-// Visits each row that isn't blank. It fails if the file isn't CSV or lacks a required column. A
-// row with too many or too few cells only fails when it's read, so a caller can go on to the next.
-pub fn each_row<E>(text: Str, required: [Str], visit: fn(Row) fails E) {
+// Returns each row below the headings that isn't blank. It fails if the file isn't CSV or lacks a
+// required column. A row with too many or too few cells only fails when it's read, so a caller can
+// go on to the next.
+pub fn read_rows(text: Str, required: [Str]) -> List<Row> {
+  spec records = records_of(text)
+  claim if succeeds { records.size == result.size + 1 }
+  claim if succeeds {
+    every at, row in result { has_cells(row.cells, records[at + 1]) }
+  }
+
+  claim if fails {
+    not is_csv(text) or records.size == 0 or read_headings failed _
+  }
+
   var reader = csv.reader(text, csv.guess_separator(text))
   if not advance(edit reader) { fail Problem { line: 1, message: "the file is empty" } }
 
-  headings = reader.row.map(heading => unicode.trim(heading).lower_ascii().replace(" ", "_"))
+  headings = Frozen.of(read_headings(reader.row, reader.line, required))
+  var rows = List<Row>()
+  while advance(edit reader) {
+    invariant not reader.is_exact() and (is_sound(reader) or not is_csv(text))
+    invariant rows.size + 1 <= records.size and unread(reader) == records[rows.size + 1..]
+    invariant every at, row in rows { has_cells(row.cells, records[at + 1]) }
+
+    rows.push(Row { line: reader.line, headings, cells: reader.row })
+  }
+
+  rows
+}
+
+fn read_headings(cells: [Text], line: Size, required: [Str]) -> List<Text> {
+  headings = cells.map(heading => unicode.trim(heading).lower_ascii().replace(" ", "_"))
   var seen = Set<Text>()
   for heading in headings {
     if heading != "" and not seen.add(heading) {
-      fail Problem { line: reader.line, message: "there are two {heading} columns" }
+      fail Problem { line, message: "there are two {heading} columns" }
     }
   }
 
   for column in required {
-    if not seen.has(column) {
-      fail Problem { line: reader.line, message: "there's no {column} column" }
-    }
+    if not seen.has(column) { fail Problem { line, message: "there's no {column} column" } }
   }
 
-  while advance(edit reader) {
-    visit(Row { line: reader.line, headings, cells: reader.row })
-  }
+  headings
 }
 
 // Moves to the next row that isn't blank, and returns false if there's none.
 fn advance(edit reader: csv.Reader) -> Bool {
+  proved require not reader.is_exact()
+  claim not reader.is_exact()
+  claim if is_sound(old reader) { succeeds and is_sound(reader) }
+  claim if succeeds { result == (unread(old reader).size > 0) }
+  claim if succeeds and result {
+    has_cells(reader.row, unread(old reader)[0]) and unread(reader) == unread(old reader)[1..]
+  }
+
   loop {
+    invariant not reader.is_exact() and unread(reader) == unread(old reader)
+    invariant if is_sound(old reader) { is_sound(reader) }
+
     has_row = reader.next() catch e { fail Problem { line: e.line, message: "{e.kind.message()}" } }
     if not has_row { return false }
     if not reader.row.all(cell => cell.is_blank()) { return true }
   }
 }
 
+// The claims use these terms, which rest on the csv library's definition of RFC 4180.
+pub spec fn is_csv(text: Str) -> Bool {
+  csv.is_table(csv.without_bom(text, true), csv.guess_separator(text), system.no_limit)
+}
+
+// The cells of each row that isn't blank, starting with the headings.
+pub spec fn records_of(text: Str) -> List<List<List<u8>>> {
+  filled_records(csv.without_bom(text, true), csv.guess_separator(text))
+}
+
+spec fn filled_records(text: [u8], separator: u8) -> List<List<List<u8>>> {
+  csv.table_of(text, separator).filter(record => is_filled(record))
+}
+
+spec fn is_filled(record: [List<u8>]) -> Bool {
+  any cell in record {
+    any code in utf8_chars(cell) { not is_blank_char(code) }
+  }
+}
+
+spec fn unread(reader: csv.Reader) -> List<List<List<u8>>> {
+  filled_records(reader.remaining(), reader.separator_byte())
+}
+
+// Whether the rest of the reader's text is CSV, and nothing else could make it fail.
+spec fn is_sound(reader: csv.Reader) -> Bool {
+  csv.is_table(reader.remaining(), reader.separator_byte(), system.no_limit)
+    and not reader.has_failed()
+    and reader.names.size == 0
+    and reader.max_cells == system.no_limit
+}
+
+pub spec fn has_cells(cells: [Text], record: [List<u8>]) -> Bool {
+  cells.size == record.size and every at, cell in cells { cell.bytes == record[at] }
+}
+
 // Returns a cell without the spaces around it, or "" if the file has no such column.
 pub fn Row.cell(self, column: Str) -> Str {
+  claim succeeds == (@cells.size == @headings.size)
+  claim if succeeds and not @headings.has(column) { result == "" }
+  claim if succeeds and @headings.has(column) {
+    any at, heading in @headings { heading == column and result == unicode.trim(@cells[at]) }
+  }
+
   // After a stray or a missing comma, a cell would be taken for its neighbour.
   if @cells.size != @headings.size {
     fail @problem("the row has {@cells.size.with_noun("cell", "cells")}, not {@headings.size}")

@@ -2,12 +2,9 @@ import time
 
 // Returns each row's line and its cells in the columns a and b_c, of which only a is required.
 fn rows_of(text: Str) -> List<Text> {
-  var rows = List<Text>()
-  each_row(text, ["a"], row => {
-    rows.push("{row.line}: {row.cell("a")} {row.cell("b_c")}" catch e { "{e}" })
+  read_rows(text, ["a"]).map(row => {
+    "{row.line}: {row.cell("a")} {row.cell("b_c")}" catch e { "{e}" }
   })
-
-  rows
 }
 
 test "columns are found by heading, however the spreadsheet saved them" {
@@ -29,10 +26,9 @@ expect rows_of("a,A\n") fails Problem { line: 1, message: "there are two a colum
 expect rows_of("a,b_c\n1,2\n\"3,4\n") fails Problem { line: 3, .. }
 
 test "a cell that doesn't fit its type is named" {
-  each_row("day\n2027-02-30\n", ["day"], row => {
-    expect row.value<time.Date>("day") fails Problem {
-      line: 2,
-      message: "day \"2027-02-30\" must be a date, such as 2026-01-02",
-    }
-  })
+  rows = read_rows("day\n2027-02-30\n", ["day"])
+  expect rows[0].value<time.Date>("day") fails Problem {
+    line: 2,
+    message: "day \"2027-02-30\" must be a date, such as 2026-01-02",
+  }
 }
