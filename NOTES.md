@@ -35,6 +35,8 @@
 - A message is set aside whole if it's damaged, marked as deleted, or not from exactly one address.
 - Results in a message's text aren't read, and a forwarded message is reported but not opened.
 - A bad row costs only that row. Broken quoting or a missing column costs the whole attachment.
+- A row is bad if one of its cells has a line break and a whole row's separators, since two stray
+  quotes do that to the rows between them. Those are left out with it, under one report.
 - Cells may be separated by commas, semicolons, tabs or bars.
 - An attachment that names no character set has to be UTF-8.
 - What's set aside isn't saved. After adding to the roster or the calendar, update from that mail again.

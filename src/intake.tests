@@ -30,6 +30,18 @@ test "each row is counted or reported" {
     """
 }
 
+test "stray quotes don't give one athlete another's mark, or hide the rows between them" {
+  rows = """
+    Open,2027-05-01,2,"Cy,W,100m,12.00,0.0
+    Open,2027-05-01,3,Di,W,100m,11.70,0.0
+    Open,2027-05-01,4,Em",W,100m,11.00,0.0
+    """
+  intake = intake_of(mailbox_of([from_ann("{rows}\n{good_row}")]))
+  expect intake.counted.map(performance => performance.athlete.written) == ["Bo"]
+  expect intake.set_aside.join("\n")
+    == "in, message 1 (Results), a.csv, line 2: a quote runs on into the rows below, which are left out too"
+}
+
 test "each message and file that gives no results is reported, and the rest are still read" {
   results = "{heading}{good_row}"
   intake = intake_of(mailbox_of([

@@ -13,11 +13,12 @@ pub type Row {
   pub readonly line: Size,
   pub readonly headings: Frozen<List<Text>>,
   pub readonly cells: List<Text>,
+  pub readonly hides_rows: Bool,
 }
+  claim if @hides_rows { @cells.any(cell => cell.has('\n')) }
 
 // Returns each row below the headings that isn't blank. It fails if the file isn't CSV or lacks a
-// required column. A row with too many or too few cells only fails when it's read, so a caller can
-// go on to the next.
+// required column. A misshapen row only fails when it's read, so a caller can go on to the next.
 pub fn read_rows(text: Str, required: [Str]) -> List<Row> {
   spec records = records_of(text)
   claim if succeeds { records.size == result.size + 1 }
@@ -29,7 +30,8 @@ pub fn read_rows(text: Str, required: [Str]) -> List<Row> {
     not is_csv(text) or records.size == 0 or read_headings failed _
   }
 
-  var reader = csv.reader(text, csv.guess_separator(text))
+  separator = csv.guess_separator(text)
+  var reader = csv.reader(text, separator)
   if not advance(edit reader) { fail Problem { line: 1, message: "the file is empty" } }
 
   headings = Frozen.of(read_headings(reader.row, reader.line, required))
@@ -39,10 +41,17 @@ pub fn read_rows(text: Str, required: [Str]) -> List<Row> {
     invariant rows.size + 1 <= records.size and unread(reader) == records[rows.size + 1..]
     invariant every at, row in rows { has_cells(row.cells, records[at + 1]) }
 
-    rows.push(Row { line: reader.line, headings, cells: reader.row })
+    hides_rows = reader.row.any(cell => holds_a_row(cell, separator, headings.size))
+    rows.push(Row { line: reader.line, headings, cells: reader.row, hides_rows })
   }
 
   rows
+}
+
+// Two stray quotes in one column, such as ditto marks, make one cell of all that's between them.
+// What's left is valid CSV, with one athlete's id beside another's mark.
+fn holds_a_row(cell: [u8], separator: u8, column_count: Int) -> Bool {
+  cell.has('\n') and cell.count(byte => byte == separator) >= column_count - 1
 }
 
 fn read_headings(cells: [Text], line: Size, required: [Str]) -> List<Text> {
@@ -119,7 +128,7 @@ pub spec fn has_cells(cells: [Text], record: [List<u8>]) -> Bool {
 
 // Returns a cell without the spaces around it, or "" if the file has no such column.
 pub fn Row.cell(self, column: Str) -> Str {
-  claim succeeds == (@cells.size == @headings.size)
+  claim succeeds == (@cells.size == @headings.size and not @hides_rows)
   claim if succeeds and not @headings.has(column) { result == "" }
   claim if succeeds and @headings.has(column) {
     any at, heading in @headings { heading == column and result == unicode.trim(@cells[at]) }
@@ -128,6 +137,10 @@ pub fn Row.cell(self, column: Str) -> Str {
   // After a stray or a missing comma, a cell would be taken for its neighbour.
   if @cells.size != @headings.size {
     fail @problem("the row has {@cells.size.with_noun("cell", "cells")}, not {@headings.size}")
+  }
+
+  if @hides_rows {
+    fail @problem("a quote runs on into the rows below, which are left out too")
   }
 
   index = @headings.find_where(heading => heading == column) else return ""

@@ -20,6 +20,14 @@ test "a row of the wrong length doesn't stop the rest" {
     == ["line 2: the row has 3 cells, not 2", "line 3: the row has 1 cell, not 2", "4: 3 4"]
 }
 
+test "ditto marks are noticed, even in a column that isn't read" {
+  text = "a,b_c,note\n1,2,\"\n3,4,\"\n5,6,\n".replace(",", each(",", ";"))
+  expect rows_of(text)
+    == ["line 2: a quote runs on into the rows below, which are left out too", "4: 5 6"]
+}
+
+expect rows_of("a,b_c,note\n1,2,\"two,\nlines\"\n3,4,\"a,b,c\"\n") == ["2: 1 2", "4: 3 4"]
+
 expect rows_of("") fails Problem { line: 1, message: "the file is empty" }
 expect rows_of("x,y\n") fails Problem { line: 1, message: "there's no a column" }
 expect rows_of("a,A\n") fails Problem { line: 1, message: "there are two a columns" }
