@@ -1,7 +1,8 @@
 // Which marks count.
-import ./events { Event }
+import ./events { needs_reading }
 import ./results { Performance }
 import ./season { MeetDay, Season }
+import ./sheets
 import ./winds { Wind }
 
 const max_tailwind: Wind = 2.0
@@ -16,10 +17,6 @@ pub spec fn counts(season: Season, performance: Performance) -> Bool {
       or (performance.wind is some(wind) and wind.units <= 20))
 }
 
-spec fn needs_reading(event: Event) -> Bool {
-  event is :field(:long_jump | :triple_jump) or (event is :track(_, metres) and metres <= 200)
-}
-
 // Returns why a mark doesn't count, or none if it does.
 pub fn refusal(season: Season, performance: Performance) -> Refusal? {
   claim (result is none) == counts(season, performance)
@@ -29,6 +26,25 @@ pub fn refusal(season: Season, performance: Performance) -> Refusal? {
   if not performance.event.is_wind_affected() { return none }
   wind = performance.wind else return :no_wind_reading
   if wind > max_tailwind { :wind_aided } else { none }
+}
+
+// The wind rule, for the cell as the director wrote it.
+pub proof fn the_written_wind_decides(season: Season, row: sheets.Row, performance: Performance) {
+  require results.states(row, performance.sender, performance)
+  require needs_reading(performance.event)
+
+  spec is_approved = season.roster.has(performance.sender)
+    and season.calendar.has(MeetDay { name_key: performance.meet.key, date: performance.date })
+
+  claim if row.cell("wind") returns written {
+    counts(season, performance)
+      == (is_approved and winds.tenths_in(written) is some(tenths) and tenths <= 20)
+  }
+
+  claim if row.cell("wind") returns "+2.0" and is_approved { counts(season, performance) }
+  claim if row.cell("wind") returns written and (written == "+2.1" or written == "") {
+    not counts(season, performance)
+  }
 }
 
 // Names the performance, and says why it doesn't count.

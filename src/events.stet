@@ -65,6 +65,11 @@ pub fn Event.is_wind_affected(self) -> Bool {
   }
 }
 
+// The same rule for the claims, which don't rely on the code above.
+pub spec fn needs_reading(event: Event) -> Bool {
+  event is :field(:long_jump | :triple_jump) or (event is :track(_, metres) and metres <= 200)
+}
+
 // A distance or a height never has minutes.
 pub fn Event.read_mark(self, written: Str) -> Mark? {
   claim if result is some(mark) {

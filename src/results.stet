@@ -32,18 +32,34 @@ pub fn Performance.wind_text(self) -> Text {
 pub type Line = readable(line: Size, Performance) | unreadable(sheets.Problem)
 
 // A meet with no wind-affected events has no use for a wind column, so that one is optional.
-const required_columns: [Str] = [
+pub const required_columns: [Str] = [
   "meet", "date", "athlete_id", "athlete", "category", "event", "mark",
 ]
 
 // Returns an item for each row. It only fails if the file as a whole can't be read.
 pub fn read_file(text: Str, sender: Address) -> List<Line> {
-  sheets.read_rows(text, required_columns).map(row => {
-    Line.readable(row.line, read_row(row, sender)) catch problem { :unreadable(problem) }
-  })
+  claim succeeds == (sheets.read_rows(text, required_columns) returns _)
+  claim if succeeds and sheets.read_rows(text, required_columns) returns rows {
+    result.size == rows.size and every at, row in rows { is_line_for(row, sender, result[at]) }
+  }
+
+  sheets.read_rows(text, required_columns).map(row => read_line(row, sender))
+}
+
+fn read_line(row: sheets.Row, sender: Address) -> Line {
+  claim is_line_for(row, sender, result)
+
+  Line.readable(row.line, read_row(row, sender)) catch problem { :unreadable(problem) }
 }
 
 fn read_row(row: sheets.Row, sender: Address) -> Performance {
+  claim if succeeds { states(row, sender, result) }
+  claim every stated: Performance {
+    if states(row, sender, stated) { succeeds and result == stated }
+  }
+
+  claim if fails problem { problem.line == row.line }
+
   event = row.value<Event>("event")
   Performance {
     sender,
@@ -63,11 +79,45 @@ fn read_wind(row: sheets.Row) -> Wind? {
     row.cell("wind") returns written and winds.is_read_as(written, result)
   }
 
-  claim if row.cell("wind") returns written and winds.is_readable(written) { succeeds }
+  claim every stated: Wind? {
+    if row.cell("wind") returns written and winds.is_read_as(written, stated) {
+      succeeds and result == stated
+    }
+  }
 
   written = row.cell("wind")
   if winds.is_missing(written) { return none }
   wind =
     winds.read(written) else fail row.bad_cell("wind", "must be a reading, such as +1.2 or -0.4")
   wind
+}
+
+// Whether this row, from this sender, gives this performance. Each part is from its own column.
+pub spec fn states(row: sheets.Row, sender: Address, performance: Performance) -> Bool {
+  performance.sender == sender
+    and (row.cell("meet") returns meet and Name.read(meet) == performance.meet)
+    and (row.cell("date") returns date and time.Date.read(date) == performance.date)
+    and (row.cell("athlete_id") returns id and Name.read(id) == performance.athlete_id)
+    and (row.cell("athlete") returns athlete and Name.read(athlete) == performance.athlete)
+    and (row.cell("category") returns category and Name.read(category) == performance.category)
+    and (row.cell("event") returns event and Event.read(event) == performance.event)
+    and (row.cell("mark") returns mark and performance.event.read_mark(mark) == performance.mark)
+    and if events.needs_reading(performance.event) {
+      row.cell("wind") returns wind and winds.is_read_as(wind, performance.wind)
+    } else {
+      performance.wind is none
+    }
+}
+
+// A row is readable exactly when it states a performance, and either way it keeps its line number.
+pub spec fn is_line_for(row: sheets.Row, sender: Address, line: Line) -> Bool {
+  match line {
+    :readable(number, performance) => number == row.line
+      and states(row, sender, performance)
+      and every stated: Performance {
+        if states(row, sender, stated) { stated == performance }
+      }
+    :unreadable(problem) => problem.line == row.line
+      and every stated: Performance { not states(row, sender, stated) }
+  }
 }

@@ -48,11 +48,8 @@ pub fn text(wind: Wind) -> Text {
 
 // The claims use these terms, which share no helper with the code.
 pub spec fn is_read_as(written: [u8], reading: Wind?) -> Bool {
-  if reading is some(wind) { tenths_in(written) == wind.units } else { says_nothing(written) }
-}
-
-pub spec fn is_readable(written: [u8]) -> Bool {
-  says_nothing(written) or (tenths_in(written) is some(tenths) and tenths.abs() <= Int.max_value())
+  wind = reading else return says_nothing(written)
+  tenths_in(written) == wind.units and wind.units > Int.min_value()
 }
 
 pub spec fn says_nothing(written: [u8]) -> Bool {
