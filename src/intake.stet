@@ -1,11 +1,12 @@
 // Sorts saved mail into the results that count, and everything else, which is set aside.
 import system
 import extra/mbox
-import ./eligibility
+import ./eligibility { counts }
 import ./mail
 import ./names { Address }
-import ./results { Performance }
+import ./results { Line, Performance, required_columns, states }
 import ./season { Season }
+import ./sheets
 
 pub type Intake {
   pub readonly message_count: Int = 0,
@@ -48,6 +49,24 @@ pub fn Intake.add_mailbox<E>(
 }
 
 fn Intake.add_message(edit self, season: Season, place: Str, message: [u8]) {
+  // What counts is exactly what the rules allow of the message's files, under its own sender.
+  claim every performance: Performance {
+    @counted.has(performance)
+      == ((old @counted).has(performance)
+        or (mail.open(message) returns letter
+          and is_attached(letter.attachments, letter.sender, performance)
+          and counts(season, performance)))
+  }
+
+  // There's a result or a report for each row of each file, or else a report on the message.
+  claim (old @set_aside).is_prefix_of(@set_aside)
+  claim @outcome_count() - (old self).outcome_count()
+    == if mail.open(message) returns letter and season.roster.has(letter.sender) {
+      max(letter.attachments.sum(attachment => outcomes_owed(attachment)), 1)
+    } else {
+      1
+    }
+
   letter = mail.open(message) catch e { return @set_aside.push("{place}: {e.reason}") }
 
   // `eligibility` would refuse each row anyway, but a stranger's mail only deserves one line.
@@ -56,7 +75,17 @@ fn Intake.add_message(edit self, season: Season, place: Str, message: [u8]) {
   }
 
   if letter.attachments.is_empty() { @set_aside.push("{place}: nothing is attached") }
-  for attachment in letter.attachments {
+  spec start = @outcome_count()
+  for at, attachment in letter.attachments {
+    invariant @outcome_count() == start + letter.attachments[..at].sum(done => outcomes_owed(done))
+    invariant (old @set_aside).is_prefix_of(@set_aside)
+    invariant every performance: Performance {
+      @counted.has(performance)
+        == ((old @counted).has(performance)
+          or (is_attached(letter.attachments[..at], letter.sender, performance)
+            and counts(season, performance)))
+    }
+
     file_place = "{place}, {attachment.name}"
     match attachment.content {
       :csv(text) => @add_file(season, file_place, letter.sender, text)
@@ -66,18 +95,102 @@ fn Intake.add_message(edit self, season: Season, place: Str, message: [u8]) {
 }
 
 fn Intake.add_file(edit self, season: Season, place: Str, sender: Address, text: Str) {
+  claim every performance: Performance {
+    @counted.has(performance)
+      == ((old @counted).has(performance)
+        or (is_in_file(text, sender, performance) and counts(season, performance)))
+  }
+
+  claim (old @set_aside).is_prefix_of(@set_aside)
+  claim @outcome_count() == (old self).outcome_count() + outcomes_owed_for_file(text)
+
+  // Each row is counted, or has a report that gives its line.
+  claim if sheets.read_rows(text, required_columns) returns rows {
+    every row in rows {
+      (any performance in @counted { states(row, sender, performance) })
+        or has_report(@set_aside, place, row.line)
+    }
+  }
+
   lines = results.read_file(text, sender) catch problem {
     return @set_aside.push("{place}, {problem}, so the whole file is left out")
   }
 
-  if lines.is_empty() { @set_aside.push("{place}: it has no results") }
-  for line in take lines {
-    match take line {
-      :unreadable(problem) => @set_aside.push("{place}, {problem}")
-      :readable(number, performance) => match eligibility.refusal(season, performance) {
-        some(refusal) => @set_aside.push("{place}, line {number}: {refusal.explain(performance)}")
-        none => @counted.push(performance)
-      }
+  if lines.is_empty() { return @set_aside.push("{place}: it has no results") }
+  spec all_lines = lines
+  for at, line in take lines {
+    invariant @outcome_count() == (old self).outcome_count() + at
+    invariant (old @set_aside).is_prefix_of(@set_aside)
+    invariant every performance: Performance {
+      @counted.has(performance)
+        == ((old @counted).has(performance)
+          or (counts(season, performance) and any done in all_lines[..at] {
+            done is :readable(_, found) and found == performance
+          }))
     }
+
+    invariant every done in all_lines[..at] { @has_settled(place, done) }
+
+    @add_line(season, place, line)
+  }
+}
+
+fn Intake.add_line(edit self, season: Season, place: Str, take line: Line) {
+  claim if old line is :readable(_, performance) and counts(season, performance) {
+    @counted == old @counted + [performance] and @set_aside == old @set_aside
+  } else {
+    @counted == old @counted
+      and @set_aside.last() is some(report)
+      and @set_aside == old @set_aside + [report]
+  }
+
+  claim @has_settled(place, old line)
+
+  match take line {
+    :unreadable(problem) => @set_aside.push("{place}, {problem}")
+    :readable(number, performance) => match eligibility.refusal(season, performance) {
+      some(refusal) => @set_aside.push("{place}, line {number}: {refusal.explain(performance)}")
+      none => @counted.push(performance)
+    }
+  }
+}
+
+// The claims use these terms.
+spec fn is_in_file(text: Str, sender: Address, performance: Performance) -> Bool {
+  sheets.read_rows(text, required_columns) returns rows
+    and any row in rows { states(row, sender, performance) }
+}
+
+spec fn is_attached(
+  attachments: [mail.Attachment],
+  sender: Address,
+  performance: Performance,
+) -> Bool {
+  any attachment in attachments {
+    attachment.content is :csv(text) and is_in_file(text, sender, performance)
+  }
+}
+
+spec fn Intake.outcome_count(self) -> Int { @counted.size + @set_aside.size }
+
+spec fn outcomes_owed(attachment: mail.Attachment) -> Int {
+  claim result >= 1
+
+  if attachment.content is :csv(text) { outcomes_owed_for_file(text) } else { 1 }
+}
+
+spec fn outcomes_owed_for_file(text: Str) -> Int {
+  if sheets.read_rows(text, required_columns) returns rows { max(rows.size, 1) } else { 1 }
+}
+
+spec fn has_report(reports: [Text], place: Str, line: Int) -> Bool {
+  any report in reports { report.starts_with(place + ", line " + decimal(line) + ": ") }
+}
+
+spec fn Intake.has_settled(self, place: Str, line: Line) -> Bool {
+  match line {
+    :readable(number, performance) =>
+      @counted.has(performance) or has_report(@set_aside, place, number)
+    :unreadable(problem) => has_report(@set_aside, place, problem.line)
   }
 }
