@@ -33,6 +33,7 @@
 - A best is kept for each id, category and event, and a mark only meets its own category's standard.
 - The list is sorted by category, event and mark. Of two equal marks, the earlier comes first or is kept.
 - A message is set aside whole if it's damaged, marked as deleted, or not from exactly one address.
+- The "folder internal data" message with which some mail programs begin a file isn't reported.
 - Results in a message's text aren't read, and a forwarded message is reported but not opened.
 - A bad row costs only that row. Broken quoting or a missing column costs the whole attachment.
 - A row is bad if one of its cells has a line break and a whole row's separators, since two stray

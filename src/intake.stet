@@ -8,6 +8,9 @@ import ./results { Line, Performance, required_columns, states }
 import ./season { Season }
 import ./sheets
 
+// Dovecot and Alpine begin a mailbox with a message of their own, which isn't mail.
+const folder_data_subject = "DON'T DELETE THIS MESSAGE -- FOLDER INTERNAL DATA"
+
 pub type Intake {
   pub readonly message_count: Int = 0,
   pub readonly counted: List<Performance> = [],
@@ -24,7 +27,12 @@ pub fn Intake.add_mailbox<E>(
   name: Str,
   next_chunk: fn() -> List<u8>? fails E,
 ) {
-  var reader = mbox.Reader.new(), number = 0
+  // No result is lost, and each message that's numbered gives a result or a report.
+  claim every performance in old @counted { @counted.has(performance) }
+  claim (old @set_aside).is_prefix_of(@set_aside)
+  claim @outcome_count() - (old self).outcome_count() >= @message_count - old @message_count
+
+  var reader = mbox.Reader.new(), number = 0, is_at_start = true
   reader.max_message_bytes = system.no_limit
 
   // Any sender can write a Content-Length, and a false one could hide the next message in theirs.
@@ -32,12 +40,16 @@ pub fn Intake.add_mailbox<E>(
 
   loop {
     var message = reader.next(() => next_chunk()) else return
-    if message.is_folder_data() { continue }
+    subject = mail.subject_of(message.bytes)
+    is_first = replace(edit is_at_start, false)
+
+    // `is_folder_data` only looks for a field that any sender can write.
+    if is_first and message.is_folder_data() and subject == folder_data_subject { continue }
     number += 1
     @message_count += 1
 
     var place = "{name}, message {number}"
-    if mail.subject_of(message.bytes) is some(subject) { place.add(" ({subject})") }
+    if subject is some(text) { place.add(" ({text})") }
 
     // Mail programs leave a deleted message in the file until it's compacted.
     if message.take_flags().standard.has(:deleted) {

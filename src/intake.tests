@@ -74,6 +74,27 @@ test "a false Content-Length doesn't hide the next message" {
   expect intake_of(mailbox).counted.size == 1
 }
 
+const folder_data = """
+  From: Mail System Internal Data <MAILER-DAEMON@example.org>
+  Subject: DON'T DELETE THIS MESSAGE -- FOLDER INTERNAL DATA
+  X-IMAP: 1234 0000000001
+
+  This text is part of the internal format of your mail folder.
+
+  """
+
+test "a mail program's own data is only passed over at the start of the file" {
+  intake = intake_of(mailbox_of([folder_data, from_ann(good_row), folder_data]))
+  expect intake.message_count == 2 and intake.counted.size == 1
+  expect intake.set_aside.size == 1 and intake.set_aside[0].starts_with("in, message 2 (DON'T")
+  expect intake_of(mailbox_of([folder_data, folder_data])).message_count == 1
+}
+
+test "a director's message isn't taken for folder data because of an X-IMAP field" {
+  message = "X-IMAP: 1234 0000000001\n{from_ann(good_row)}"
+  expect intake_of(mailbox_of([message, message])).counted.size == 2
+}
+
 test "a wind-aided mark doesn't count, wherever the mailbox is cut" {
   results = "{heading}Open,2027-05-01,1,Bo,W,100m,11.50,+2.1\n"
   mailbox = mailbox_of(["From: ann@example.org\nContent-Type: text/csv\n\n{results}"])
