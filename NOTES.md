@@ -32,6 +32,7 @@
 - Addresses, meets, categories and ids match whatever their case. The last three also ignore extra spaces.
 - A best is kept for each id, category and event, and a mark only meets its own category's standard.
 - The list is sorted by category, event and mark. Of two equal marks, the earlier comes first or is kept.
+  On the same day, the lower id comes first (compared as text), and the one that was read first is kept.
 - A message is set aside whole if it's damaged, marked as deleted, or not from exactly one address.
 - The "folder internal data" message with which some mail programs begin a file isn't reported.
 - Results in a message's text aren't read, and a forwarded message is reported but not opened.

@@ -38,6 +38,25 @@ pub spec fn has_no_entry_twice(list: [Performance]) -> Bool {
   }
 }
 
+// Whether a result has a better mark than another, or an equal one from an earlier day.
+pub spec fn outranks(a: Performance, b: Performance) -> Bool {
+  if a.mark.hundredths == b.mark.hundredths {
+    a.date < b.date
+  } else {
+    no_worse(a.event, a.mark, b.mark)
+  }
+}
+
+// Whether a result outranks its athlete's other counted ones in the contest, or ties and came
+// first.
+pub spec fn wins_its_entry(season: Season, performances: [Performance], best: Performance) -> Bool {
+  every at, other in performances {
+    if counts(season, other) and same_entry(other, best) {
+      outranks(best, other) or (not outranks(other, best) and performances[..at + 1].has(best))
+    }
+  }
+}
+
 // Returns each athlete's best counted mark in each contest. Of two equal marks, it's the earlier.
 pub fn best_marks(season: Season, performances: [Performance]) -> List<Performance> {
   claim every best in result { performances.has(best) and counts(season, best) }
@@ -46,10 +65,13 @@ pub fn best_marks(season: Season, performances: [Performance]) -> List<Performan
   }
 
   claim has_no_entry_twice(result)
+  claim every best in result { wins_its_entry(season, performances, best) }
 
   var bests = Map<Entry, Performance>()
   for at, performance in performances {
     invariant every entry, best in bests { entry == entry_of(best) }
+    invariant every _, best in bests { performances[..at].has(best) and counts(season, best) }
+    invariant every _, best in bests { wins_its_entry(season, performances[..at], best) }
 
     // No counted mark so far beats the best that's kept for its entry.
     invariant every done in performances[..at] {
@@ -98,6 +120,7 @@ pub fn qualifiers(season: Season, performances: [Performance]) -> List<Performan
   }
 
   claim has_no_entry_twice(result)
+  claim every listed in result { wins_its_entry(season, performances, listed) }
 
   best_marks(season, performances).filter(best => meets_standard(season, best))
 }

@@ -33,6 +33,12 @@ test "of two equal marks the earlier is kept, whichever arrives first" {
   expect best_marks(sample_season(), each([early, late], [late, early])) == [early]
 }
 
+test "of two equal marks on one day the first to arrive is kept" {
+  performances = at_open(["1,Bo,W,800m,2:07.00,", "1,Bo,W,800m,127.00,"])
+  in_order = each(performances, performances.reversed())
+  expect best_marks(sample_season(), in_order) == [in_order[0]]
+}
+
 test "equalling the standard qualifies, and missing it by a hundredth doesn't" {
   performances = at_open([
     "1,Bo,W,100m,11.80,0.0",
