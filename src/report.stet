@@ -3,7 +3,7 @@ import unicode
 import ./events { Event }
 import ./results { Performance }
 import ./season { Season }
-import ./standings
+import ./standings { outranks }
 
 const headings: List<Text> = ["Category", "Event", "Mark", "Wind", "Athlete", "ID", "Meet", "Date"]
 
@@ -28,6 +28,8 @@ fn status(season: Season, best: Performance) -> Text {
 
 // Sorts by category and event, and then puts the best mark first.
 fn ranked(bests: [Performance]) -> List<Performance> {
+  claim is_permutation(result, bests) and is_in_order(result)
+
   bests.sorted_by(best => {
     rank = if best.event is :field(_) { -best.mark.hundredths } else { best.mark.hundredths }
     (best.category.key[..], program_order(best.event), rank, best.date, best.athlete_id.key[..])
@@ -35,11 +37,11 @@ fn ranked(bests: [Performance]) -> List<Performance> {
 }
 
 // Flat races come first, from the shortest, then the other races, and then the field events.
-fn program_order(event: Event) -> (Int, Int) {
+fn program_order(event: Event) -> (Int, Int, Int) {
   match event {
-    :track(race, metres) => (Int(race), metres)
-    :mile => (Int(events.Race.flat), 1609)
-    :field(field) => (events.Race.all.size, Int(field))
+    :track(race, metres) => (Int(race), metres, 0)
+    :mile => (Int(events.Race.flat), 1609, 344)  // metres and millimetres
+    :field(field) => (events.Race.all.size, Int(field), 0)
   }
 }
 
@@ -57,3 +59,16 @@ fn cells(best: Performance) -> List<Text> {
 }
 
 fn format(rows: [List<Text>]) -> Text { unicode.format_table(rows, [:left, :left, :right, :right]) }
+
+// The claims use these terms.
+spec fn is_in_order(listed: [Performance]) -> Bool {
+  every below in 0..listed.size {
+    every above in 0..below { may_come_before(listed[above], listed[below]) }
+  }
+}
+
+spec fn may_come_before(a: Performance, b: Performance) -> Bool {
+  if a.category.key != b.category.key { return a.category.key < b.category.key }
+  if a.event != b.event { return program_order(a.event) < program_order(b.event) }
+  outranks(a, b) or (not outranks(b, a) and a.athlete_id.key <= b.athlete_id.key)
+}

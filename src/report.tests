@@ -23,6 +23,31 @@ test "qualifiers are listed by category and event, with the best first" {
     """
 }
 
+test "events are in the order of a program, and each one's marks stay together" {
+  in_order = [
+    "100m,11.00",
+    "1500m,4:00.00",
+    "1609m,4:11.00",
+    "1609m,4:13.00",
+    "mile,4:10.00",
+    "mile,4:12.00",
+    "3000m,9:00.00",
+    "100mH,13.00",
+    "400mH,55.00",
+    "2000mSC,6:00.00",
+    "3000m walk,13:00.00",
+    "HJ,1.80",
+    "PV,4.00",
+    "LJ,6.00",
+    "TJ,13.00",
+    "SP,15.00",
+    "DT,50.00",
+    "HT,60.00",
+    "JT,55.00",
+  ].map(result => performance_of("Open,2027-05-01,1,Bo,W,{result},0.0"))
+  expect ranked(in_order.reversed()) == in_order
+}
+
 expect qualifiers(sample_season(), []) == "Nobody has qualified yet.\n"
 
 test "the list of best marks says who has qualified" {
