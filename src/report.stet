@@ -1,13 +1,30 @@
 // The list that the statistician reads.
 import unicode
+import ./eligibility { counts }
 import ./events { Event }
 import ./results { Performance }
-import ./season { Season }
-import ./standings { outranks }
+import ./season { Contest, Season }
+import ./standings { is_qualifying, outranks }
+import ./winds
 
 const headings: List<Text> = ["Category", "Event", "Mark", "Wind", "Athlete", "ID", "Meet", "Date"]
 
 pub fn qualifiers(season: Season, performances: [Performance]) -> Text {
+  claim if performances.any(performance => is_qualifying(season, performance)) {
+    last unicode.format_table returned table and result == table
+  } else {
+    result == "Nobody has qualified yet.\n"
+  }
+
+  // Below its headings, the table has one row for each qualifier, in order, and no others.
+  claim before unicode.format_table(rows, _) {
+    last ranked returned listed
+      and is_permutation(listed, standings.qualifiers(season, performances))
+      and is_in_order(listed)
+      and rows.size == listed.size + 1
+      and every at, best in listed { shows(rows[0], rows[at + 1], best) }
+  }
+
   listed = standings.qualifiers(season, performances)
   if listed.is_empty() { return "Nobody has qualified yet.\n" }
   format([headings] + ranked(listed).map(best => cells(best)))
@@ -15,6 +32,25 @@ pub fn qualifiers(season: Season, performances: [Performance]) -> Text {
 
 // Lists every athlete's best counted marks, whether or not they meet a standard.
 pub fn best_marks(season: Season, performances: [Performance]) -> Text {
+  claim if performances.any(performance => counts(season, performance)) {
+    last unicode.format_table returned table and result == table
+  } else {
+    result == "No marks count yet.\n"
+  }
+
+  claim before unicode.format_table(rows, _) {
+    last ranked returned listed
+      and is_permutation(listed, standings.best_marks(season, performances))
+      and is_in_order(listed)
+      and rows.size == listed.size + 1
+      and every at, best in listed {
+        shows(rows[0], rows[at + 1], best)
+          and rows[0].last() == "Qualified"
+          and rows[at + 1].last() is some(cell)
+          and is_status_of(season, best, cell)
+      }
+  }
+
   listed = standings.best_marks(season, performances)
   if listed.is_empty() { return "No marks count yet.\n" }
   rows = ranked(listed).map(best => cells(best) + [status(season, best)])
@@ -22,6 +58,8 @@ pub fn best_marks(season: Season, performances: [Performance]) -> Text {
 }
 
 fn status(season: Season, best: Performance) -> Text {
+  claim if counts(season, best) { is_status_of(season, best, result) }
+
   standard = season.standards.get(best.contest()) else return "no standard"
   if standings.meets_standard(season, best) { "yes" } else { "no, needs {standard}" }
 }
@@ -46,6 +84,8 @@ fn program_order(event: Event) -> (Int, Int, Int) {
 }
 
 fn cells(best: Performance) -> List<Text> {
+  claim shows(headings, result, best)
+
   [
     "{best.category}",
     "{best.event}",
@@ -71,4 +111,31 @@ spec fn may_come_before(a: Performance, b: Performance) -> Bool {
   if a.category.key != b.category.key { return a.category.key < b.category.key }
   if a.event != b.event { return program_order(a.event) < program_order(b.event) }
   outranks(a, b) or (not outranks(b, a) and a.athlete_id.key <= b.athlete_id.key)
+}
+
+// Whether each part of a result is in the column that has its heading.
+spec fn shows(top: [Text], row: [Text], best: Performance) -> Bool {
+  row.size == top.size
+    and top.size >= 8
+    and (top[0] == "Category" and row[0] == best.category.written)
+    and (top[1] == "Event" and row[1] == best.event.text())
+    and (top[2] == "Mark" and row[2] == best.mark.text())
+    and (top[3] == "Wind"
+      and if best.wind is some(wind) {
+        winds.tenths_in(row[3]) == wind.units
+      } else {
+        row[3] == ""
+      })
+    and (top[4] == "Athlete" and row[4] == best.athlete.written)
+    and (top[5] == "ID" and row[5] == best.athlete_id.written)
+    and (top[6] == "Meet" and row[6] == best.meet.written)
+    and (top[7] == "Date" and row[7] == "{best.date}")
+}
+
+spec fn is_status_of(season: Season, best: Performance, cell: Str) -> Bool {
+  if is_qualifying(season, best) { return cell == "yes" }
+  match season.standards.get(Contest { category_key: best.category.key, event: best.event }) {
+    some(standard) => cell == "no, needs " + standard.text()
+    none => cell == "no standard"
+  }
 }

@@ -125,6 +125,15 @@ pub fn qualifiers(season: Season, performances: [Performance]) -> List<Performan
   best_marks(season, performances).filter(best => meets_standard(season, best))
 }
 
+// So `bests` says "yes" beside just the marks that `list` shows.
+pub proof fn the_qualifiers_are_the_best_marks_that_qualify(
+  season: Season,
+  performances: [Performance],
+) {
+  claim qualifiers(season, performances)
+    == best_marks(season, performances).filter(best => is_qualifying(season, best))
+}
+
 pub fn meets_standard(season: Season, performance: Performance) -> Bool {
   season.standards.get(performance.contest()) is some(standard)
     and performance.event.is_as_good(performance.mark, standard)
