@@ -14,12 +14,24 @@ pub data MeetDay { name_key: Text, date: time.Date }
 pub data Contest { category_key: Text, event: Event }
 
 pub fn read_roster(text: Str) -> Set<Address> {
+  claim if succeeds and sheets.read_rows(text, ["address"]) returns rows {
+    every address: Address {
+      result.has(address) == any row in rows { states_address(row, address) }
+    }
+  }
+
   var roster = Set<Address>()
   for row in sheets.read_rows(text, ["address"]) { _ = roster.add(row.value<Address>("address")) }
   roster
 }
 
 pub fn read_calendar(text: Str) -> Set<MeetDay> {
+  claim if succeeds and sheets.read_rows(text, ["meet", "date"]) returns rows {
+    every day: MeetDay {
+      result.has(day) == any row in rows { states_day(row, day) }
+    }
+  }
+
   var calendar = Set<MeetDay>()
   for row in sheets.read_rows(text, ["meet", "date"]) {
     name = row.value<Name>("meet")
@@ -30,6 +42,15 @@ pub fn read_calendar(text: Str) -> Set<MeetDay> {
 }
 
 pub fn read_standards(text: Str) -> Map<Contest, Mark> {
+  claim if succeeds and sheets.read_rows(text, ["category", "event", "standard"]) returns rows {
+    every contest: Contest {
+      every standard: Mark {
+        (result.get(contest) == standard)
+          == any row in rows { states_standard(row, contest, standard) }
+      }
+    }
+  }
+
   var standards = Map<Contest, Mark>()
   for row in sheets.read_rows(text, ["category", "event", "standard"]) {
     category = row.value<Name>("category")
@@ -47,4 +68,20 @@ pub fn read_standards(text: Str) -> Map<Contest, Mark> {
 
 pub fn mark_in(row: sheets.Row, column: Str, event: Event) -> Mark {
   event.read_mark(row.cell(column)) else fail row.bad_cell(column, event.mark_misfit())
+}
+
+// The claims use these terms.
+spec fn states_address(row: sheets.Row, address: Address) -> Bool {
+  row.cell("address") returns written and Address.read(written) == address
+}
+
+spec fn states_day(row: sheets.Row, day: MeetDay) -> Bool {
+  (row.cell("meet") returns meet and Name.read(meet)?.key == day.name_key)
+    and (row.cell("date") returns date and time.Date.read(date) == day.date)
+}
+
+spec fn states_standard(row: sheets.Row, contest: Contest, standard: Mark) -> Bool {
+  (row.cell("category") returns category and Name.read(category)?.key == contest.category_key)
+    and (row.cell("event") returns event and Event.read(event) == contest.event)
+    and (row.cell("standard") returns mark and contest.event.read_mark(mark) == standard)
 }
