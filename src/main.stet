@@ -26,6 +26,9 @@ Command is cli.Cli
 // A file that can't be used. The message names it.
 data BadFile { message: Text }
 
+// `io.update` takes turns with other runs, and leaves either the old file or the new one.
+claim never uses files except [files.read, io.update]
+
 fn main() -> u8 {
   command = cli.read<Command>("qualifiers") catch e { return cli.report(e) }
   listing = run(command) catch e {
@@ -47,6 +50,8 @@ fn main() -> u8 {
 
 // Returns the list to print.
 fn run(command: Command) -> Text {
+  claim if command is not :update(_, _) { io.update never called }
+
   folder = match command {
     :update(named, _) | :list(named) | :bests(named) => named.path()
   }
@@ -80,6 +85,10 @@ fn read_sheet<T: Owned>(path: Path, parse: fn(Str) -> T fails sheets.Problem) ->
 
 // Saves nothing unless every mailbox can be read.
 fn update(folder: Path, rules: Season, mailboxes: [cli.File]) -> Ledger {
+  claim before io.update(_, _, _, _) {
+    Intake.add_mailbox never failed and Intake.add_mailbox.calls.size == mailboxes.size
+  }
+
   var found = Intake.new()
   for mailbox in mailboxes {
     var reader = io.reader(mailbox.path())
