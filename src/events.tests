@@ -12,6 +12,13 @@ test "an event has several spellings" {
   expect Event.read(each("Discus", "discus throw", "DT")) == :field(:discus)
 }
 
+test "each field event is known by its name and its abbreviation" {
+  expect ["HJ", "PV", "LJ", "TJ", "SP", "DT", "HT", "JT"].map(short => event(short).text()) == [
+    "high jump", "pole vault", "long jump", "triple jump", "shot put", "discus", "hammer",
+    "javelin",
+  ]
+}
+
 test "anything else isn't an event" {
   expect Event.read(each("", "m", "0m", "4x100m", "5km", "100m W", "100é", "decathlon")) is none
 }

@@ -67,6 +67,13 @@ test "each message and file that gives no results is reported, and the rest are 
     """
 }
 
+test "each result carries the sender of its own message" {
+  senders = ["kim@example.org", "eve@evil.test", "ann@example.org", "kim@example.org"]
+  messages = senders.map(from => message_with(from, [("a.csv", "{heading}{good_row}")]))
+  expect intake_of(mailbox_of(messages)).counted.map(performance => performance.sender.text())
+    == ["kim@example.org", "ann@example.org", "kim@example.org"]
+}
+
 test "a false Content-Length doesn't hide the next message" {
   hidden = mailbox_of([from_ann(good_row)])
   size = "Hello\n\n".size + hidden.size - 1

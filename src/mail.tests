@@ -31,6 +31,54 @@ test "a message needs exactly one sender" {
 
 expect open("Sender: ann@example.org\nReply-To: ann@example.org\n\nHello\n") fails Unreadable { .. }
 
+test "no other field stands in for From" {
+  field = each("Sender", "Reply-To", "Return-Path", "Resent-From", "X-Original-From")
+  expect sender_named_by("eve@evil.test\n{field}: <ann@example.org>") == "eve@evil.test"
+}
+
+test "every file is found, however many there are" {
+  names = List.filled_by(40, number => "heat{number}.csv")
+  letter = open(message_with("ann@example.org", names.map(name => (name[..], name[..]))))
+  expect letter.attachments == names.map(name => Attachment { name, content: :csv(name) })
+}
+
+test "a file is found in a nested part, and the message's own text isn't taken for one" {
+  message = """
+    From: ann@example.org
+    Content-Type: multipart/alternative; boundary=outer
+
+    --outer
+    Content-Type: text/plain
+
+    meet,date
+    --outer
+    Content-Type: multipart/mixed; boundary=inner
+
+    --inner
+    Content-Type: text/html
+
+    <p>Attached.</p>
+    --inner
+    Content-Type: text/csv; name=a.csv
+    Content-Disposition: inline
+    Content-Transfer-Encoding: quoted-printable
+
+    Zo=C3=AB,+2=
+    .1
+    --inner
+    Content-Type: text/plain; name=notes.txt
+
+    meet,date
+    --inner--
+    --outer--
+
+    """
+  expect open(message).attachments == [
+    Attachment { name: "a.csv", content: :csv("Zoë,+2.1") },
+    Attachment { name: "notes.txt", content: :unusable("it isn't a CSV file") },
+  ]
+}
+
 test "CSV files are decoded, and other files are named" {
   message = message_with("ann@example.org", [("day1.CSV", "Zoë\n"), ("finish.jpg", "…")])
   expect open(message.replace("\n", each("\n", "\r\n"))).attachments == [

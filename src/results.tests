@@ -45,8 +45,8 @@ expect reading_of("800m,DNF,") == "mark \"DNF\" must be a time, such as 10.21 or
 test "the wind column may be left out, but no other" {
   text = "meet,date,athlete_id,athlete,category,event,mark\nOpen,2027-05-01,7,Bo,W,LJ,6.20\n"
   expect read_file(text, sender()) is [:readable(2, Performance { wind: none, .. })]
-  expect read_file(text.replace("date", "day"), sender()) fails sheets.Problem {
-    line: 1,
-    message: "there's no date column",
-  }
+  column = each("meet", "date", "athlete_id", "athlete", "category", "event", "mark")
+  renamed = heading.trim().split(',').map(name => if name == column { "other" } else { name })
+  expect read_file(renamed.join(","), sender()) fails problem
+    and problem == sheets.Problem { line: 1, message: "there's no {column} column" }
 }

@@ -12,6 +12,7 @@ test "columns are found by heading, however the spreadsheet saved them" {
   expect rows_of(text) == ["2: 1 2"]
 }
 
+expect rows_of("a,,b_c,\n1,,2,\n") == ["2: 1 2"]
 expect rows_of("a\n1\n") == ["2: 1 "]
 expect rows_of("a,b_c\n\n,\n\"1,5\",2\n") == ["4: 1,5 2"]
 
