@@ -18,6 +18,24 @@ test "a result is only added once" {
   expect ledger.performances() == [sprint(), race()]
 }
 
+// Of two equal marks on one day, the first is kept.
+test "results stay in the order in which they arrived, even after a save" {
+  (first, second) = each((sprint(), race()), (race(), sprint()))
+  var ledger = Ledger.new()
+  _ = ledger.add([first])
+  _ = ledger.add([second, first])
+  expect decode(ledger.encode()).performances() == [first, second]
+}
+
+const saved_by_first_version = `{"results":[{"sender":"ann@example.org","meet":"Open","date":"2027-05-01","athlete_id":"A1","athlete":"Zoë Li","category":"W","event":"100m","mark":"11.50","wind":-0.4}]}`
+
+expect decode(saved_by_first_version).performances() == [sprint()]
+
+test "a saved result that's been edited is refused, and not guessed at" {
+  (right, wrong) = each(("wind", "wnd"), ("-0.4", "2.04"), ("11.50", "11.5"), ("100m", "dash"))
+  expect decode(saved_by_first_version.replace(right, wrong)) fails json.Error { .. }
+}
+
 test "a ledger reads back as it was saved" {
   var ledger = Ledger.new()
   _ = ledger.add([sprint(), race()])

@@ -87,6 +87,26 @@ test "a saved mark only counts while its meet and its sender are approved" with 
   })
 }
 
+test "every report and warning is printed, and each mailbox numbers its own messages"
+    with scenarios {
+  with_tool(() => {
+    rows = ["1,Di,W,HJ,1.70,", "1,Bo,W,PV,4.00,", "3,Em,W,SP,NM,"]
+    write_file(
+      "in",
+      mail_from("kim@example.org", rows.map(row => "Cup,2027-06-12,{row}\n").join("")),
+    )
+    expect run_command("update s may in").stderr == """
+      set aside: may, message 1 (Results), a.csv, line 3: Cy, 100m 11.60: the wind was +2.1, which is over +2.0
+      set aside: in, message 1 (Results), a.csv, line 4: mark "NM" must be in metres, such as 7.81
+      read 2 messages: 3 results counted (3 new), 2 set aside
+      warning: W high jump has marks, but no standard
+      warning: W pole vault has marks, but no standard
+      warning: Bo and Di share the id 1, so they count as one athlete
+
+      """
+  })
+}
+
 test "a sender can't add a line to the report" with scenarios {
   with_tool(() => {
     write_file("in", mailbox_of(["From: eve@evil.test\nSubject: =?utf-8?Q?a=0Ab=1B?=\n\nHi\n"]))
@@ -126,6 +146,14 @@ test "damaged results are never saved over" with scenarios {
   })
 }
 
+test "results that can't be read aren't taken for an empty season" with scenarios {
+  with_tool(() => {
+    write_file("s/results.json/inside", "")
+    expect run_command(each("update s may", "list s", "bests s"))
+      == failure("s/results.json: it's a folder")
+  })
+}
+
 table Concurrent | arguments: Str {
   may            | "update s may"
   june           | "update s june"
@@ -161,6 +189,7 @@ table Sender | address: Str                          | is_rostered: Bool {
   eve        | "\"ann@example.org\" <eve@evil.test>" | false
 }
 
+// The sanctioned days are in the calendar's order.
 table Meet   | cells: Str        | is_sanctioned: Bool {
   open       | "Open,2027-05-01" | true
   cup        | "Cup,2027-06-12"  | true
@@ -233,6 +262,32 @@ fn printed_qualifiers(listing: Str) -> List<Text> {
   lines.sorted()
 }
 
+// Returns the rows of `bests`, in order, with single spaces. `min_by` picks the first of a tie.
+fn model_bests(all_sent: [Sent]) -> List<Text> {
+  var bests = List<Sent>()
+  for discipline in Discipline.all {
+    for athlete in Athlete.all {
+      own = all_sent.filter(
+        sent => sent.counts() and sent.discipline == discipline and sent.athlete == athlete
+      )
+      if own.min_by(sent => (sent.rank, Int(sent.meet))) is some(best) { bests.push(best) }
+    }
+  }
+
+  bests.sort_by(best => (Int(best.discipline), best.rank, Int(best.meet), Int(best.athlete)))
+  bests.map(best => {
+    Sent { discipline, athlete, .. } = best
+    wind = if discipline.needs_wind { " {best.reading.cell}" } else { "" }
+    status: Text = if best.rank <= 2 { "yes" } else { "no, needs {discipline.mark(2)}" }
+    who_and_where = "{athlete.name} {athlete.name} {best.meet.cells.replace(",", " ")}"
+    "W {discipline.title} {discipline.mark(best.rank)}{wind} {who_and_where} {status}"
+  })
+}
+
+fn printed_rows(listing: Str) -> List<Text> {
+  listing.lines()[1..].map(line => line.words().list().join(" "))
+}
+
 test "two updates match a simple model" (first: Batch, second: Batch) with scenarios {
   with_tool(() => {
     var all_sent = List<Sent>()
@@ -243,6 +298,18 @@ test "two updates match a simple model" (first: Batch, second: Batch) with scena
       expect outcome.exit_code == 0
       expect printed_qualifiers(outcome.stdout) == model_qualifiers(all_sent)
       expect outcome.stderr.count("set aside: ") == batch.count(sent => not sent.counts())
+      expect printed_rows(run_command("bests s").stdout) == model_bests(all_sent)
+    }
+  })
+}
+
+test "of two equal marks on one day, the first to be read is kept from run to run" with scenarios {
+  (first, second) = each(("+1.0", "-1.0"), ("-1.0", "+1.0"))
+  rows = [first, second].map(wind => "Open,2027-05-01,1,Bo,W,100m,11.70,{wind}\n")
+  with_tool(() => {
+    for batch in [rows, rows.reversed()] {
+      write_file("in", mail_from("ann@example.org", batch.join("")))
+      expect run_command("update s in").stdout == may_list.replace("+2.0", first)
     }
   })
 }

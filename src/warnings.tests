@@ -15,3 +15,10 @@ test "an id with two names is named once" {
   expect warnings_for(["1,Bo,W,LJ,6.50,0", "1,Cy,W,LJ,6.60,0", "1,Cy,W,LJ,6.70,0"])
     == ["Bo and Cy share the id 1, so they count as one athlete"]
 }
+
+test "each saved mark that no longer counts is named, and causes no other warning" {
+  expect warnings_for(["1,Bo,W,LJ,6.50,0", "1,Cy,Women,LJ,6.60,+2.1", "1,Di,W,TJ,13.00,"]) == [
+    "a saved mark no longer counts: Cy, long jump 6.60: the wind was +2.1, which is over +2.0",
+    "a saved mark no longer counts: Di, triple jump 13.00: there's no wind reading",
+  ]
+}

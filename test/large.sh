@@ -27,6 +27,7 @@ awk 'BEGIN {
 
 "$PROGRAM" update season mail > out 2> err
 [ "$(tail -n 1 err)" = 'read 400 messages: 180,000 results counted (180,000 new), 20,000 set aside' ]
+[ "$(grep -c '^set aside: .*: the wind was +2\.1, ' err)" -eq 20000 ]
 [ "$(wc -l < out)" -eq 10001 ]
 [ "$(grep -c ' 11\.00  +2\.0  Athlete [0-9]*[02468] ' out)" -eq 10000 ]
 
@@ -34,3 +35,10 @@ awk 'BEGIN {
 cmp out listed
 "$PROGRAM" bests season > bests
 [ "$(grep -c ' 11\.01 .* no, needs 11\.00$' bests)" -eq 10000 ]
+
+# The same results in a single attachment give the same list.
+rm season/results.json
+awk 'NR <= 5 || /^Meet /' mail > one_message
+"$PROGRAM" update season one_message > listed 2> err
+[ "$(tail -n 1 err)" = 'read 1 message: 180,000 results counted (180,000 new), 20,000 set aside' ]
+cmp out listed

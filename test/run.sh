@@ -34,3 +34,11 @@ code=0
 "$PROGRAM" update season missing 2> err || code=$?
 [ "$code" = 2 ]
 echo 'qualifiers: missing: no such file or folder' | diff - err
+
+# A list that couldn't be written mustn't look like a success. Not every system has a full device.
+if [ -c /dev/full ]; then
+  code=0
+  "$PROGRAM" list season > /dev/full 2> err || code=$?
+  [ "$code" = 3 ]
+  grep -q '^qualifiers: the list is incomplete: ' err
+fi
