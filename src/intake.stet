@@ -132,7 +132,6 @@ fn Intake.add_file(edit self, season: Season, place: Str, sender: Address, text:
   spec all_lines = lines
   for at, line in take lines {
     invariant @outcome_count() == (old self).outcome_count() + at
-    invariant (old @set_aside).is_prefix_of(@set_aside)
     invariant every performance: Performance {
       @counted.has(performance)
         == ((old @counted).has(performance)

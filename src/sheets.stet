@@ -39,6 +39,8 @@ pub fn read_rows(text: Str, required: [Str]) -> List<Row> {
   while advance(edit reader) {
     invariant not reader.is_exact() and (is_sound(reader) or not is_csv(text))
     invariant rows.size + 1 <= records.size and unread(reader) == records[rows.size + 1..]
+
+    // The rows so far are the file's first ones, after its headings.
     invariant every at, row in rows { has_cells(row.cells, records[at + 1]) }
 
     hides_rows = reader.row.any(cell => holds_a_row(cell, separator, headings.size))
