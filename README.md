@@ -49,22 +49,55 @@ sent as text/csv. Each begins with its headings, in any order, and other columns
 
 ## What's proved, and what's tested
 
-These are proved, for the results and the season as they've been read from their files:
+The proofs run from an opened message to the results that count, and from the saved results to the
+cells of the printed table. They rely on the claims of Stet's libraries, and cover calls that return.
 
-- A mark that's read is written back character for character, and every mark reads back.
+**Marks and wind**
+- A mark is worth what was written, so 1:52.34 is 11,234 hundredths. It's written back character for
+  character, and every mark reads back.
+- A wind reading is exactly the number in its cell, and it's missing only if the cell is blank or NWI.
 - A mark counts exactly when its sender is on the roster, its meet and day are on the calendar and,
-  in a wind-affected event, it has a reading of at most +2.0.
+  in a wind-affected event, its wind cell states at most +2.0. So +2.0 counts, and +2.1 and a blank
+  don't.
+
+**Files and messages**
+- Every row of a CSV file that isn't blank is read, cell for cell. A file is only refused whole if
+  it isn't CSV, is empty, or fails the check of its headings.
+- The roster, the calendar and the standards hold just what their rows state.
+- The results that are taken from a message are exactly those that its rows state and the rules
+  allow, and each carries that message's sender. A row states a result when each cell that's needed
+  can be read, unless it has the wrong number of cells or seems to have a stray quote. Only a row
+  with a line break in a cell is suspected of that.
+- Each row of a director's file is counted, or gets a report with its line. A file or a message
+  that's refused whole, or is empty, gets one report.
+
+**The lists**
 - An athlete's best for a category and event is a counted mark of theirs, and none of their other
-  counted marks there beats it.
+  counted marks there beats it. Of equal marks it's the earliest, and on one day the first in the
+  saved results.
 - Adding results loses none of the earlier ones, and never makes a best mark worse.
 - The qualifiers are exactly the athletes with a counted mark that equals or betters the standard,
   each once for a category and event, with their best.
+- The table has one row for each qualifier, or in `bests` for each best mark, and no others. Each
+  cell is under its own heading. The rows are sorted by category, each event's are together, and
+  better marks come first.
+- The Qualified column says "yes" beside just the marks that `list` shows. Beside the others, it
+  gives the standard that was missed, or says that there's none.
 
-The rest is only tested: finding a message's sender and files, reading the CSV files (wind readings,
-event names and the matching of names included), passing each row on or reporting it, printing the
-list, and saving. The tests compare whole runs with a simple model, kill an update at each of its
-file operations, run two at once, and put 200,000 results through the built program, which takes
-about a second and 300 MB.
+**Saving**
+- Only `update` writes a file, and only after it has read every mailbox that it was given.
+
+These are only tested:
+- Splitting a mailbox into messages, passing each on, and finding its sender and its files.
+- Guessing a file's separator, checking and matching its headings, spotting a stray quote, numbering
+  its lines, and the reason that a report gives.
+- Reading dates, event names and addresses, the matching of names, and which event is listed first.
+- Saving the results and reading them back, in their order, and handing them to the right list.
+- Lining up the table's columns, printing, the warnings and the exit codes.
+
+The tests compare whole runs with a simple model, kill an update at each of its file operations, run
+two at once, and put 200,000 results through the built program, which takes about a second and
+300 MB.
 
 A sender is known only by the From line, which can be forged. NOTES.md has that and the other open
 questions.
