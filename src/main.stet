@@ -28,6 +28,7 @@ data BadFile { message: Text }
 
 // `io.update` takes turns with other runs, and leaves either the old file or the new one.
 claim never uses files except [files.read, io.update]
+claim never uses io.update except [update]
 
 fn main() -> u8 {
   command = cli.read<Command>("qualifiers") catch e { return cli.report(e) }
