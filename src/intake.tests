@@ -1,3 +1,4 @@
+import codec
 import tasks
 import ./helpers { heading, mailbox_of, message_with, sample_season }
 
@@ -109,6 +110,14 @@ test "a wind-aided mark doesn't count, wherever the mailbox is cut" {
     intake = intake_of(mailbox[..end])
     expect intake.counted == [] and intake.set_aside.size == 1
   }
+}
+
+test "an encoded file that's cut at the end of a line doesn't turn +2.1 into +2" {
+  start = "{heading}Open,2027-05-01,1,Bo,W,100m,11.50,+2"
+  (encoding, line) = each(("base64", codec.base64(start)), ("quoted-printable", "{start}="))
+  fields = "From: ann@example.org\nContent-Type: text/csv\nContent-Transfer-Encoding: {encoding}"
+  intake = intake_of(mailbox_of(["{fields}\n\n{line}"]))
+  expect intake.counted == [] and intake.set_aside == ["in, message 1: it's cut short"]
 }
 
 expect intake_of("").message_count == 0
