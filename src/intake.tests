@@ -112,6 +112,36 @@ test "a wind-aided mark doesn't count, wherever the mailbox is cut" {
   }
 }
 
+// Returns a message's last field and its body. The lines are short, so one ends at each place in a
+// row, depending on the length of what's before it.
+fn encoded(encoding: Str, text: [u8]) -> Text {
+  body: Text = match encoding {
+    "base64" => text.chunks(3).map(chunk => codec.base64(chunk)).join("\n")
+    "quoted-printable" => text.map(byte => "={Int(byte).hex(2).upper_ascii()}").join("=\n") + "="
+    else => text.utf8_lossy().trim_suffix("\n")
+  }
+
+  "Content-Transfer-Encoding: {encoding}\n\n{body}\n"
+}
+
+test "wherever the mailbox is cut, only what the director sent can count" {
+  athlete = each("Cy", "Cyd", "Cyra")
+  rows =
+    "{good_row}Open,2027-05-01,2,{athlete},W,100m,11.40,+2.1\nOpen,2027-05-01,3,Di,W,LJ,6.30,-1.5"
+  file = encoded(each("7bit", "base64", "quoted-printable"), heading + rows + each("", "\n"))
+  message = each(
+    "Content-Type: text/csv\n{file}",
+    "Content-Type: multipart/mixed; boundary=cut\n\n--cut\nContent-Type: text/csv\n{file}--cut--\n",
+  )
+  mailbox = mailbox_of(["From: ann@example.org\n{message}"]).replace("\n", each("\n", "\r\n"))
+
+  sent = intake_of(mailbox).counted
+  expect sent.map(performance => performance.wind_text()) == ["+2.0", "-1.5"]
+  for end in mailbox_of([""]).size..mailbox.size {
+    expect intake_of(mailbox.bytes[..end]).counted.all(performance => sent.has(performance))
+  }
+}
+
 test "an encoded file that's cut at the end of a line doesn't turn +2.1 into +2" {
   start = "{heading}Open,2027-05-01,1,Bo,W,100m,11.50,+2"
   (encoding, line) = each(("base64", codec.base64(start)), ("quoted-printable", "{start}="))
