@@ -1,8 +1,7 @@
 // Sorts saved mail into the results that count, and everything else, which is set aside.
-import system
-import extra/mbox
 import ./eligibility { counts }
 import ./mail
+import ./mailboxes { Stored }
 import ./names { Address }
 import ./results { Line, Performance, required_columns, states }
 import ./season { Season }
@@ -32,19 +31,14 @@ pub fn Intake.add_mailbox<E>(
   claim (old @set_aside).is_prefix_of(@set_aside)
   claim @outcome_count() - (old self).outcome_count() >= @message_count - old @message_count
 
-  var reader = mbox.Reader.new(), number = 0, is_at_start = true
-  reader.max_message_bytes = system.no_limit
-
-  // Any sender can write a Content-Length, and a false one could hide the next message in theirs.
-  reader.trusts_content_length = false
-
+  var reader = mailboxes.Reader.new(), number = 0, is_at_start = true
   loop {
-    var message = reader.next(() => next_chunk()) else return
-    subject = mail.subject_of(message.bytes)
+    var stored = reader.next(() => next_chunk()) else return
+    subject = mail.subject_of(stored.message.bytes)
     is_first = replace(edit is_at_start, false)
 
     // `is_folder_data` only looks for a field that any sender can write.
-    if is_first and message.is_folder_data() and subject == folder_data_subject { continue }
+    if is_first and stored.message.is_folder_data() and subject == folder_data_subject { continue }
     number += 1
     @message_count += 1
 
@@ -52,20 +46,20 @@ pub fn Intake.add_mailbox<E>(
     if subject is some(text) { place.add(" ({text})") }
 
     // Mail programs leave a deleted message in the file until it's compacted.
-    if message.take_flags().standard.has(:deleted) {
+    if stored.message.take_flags().standard.has(:deleted) {
       @set_aside.push("{place}: it's marked as deleted")
     } else {
-      @add_message(season, place, message.bytes)
+      @add_message(season, place, stored)
     }
   }
 }
 
-fn Intake.add_message(edit self, season: Season, place: Str, message: [u8]) {
+fn Intake.add_message(edit self, season: Season, place: Str, stored: Stored) {
   // What counts is exactly what the rules allow of the message's files, under its own sender.
   claim every performance: Performance {
     @counted.has(performance)
       == ((old @counted).has(performance)
-        or (mail.open(message) returns letter
+        or (mail.open(stored) returns letter
           and is_attached(letter.attachments, letter.sender, performance)
           and counts(season, performance)))
   }
@@ -73,13 +67,13 @@ fn Intake.add_message(edit self, season: Season, place: Str, message: [u8]) {
   // There's a result or a report for each row of each file, or else a report on the message.
   claim (old @set_aside).is_prefix_of(@set_aside)
   claim @outcome_count() - (old self).outcome_count()
-    == if mail.open(message) returns letter and season.roster.has(letter.sender) {
+    == if mail.open(stored) returns letter and season.roster.has(letter.sender) {
       max(letter.attachments.sum(attachment => outcomes_owed(attachment)), 1)
     } else {
       1
     }
 
-  letter = mail.open(message) catch e { return @set_aside.push("{place}: {e.reason}") }
+  letter = mail.open(stored) catch e { return @set_aside.push("{place}: {e.reason}") }
 
   // `eligibility` would refuse each row anyway, but a stranger's mail only deserves one line.
   if not season.roster.has(letter.sender) {

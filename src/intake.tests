@@ -1,5 +1,6 @@
 import codec
 import tasks
+import extra/mbox
 import ./helpers { heading, mailbox_of, message_with, sample_season }
 
 const good_row = "Open,2027-05-01,1,Bo,W,100m,11.50,+2.0\n"
@@ -148,6 +149,16 @@ test "an encoded file that's cut at the end of a line doesn't turn +2.1 into +2"
   fields = "From: ann@example.org\nContent-Type: text/csv\nContent-Transfer-Encoding: {encoding}"
   intake = intake_of(mailbox_of(["{fields}\n\n{line}"]))
   expect intake.counted == [] and intake.set_aside == ["in, message 1: it's cut short"]
+}
+
+test "the end of each message is found, however the file arrives in pieces" {
+  file = encoded("base64", heading + good_row.trim())
+  message = "From: ann@example.org\nContent-Type: text/csv\n{file}"
+  mailbox = mailbox_of([message, message, message]).trim_suffix("\n")
+  var pieces = mailbox.bytes.chunks(each(1, 7, 400)).map(piece => copy piece).reversed()
+  var intake = Intake.new()
+  intake.add_mailbox(sample_season(), "in", () => pieces.pop())
+  expect intake.counted.size == 2 and intake.set_aside == ["in, message 3: it's cut short"]
 }
 
 expect intake_of("").message_count == 0

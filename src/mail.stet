@@ -1,5 +1,6 @@
 // Opens one mail message, for its sender and its attached results files.
 import extra/mime
+import ./mailboxes { Stored }
 import ./names { Address }
 
 pub data Letter { sender: Address, attachments: List<Attachment> }
@@ -8,20 +9,23 @@ pub type Content = csv(Text) | unusable(reason: Text)
 
 pub data Unreadable { reason: Text }
 
-pub fn open(message: [u8]) -> Letter {
-  (root, problems) = mime.parse(message, mime.Limits {})
+pub fn open(stored: Stored) -> Letter {
+  (root, problems) = mime.parse(stored.message.bytes, mime.Limits {})
 
   // A damaged message may have lost a minus sign or a digit, or may hide who it's from.
   if problems.first() is some(problem) { fail Unreadable { reason: "it's damaged: {problem}" } }
-
-  // A message with one part has no closing boundary, and a cut could turn its last +2.1 into +2.
-  if not root.is_multipart and not message.ends_with("\n") {
-    fail Unreadable { reason: "it's cut short" }
-  }
+  if is_cut_short(stored, root) { fail Unreadable { reason: "it's cut short" } }
 
   sender = sender_of(root.headers)
     else fail Unreadable { reason: "it isn't from exactly one address" }
   Letter { sender, attachments: root.attachments().map(part => read_attachment(part)) }
+}
+
+// A message with one part has no closing boundary, and a cut could turn its last +2.1 into +2. An
+// encoding adds line breaks of its own, so one at the message's end needn't be the end of a row.
+fn is_cut_short(stored: Stored, root: mime.Part) -> Bool {
+  if root.is_multipart or stored.has_blank_line_after { return false }
+  not stored.message.bytes.ends_with("\n") or not root.decoded_body_lossy().ends_with("\n")
 }
 
 pub fn subject_of(message: [u8]) -> Text? { mime.Headers.parse(message).get_text("subject") }

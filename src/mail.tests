@@ -1,10 +1,15 @@
+import extra/mbox
 import ./helpers { message_with }
 
-fn sender_named_by(from: Str) -> Text { open(message_with(from, [])).sender.text() }
+fn open_whole(bytes: [u8]) -> Letter {
+  open(Stored { message: mbox.Message { bytes }, has_blank_line_after: true })
+}
+
+fn sender_named_by(from: Str) -> Text { open_whole(message_with(from, [])).sender.text() }
 
 // Returns what's made of a message whose whole body is one file.
 fn content_with(headers: Str, body: [u8]) -> Content {
-  open(concat(["From: ann@example.org\n{headers}\n\n", body, "\n"])).attachments[0].content
+  open_whole(concat(["From: ann@example.org\n{headers}\n\n", body, "\n"])).attachments[0].content
 }
 
 test "the sender is the address, and never the name that's shown" {
@@ -29,7 +34,9 @@ test "a message needs exactly one sender" {
   expect sender_named_by(from) fails Unreadable { reason: "it isn't from exactly one address" }
 }
 
-expect open("Sender: ann@example.org\nReply-To: ann@example.org\n\nHello\n") fails Unreadable { .. }
+expect open_whole(
+  "Sender: ann@example.org\nReply-To: ann@example.org\n\nHello\n"
+) fails Unreadable { .. }
 
 test "no other field stands in for From" {
   field = each("Sender", "Reply-To", "Return-Path", "Resent-From", "X-Original-From")
@@ -38,7 +45,7 @@ test "no other field stands in for From" {
 
 test "every file is found, however many there are" {
   names = List.filled_by(40, number => "heat{number}.csv")
-  letter = open(message_with("ann@example.org", names.map(name => (name[..], name[..]))))
+  letter = open_whole(message_with("ann@example.org", names.map(name => (name[..], name[..]))))
   expect letter.attachments == names.map(name => Attachment { name, content: :csv(name) })
 }
 
@@ -73,7 +80,7 @@ test "a file is found in a nested part, and the message's own text isn't taken f
     --outer--
 
     """
-  expect open(message).attachments == [
+  expect open_whole(message).attachments == [
     Attachment { name: "a.csv", content: :csv("Zoë,+2.1") },
     Attachment { name: "notes.txt", content: :unusable("it isn't a CSV file") },
   ]
@@ -81,7 +88,7 @@ test "a file is found in a nested part, and the message's own text isn't taken f
 
 test "CSV files are decoded, and other files are named" {
   message = message_with("ann@example.org", [("day1.CSV", "Zoë\n"), ("finish.jpg", "…")])
-  expect open(message.replace("\n", each("\n", "\r\n"))).attachments == [
+  expect open_whole(message.replace("\n", each("\n", "\r\n"))).attachments == [
     Attachment { name: "day1.CSV", content: :csv("Zoë\n") },
     Attachment { name: "finish.jpg", content: :unusable("it isn't a CSV file") },
   ]
@@ -104,5 +111,5 @@ test "a forwarded message's files aren't taken as the forwarder's" {
 
 test "a message that was cut short is refused" {
   message = message_with("ann@example.org", [("day1.csv", "a,b\n1,2\n")])
-  expect open(message.trim_suffix("--cut--\n")) fails Unreadable { .. }
+  expect open_whole(message.trim_suffix("--cut--\n")) fails Unreadable { .. }
 }
