@@ -83,6 +83,22 @@ test "a false Content-Length doesn't hide the next message" {
   expect intake_of(mailbox).counted.size == 1
 }
 
+const runs_on = "in, message 1 (Results): another message begins inside it, so neither is read"
+
+test "a stranger's file isn't taken for a director's whose message was cut short before it" {
+  (start, _) = from_ann(good_row).cut_text(" they are")
+  from_eve = message_with("eve@evil.test", [("a.csv", "{heading}{good_row}")])
+  intake = intake_of(mailbox_of([start]).trim() + mailbox_of([from_eve]))
+  expect intake.counted == [] and intake.set_aside == [runs_on]
+}
+
+test "a message isn't lost in silence because of an odd From line" {
+  from_line = each("From root", "From MAILER-DAEMON", "\u{feff}From - Sat May  1 18:00:00 2027")
+  second = from_ann(good_row).replace("cut", "other")
+  intake = intake_of("{mailbox_of([from_ann(good_row)])}{from_line}\n{second}\n")
+  expect intake.set_aside == [runs_on]
+}
+
 const folder_data = """
   From: Mail System Internal Data <MAILER-DAEMON@example.org>
   Subject: DON'T DELETE THIS MESSAGE -- FOLDER INTERNAL DATA
