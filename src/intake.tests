@@ -99,6 +99,38 @@ test "a message isn't lost in silence because of an odd From line" {
   expect intake.set_aside == [runs_on]
 }
 
+// Returns a message in one part or several, whose one result has its sender's name for the athlete.
+fn naming_its_sender(sender: Str, is_multipart: Bool) -> Text {
+  results = heading + good_row.replace("Bo", sender)
+  if is_multipart { return message_with(sender, [("a.csv", results)]) }
+  "From: {sender}\nSubject: Results\nContent-Type: text/csv\n\n{results}"
+}
+
+test "whatever a message is added after, it's read as its own sender's or there's a report" {
+  first = naming_its_sender("ann@example.org", each(false, true))
+  sender = each("kim@example.org", "eve@evil.test")
+  second = mailbox_of([naming_its_sender(sender, each(false, true))])
+  line_ending = each("\n", "\r\n")
+  whole = mailbox_of([first]).replace("\n", line_ending)
+  for end in mailbox_of([""]).size..=whole.size {
+    intake = intake_of(concat([whole.bytes[..end], second.replace("\n", line_ending)]))
+    expect intake.counted.all(found => found.athlete.written == found.sender.text())
+    expect intake.counted.any(found => found.sender.text() == sender) or intake.set_aside != []
+  }
+}
+
+test "a message that only quotes or encloses another isn't taken for two" {
+  quoted = each(
+    ">From kim@example.org Sat May  1 18:00:00 2027\nFrom: kim@example.org",
+    "> From kim@example.org Sat May  1 18:00:00 2027\n> From: kim@example.org",
+    "From the stadium, at last.\n\nFrom: kim@example.org",
+    "Forwarded From Riverside\nFrom: kim@example.org",
+  )
+  message = "Subject: From 10:30 on 1 May 2027\n" + from_ann(good_row).replace("Here", "{quoted}\n")
+  intake = intake_of(mailbox_of([message]))
+  expect intake.counted.size == 1 and intake.set_aside == []
+}
+
 const folder_data = """
   From: Mail System Internal Data <MAILER-DAEMON@example.org>
   Subject: DON'T DELETE THIS MESSAGE -- FOLDER INTERNAL DATA
