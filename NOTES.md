@@ -34,6 +34,8 @@
 - The list is sorted by category, event and mark. Of two equal marks, the earlier comes first or is kept.
   On the same day, the lower id comes first (compared as text), and the one that was read first is kept.
 - A message is set aside whole if it's damaged, marked as deleted, or not from exactly one address.
+- If a message has an unquoted From line in its body, with a sender below it, two messages have run
+  together, and both are set aside under one report. Mend that line in the mailbox, and update again.
 - A message with one part is taken to be cut short if no blank line follows it in the mailbox and its
   file doesn't end with a line break. A cut just after a row isn't noticed, and the rows above it count.
 - The "folder internal data" message with which some mail programs begin a file isn't reported.

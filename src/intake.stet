@@ -38,15 +38,18 @@ pub fn Intake.add_mailbox<E>(
     is_first = replace(edit is_at_start, false)
 
     // `is_folder_data` only looks for a field that any sender can write.
-    if is_first and stored.message.is_folder_data() and subject == folder_data_subject { continue }
+    is_folder_data = is_first and stored.message.is_folder_data() and subject == folder_data_subject
+    if is_folder_data and not stored.runs_into_another { continue }
     number += 1
     @message_count += 1
 
     var place = "{name}, message {number}"
     if subject is some(text) { place.add(" ({text})") }
 
-    // Mail programs leave a deleted message in the file until it's compacted.
-    if stored.message.take_flags().standard.has(:deleted) {
+    if stored.runs_into_another {
+      @set_aside.push("{place}: another message begins inside it, so neither is read")
+    } else if stored.message.take_flags().standard.has(:deleted) {
+      // Mail programs leave a deleted message in the file until it's compacted.
       @set_aside.push("{place}: it's marked as deleted")
     } else {
       @add_message(season, place, stored)

@@ -147,6 +147,12 @@ test "a mail program's own data is only passed over at the start of the file" {
   expect intake_of(mailbox_of([folder_data, folder_data])).message_count == 1
 }
 
+test "a message that's passed over anyway can't hide the next one" {
+  first = each(folder_data, "X-Status: D\n{from_ann(good_row)}", "From: eve@evil.test\n\n>From Eve")
+  intake = intake_of(mailbox_of([first]).trim() + mailbox_of([from_ann(good_row)]))
+  expect intake.set_aside is [report] and report.ends_with("so neither is read")
+}
+
 test "a director's message isn't taken for folder data because of an X-IMAP field" {
   message = "X-IMAP: 1234 0000000001\n{from_ann(good_row)}"
   expect intake_of(mailbox_of([message, message])).counted.size == 2
