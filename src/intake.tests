@@ -44,6 +44,19 @@ test "stray quotes don't give one athlete another's mark, or hide the rows betwe
     == "in, message 1 (Results), a.csv, line 2: a quote runs on into the rows below, which are left out too"
 }
 
+const run_on_quote = "a quote runs on into the rows below, which are left out too"
+
+test "ditto marks don't give one athlete another's mark when a row leaves off its wind" {
+  results = """
+    meet,date,athlete_id,athlete,club,category,event,mark,wind
+    Open,2027-05-01,2,Cy,",W,800m,2:30.00
+    Open,2027-05-01,4,Em,",W,100m,11.00,0.0
+    """
+  intake = intake_of(mailbox_of([message_with("ann@example.org", [("a.csv", results)])]))
+  expect intake.counted == []
+  expect intake.set_aside == ["in, message 1 (Results), a.csv, line 2: {run_on_quote}"]
+}
+
 test "each message and file that gives no results is reported, and the rest are still read" {
   results = "{heading}{good_row}"
   intake = intake_of(mailbox_of([

@@ -27,6 +27,18 @@ test "ditto marks are noticed, even in a column that isn't read" {
     == ["line 2: a quote runs on into the rows below, which are left out too", "4: 5 6"]
 }
 
+test "ditto marks in different columns are reported for the rows that they hide" {
+  expect rows_of("a,b_c,note\n1,2,\"\n3,4,\n5,\",\n")
+    == ["line 2: a quote runs on into the rows below, which are left out too"]
+}
+
+test "a stray quote in the headings doesn't hide the first rows" {
+  expect rows_of("a,b_c,\"note\n1,2,\n3,4,\"\n5,6,\n") fails Problem {
+    line: 1,
+    message: "a quote in the headings runs on into the rows below",
+  }
+}
+
 expect rows_of("a,b_c,note\n1,2,\"two,\nlines\"\n3,4,\"a,b,c\"\n") == ["2: 1 2", "4: 3 4"]
 
 expect rows_of("") fails Problem { line: 1, message: "the file is empty" }
