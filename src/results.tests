@@ -50,3 +50,44 @@ test "the wind column may be left out, but no other" {
   expect read_file(renamed.join(","), sender()) fails problem
     and problem == sheets.Problem { line: 1, message: "there's no {column} column" }
 }
+
+const heading_with_notes = "meet,date,athlete_id,athlete,club,category,event,mark,wind,note"
+const row_with_notes = "Open,2027-05-01,7,Bo,Harriers,W,100m,11.50,0.0,PB"
+
+// Returns a line's first cells, with a ditto mark in place of one.
+fn with_ditto(line: Str, cell_count: Size, column: Size) -> Text {
+  var cells = line.split(',').map(cell => copy cell)
+  cells.truncate(cell_count)
+  cells[column] = "\""
+  cells.join(",")
+}
+
+test "wherever two ditto marks are, the rows that they join give a report and no result" {
+  // Any number of the upper row's cells may be left off, or else one from each row.
+  for (upper_size, lower_size) in List.filled_by(9, n => (n + 2, 10)) + [(9, 9), (10, 9)] {
+    for upper_column in 0..upper_size {
+      for lower_column in 0..lower_size {
+        upper = with_ditto(row_with_notes, upper_size, upper_column)
+        lower = with_ditto(row_with_notes, lower_size, lower_column)
+        text = "{heading_with_notes}\n{upper}\n{lower}\n{row_with_notes}\n"
+        expect read_file(text, sender()) is [:unreadable(problem), :readable(4, _)]
+          and problem.text().starts_with("line 2: a quote runs on into the rows below")
+      }
+    }
+  }
+}
+
+test "wherever a stray quote in the headings ends, it's reported" {
+  upper = with_ditto(heading_with_notes, 10, each(0..10))
+
+  // One that ends in the first column can't be told from a heading that ends with a line break.
+  lower = with_ditto(row_with_notes, 10, each(1..10))
+  expect read_file("{upper}\n{lower}\n{row_with_notes}\n", sender()) fails problem
+    and problem.message == "a quote in the headings runs on into the rows below"
+}
+
+test "a real line break in a note or a heading costs nothing" {
+  note = each("\"PB\nand a record\"", "\"Lane 4, heat 2\nPB, and a record\"")
+  text = "{heading_with_notes.replace("note", "\"note\n(if any)\"")}\n{row_with_notes}\n"
+  expect read_file(text.replace("PB", note), sender()) is [:readable(3, _)]
+}
