@@ -41,8 +41,9 @@
 - The "folder internal data" message with which some mail programs begin a file isn't reported.
 - Results in a message's text aren't read, and a forwarded message is reported but not opened.
 - A bad row costs only that row. Broken quoting or a missing column costs the whole attachment.
-- A row is bad if one of its cells has a line break and a whole row's separators, since two stray
-  quotes do that to the rows between them. Those are left out with it, under one report.
+- Two stray quotes make one cell of the rows between them. So a row is bad if a cell has a line break,
+  and either half a row's separators or a last line that would begin a whole row. The rows in that cell
+  are left out with it, under one report. A heading can't have both a line break and a separator.
 - Cells may be separated by commas, semicolons, tabs or bars.
 - An attachment that names no character set has to be UTF-8.
 - What's set aside isn't saved. After adding to the roster or the calendar, update from that mail again.

@@ -34,7 +34,7 @@ pub fn read_rows(text: Str, required: [Str]) -> List<Row> {
   var reader = csv.reader(text, separator)
   if not advance(edit reader) { fail Problem { line: 1, message: "the file is empty" } }
 
-  headings = Frozen.of(read_headings(reader.row, reader.line, required))
+  headings = Frozen.of(read_headings(reader.row, separator, reader.line, required))
   var rows = List<Row>()
   while advance(edit reader) {
     invariant not reader.is_exact() and (is_sound(reader) or not is_csv(text))
@@ -43,20 +43,43 @@ pub fn read_rows(text: Str, required: [Str]) -> List<Row> {
     // The rows so far are the file's first ones, after its headings.
     invariant every at, row in rows { has_cells(row.cells, records[at + 1]) }
 
-    hides_rows = reader.row.any(cell => holds_a_row(cell, separator, headings.size))
+    hides_rows = has_stray_quote(reader.row, separator, headings.size)
     rows.push(Row { line: reader.line, headings, cells: reader.row, hides_rows })
   }
 
   rows
 }
 
-// Two stray quotes in one column, such as ditto marks, make one cell of all that's between them.
-// What's left is valid CSV, with one athlete's id beside another's mark.
-fn holds_a_row(cell: [u8], separator: u8, column_count: Int) -> Bool {
-  cell.has('\n') and cell.count(byte => byte == separator) >= column_count - 1
+// Two stray quotes, such as ditto marks, make one cell of all that's between them. What's left is
+// valid CSV, with one athlete's id beside another's mark.
+fn has_stray_quote(cells: [Text], separator: u8, column_count: Int) -> Bool {
+  claim if result { cells.any(cell => cell.has('\n')) }
+
+  for column, cell in cells {
+    if not cell.has('\n') { continue }
+    if cells.size != column_count or holds_rows(cell, separator, column, column_count) {
+      return true
+    }
+  }
+
+  false
 }
 
-fn read_headings(cells: [Text], line: Size, required: [Str]) -> List<Text> {
+// Tells the rest of one row and the start of another from a note that has a line break.
+fn holds_rows(cell: [u8], separator: u8, column: Int, column_count: Int) -> Bool {
+  separators = cell.count(byte => byte == separator)
+  if separators >= column_count - 1 or separators * 2 >= column_count { return true }
+
+  // However short the upper row is, the lower one is whole if it has a cell for each column before.
+  last_line = cell.cut_last('\n').1 else cell
+  separators > 0 and last_line.count(byte => byte == separator) >= column
+}
+
+fn read_headings(cells: [Text], separator: u8, line: Size, required: [Str]) -> List<Text> {
+  if cells.any(cell => cell.has('\n') and cell.bytes.has(separator)) {
+    fail Problem { line, message: "a quote in the headings runs on into the rows below" }
+  }
+
   headings = cells.map(heading => unicode.trim(heading).lower_ascii().replace(" ", "_"))
   var seen = Set<Text>()
   for heading in headings {
@@ -136,13 +159,13 @@ pub fn Row.cell(self, column: Str) -> Str {
     any at, heading in @headings { heading == column and result == unicode.trim(@cells[at]) }
   }
 
+  if @hides_rows {
+    fail @problem("a quote runs on into the rows below, which are left out too")
+  }
+
   // After a stray or a missing comma, a cell would be taken for its neighbour.
   if @cells.size != @headings.size {
     fail @problem("the row has {@cells.size.with_noun("cell", "cells")}, not {@headings.size}")
-  }
-
-  if @hides_rows {
-    fail @problem("a quote runs on into the rows below, which are left out too")
   }
 
   index = @headings.find_where(heading => heading == column) else return ""
