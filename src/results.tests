@@ -51,6 +51,18 @@ test "the wind column may be left out, but no other" {
     and problem == sheets.Problem { line: 1, message: "there's no {column} column" }
 }
 
+test "a repeated column that isn't read costs nothing" {
+  text = "{heading.trim()},Points,points\nOpen,2027-05-01,7,Bo,W,LJ,6.20,+1.0,8,10\n"
+  expect read_file(text, sender()) is [:readable(2, _)]
+}
+
+test "neither of two wind columns is picked" {
+  rows = "Open,2027-05-01,7,Bo,W,LJ,6.20,+1.0,+2.1\nOpen,2027-05-01,7,Bo,W,HJ,1.70,,\n"
+  expect read_file("{heading.trim()},Wind\n{rows}", sender())
+      is [:unreadable(problem), :readable(3, _)]
+    and problem.message == "there are two wind columns"
+}
+
 const heading_with_notes = "meet,date,athlete_id,athlete,club,category,event,mark,wind,note"
 const row_with_notes = "Open,2027-05-01,7,Bo,Harriers,W,100m,11.50,0.0,PB"
 
