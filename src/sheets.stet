@@ -76,11 +76,18 @@ fn holds_rows(cell: [u8], separator: u8, column: Int, column_count: Int) -> Bool
 }
 
 fn read_headings(cells: [Text], separator: u8, line: Size, required: [Str]) -> List<Text> {
+  claim if succeeds { result == cells.map(cell => heading_of(cell)) }
+
+  // Apart from a stray quote, only the columns that are needed can get a file refused.
+  claim if not cells.any(cell => cell.has('\n')) {
+    succeeds == every column in required { cells.count(cell => heading_of(cell) == column) == 1 }
+  }
+
   if cells.any(cell => cell.has('\n') and cell.bytes.has(separator)) {
     fail Problem { line, message: "a quote in the headings runs on into the rows below" }
   }
 
-  headings = cells.map(heading => unicode.trim(heading).lower_ascii().replace(" ", "_"))
+  headings = cells.map(cell => heading_of(cell))
   var seen = Set<Text>()
   for heading in headings {
     if heading != "" and not seen.add(heading) {
@@ -94,6 +101,8 @@ fn read_headings(cells: [Text], separator: u8, line: Size, required: [Str]) -> L
 
   headings
 }
+
+fn heading_of(cell: Str) -> Text { unicode.trim(cell).lower_ascii().replace(" ", "_") }
 
 // Moves to the next row that isn't blank, and returns false if there's none.
 fn advance(edit reader: csv.Reader) -> Bool {
@@ -153,7 +162,10 @@ pub spec fn has_cells(cells: [Text], record: [List<u8>]) -> Bool {
 
 // Returns a cell without the spaces around it, or "" if the file has no such column.
 pub fn Row.cell(self, column: Str) -> Str {
-  claim succeeds == (@cells.size == @headings.size and not @hides_rows)
+  claim succeeds
+    == (@cells.size == @headings.size
+      and not @hides_rows
+      and @headings.count(heading => heading == column) <= 1)
   claim if succeeds and not @headings.has(column) { result == "" }
   claim if succeeds and @headings.has(column) {
     any at, heading in @headings { heading == column and result == unicode.trim(@cells[at]) }
