@@ -40,7 +40,8 @@
   file doesn't end with a line break. A cut just after a row isn't noticed, and the rows above it count.
 - The "folder internal data" message with which some mail programs begin a file isn't reported.
 - Results in a message's text aren't read, and a forwarded message is reported but not opened.
-- A bad row costs only that row. Broken quoting or a missing column costs the whole attachment.
+- A bad row costs only that row. Broken quoting, or a needed column that's missing or repeated, costs
+  the whole attachment. Two wind columns only cost the rows that need a reading.
 - Two stray quotes make one cell of the rows between them. So a row is bad if a cell has a line break,
   and either half a row's separators or a last line that would begin a whole row. The rows in that cell
   are left out with it, under one report. A heading can't have both a line break and a separator.

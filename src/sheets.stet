@@ -88,15 +88,12 @@ fn read_headings(cells: [Text], separator: u8, line: Size, required: [Str]) -> L
   }
 
   headings = cells.map(cell => heading_of(cell))
-  var seen = Set<Text>()
-  for heading in headings {
-    if heading != "" and not seen.add(heading) {
-      fail Problem { line, message: "there are two {heading} columns" }
-    }
-  }
-
   for column in required {
-    if not seen.has(column) { fail Problem { line, message: "there's no {column} column" } }
+    count = headings.count(heading => heading == column)
+    if count == 0 { fail Problem { line, message: "there's no {column} column" } }
+    if count > 1 {
+      fail Problem { line, message: "there are two {column} columns" }
+    }
   }
 
   headings
@@ -178,6 +175,10 @@ pub fn Row.cell(self, column: Str) -> Str {
   // After a stray or a missing comma, a cell would be taken for its neighbour.
   if @cells.size != @headings.size {
     fail @problem("the row has {@cells.size.with_noun("cell", "cells")}, not {@headings.size}")
+  }
+
+  if @headings.count(heading => heading == column) > 1 {
+    fail @problem("there are two {column} columns")
   }
 
   index = @headings.find_where(heading => heading == column) else return ""
