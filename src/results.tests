@@ -63,6 +63,12 @@ test "neither of two wind columns is picked" {
     and problem.message == "there are two wind columns"
 }
 
+test "a title below the headings doesn't cost a file with bars, and commas in its names" {
+  rows = "Long jump\n" + "Open|2027-05-01|7|Li, Bo|W|LJ|6.20|+1.0\n".repeat(2)
+  expect read_file(heading.replace(",", "|") + rows, sender())
+    is [:unreadable(_), :readable(3, _), :readable(4, _)]
+}
+
 const heading_with_notes = "meet,date,athlete_id,athlete,club,category,event,mark,wind,note"
 const row_with_notes = "Open,2027-05-01,7,Bo,Harriers,W,100m,11.50,0.0,PB"
 
