@@ -53,3 +53,17 @@ test "a cell that doesn't fit its type is named" {
     message: "day \"2027-02-30\" must be a date, such as 2026-01-02",
   }
 }
+
+test "the rows below the headings never change how they're split" {
+  separators = [",", ";", "\t", "|"]
+  separator = separators[each(0..4)]
+  note = ["Li", "Bo", "Harriers", "W"].join(separators[each(0..4)])
+  cell = if note.contains(separator) { "\"{note}\"" } else { note }
+  bad_row = each("Title", "1{separator}2{separator}3", note.replace(separator, " "))
+  for at in 0..=4 {
+    var lines = List.filled(4, "1{separator}{cell}")
+    lines.insert(at, bad_row)
+    rows = read_rows("a{separator}b_c\n{lines.join("\n")}\n", ["a"])
+    expect rows.size == 5 and rows.count(row => row.cells == ["1", note]) == 4
+  }
+}
