@@ -20,24 +20,24 @@ pub type Row {
 // Returns each row below the headings that isn't blank. It fails if the file isn't CSV or lacks a
 // required column. A misshapen row only fails when it's read, so a caller can go on to the next.
 pub fn read_rows(text: Str, required: [Str]) -> List<Row> {
-  spec records = records_of(text)
+  spec records = records_of(text, separator_of(text, required))
   claim if succeeds { records.size == result.size + 1 }
   claim if succeeds {
     every at, row in result { has_cells(row.cells, records[at + 1]) }
   }
 
   claim if fails {
-    not is_csv(text) or records.size == 0 or read_headings failed _
+    not is_csv(text, separator_of(text, required)) or records.size == 0 or read_headings failed _
   }
 
-  separator = csv.guess_separator(text)
+  separator = separator_of(text, required)
   var reader = csv.reader(text, separator)
   if not advance(edit reader) { fail Problem { line: 1, message: "the file is empty" } }
 
   headings = Frozen.of(read_headings(reader.row, separator, reader.line, required))
   var rows = List<Row>()
   while advance(edit reader) {
-    invariant not reader.is_exact() and (is_sound(reader) or not is_csv(text))
+    invariant not reader.is_exact() and (is_sound(reader) or not is_csv(text, separator))
     invariant rows.size + 1 <= records.size and unread(reader) == records[rows.size + 1..]
 
     // The rows so far are the file's first ones, after its headings.
@@ -48,6 +48,20 @@ pub fn read_rows(text: Str, required: [Str]) -> List<Row> {
   }
 
   rows
+}
+
+// The library guesses from the rows, where a title can mislead it, so the headings have the last
+// word.
+fn separator_of(text: Str, required: [Str]) -> csv.Separator {
+  guess = csv.guess_separator(text)
+  choices: [csv.Separator; 5] = [guess, ',', ';', '\t', '|']
+  choices.first_where(separator => has_headings(text, separator, required)) else guess
+}
+
+fn has_headings(text: Str, separator: csv.Separator, required: [Str]) -> Bool {
+  var reader = csv.reader(text, separator)
+  has_row = advance(edit reader) catch _ { false }
+  has_row and required.all(column => reader.row.any(cell => heading_of(cell) == column))
 }
 
 // Two stray quotes, such as ditto marks, make one cell of all that's between them. What's left is
@@ -122,13 +136,13 @@ fn advance(edit reader: csv.Reader) -> Bool {
 }
 
 // The claims use these terms, which rest on the csv library's definition of RFC 4180.
-pub spec fn is_csv(text: Str) -> Bool {
-  csv.is_table(csv.without_bom(text, true), csv.guess_separator(text), system.no_limit)
+pub spec fn is_csv(text: Str, separator: u8) -> Bool {
+  csv.is_table(csv.without_bom(text, true), separator, system.no_limit)
 }
 
 // The cells of each row that isn't blank, starting with the headings.
-pub spec fn records_of(text: Str) -> List<List<List<u8>>> {
-  filled_records(csv.without_bom(text, true), csv.guess_separator(text))
+pub spec fn records_of(text: Str, separator: u8) -> List<List<List<u8>>> {
+  filled_records(csv.without_bom(text, true), separator)
 }
 
 spec fn filled_records(text: [u8], separator: u8) -> List<List<List<u8>>> {
