@@ -22,6 +22,13 @@ test "the sender is the address, and never the name that's shown" {
   expect sender_named_by(from) == "eve@evil.test"
 }
 
+test "a director's name may have an angle bracket" {
+  from = "\"Ann <ann@example.org>\" <ann@example.org>"
+  expect sender_named_by(from) == "ann@example.org"
+}
+
+expect sender_named_by("<ann@example.org> eve@evil.test") fails Unreadable { .. }
+
 test "a message needs exactly one sender" {
   from = each(
     "",
