@@ -22,6 +22,26 @@ test "the sender is the address, and never the name that's shown" {
   expect sender_named_by(from) == "eve@evil.test"
 }
 
+table NamePart | written: Str {
+  word         | "Ann "
+  bracket      | "<"
+  address      | "<eve@evil.test>"
+  comma        | ", "
+  quote        | "\\\""
+  backslash    | "\\\\"
+  comment      | "(a (b))"
+}
+
+test "whatever is in a quoted name or a comment, there's one sender" (parts: List<NamePart>) {
+  name = parts.map(part => part.written).join("")
+  from =
+    each("\"{name}\" <ann@example.org>", "({name}) <ann@example.org>", "<ann@example.org> ({name})")
+  expect sender_named_by(from) == "ann@example.org"
+  for two in ["{from} <eve@evil.test>", "<eve@evil.test> {from}", "{from} eve@evil.test"] {
+    expect sender_named_by(two) fails Unreadable { .. }
+  }
+}
+
 test "a director's name may have an angle bracket" {
   from = "\"Ann <ann@example.org>\" <ann@example.org>"
   expect sender_named_by(from) == "ann@example.org"
