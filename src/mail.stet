@@ -33,10 +33,40 @@ pub fn subject_of(message: [u8]) -> Text? { mime.Headers.parse(message).get_text
 // Mail programs disagree about who sent a message that names two senders, so it has none here.
 fn sender_of(headers: mime.Headers) -> Address? {
   [field] = headers.get_all("from") else return none
-  if field.count(byte => byte == '<') > 1 { return none }
+  if has_second_address(field) { return none }
   mailboxes = mime.parse_mailboxes_strict(field) catch _ { return none }
   [mailbox] = mailboxes else return none
   Address.read(mailbox.address)
+}
+
+// The library takes two addresses with no comma between them for one.
+fn has_second_address(field: [u8]) -> Bool {
+  bare = without_quotes_and_comments(field)
+  bare.count(byte => byte == '<') > 1 or (bare.cut('>').1 is some(after) and after.has('@'))
+}
+
+// This removes nothing where the library may read them as text, as it does if one isn't closed or
+// is in square brackets.
+fn without_quotes_and_comments(field: [u8]) -> List<u8> {
+  var bare = List<u8>(), is_quoted = false, is_escaped = false, open_comments = 0
+  for byte in field {
+    if is_escaped {
+      is_escaped = false
+    } else if byte == '\\' and (is_quoted or open_comments > 0) {
+      is_escaped = true
+    } else if byte == '"' and open_comments == 0 {
+      is_quoted = not is_quoted
+    } else if not is_quoted {
+      match byte {
+        '[' if open_comments == 0 => return copy field
+        '(' => open_comments += 1
+        ')' if open_comments > 0 => open_comments -= 1
+        else => if open_comments == 0 { bare.push(byte) }
+      }
+    }
+  }
+
+  if is_quoted or open_comments > 0 { copy field } else { bare }
 }
 
 fn read_attachment(part: mime.Part) -> Attachment {

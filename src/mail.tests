@@ -56,6 +56,9 @@ test "a message needs exactly one sender" {
     "Ann <ann@example.org",
     "ann@example.org, eve@evil.test",
     "<eve@evil.test> <ann@example.org>",
+    "\"Eve <eve@evil.test> <ann@example.org>",
+    "[\"] <eve@evil.test> [\"] <ann@example.org>",
+    "(Eve <eve@evil.test> <ann@example.org>",
     "ann@example.org\nFrom: eve@evil.test",
   )
   expect sender_named_by(from) fails Unreadable { reason: "it isn't from exactly one address" }
