@@ -12,6 +12,12 @@ test "an event has several spellings" {
   expect Event.read(each("Discus", "discus throw", "DT")) == :field(:discus)
 }
 
+test "an event's name may have any kind of space" {
+  space = each("\u{a0}", "\u{202f}", "\t")
+  expect Event.read("long{space}jump") == :field(:long_jump)
+  expect Event.read("10{space}000{space}m") == :track(:flat, 10_000)
+}
+
 test "each field event is known by its name and its abbreviation" {
   expect ["HJ", "PV", "LJ", "TJ", "SP", "DT", "HT", "JT"].map(short => event(short).text()) == [
     "high jump", "pole vault", "long jump", "triple jump", "shot put", "discus", "hammer",

@@ -47,3 +47,6 @@ test "addresses match whatever their case, and look-alikes don't" {
   expect Address.read("\u{212a}im@example.org") != Address.read("kim@example.org")
   expect Address.read(each("", "kim", "@example.org", "kim@", "a@b@c", "Kim <k@b>")) is none
 }
+
+// It's pasted in from web pages, and looks just like a space.
+expect Name.read("Spring\u{a0}Open")?.key == "spring open"

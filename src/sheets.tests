@@ -67,3 +67,5 @@ test "the rows below the headings never change how they're split" {
     expect rows.size == 5 and rows.count(row => row.cells == ["1", note]) == 4
   }
 }
+
+expect rows_of("a,b\u{a0}c\n1,2\n") == ["2: 1 2"]
