@@ -1,4 +1,5 @@
 // The events of track and field: their names, which way is better, and which the wind helps.
+import unicode
 import ./marks { Mark }
 
 pub type Metres = Int where it > 0
@@ -54,7 +55,7 @@ pub Event is FromText {
   }
 }
 
-fn squeezed(name: Str) -> Text { name.lower_ascii().replace(" ", "").replace(",", "") }
+fn squeezed(name: Str) -> Text { unicode.words(name).join("").lower_ascii().replace(",", "") }
 
 // These are the events for which World Athletics requires a wind reading.
 pub fn Event.is_wind_affected(self) -> Bool {

@@ -12,7 +12,7 @@ pub Name is FromText {
   misfit = "can't be blank"
 
   fn read(written: Str) -> Name? {
-    key = unicode.name_key(written).words().list().join(" ")
+    key = unicode.words(unicode.name_key(written)).join(" ")
     if key.is_empty() { none } else { Name { written, key } }
   }
 }

@@ -113,7 +113,7 @@ fn read_headings(cells: [Text], separator: u8, line: Size, required: [Str]) -> L
   headings
 }
 
-fn heading_of(cell: Str) -> Text { unicode.trim(cell).lower_ascii().replace(" ", "_") }
+fn heading_of(cell: Str) -> Text { unicode.words(cell).join("_").lower_ascii() }
 
 // Moves to the next row that isn't blank, and returns false if there's none.
 fn advance(edit reader: csv.Reader) -> Bool {
