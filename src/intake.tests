@@ -244,3 +244,14 @@ test "damaged mail gives a result or a report, and never a panic or a hang" (
     intake.counted.size + intake.set_aside.size >= intake.message_count
   })
 }
+
+// The library copies the whole header for each uuencoded file that it finds in the text.
+test "a stranger's small message can't use up the memory" {
+  fields = "X-Padding: {"a".repeat(60)}\n".repeat(4000)
+  files = "begin 644 a.csv\n#86)C\n`\nend\n".repeat(4000)
+  mailbox = mailbox_of(["From: eve@evil.test\n{fields}\n{files}", from_ann(good_row)])
+  expect tasks.isolated(limits: tasks.Limits { memory: 1 << 26 }, () => {
+    intake = intake_of(mailbox)
+    intake.counted.size == 1 and intake.set_aside.size == 1
+  })
+}
