@@ -1,4 +1,5 @@
 // Sorts saved mail into the results that count, and everything else, which is set aside.
+import extra/mime
 import ./eligibility { counts }
 import ./mail
 import ./mailboxes { Stored }
@@ -75,6 +76,11 @@ fn Intake.add_message(edit self, season: Season, place: Str, stored: Stored) {
     } else {
       1
     }
+
+  // Anyone can send mail, and finding its files can take far more memory than its size.
+  claim before mime.Part.attachments(_) {
+    last mail.open returned opened and season.roster.has(opened.sender)
+  }
 
   letter = mail.open(stored) catch e { return @set_aside.push("{place}: {e.reason}") }
 
