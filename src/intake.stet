@@ -64,7 +64,7 @@ fn Intake.add_message(edit self, season: Season, place: Str, stored: Stored) {
     @counted.has(performance)
       == ((old @counted).has(performance)
         or (mail.open(stored) returns letter
-          and is_attached(letter.attachments, letter.sender, performance)
+          and is_attached(letter.attachments(), letter.sender, performance)
           and counts(season, performance)))
   }
 
@@ -72,7 +72,7 @@ fn Intake.add_message(edit self, season: Season, place: Str, stored: Stored) {
   claim (old @set_aside).is_prefix_of(@set_aside)
   claim @outcome_count() - (old self).outcome_count()
     == if mail.open(stored) returns letter and season.roster.has(letter.sender) {
-      max(letter.attachments.sum(attachment => outcomes_owed(attachment)), 1)
+      max(letter.attachments().sum(attachment => outcomes_owed(attachment)), 1)
     } else {
       1
     }
@@ -89,15 +89,16 @@ fn Intake.add_message(edit self, season: Season, place: Str, stored: Stored) {
     return @set_aside.push("{place}: {letter.sender} isn't on the roster")
   }
 
-  if letter.attachments.is_empty() { @set_aside.push("{place}: nothing is attached") }
+  attachments = letter.attachments()
+  if attachments.is_empty() { @set_aside.push("{place}: nothing is attached") }
   spec start = @outcome_count()
-  for at, attachment in letter.attachments {
-    invariant @outcome_count() == start + letter.attachments[..at].sum(done => outcomes_owed(done))
+  for at, attachment in attachments {
+    invariant @outcome_count() == start + attachments[..at].sum(done => outcomes_owed(done))
     invariant (old @set_aside).is_prefix_of(@set_aside)
     invariant every performance: Performance {
       @counted.has(performance)
         == ((old @counted).has(performance)
-          or (is_attached(letter.attachments[..at], letter.sender, performance)
+          or (is_attached(attachments[..at], letter.sender, performance)
             and counts(season, performance)))
     }
 

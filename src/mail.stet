@@ -3,7 +3,7 @@ import extra/mime
 import ./mailboxes { Stored }
 import ./names { Address }
 
-pub data Letter { sender: Address, attachments: List<Attachment> }
+pub type Letter { pub readonly sender: Address, root: mime.Part }
 pub data Attachment { name: Text, content: Content }
 pub type Content = csv(Text) | unusable(reason: Text)
 
@@ -18,7 +18,11 @@ pub fn open(stored: Stored) -> Letter {
 
   sender = sender_of(root.headers)
     else fail Unreadable { reason: "it isn't from exactly one address" }
-  Letter { sender, attachments: root.attachments().map(part => read_attachment(part)) }
+  Letter { sender, root }
+}
+
+pub fn Letter.attachments(self) -> List<Attachment> {
+  @root.attachments().map(part => read_attachment(part))
 }
 
 // A message with one part has no closing boundary, and a cut could turn its last +2.1 into +2. An

@@ -1,8 +1,12 @@
 import extra/mbox
 import ./helpers { message_with }
 
-fn open_whole(bytes: [u8]) -> Letter {
-  open(Stored { message: mbox.Message { bytes }, has_blank_line_after: true })
+data Opened { sender: Address, attachments: List<Attachment> }
+
+fn open_whole(bytes: [u8]) -> Opened {
+  stored = Stored { message: mbox.Message { bytes }, has_blank_line_after: true }
+  letter = open(stored)
+  Opened { sender: letter.sender, attachments: letter.attachments() }
 }
 
 fn sender_named_by(from: Str) -> Text { open_whole(message_with(from, [])).sender.text() }
