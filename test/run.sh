@@ -41,4 +41,10 @@ if [ -c /dev/full ]; then
   "$PROGRAM" list season > /dev/full 2> err || code=$?
   [ "$code" = 3 ]
   grep -q '^qualifiers: the list is incomplete: ' err
+
+  # Nor must lost reports, though the list is still printed.
+  code=0
+  "$PROGRAM" update season mail > out 2> /dev/full || code=$?
+  [ "$code" = 3 ]
+  diff expected out
 fi
