@@ -27,7 +27,7 @@ Build it with `stet build`, which writes tmp/main. Then try the season in exampl
 
 The list goes to standard output, and the reports to standard error. The exit code is 0 even if
 something was set aside. It's 2 for a wrong command or a file that can't be used, and 3 if the list
-couldn't be written.
+or the reports couldn't be written.
 
 ## The files
 

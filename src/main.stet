@@ -32,7 +32,8 @@ claim never uses io.update except [update]
 
 fn main() -> u8 {
   command = cli.read<Command>("qualifiers") catch e { return cli.report(e) }
-  listing = run(command) catch e {
+  var reports = List<Text>()
+  listing = run(command, edit reports) catch e {
     message = match e {
       BadFile(bad) => bad.message
       mbox.TooLargeError(_) => panic("a message's size has no limit")
@@ -42,15 +43,16 @@ fn main() -> u8 {
     return io.report(2, "qualifiers: {system.unquoted_line(message)}")
   }
 
+  is_told = reports.all(line => tell(line))
   io.with_stdout(add => add(listing)) catch e {
     return io.report(3, "qualifiers: the list is incomplete: {e}")
   }
 
-  0
+  if is_told { 0 } else { 3 }
 }
 
-// Returns the list to print.
-fn run(command: Command) -> Text {
+// Returns the list to print, and adds the lines for standard error to `reports`.
+fn run(command: Command, edit reports: List<Text>) -> Text {
   claim if command is not :update(_, _) { io.update never called }
 
   folder = match command {
@@ -59,12 +61,12 @@ fn run(command: Command) -> Text {
 
   rules = read_season(folder)
   saved = match command {
-    :update(_, mailboxes) => update(folder, rules, mailboxes)
+    :update(_, mailboxes) => update(folder, rules, mailboxes, edit reports)
     :list(_) | :bests(_) => read_ledger(folder)
   }
 
   performances = saved.performances()
-  for warning in warnings.find(rules, performances) { tell("warning: {warning}") }
+  for warning in warnings.find(rules, performances) { reports.push("warning: {warning}") }
   match command {
     :update(_, _) | :list(_) => report.qualifiers(rules, performances)
     :bests(_) => report.best_marks(rules, performances)
@@ -85,7 +87,7 @@ fn read_sheet<T: Owned>(path: Path, parse: fn(Str) -> T fails sheets.Problem) ->
 }
 
 // Saves nothing unless every mailbox can be read.
-fn update(folder: Path, rules: Season, mailboxes: [cli.File]) -> Ledger {
+fn update(folder: Path, rules: Season, mailboxes: [cli.File], edit reports: List<Text>) -> Ledger {
   claim before io.update(_, _, _, _) {
     Intake.add_mailbox never failed and Intake.add_mailbox.calls.size == mailboxes.size
   }
@@ -106,8 +108,8 @@ fn update(folder: Path, rules: Season, mailboxes: [cli.File]) -> Ledger {
     updated.encode()
   })
 
-  for line in found.set_aside { tell("set aside: {line}") }
-  tell(summary(found, new_count))
+  for line in found.set_aside { reports.push("set aside: {line}") }
+  reports.push(summary(found, new_count))
   updated
 }
 
@@ -130,5 +132,8 @@ fn decode_ledger(path: Path, saved: [u8]) -> Ledger {
   ledger.decode(saved) catch e { fail BadFile { message: "{path} is damaged: {e}" } }
 }
 
-// Prints one line on standard error, even if a sender has put a line break in it.
-fn tell(line: Str) { io.print_error(printf.replace_control_chars(line)) }
+// Prints one line on standard error, even if a sender has put a line break in it. Returns whether
+// it was written.
+fn tell(line: Str) -> Bool {
+  Stderr.write("{printf.replace_control_chars(line)}\n") is :done
+}
