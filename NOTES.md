@@ -2,10 +2,23 @@
 
 ## Open questions
 - **Is a From line enough?** The sender is whoever the From field names, and that can be forged.
-  No signature is checked, so the federation's mail server has to turn forged mail away.
+  No signature is checked, and mail that's labelled as spam counts too, so the federation's mail server
+  has to turn forged mail away.
 - **How is a wrong result withdrawn?** Adding results never makes a best mark worse, so a director's
-  correction to a worse mark changes nothing. For now, take the wrong mail out of the saved mail,
+  correction to a worse mark changes nothing. Nor does a correction of the wind to over +2.0: the new
+  row is set aside, and the old one still counts. For now, take the wrong mail out of the saved mail,
   delete results.json, and update from all of the season's mail.
+- **Should an impossible mark be set aside?** None is, so 2.15 for the 800m (meant as 2:15) or 61.00
+  for the long jump qualifies, and can't be bettered. A check would need a limit for each event.
+- **Should a DQ in another column stop a mark?** Only the mark column is read, so a time with DQ in a
+  status column beside it counts. Directors would have to agree on that column's name.
+- **Is 0101 the same id as 101?** Ids are text, so an athlete whose leading zero a spreadsheet dropped
+  is listed twice, with no warning. Athletes who share an id such as N/A count as one, with a warning.
+- **Should 7.8 be read as 7.80, and times with hours be read?** Both are set aside. Spreadsheets drop
+  that last zero, and a 20000m walk takes over an hour, which can only be written as 90:00.00.
+- **Should a mailbox need a blank line after every message?** It doesn't, since some mail programs
+  leave it out. So if an unencoded message with one part is cut inside its last cell, and something
+  then adds a line break, +2.1 can be read as +2.
 - **Do indoor marks count?** They have no wind reading, and the spec says that a missing reading
   doesn't count. So indoor sprints and horizontal jumps are set aside.
 - **May any director report any meet?** The spec doesn't tie a director to a meet, so they may.
@@ -25,7 +38,6 @@
 ## Other rules
 - A mark needs both decimal places and no leading zero. So 10.9 (perhaps a hand time), 7.8, 10.21w,
   0.00, DNF and times with hours are set aside. 62.34 and 1:02.34 are equal, and each is shown as sent.
-- A mark isn't checked for being plausible, and a disqualification has to be in the mark column.
 - A wind reading that's blank or NWI is missing. One that's finer than a tenth is set aside, not rounded,
   and so is one with an exponent.
 - Relays, combined events and road races such as the marathon are set aside.
@@ -44,7 +56,8 @@
   the whole attachment. Two wind columns only cost the rows that need a reading.
 - Two stray quotes make one cell of the rows between them. So a row is bad if a cell has a line break,
   and either half a row's separators or a last line that would begin a whole row. The rows in that cell
-  are left out with it, under one report. A heading can't have both a line break and a separator.
+  are left out with it, under one report. A real note like that costs its row too, and stray quotes in
+  two rows that both lack cells can be missed. A heading can't have both a line break and a separator.
 - Cells may be separated by commas, semicolons, tabs or bars.
 - An attachment that names no character set has to be UTF-8.
 - What's set aside isn't saved. After adding to the roster or the calendar, update from that mail again.

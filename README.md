@@ -62,14 +62,16 @@ cells of the printed table. They rely on the claims of Stet's libraries, and cov
 
 **Files and messages**
 - Every row of a CSV file that isn't blank is read, cell for cell. A file is only refused whole if
-  it isn't CSV, is empty, or fails the check of its headings.
+  it isn't CSV, is empty, lacks or repeats a needed column, or seems to have a stray quote in its
+  headings.
 - The roster, the calendar and the standards hold just what their rows state.
 - The results that are taken from a message are exactly those that its rows state and the rules
   allow, and each carries that message's sender. A row states a result when each cell that's needed
   can be read, unless it has the wrong number of cells or seems to have a stray quote. Only a row
   with a line break in a cell is suspected of that.
 - Each row of a director's file is counted, or gets a report with its line. A file or a message
-  that's refused whole, or is empty, gets one report.
+  that's refused whole, or is empty, gets one report. Lines that quotes join are one row here.
+- A message's files aren't opened unless its sender is on the roster.
 
 **The lists**
 - An athlete's best for a category and event is a counted mark of theirs, and none of their other
@@ -88,9 +90,10 @@ cells of the printed table. They rely on the claims of Stet's libraries, and cov
 - Only `update` writes a file, and only after it has read every mailbox that it was given.
 
 These are only tested:
-- Splitting a mailbox into messages, passing each on, and finding its sender and its files.
-- Guessing a file's separator, checking and matching its headings, spotting a stray quote, numbering
-  its lines, and the reason that a report gives.
+- Splitting a mailbox into messages, noticing one that's cut short or runs into the next, passing each
+  on, and finding its sender and its files.
+- Choosing a file's separator, matching its headings' spelling, spotting a stray quote, numbering its
+  lines, and the reason that a report gives.
 - Reading dates, event names and addresses, the matching of names, and which event is listed first.
 - Saving the results and reading them back, in their order, and handing them to the right list.
 - Lining up the table's columns, printing, the warnings and the exit codes.
