@@ -1,9 +1,7 @@
 # Notes
 
 ## Open questions
-- **Is a From line enough?** The sender is whoever the From field names, and that can be forged.
-  No signature is checked, and mail that's labelled as spam counts too, so the federation's mail server
-  has to turn forged mail away.
+The owner will ask separately for a way to withdraw a wrong or impossible mark.
 - **How is a wrong result withdrawn?** Adding results never makes a best mark worse, so a director's
   correction to a worse mark changes nothing. Nor does a correction of the wind to over +2.0: the new
   row is set aside, and the old one still counts. For now, take the wrong mail out of the saved mail,
@@ -13,18 +11,7 @@
 - **Should a DQ in another column stop a mark?** Only the mark column is read, so a time with DQ in a
   status column beside it counts. Directors would have to agree on that column's name.
 - **Is 0101 the same id as 101?** Ids are text, so an athlete whose leading zero a spreadsheet dropped
-  is listed twice, with no warning. Athletes who share an id such as N/A count as one, with a warning.
-- **Should 7.8 be read as 7.80, and times with hours be read?** Both are set aside. Spreadsheets drop
-  that last zero, and a 20000m walk takes over an hour, which can only be written as 90:00.00.
-- **Should a mailbox need a blank line after every message?** It doesn't, since some mail programs
-  leave it out. So if an unencoded message with one part is cut inside its last cell, and something
-  then adds a line break, +2.1 can be read as +2.
-- **Do indoor marks count?** They have no wind reading, and the spec says that a missing reading
-  doesn't count. So indoor sprints and horizontal jumps are set aside.
-- **May any director report any meet?** The spec doesn't tie a director to a meet, so they may.
-- **What if a director leaves the roster, or a meet the calendar?** "Never count" is taken at its
-  word: their saved marks stop counting until they're put back. So keep a retired director on the
-  roster until the season ends.
+  is listed twice, with no warning.
 
 ## Rules that must always hold
 1. A mark that's read and written back is the same mark, character for character.
@@ -36,6 +23,11 @@
 7. A run that fails or is interrupted loses no saved result.
 
 ## Other rules
+- The From line is enough to name the sender, whatever a spam label says. No signature is checked.
+- Any rostered director may report any sanctioned meet.
+- A director or a meet that's taken off stops counting, saved marks included, until it's put back.
+- Indoor marks need a wind reading like any others.
+- Athletes who share an id, such as N/A, count as one, with the warning about an id with two names.
 - A mark needs both decimal places and no leading zero. So 10.9 (perhaps a hand time), 7.8, 10.21w,
   0.00, DNF and times with hours are set aside. 62.34 and 1:02.34 are equal, and each is shown as sent.
 - A wind reading that's blank or NWI is missing. One that's finer than a tenth is set aside, not rounded,
@@ -48,6 +40,7 @@
 - A message is set aside whole if it's damaged, marked as deleted, or not from exactly one address.
 - If a message has an unquoted From line in its body, with a sender below it, two messages have run
   together, and both are set aside under one report. Mend that line in the mailbox, and update again.
+- A mailbox needs no blank line after a message. README.md says what can then go unnoticed.
 - A message with one part is taken to be cut short if no blank line follows it in the mailbox and its
   file doesn't end with a line break. A cut just after a row isn't noticed, and the rows above it count.
 - The "folder internal data" message with which some mail programs begin a file isn't reported.

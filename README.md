@@ -102,5 +102,12 @@ The tests compare whole runs with a simple model, kill an update at each of its 
 two at once, and put 200,000 results through the built program, which takes about a second and
 300 MB.
 
-A sender is known only by the From line, which can be forged. NOTES.md has that and the other open
-questions.
+## Limits
+
+- A sender is known only by the From line, which can be forged, so the federation's mail server has
+  to turn forged mail away.
+- A mailbox needs no blank line after a message, so a cut in the last cell can go unnoticed. If an
+  unencoded message with one part is cut there, and something then adds a line break, +2.1 can be
+  read as +2.
+
+NOTES.md has the open questions, and the finer rules.
