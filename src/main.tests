@@ -313,3 +313,83 @@ test "of two equal marks on one day, the first to be read is kept from run to ru
     }
   })
 }
+
+// Runs a test's commands on a machine that has the season of the owner's own examples.
+fn with_owners_season(scene: fn()) {
+  files: List<(Str, [u8])> = [
+    ("s/roster.csv", "address\nann@riverside.example\nkim@hilltop.example\n"),
+    ("s/calendar.csv", "meet,date\nRiverside Open,2027-05-01\nHilltop Games,2027-06-12\n"),
+    (
+      "s/standards.csv",
+      "category,event,standard\nM,800m,1:53.00\nM,long jump,7.40\nW,100m,11.80\n",
+    ),
+  ]
+  scenarios.run(main, autostart: false, files: files, scene)
+}
+
+fn update_from_ann(results: Str) -> CommandResult {
+  write_file("in", mailbox_of([message_with("ann@riverside.example", [("r.csv", results)])]))
+  run_command("update s in")
+}
+
+const only_cy_dunn = """
+  Category  Event     Mark  Wind  Athlete  ID   Meet            Date
+  M         800m   1:52.00        Cy Dunn  203  Riverside Open  2027-05-01
+
+  """
+
+test "a disqualified athlete doesn't qualify, and keeps the mark from another row" with scenarios {
+  results = """
+    meet,date,athlete_id,athlete,category,event,mark,wind,status
+    Riverside Open,2027-05-01,201,Al Reyes,M,800m,1:50.00,,DQ
+    Riverside Open,2027-05-01,201,Al Reyes,M,800m,1:54.00,,Q
+    Riverside Open,2027-05-01,203,Cy Dunn,M,800m,1:52.00,,
+    """
+  with_owners_season(() => {
+    expect update_from_ann(results) == CommandResult {
+      stdout: only_cy_dunn,
+      stderr: """
+        set aside: in, message 1 (Results), r.csv, line 2: status "DQ" stops the mark from counting
+        read 1 message: 2 results counted (2 new), 1 set aside
+
+        """,
+    }
+
+    expect run_command("bests s").stdout == """
+      Category  Event     Mark  Wind  Athlete   ID   Meet            Date        Qualified
+      M         800m   1:52.00        Cy Dunn   203  Riverside Open  2027-05-01  yes
+      M         800m   1:54.00        Al Reyes  201  Riverside Open  2027-05-01  no, needs 1:53.00
+
+      """
+  })
+}
+
+test "either of two place columns can stop a mark, and a club's name can't" with scenarios {
+  results = """
+    Place,meet,date,athlete_id,athlete,category,event,mark,wind,Place,club
+    1,Riverside Open,2027-05-01,101,Bo Li,W,100m,11.72,+1.0,PB,DQ Harriers
+     dsq ,Riverside Open,2027-05-01,102,Di Moss,W,100m,11.60,+1.0,,City
+    2,Riverside Open,2027-05-01,103,Fay Orr,W,100m,11.75,+1.0,DQ TR17.3,City
+    DNF,Riverside Open,2027-05-01,201,Al Reyes,M,800m,1:10.00,,,City
+    DNS,Riverside Open,2027-05-01,203,Cy Dunn,M,800m,1:51.00,,,City
+    DQ,Riverside Open,2027-05-01,101,Bo Li,W,100m,11.72,+1.0,,DQ Harriers
+    """
+  with_owners_season(() => {
+    expect update_from_ann(results) == CommandResult {
+      stdout: """
+        Category  Event   Mark  Wind  Athlete  ID   Meet            Date
+        W         100m   11.72  +1.0  Bo Li    101  Riverside Open  2027-05-01
+
+        """,
+      stderr: """
+        set aside: in, message 1 (Results), r.csv, line 3: place "dsq" stops the mark from counting
+        set aside: in, message 1 (Results), r.csv, line 4: place "DQ TR17.3" stops the mark from counting
+        set aside: in, message 1 (Results), r.csv, line 5: place "DNF" stops the mark from counting
+        set aside: in, message 1 (Results), r.csv, line 6: place "DNS" stops the mark from counting
+        set aside: in, message 1 (Results), r.csv, line 7: place "DQ" stops the mark from counting
+        read 1 message: 1 result counted (1 new), 5 set aside
+
+        """,
+    }
+  })
+}
