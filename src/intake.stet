@@ -128,6 +128,13 @@ fn Intake.add_file(edit self, season: Season, place: Str, sender: Address, text:
     }
   }
 
+  // A disqualified athlete's row is reported, even if the same result counts from another.
+  claim if sheets.read_rows(text, required_columns) returns rows {
+    every row in rows {
+      if results.is_ruled_out(row) { has_report(@set_aside, place, row.line) }
+    }
+  }
+
   lines = results.read_file(text, sender) catch problem {
     return @set_aside.push("{place}, {problem}, so the whole file is left out")
   }

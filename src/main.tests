@@ -203,6 +203,13 @@ table Reading | cell: Str | is_legal: Bool {
   missing     | ""        | false
 }
 
+table Status | cell: Str    | stops_mark: Bool {
+  blank      | ""           | false
+  through    | "Q"          | false
+  third      | "3"          | false
+  lane       | " dq TR17.3" | true
+}
+
 // The marks go from best to worst, and the third is the standard. The events are in the list's
 // order.
 table Discipline | title: Str  | needs_wind: Bool | marks: Str {
@@ -221,6 +228,7 @@ data Sent {
   discipline: Discipline,
   rank: Rank,
   reading: Reading,
+  status: Status,
 }
 
 type Batch = List<Sent> where it.size <= 12
@@ -228,12 +236,16 @@ type Batch = List<Sent> where it.size <= 12
 fn Discipline.mark(self, rank: Rank) -> Text { @marks.words().list()[rank] }
 
 fn Sent.counts(self) -> Bool {
-  @sender.is_rostered and @meet.is_sanctioned and (@reading.is_legal or not @discipline.needs_wind)
+  @sender.is_rostered
+    and @meet.is_sanctioned
+    and (@reading.is_legal or not @discipline.needs_wind)
+    and not @status.stops_mark
 }
 
 fn Sent.mail(self) -> Text {
-  result = "{@discipline.title},{@discipline.mark(@rank)},{@reading.cell}"
-  mail_from(@sender.address, "{@meet.cells},{@athlete.name},{@athlete.name},W,{result}\n")
+  result = "{@discipline.title},{@discipline.mark(@rank)},{@reading.cell},{@status.cell}"
+  row = "{@meet.cells},{@athlete.name},{@athlete.name},W,{result}"
+  mailbox_of([message_with(@sender.address, [("a.csv", "{heading.trim()},status\n{row}\n")])])
 }
 
 fn model_qualifiers(all_sent: [Sent]) -> List<Text> {
@@ -391,5 +403,15 @@ test "either of two place columns can stop a mark, and a club's name can't" with
 
         """,
     }
+  })
+}
+
+test "a disqualification doesn't take back a saved mark" with scenarios {
+  results = "{heading.trim()},status\nRiverside Open,2027-05-01,203,Cy Dunn,M,800m,1:52.00,,"
+  with_owners_season(() => {
+    expect update_from_ann(results).stdout == only_cy_dunn
+    later = update_from_ann("{results}DQ")
+    expect later.stdout == only_cy_dunn
+    expect later.stderr.ends_with("0 results counted (0 new), 1 set aside\n")
   })
 }

@@ -1,5 +1,6 @@
 // One athlete's result at a meet, and the files in which directors send them.
 import time
+import unicode
 import ./events { Event }
 import ./marks { Mark }
 import ./names { Address, Name }
@@ -95,6 +96,7 @@ fn read_wind(row: sheets.Row) -> Wind? {
 // Whether this row, from this sender, gives this performance. Each part is from its own column.
 pub spec fn states(row: sheets.Row, sender: Address, performance: Performance) -> Bool {
   performance.sender == sender
+    and not is_ruled_out(row)
     and (row.cell("meet") returns meet and Name.read(meet) == performance.meet)
     and (row.cell("date") returns date and time.Date.read(date) == performance.date)
     and (row.cell("athlete_id") returns id and Name.read(id) == performance.athlete_id)
@@ -107,6 +109,23 @@ pub spec fn states(row: sheets.Row, sender: Address, performance: Performance) -
     } else {
       performance.wind is none
     }
+}
+
+// Whether any status or place cell begins with DQ, DSQ, DNF or DNS.
+pub spec fn is_ruled_out(row: sheets.Row) -> Bool {
+  any at, cell in row.cells {
+    at < row.headings.size
+      and (row.headings[at] == "status" or row.headings[at] == "place")
+      and rules_out(unicode.trim(cell))
+  }
+}
+
+spec fn rules_out(cell: [u8]) -> Bool {
+  lower = cell.lower_ascii()
+  lower.starts_with("dq")
+    or lower.starts_with("dsq")
+    or lower.starts_with("dnf")
+    or lower.starts_with("dns")
 }
 
 // A row is readable exactly when it states a performance, and either way it keeps its line number.

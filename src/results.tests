@@ -69,6 +69,43 @@ test "a title below the headings doesn't cost a file with bars, and commas in it
     is [:unreadable(_), :readable(3, _), :readable(4, _)]
 }
 
+// Reads a good row with three more columns, which are blank but for one cell.
+fn line_with(more_headings: [Str], column: Size, cell: Str) -> Line {
+  cells = List.filled_by(3, at => if at == column { cell } else { "" })
+  text = "{more_headings[0]},{heading.trim()},{more_headings[1..].join(",")}\n"
+    + "{cells[0]},Open,2027-05-01,7,Bo,W,LJ,6.20,+1.0,{cells[1..].join(",")}\n"
+  read_file(text, sender())[0]
+}
+
+test "each code stops a mark from any status or place column, and from no other" {
+  headings = [each("Status", " PLACE ", "club"), each("status", "place"), each("place", "placed")]
+  column = each(0..3)
+  name = headings[column].trim().lower_ascii()
+  for code in ["DQ", "DSQ", "DNF", "DNS", "dq", "Dsq", "dnF", "dns", "DQ TR17.3", "DNF(fell)"] {
+    for space in ["", " ", "\u{a0}"] {
+      line = line_with(headings, column, "{space}{code}{space}")
+      if name == "club" or name == "placed" {
+        expect line is :readable(2, _)
+      } else {
+        expect line is :unreadable(problem)
+          and problem.text() == "line 2: {name} \"{code}\" stops the mark from counting"
+      }
+    }
+  }
+}
+
+test "anything else in a status or place column changes nothing" {
+  headings = ["status", "place", "status"]
+  cell = each("Q", "q", "PB", "3", " ", "D", "DN", "DS", "D Q", "not DQ", "Dé", "NM")
+  expect line_with(headings, each(0..3), cell) == line_with(["a", "b", "c"], 0, "")
+}
+
+test "the report quotes the status, even if the row has no mark" {
+  text = "{heading.trim()},status\nOpen,2027-05-01,7,Bo,W,LJ,,,DNS\n"
+  expect read_file(text, sender()) is [:unreadable(problem)]
+    and problem.message == "status \"DNS\" stops the mark from counting"
+}
+
 const heading_with_notes = "meet,date,athlete_id,athlete,club,category,event,mark,wind,note"
 const row_with_notes = "Open,2027-05-01,7,Bo,Harriers,W,100m,11.50,0.0,PB"
 
