@@ -3,13 +3,11 @@
 ## Open questions
 The owner will ask separately for a way to withdraw a wrong or impossible mark.
 - **How is a wrong result withdrawn?** Adding results never makes a best mark worse, so a director's
-  correction to a worse mark changes nothing. Nor does a correction of the wind to over +2.0: the new
-  row is set aside, and the old one still counts. For now, take the wrong mail out of the saved mail,
-  delete results.json, and update from all of the season's mail.
+  correction to a worse mark changes nothing. Nor does a later DQ, or a correction of the wind to over
+  +2.0: the new row is set aside, and the old one still counts. For now, take the wrong mail out of the
+  saved mail, delete results.json, and update from all of the season's mail.
 - **Should an impossible mark be set aside?** None is, so 2.15 for the 800m (meant as 2:15) or 61.00
   for the long jump qualifies, and can't be bettered. A check would need a limit for each event.
-- **Should a DQ in another column stop a mark?** Only the mark column is read, so a time with DQ in a
-  status column beside it counts. Directors would have to agree on that column's name.
 - **Is 0101 the same id as 101?** Ids are text, so an athlete whose leading zero a spreadsheet dropped
   is listed twice, with no warning.
 
@@ -21,6 +19,7 @@ The owner will ask separately for a way to withdraw a wrong or impossible mark.
 5. An athlete is listed exactly when a counted mark of theirs meets the standard, and with their best.
 6. Nothing is dropped in silence: each message, file or row that doesn't count is reported, with why.
 7. A run that fails or is interrupted loses no saved result.
+8. A row whose status or place says DQ, DSQ, DNF or DNS never gives a counted mark, and is reported.
 
 ## Other rules
 - The From line is enough to name the sender, whatever a spam label says. No signature is checked.

@@ -45,6 +45,9 @@ sent as text/csv. Each begins with its headings, in any order, and other columns
 - A category is any label, such as W or U20 M. An athlete's id is their federation number.
 - An event is a race of any length (100m, 110mH, 3000m steeplechase, 5000m walk, mile), or one of the
   eight field events, by name or as HJ, PV, LJ, TJ, SP, DT, HT or JT.
+- A director's file may also have any number of `status` or `place` columns. A row is set aside if one
+  of them begins with DQ, DSQ, DNF or DNS, in any case. That doesn't take back a mark that counts from
+  another row, or that's already saved.
 - The wind affects races of up to 200m, the long jump and the triple jump.
 
 ## What's proved, and what's tested
@@ -69,6 +72,8 @@ cells of the printed table. They rely on the claims of Stet's libraries, and cov
   allow, and each carries that message's sender. A row states a result when each cell that's needed
   can be read, unless it has the wrong number of cells or seems to have a stray quote. Only a row
   with a line break in a cell is suspected of that.
+- A row with a status or a place that begins with DQ, DSQ, DNF or DNS states no result, and gets a
+  report with its line. Nothing else in those columns stops a mark.
 - Each row of a director's file is counted, or gets a report with its line. A file or a message
   that's refused whole, or is empty, gets one report. Lines that quotes join are one row here.
 - A message's files aren't opened unless its sender is on the roster.

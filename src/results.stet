@@ -61,6 +61,7 @@ fn read_row(row: sheets.Row, sender: Address) -> Performance {
 
   claim if fails problem { problem.line == row.line }
 
+  check_status(row)
   event = row.value<Event>("event")
   Performance {
     sender,
@@ -73,6 +74,28 @@ fn read_row(row: sheets.Row, sender: Address) -> Performance {
     mark: season.mark_in(row, "mark", event),
     wind: if event.is_wind_affected() { read_wind(row) } else { none },
   }
+}
+
+// Fails if the athlete was disqualified, didn't finish or didn't start. Either column may be
+// repeated.
+fn check_status(row: sheets.Row) {
+  claim succeeds == (row.check_shape() returns _ and not is_ruled_out(row))
+  claim if fails problem { problem.line == row.line }
+
+  row.check_shape()
+  for at, heading in row.headings {
+    if heading != "status" and heading != "place" { continue }
+    cell = unicode.trim(row.cells[at])
+    if stops_mark(cell) {
+      fail row.problem("{heading} \"{cell}\" stops the mark from counting")
+    }
+  }
+}
+
+fn stops_mark(status: [u8]) -> Bool {
+  claim result == rules_out(status)
+
+  ["DQ", "DSQ", "DNF", "DNS"].any(code => status.first_items(code.size).equals_no_case_ascii(code))
 }
 
 fn read_wind(row: sheets.Row) -> Wind? {

@@ -182,6 +182,17 @@ pub fn Row.cell(self, column: Str) -> Str {
     any at, heading in @headings { heading == column and result == unicode.trim(@cells[at]) }
   }
 
+  @check_shape()
+  if @headings.count(heading => heading == column) > 1 {
+    fail @problem("there are two {column} columns")
+  }
+
+  index = @headings.find_where(heading => heading == column) else return ""
+  unicode.trim(@cells[index])
+}
+
+// Fails unless each cell can be trusted to belong under its heading.
+pub fn Row.check_shape(self) {
   if @hides_rows {
     fail @problem("a quote runs on into the rows below, which are left out too")
   }
@@ -190,13 +201,6 @@ pub fn Row.cell(self, column: Str) -> Str {
   if @cells.size != @headings.size {
     fail @problem("the row has {@cells.size.with_noun("cell", "cells")}, not {@headings.size}")
   }
-
-  if @headings.count(heading => heading == column) > 1 {
-    fail @problem("there are two {column} columns")
-  }
-
-  index = @headings.find_where(heading => heading == column) else return ""
-  unicode.trim(@cells[index])
 }
 
 pub fn Row.value<T: FromText>(self, column: Str) -> T {
