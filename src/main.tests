@@ -415,3 +415,55 @@ test "a disqualification doesn't take back a saved mark" with scenarios {
     expect later.stderr.ends_with("0 results counted (0 new), 1 set aside\n")
   })
 }
+
+test "stray quotes in two short rows qualify nobody" with scenarios {
+  results = """
+    athlete_id,athlete,mark,category,event,meet,date
+    201,"Al Reyes,1:59.00
+    Bo Li",1:50.00,M,800m,Riverside Open,2027-05-01
+    """
+  with_owners_season(() => {
+    expect update_from_ann(results) == CommandResult {
+      stdout: "Nobody has qualified yet.\n",
+      stderr: """
+        set aside: in, message 1 (Results), r.csv, line 2: a quote runs on into the rows below, which are left out too, down to line 3
+        read 1 message: 0 results counted (0 new), 1 set aside
+
+        """,
+    }
+  })
+}
+
+test "a note with line breaks costs its row, and no other" with scenarios {
+  results = """
+    meet,date,athlete_id,athlete,category,event,mark,wind,note
+    Riverside Open,2027-05-01,201,Al Reyes,M,800m,1:50.00,,"PB
+    club record
+    ratified"
+    Riverside Open,2027-05-01,203,Cy Dunn,M,800m,1:52.00,,"PB, club record"
+    """
+  with_owners_season(() => {
+    expect update_from_ann(results) == CommandResult {
+      stdout: only_cy_dunn,
+      stderr: """
+        set aside: in, message 1 (Results), r.csv, line 2: a quote runs on into the rows below, which are left out too, down to line 4
+        read 1 message: 1 result counted (1 new), 1 set aside
+
+        """,
+    }
+  })
+}
+
+test "a line break in a cell of the season's own files stops the run" with scenarios {
+  (path, start) = each(
+    ("s/roster.csv", "address,note\nann@riverside.example"),
+    ("s/calendar.csv", "meet,date,note\nRiverside Open,2027-05-01"),
+    ("s/standards.csv", "category,event,standard,note\nM,800m,1:53.00"),
+  )
+  with_owners_season(() => {
+    write_file(path, "{start},\"Riverside\nweekends only\"\n")
+    expect run_command("list s") == failure(
+      "{path}, line 2: a quote runs on into the rows below, which are left out too, down to line 3"
+    )
+  })
+}
