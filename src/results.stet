@@ -134,6 +134,13 @@ pub spec fn states(row: sheets.Row, sender: Address, performance: Performance) -
     }
 }
 
+// So stray quotes can't put one athlete's id beside another's mark.
+pub proof fn a_result_comes_from_one_line(row: sheets.Row, performance: Performance) {
+  require states(row, performance.sender, performance)
+
+  claim sheets.is_one_line(row)
+}
+
 // Whether any status or place cell begins with DQ, DSQ, DNF or DNS.
 pub spec fn is_ruled_out(row: sheets.Row) -> Bool {
   any at, cell in row.cells {

@@ -118,16 +118,16 @@ fn with_ditto(line: Str, cell_count: Size, column: Size) -> Text {
 }
 
 test "wherever two ditto marks are, the rows that they join give a report and no result" {
-  // Any number of the upper row's cells may be left off, or else one from each row.
-  for (upper_size, lower_size) in List.filled_by(9, n => (n + 2, 10)) + [(9, 9), (10, 9)] {
-    for upper_column in 0..upper_size {
-      for lower_column in 0..lower_size {
-        upper = with_ditto(row_with_notes, upper_size, upper_column)
-        lower = with_ditto(row_with_notes, lower_size, lower_column)
-        text = "{heading_with_notes}\n{upper}\n{lower}\n{row_with_notes}\n"
-        expect read_file(text, sender()) is [:unreadable(problem), :readable(4, _)]
-          and problem.text().starts_with("line 2: a quote runs on into the rows below")
-      }
+  // Any number of either row's cells may be left off.
+  upper_size = each(2..=10)
+  lower_size = each(1..=10)
+  for upper_column in 0..upper_size {
+    for lower_column in 0..lower_size {
+      upper = with_ditto(row_with_notes, upper_size, upper_column)
+      lower = with_ditto(row_with_notes, lower_size, lower_column)
+      text = "{heading_with_notes}\n{upper}\n{lower}\n{row_with_notes}\n"
+      expect read_file(text, sender()) is [:unreadable(problem), :readable(4, _)]
+        and problem.text().starts_with("line 2: a quote runs on into the rows below")
     }
   }
 }

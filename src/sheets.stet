@@ -171,11 +171,15 @@ pub spec fn has_cells(cells: [Text], record: [List<u8>]) -> Bool {
   cells.size == record.size and every at, cell in cells { cell.bytes == record[at] }
 }
 
+pub spec fn is_one_line(row: Row) -> Bool {
+  every cell in row.cells { not cell.has('\n') and not cell.has('\r') }
+}
+
 // Returns a cell without the spaces around it, or "" if the file has no such column.
 pub fn Row.cell(self, column: Str) -> Str {
   claim succeeds
     == (@cells.size == @headings.size
-      and not @hides_rows
+      and is_one_line(self)
       and @headings.count(heading => heading == column) <= 1)
   claim if succeeds and not @headings.has(column) { result == "" }
   claim if succeeds and @headings.has(column) {

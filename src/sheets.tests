@@ -69,3 +69,43 @@ test "the rows below the headings never change how they're split" {
 }
 
 expect rows_of("a,b\u{a0}c\n1,2\n") == ["2: 1 2"]
+
+type Cell = Text where it.size <= 4
+type Sheet = List<(Cell, Cell)> where it.size <= 4
+
+test "each row is read from one line, or its report gives its first line and its last" (
+  sheet: Sheet,
+  ends_with_cr_lf: Bool,
+) {
+  var text = "a,b_c,note\n", expected = List<Text>()
+  for (second, note) in sheet {
+    first_line = text.count("\n") + 1
+
+    // Half of the characters become line breaks. A quote is one of them, so none needs doubling.
+    cells = [second, note].map(cell => {
+      cell.char_list().map(c => if Int(c) % 2 == 0 { "\n" } else { "{c}" }).join("")
+    })
+
+    row = cells.map(cell => "\"{cell}\"").join(",")
+    text.add("1,{row}\n")
+    expected.push(
+      if row.has('\n') or row.has('\r') {
+        "line {first_line}: {runs_on_to(text.count("\n"))}"
+      } else {
+        "{first_line}: 1 {unicode.trim(cells[0])}"
+      }
+    )
+  }
+
+  expect rows_of(if ends_with_cr_lf { text.replace("\n", "\r\n") } else { text }) == expected
+}
+
+fn runs_on_to(last_line: Int) -> Text {
+  "a quote runs on into the rows below, which are left out too, down to line {last_line}"
+}
+
+// A lone CR is a line break too, though it isn't counted in a line's number.
+expect rows_of("a,b_c\n1,\"2\r3\"\n4,5\n") == ["line 2: {runs_on_to(2)}", "3: 4 5"]
+
+// A blank row is passed over, even if it has a line break.
+expect rows_of("a,b_c\n\"\n\",\n1,2\n") == ["4: 1 2"]
