@@ -20,6 +20,7 @@ The owner will ask separately for a way to withdraw a wrong or impossible mark.
 6. Nothing is dropped in silence: each message, file or row that doesn't count is reported, with why.
 7. A run that fails or is interrupted loses no saved result.
 8. A row whose status or place says DQ, DSQ, DNF or DNS never gives a counted mark, and is reported.
+9. Every counted mark comes from one line of a director's file, and no row is lost without a report.
 
 ## Other rules
 - The From line is enough to name the sender, whatever a spam label says. No signature is checked.
@@ -46,10 +47,10 @@ The owner will ask separately for a way to withdraw a wrong or impossible mark.
 - Results in a message's text aren't read, and a forwarded message is reported but not opened.
 - A bad row costs only that row. Broken quoting, or a needed column that's missing or repeated, costs
   the whole attachment. Two wind columns only cost the rows that need a reading.
-- Two stray quotes make one cell of the rows between them. So a row is bad if a cell has a line break,
-  and either half a row's separators or a last line that would begin a whole row. The rows in that cell
-  are left out with it, under one report. A real note like that costs its row too, and stray quotes in
-  two rows that both lack cells can be missed. A heading can't have both a line break and a separator.
+- Below the headings, a row with a line break in any cell is bad, even if it's a real note in a column
+  that isn't read. Its report gives its first line and its last. A blank row is still passed over.
+  A lone CR is a line break too, but doesn't add to the line numbers.
+- A heading can have a line break, but not together with a separator.
 - Cells may be separated by commas, semicolons, tabs or bars.
 - An attachment that names no character set has to be UTF-8.
 - What's set aside isn't saved. After adding to the roster or the calendar, update from that mail again.

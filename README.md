@@ -41,6 +41,8 @@ sent as text/csv. Each begins with its headings, in any order, and other columns
 | standards.csv | `category`, `event`, `standard` |
 | a director's results | `meet`, `date`, `athlete_id`, `athlete`, `category`, `event`, `mark`, and `wind` if it's needed |
 
+- Each row below the headings has to be on one line. A line break in any cell costs a director's row,
+  and in the season's own files it stops the run.
 - A date is written 2027-05-01, a mark 7.81 or 1:52.34, and a wind reading +1.2 or -0.4.
 - A category is any label, such as W or U20 M. An athlete's id is their federation number.
 - An event is a race of any length (100m, 110mH, 3000m steeplechase, 5000m walk, mile), or one of the
@@ -70,8 +72,9 @@ cells of the printed table. They rely on the claims of Stet's libraries, and cov
 - The roster, the calendar and the standards hold just what their rows state.
 - The results that are taken from a message are exactly those that its rows state and the rules
   allow, and each carries that message's sender. A row states a result when each cell that's needed
-  can be read, unless it has the wrong number of cells or seems to have a stray quote. Only a row
-  with a line break in a cell is suspected of that.
+  can be read, unless it has the wrong number of cells or a line break in any cell.
+- So each result that's taken comes from a row on one line, and stray quotes can't join two rows into
+  a result.
 - A row with a status or a place that begins with DQ, DSQ, DNF or DNS states no result, and gets a
   report with its line. Nothing else in those columns stops a mark.
 - Each row of a director's file is counted, or gets a report with its line. A file or a message
@@ -97,8 +100,8 @@ cells of the printed table. They rely on the claims of Stet's libraries, and cov
 These are only tested:
 - Splitting a mailbox into messages, noticing one that's cut short or runs into the next, passing each
   on, and finding its sender and its files.
-- Choosing a file's separator, matching its headings' spelling, spotting a stray quote, numbering its
-  lines, and the reason that a report gives.
+- Choosing a file's separator, matching its headings' spelling, spotting a stray quote in them,
+  numbering its lines, and the reason that a report gives.
 - Reading dates, event names and addresses, the matching of names, and which event is listed first.
 - Saving the results and reading them back, in their order, and handing them to the right list.
 - Lining up the table's columns, printing, the warnings and the exit codes.

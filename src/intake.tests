@@ -32,6 +32,8 @@ test "each row is counted or reported" {
     """
 }
 
+const run_on_quote = "a quote runs on into the rows below, which are left out too, down to line"
+
 test "stray quotes don't give one athlete another's mark, or hide the rows between them" {
   rows = """
     Open,2027-05-01,2,"Cy,W,100m,12.00,0.0
@@ -40,11 +42,8 @@ test "stray quotes don't give one athlete another's mark, or hide the rows betwe
     """
   intake = intake_of(mailbox_of([from_ann("{rows}\n{good_row}")]))
   expect intake.counted.map(performance => performance.athlete.written) == ["Bo"]
-  expect intake.set_aside.join("\n")
-    == "in, message 1 (Results), a.csv, line 2: a quote runs on into the rows below, which are left out too"
+  expect intake.set_aside.join("\n") == "in, message 1 (Results), a.csv, line 2: {run_on_quote} 4"
 }
-
-const run_on_quote = "a quote runs on into the rows below, which are left out too"
 
 test "ditto marks don't give one athlete another's mark when a row leaves off its wind" {
   results = """
@@ -54,7 +53,7 @@ test "ditto marks don't give one athlete another's mark when a row leaves off it
     """
   intake = intake_of(mailbox_of([message_with("ann@example.org", [("a.csv", results)])]))
   expect intake.counted == []
-  expect intake.set_aside == ["in, message 1 (Results), a.csv, line 2: {run_on_quote}"]
+  expect intake.set_aside == ["in, message 1 (Results), a.csv, line 2: {run_on_quote} 3"]
 }
 
 test "each message and file that gives no results is reported, and the rest are still read" {

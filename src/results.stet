@@ -119,6 +119,7 @@ fn read_wind(row: sheets.Row) -> Wind? {
 // Whether this row, from this sender, gives this performance. Each part is from its own column.
 pub spec fn states(row: sheets.Row, sender: Address, performance: Performance) -> Bool {
   performance.sender == sender
+    and sheets.is_one_line(row)
     and not is_ruled_out(row)
     and (row.cell("meet") returns meet and Name.read(meet) == performance.meet)
     and (row.cell("date") returns date and time.Date.read(date) == performance.date)
@@ -132,13 +133,6 @@ pub spec fn states(row: sheets.Row, sender: Address, performance: Performance) -
     } else {
       performance.wind is none
     }
-}
-
-// So stray quotes can't put one athlete's id beside another's mark.
-pub proof fn a_result_comes_from_one_line(row: sheets.Row, performance: Performance) {
-  require states(row, performance.sender, performance)
-
-  claim sheets.is_one_line(row)
 }
 
 // Whether any status or place cell begins with DQ, DSQ, DNF or DNS.

@@ -141,8 +141,11 @@ test "wherever a stray quote in the headings ends, it's reported" {
     and problem.message == "a quote in the headings runs on into the rows below"
 }
 
-test "a real line break in a note or a heading costs nothing" {
+test "a real line break costs nothing in a heading, and its row in a note" {
   note = each("\"PB\nand a record\"", "\"Lane 4, heat 2\nPB, and a record\"")
   text = "{heading_with_notes.replace("note", "\"note\n(if any)\"")}\n{row_with_notes}\n"
-  expect read_file(text.replace("PB", note), sender()) is [:readable(3, _)]
+  expect read_file(text, sender()) is [:readable(3, _)]
+  expect read_file(text.replace("PB", note), sender()) is [:unreadable(problem)]
+    and problem.line == 3
+    and problem.message.ends_with("to line 4")
 }

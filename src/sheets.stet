@@ -13,9 +13,9 @@ pub type Row {
   pub readonly line: Size,
   pub readonly headings: Frozen<List<Text>>,
   pub readonly cells: List<Text>,
-  pub readonly hides_rows: Bool,
+  has_line_break: Bool,
 }
-  claim if @hides_rows { @cells.any(cell => cell.has('\n')) }
+  claim @has_line_break == @cells.any(cell => cell.has('\n') or cell.has('\r'))
 
 // Returns each row below the headings that isn't blank. It fails if the file isn't CSV or lacks a
 // required column. A misshapen row only fails when it's read, so a caller can go on to the next.
@@ -43,8 +43,8 @@ pub fn read_rows(text: Str, required: [Str]) -> List<Row> {
     // The rows so far are the file's first ones, after its headings.
     invariant every at, row in rows { has_cells(row.cells, records[at + 1]) }
 
-    hides_rows = has_stray_quote(reader.row, separator, headings.size)
-    rows.push(Row { line: reader.line, headings, cells: reader.row, hides_rows })
+    has_line_break = reader.row.any(cell => cell.has('\n') or cell.has('\r'))
+    rows.push(Row { line: reader.line, headings, cells: reader.row, has_line_break })
   }
 
   rows
@@ -62,31 +62,6 @@ fn has_headings(text: Str, separator: csv.Separator, required: [Str]) -> Bool {
   var reader = csv.reader(text, separator)
   has_row = advance(edit reader) catch _ { false }
   has_row and required.all(column => reader.row.any(cell => heading_of(cell) == column))
-}
-
-// Two stray quotes, such as ditto marks, make one cell of all that's between them. What's left is
-// valid CSV, with one athlete's id beside another's mark.
-fn has_stray_quote(cells: [Text], separator: u8, column_count: Int) -> Bool {
-  claim if result { cells.any(cell => cell.has('\n')) }
-
-  for column, cell in cells {
-    if not cell.has('\n') { continue }
-    if cells.size != column_count or holds_rows(cell, separator, column, column_count) {
-      return true
-    }
-  }
-
-  false
-}
-
-// Tells the rest of one row and the start of another from a note that has a line break.
-fn holds_rows(cell: [u8], separator: u8, column: Int, column_count: Int) -> Bool {
-  separators = cell.count(byte => byte == separator)
-  if separators >= column_count - 1 or separators * 2 >= column_count { return true }
-
-  // However short the upper row is, the lower one is whole if it has a cell for each column before.
-  last_line = cell.cut_last('\n').1 else cell
-  separators > 0 and last_line.count(byte => byte == separator) >= column
 }
 
 fn read_headings(cells: [Text], separator: u8, line: Size, required: [Str]) -> List<Text> {
@@ -197,8 +172,13 @@ pub fn Row.cell(self, column: Str) -> Str {
 
 // Fails unless each cell can be trusted to belong under its heading.
 pub fn Row.check_shape(self) {
-  if @hides_rows {
-    fail @problem("a quote runs on into the rows below, which are left out too")
+  // Two stray quotes, such as ditto marks, make one cell of all that's between them. What's left is
+  // valid CSV, with one athlete's id beside another's mark, and can't be told from a real note.
+  if @has_line_break {
+    last_line = @line + @cells.join("").count("\n")
+    fail @problem(
+      "a quote runs on into the rows below, which are left out too, down to line {last_line}"
+    )
   }
 
   // After a stray or a missing comma, a cell would be taken for its neighbour.

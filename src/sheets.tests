@@ -7,6 +7,10 @@ fn rows_of(text: Str) -> List<Text> {
   })
 }
 
+fn runs_on_to(last_line: Int) -> Text {
+  "a quote runs on into the rows below, which are left out too, down to line {last_line}"
+}
+
 test "columns are found by heading, however the spreadsheet saved them" {
   text = each("a,b_c\n1,2\n", "\u{feff} B C ,A,other\r\n2, 1 ,3\r\n", "a;b_c\n1;2", "a\tb_c\n1\t2")
   expect rows_of(text) == ["2: 1 2"]
@@ -23,13 +27,11 @@ test "a row of the wrong length doesn't stop the rest" {
 
 test "ditto marks are noticed, even in a column that isn't read" {
   text = "a,b_c,note\n1,2,\"\n3,4,\"\n5,6,\n".replace(",", each(",", ";"))
-  expect rows_of(text)
-    == ["line 2: a quote runs on into the rows below, which are left out too", "4: 5 6"]
+  expect rows_of(text) == ["line 2: {runs_on_to(3)}", "4: 5 6"]
 }
 
 test "ditto marks in different columns are reported for the rows that they hide" {
-  expect rows_of("a,b_c,note\n1,2,\"\n3,4,\n5,\",\n")
-    == ["line 2: a quote runs on into the rows below, which are left out too"]
+  expect rows_of("a,b_c,note\n1,2,\"\n3,4,\n5,\",\n") == ["line 2: {runs_on_to(4)}"]
 }
 
 test "a stray quote in the headings doesn't hide the first rows" {
@@ -39,7 +41,8 @@ test "a stray quote in the headings doesn't hide the first rows" {
   }
 }
 
-expect rows_of("a,b_c,note\n1,2,\"two,\nlines\"\n3,4,\"a,b,c\"\n") == ["2: 1 2", "4: 3 4"]
+expect rows_of("a,b_c,note\n1,2,\"two,\nlines\"\n3,4,\"a,b,c\"\n")
+  == ["line 2: {runs_on_to(3)}", "4: 3 4"]
 
 expect rows_of("") fails Problem { line: 1, message: "the file is empty" }
 expect rows_of("x,y\n") fails Problem { line: 1, message: "there's no a column" }
@@ -98,10 +101,6 @@ test "each row is read from one line, or its report gives its first line and its
   }
 
   expect rows_of(if ends_with_cr_lf { text.replace("\n", "\r\n") } else { text }) == expected
-}
-
-fn runs_on_to(last_line: Int) -> Text {
-  "a quote runs on into the rows below, which are left out too, down to line {last_line}"
 }
 
 // A lone CR is a line break too, though it isn't counted in a line's number.
