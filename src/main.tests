@@ -467,3 +467,55 @@ test "a line break in a cell of the season's own files stops the run" with scena
     )
   })
 }
+
+test "an athlete whose leading zero was dropped is listed once, with the id of the best mark"
+    with scenarios {
+  from_ann = """
+    Riverside Open,2027-05-01,0101,Al Reyes,M,800m,1:52.00,
+    Riverside Open,2027-05-01,0205,Ed Novak,M,800m,1:52.50,
+    Riverside Open,2027-05-01,203,Cy Dunn,M,800m,1:52.50,
+    Riverside Open,2027-05-01,A01,Gus Hale,M,800m,1:52.80,
+    Riverside Open,2027-05-01,A1,Ian Bell,M,800m,1:52.90,
+    """
+  from_kim = """
+    Hilltop Games,2027-06-12,101,Al Reyes,M,800m,1:51.00,
+    Hilltop Games,2027-06-12,205,Ed Novak,M,800m,1:52.70,
+    """
+  with_owners_season(() => {
+    write_file(
+      "in",
+      mail_from("ann@riverside.example", from_ann) + mail_from("kim@hilltop.example", from_kim),
+    )
+    expect run_command("update s in") == CommandResult {
+      stdout: """
+        Category  Event     Mark  Wind  Athlete   ID    Meet            Date
+        M         800m   1:51.00        Al Reyes  101   Hilltop Games   2027-06-12
+        M         800m   1:52.50        Cy Dunn   203   Riverside Open  2027-05-01
+        M         800m   1:52.50        Ed Novak  0205  Riverside Open  2027-05-01
+        M         800m   1:52.80        Gus Hale  A01   Riverside Open  2027-05-01
+        M         800m   1:52.90        Ian Bell  A1    Riverside Open  2027-05-01
+
+        """,
+      stderr: "read 2 messages: 7 results counted (7 new), 0 set aside\n",
+    }
+  })
+}
+
+test "leading zeros are ignored in saved results too, and in the warning about two names"
+    with scenarios {
+  results = [
+    `"meet":"Riverside Open","date":"2027-05-01","athlete_id":"0101","athlete":"Al Reyes","mark":"1:51.00"`,
+    `"meet":"Hilltop Games","date":"2027-06-12","athlete_id":"101","athlete":"Alan Reyes","mark":"1:52.00"`,
+  ].map(own => `{"sender":"ann@riverside.example","category":"M","event":"800m",` + own + `}`)
+  with_owners_season(() => {
+    write_file("s/results.json", `{"results":[` + results.join(",") + `]}`)
+    expect run_command("list s") == CommandResult {
+      stdout: """
+        Category  Event     Mark  Wind  Athlete   ID    Meet            Date
+        M         800m   1:51.00        Al Reyes  0101  Riverside Open  2027-05-01
+
+        """,
+      stderr: "warning: Al Reyes and Alan Reyes share the id 101, so they count as one athlete\n",
+    }
+  })
+}
