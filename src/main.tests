@@ -218,13 +218,21 @@ table Discipline | title: Str  | needs_wind: Bool | marks: Str {
   jump           | "long jump" | true             | "10.00 6.11 6.10 6.09"
 }
 
-type Athlete = bo | cy
+// The ids are in the order of their text, which isn't that of their values.
+table Athlete | id: Str | is_number: Bool {
+  bo          | "10"    | true
+  cy          | "9"     | true
+  di          | "A01"   | false
+}
+
+type Zeros = Int where 0 <= it <= 2
 type Rank = Int where 0 <= it <= 3
 
 data Sent {
   sender: Sender,
   meet: Meet,
   athlete: Athlete,
+  zeros: Zeros,
   discipline: Discipline,
   rank: Rank,
   reading: Reading,
@@ -242,9 +250,13 @@ fn Sent.counts(self) -> Bool {
     and not @status.stops_mark
 }
 
+fn Sent.id(self) -> Text {
+  "0".repeat(if @athlete.is_number { @zeros } else { 0 }) + @athlete.id
+}
+
 fn Sent.mail(self) -> Text {
   result = "{@discipline.title},{@discipline.mark(@rank)},{@reading.cell},{@status.cell}"
-  row = "{@meet.cells},{@athlete.name},{@athlete.name},W,{result}"
+  row = "{@meet.cells},{@id()},{@athlete.name},W,{result}"
   mailbox_of([message_with(@sender.address, [("a.csv", "{heading.trim()},status\n{row}\n")])])
 }
 
@@ -291,7 +303,7 @@ fn model_bests(all_sent: [Sent]) -> List<Text> {
     Sent { discipline, athlete, .. } = best
     wind = if discipline.needs_wind { " {best.reading.cell}" } else { "" }
     status: Text = if best.rank <= 2 { "yes" } else { "no, needs {discipline.mark(2)}" }
-    who_and_where = "{athlete.name} {athlete.name} {best.meet.cells.replace(",", " ")}"
+    who_and_where = "{athlete.name} {best.id()} {best.meet.cells.replace(",", " ")}"
     "W {discipline.title} {discipline.mark(best.rank)}{wind} {who_and_where} {status}"
   })
 }

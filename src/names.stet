@@ -17,6 +17,10 @@ pub Name is FromText {
   }
 }
 
+pub spec fn is_number(written: [u8]) -> Bool {
+  written.size > 0 and every byte in written { '0' <= byte <= '9' }
+}
+
 // A mail address in lower case. Only ASCII is folded, since Unicode's rules would let a look-alike,
 // such as the Kelvin sign for K, pass for a director's address.
 pub type Address { lower_case: Text }

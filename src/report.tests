@@ -48,6 +48,13 @@ test "events are in the order of a program, and each one's marks stay together" 
   expect ranked(in_order.reversed()) == in_order
 }
 
+test "ids break a tie as text, without their leading zeros" {
+  in_order = ["#7", "000", "0A", "10", "0100", "02", "203", "0205", "9", "A01", "A1"].map(
+    id => performance_of("Open,2027-05-01,{id},Bo,W,HJ,1.70,")
+  )
+  expect ranked(in_order.reversed()) == in_order
+}
+
 expect qualifiers(sample_season(), []) == "Nobody has qualified yet.\n"
 
 test "the list of best marks says who has qualified" {

@@ -2,6 +2,7 @@
 import ./eligibility { counts }
 import ./events { Event }
 import ./marks { Mark }
+import ./names { is_number }
 import ./results { Performance }
 import ./season { Contest, Season }
 
@@ -38,6 +39,21 @@ pub spec fn has_no_entry_twice(list: [Performance]) -> Bool {
   }
 }
 
+// This goes by what the ids are worth as they were sent, and not by their keys.
+pub spec fn has_no_number_twice(list: [Performance]) -> Bool {
+  every i in 0..list.size {
+    every j in 0..i {
+      list[i].category.key != list[j].category.key
+        or list[i].event != list[j].event
+        or not same_number(list[i].athlete_id.written, list[j].athlete_id.written)
+    }
+  }
+}
+
+spec fn same_number(a: [u8], b: [u8]) -> Bool {
+  is_number(a) and is_number(b) and value_of_digits(a, 10) == value_of_digits(b, 10)
+}
+
 // Whether a result has a better mark than another, or an equal one from an earlier day.
 pub spec fn outranks(a: Performance, b: Performance) -> Bool {
   if a.mark.hundredths == b.mark.hundredths {
@@ -64,7 +80,7 @@ pub fn best_marks(season: Season, performances: [Performance]) -> List<Performan
     if counts(season, performance) { is_matched(performance, result) }
   }
 
-  claim has_no_entry_twice(result)
+  claim has_no_entry_twice(result) and has_no_number_twice(result)
   claim every best in result { wins_its_entry(season, performances, best) }
 
   var bests = Map<Entry, Performance>()
@@ -119,7 +135,7 @@ pub fn qualifiers(season: Season, performances: [Performance]) -> List<Performan
     if is_qualifying(season, performance) { is_matched(performance, result) }
   }
 
-  claim has_no_entry_twice(result)
+  claim has_no_entry_twice(result) and has_no_number_twice(result)
   claim every listed in result { wins_its_entry(season, performances, listed) }
 
   best_marks(season, performances).filter(best => meets_standard(season, best))

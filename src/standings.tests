@@ -27,6 +27,40 @@ test "athletes are told apart by id, and not by name" {
     == ["A1 high jump 1.75", "A2 high jump 1.60"]
 }
 
+test "ids of only digits match whatever their leading zeros, and no others do" {
+  long = "9".repeat(30)
+  athletes: List<List<Text>> = [
+    ["0", "000"],
+    ["1", "01", " 0001"],
+    ["10", "010"],
+    ["100"],
+    ["101", "0101"],
+    [long, "00{long}"],
+    ["{long}9"],
+    ["A01", "a01"],
+    ["A1"],
+    ["0A1"],
+    ["1A"],
+    ["01A"],
+    ["+1"],
+    ["-0"],
+    ["1.0"],
+    ["01.0"],
+    ["0 1"],
+    ["\u{661}"],
+    ["0\u{661}"],
+    ["N/A", "n/a"],
+  ]
+  ids = athletes.flat_map(spellings => spellings)
+  for first in ids {
+    for second in ids {
+      is_one = athletes.any(spellings => spellings.has(first) and spellings.has(second))
+      performances = at_open(["{first},Bo,W,HJ,1.70,", "{second},Bo,W,HJ,1.75,"])
+      expect best_marks(sample_season(), performances) == performances[if is_one { 1 } else { 0 }..]
+    }
+  }
+}
+
 test "of two equal marks the earlier is kept, whichever arrives first" {
   early = performance_of("Open,2027-05-01,1,Bo,W,HJ,1.70,")
   late = performance_of("Cup,2027-06-12,1,Bo,W,HJ,1.70,")
