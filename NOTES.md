@@ -8,8 +8,6 @@ The owner will ask separately for a way to withdraw a wrong or impossible mark.
   saved mail, delete results.json, and update from all of the season's mail.
 - **Should an impossible mark be set aside?** None is, so 2.15 for the 800m (meant as 2:15) or 61.00
   for the long jump qualifies, and can't be bettered. A check would need a limit for each event.
-- **Is 0101 the same id as 101?** Ids are text, so an athlete whose leading zero a spreadsheet dropped
-  is listed twice, with no warning.
 
 ## Rules that must always hold
 1. A mark that's read and written back is the same mark, character for character.
@@ -21,6 +19,8 @@ The owner will ask separately for a way to withdraw a wrong or impossible mark.
 7. A run that fails or is interrupted loses no saved result.
 8. A row whose status or place says DQ, DSQ, DNF or DNS never gives a counted mark, and is reported.
 9. Every counted mark comes from one line of a director's file, and no row is lost without a report.
+10. An athlete is listed at most once for a category and event, however many leading zeros their number
+    was sent with.
 
 ## Other rules
 - The From line is enough to name the sender, whatever a spam label says. No signature is checked.
@@ -34,9 +34,12 @@ The owner will ask separately for a way to withdraw a wrong or impossible mark.
   and so is one with an exponent.
 - Relays, combined events and road races such as the marathon are set aside.
 - Addresses, meets, categories and ids match whatever their case. The last three also ignore extra spaces.
+- Ids made only of the digits 0 to 9 match whatever their leading zeros, in saved results and in the
+  warnings too. So 0 and 000 are one id, but A01 isn't A1. A row shows the id that came with its mark.
 - A best is kept for each id, category and event, and a mark only meets its own category's standard.
 - The list is sorted by category, event and mark. Of two equal marks, the earlier comes first or is kept.
-  On the same day, the lower id comes first (compared as text), and the one that was read first is kept.
+  On the same day, the lower id comes first (compared as text, without a number's leading zeros), and
+  the one that was read first is kept.
 - A message is set aside whole if it's damaged, marked as deleted, or not from exactly one address.
 - If a message has an unquoted From line in its body, with a sender below it, two messages have run
   together, and both are set aside under one report. Mend that line in the mailbox, and update again.

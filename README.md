@@ -44,7 +44,8 @@ sent as text/csv. Each begins with its headings, in any order, and other columns
 - Each row below the headings has to be on one line. A line break in any cell costs a director's row,
   and in the season's own files it stops the run.
 - A date is written 2027-05-01, a mark 7.81 or 1:52.34, and a wind reading +1.2 or -0.4.
-- A category is any label, such as W or U20 M. An athlete's id is their federation number.
+- A category is any label, such as W or U20 M. An athlete's id is their federation number, with or
+  without leading zeros.
 - An event is a race of any length (100m, 110mH, 3000m steeplechase, 5000m walk, mile), or one of the
   eight field events, by name or as HJ, PV, LJ, TJ, SP, DT, HT or JT.
 - A director's file may also have any number of `status` or `place` columns. A row is set aside if one
@@ -88,6 +89,8 @@ cells of the printed table. They rely on the claims of Stet's libraries, and cov
 - Adding results loses none of the earlier ones, and never makes a best mark worse.
 - The qualifiers are exactly the athletes with a counted mark that equals or betters the standard,
   each once for a category and event, with their best.
+- Two ids made only of digits are one athlete exactly when they're the same number. So no number is
+  listed twice for a category and event, whatever its leading zeros.
 - The table has one row for each qualifier, or in `bests` for each best mark, and no others. Each
   cell is under its own heading. The rows are sorted by category, each event's are together, and
   better marks come first.
@@ -102,7 +105,8 @@ These are only tested:
   on, and finding its sender and its files.
 - Choosing a file's separator, matching its headings' spelling, spotting a stray quote in them,
   numbering its lines, and the reason that a report gives.
-- Reading dates, event names and addresses, the matching of names, and which event is listed first.
+- Reading dates, event names and addresses, the matching of names and of ids that aren't numbers, and
+  which event is listed first.
 - Saving the results and reading them back, in their order, and handing them to the right list.
 - Lining up the table's columns, printing, the warnings and the exit codes.
 

@@ -2,7 +2,7 @@ import time
 import ./events { Event }
 import ./helpers { performance_of }
 import ./marks { Mark }
-import ./names { Name }
+import ./names { AthleteId, Name }
 import ./winds { Wind }
 
 fn sprint() -> Performance { performance_of("Open,2027-05-01,A1,Zoë Li,W,100,11.50,-0.4") }
@@ -44,6 +44,18 @@ test "a ledger reads back as it was saved" {
 
 test "a damaged file isn't taken for an empty ledger" {
   expect decode(each("", `{}`, `{"results":[`, `{"results":[{}]}`)) fails json.Error { .. }
+}
+
+test "an id reads back as it was sent, with its leading zeros" {
+  written = each("0101", "000", "A01")
+  var ledger = Ledger.new()
+  _ = ledger.add([performance_of("Open,2027-05-01,{written},Bo,W,HJ,1.70,")])
+  expect decode(ledger.encode()).performances() is [saved] and saved.athlete_id.written == written
+}
+
+// Ids used to be saved as names.
+test "any name can be read as an id" (text: Text) {
+  expect AthleteId.read(text)?.written == Name.read(text)?.written
 }
 
 // One result that didn't read back would lock the statistician out of all the others.

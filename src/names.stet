@@ -17,6 +17,45 @@ pub Name is FromText {
   }
 }
 
+// It's compared like a name, except that a number's leading zeros, which spreadsheets drop, don't
+// count.
+pub type AthleteId { pub readonly written: Text, pub readonly key: Text }
+  claim if is_number(@written) { @key == decimal(value_of_digits(@written, 10)) }
+
+pub AthleteId is Shown {
+  fn text(self) -> Text { @written }
+}
+
+pub AthleteId is FromText {
+  misfit = "can't be blank"
+
+  fn read(written: Str) -> AthleteId? {
+    name = try Name.read(written)
+    digits = unicode.trim(written)
+    is_digits = not digits.is_empty() and digits.bytes.all(byte => byte.is_digit())
+    AthleteId { written, key: if is_digits { without_leading_zeros(digits) } else { name.key } }
+  }
+}
+
+fn without_leading_zeros(digits: Str) -> Str {
+  claim if is_number(digits) { result.bytes == decimal(value_of_digits(digits, 10)) }
+
+  rest = digits.trim_start_chars("0")
+  proof leading_zeros_add_nothing(digits, digits.size - rest.size)
+  proof one_decimal(rest)
+  if rest.is_empty() { "0" } else { rest }
+}
+
+proof fn leading_zeros_add_nothing(digits: [u8], zeros: Int) {
+  require 0 <= zeros <= digits.size, every at in 0..zeros { digits[at] == '0' }
+
+  claim value_of_digits(digits, 10) == value_of_digits(digits[zeros..], 10)
+
+  if digits.size > 0 {
+    leading_zeros_add_nothing(digits[..digits.size - 1], min(zeros, digits.size - 1))
+  }
+}
+
 pub spec fn is_number(written: [u8]) -> Bool {
   written.size > 0 and every byte in written { '0' <= byte <= '9' }
 }

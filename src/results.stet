@@ -3,7 +3,7 @@ import time
 import unicode
 import ./events { Event }
 import ./marks { Mark }
-import ./names { Address, Name }
+import ./names { Address, AthleteId, Name }
 import ./season { Contest, MeetDay }
 import ./sheets
 import ./winds { Wind }
@@ -12,7 +12,7 @@ pub data Performance {
   sender: Address,
   meet: Name,
   date: time.Date,
-  athlete_id: Name,  // Two athletes can share a name, so this is what tells them apart.
+  athlete_id: AthleteId,  // Two athletes can share a name, so this is what tells them apart.
   athlete: Name,
   category: Name,
   event: Event,
@@ -67,7 +67,7 @@ fn read_row(row: sheets.Row, sender: Address) -> Performance {
     sender,
     meet: row.value<Name>("meet"),
     date: row.value<time.Date>("date"),
-    athlete_id: row.value<Name>("athlete_id"),
+    athlete_id: row.value<AthleteId>("athlete_id"),
     athlete: row.value<Name>("athlete"),
     category: row.value<Name>("category"),
     event,
@@ -123,7 +123,7 @@ pub spec fn states(row: sheets.Row, sender: Address, performance: Performance) -
     and not is_ruled_out(row)
     and (row.cell("meet") returns meet and Name.read(meet) == performance.meet)
     and (row.cell("date") returns date and time.Date.read(date) == performance.date)
-    and (row.cell("athlete_id") returns id and Name.read(id) == performance.athlete_id)
+    and (row.cell("athlete_id") returns id and AthleteId.read(id) == performance.athlete_id)
     and (row.cell("athlete") returns athlete and Name.read(athlete) == performance.athlete)
     and (row.cell("category") returns category and Name.read(category) == performance.category)
     and (row.cell("event") returns event and Event.read(event) == performance.event)
