@@ -8,6 +8,9 @@ The owner will ask separately for a way to withdraw a wrong or impossible mark.
   saved mail, delete results.json, and update from all of the season's mail.
 - **Should an impossible mark be set aside?** None is, so 2.15 for the 800m (meant as 2:15) or 61.00
   for the long jump qualifies, and can't be bettered. A check would need a limit for each event.
+- **Should a line break in a heading be refused too?** It's allowed, so a stray quote in the headings
+  that closes in the next row's first cell makes that row part of them. It gets no report of its own,
+  against rule 9. The rows below it are reported for their length, or the file for having no results.
 
 ## Rules that must always hold
 1. A mark that's read and written back is the same mark, character for character.

@@ -62,9 +62,9 @@ cells of the printed table. They rely on the claims of Stet's libraries, and cov
 - A mark is worth what was written, so 1:52.34 is 11,234 hundredths. It's written back character for
   character, and every mark reads back.
 - A wind reading is exactly the number in its cell, and it's missing only if the cell is blank or NWI.
-- A mark counts exactly when its sender is on the roster, its meet and day are on the calendar and,
-  in a wind-affected event, its wind cell states at most +2.0. So +2.0 counts, and +2.1 and a blank
-  don't.
+- A mark that a row states counts exactly when its sender is on the roster, its meet and day are on
+  the calendar and, in a wind-affected event, its wind cell states at most +2.0. So +2.0 counts, and
+  +2.1 and a blank don't.
 
 **Files and messages**
 - Every row of a CSV file that isn't blank is read, cell for cell. A file is only refused whole if
@@ -73,11 +73,10 @@ cells of the printed table. They rely on the claims of Stet's libraries, and cov
 - The roster, the calendar and the standards hold just what their rows state.
 - The results that are taken from a message are exactly those that its rows state and the rules
   allow, and each carries that message's sender. A row states a result when each cell that's needed
-  can be read, unless it has the wrong number of cells or a line break in any cell.
-- So each result that's taken comes from a row on one line, and stray quotes can't join two rows into
-  a result.
-- A row with a status or a place that begins with DQ, DSQ, DNF or DNS states no result, and gets a
-  report with its line. Nothing else in those columns stops a mark.
+  can be read, unless it has the wrong number of cells, a line break in any cell, or a status or a
+  place that begins with DQ, DSQ, DNF or DNS.
+- So stray quotes can't join two rows into a result. A disqualified athlete's row gives none either,
+  and always gets a report.
 - Each row of a director's file is counted, or gets a report with its line. A file or a message
   that's refused whole, or is empty, gets one report. Lines that quotes join are one row here.
 - A message's files aren't opened unless its sender is on the roster.
@@ -90,7 +89,7 @@ cells of the printed table. They rely on the claims of Stet's libraries, and cov
 - The qualifiers are exactly the athletes with a counted mark that equals or betters the standard,
   each once for a category and event, with their best.
 - Two ids made only of digits are one athlete exactly when they're the same number. So no number is
-  listed twice for a category and event, whatever its leading zeros.
+  listed twice for a category and event, whatever its leading zeros. An id is shown as it was sent.
 - The table has one row for each qualifier, or in `bests` for each best mark, and no others. Each
   cell is under its own heading. The rows are sorted by category, each event's are together, and
   better marks come first.

@@ -30,6 +30,8 @@ pub AthleteId is FromText {
   misfit = "can't be blank"
 
   fn read(written: Str) -> AthleteId? {
+    claim if result is some(id) { id.written == written }
+
     name = try Name.read(written)
     digits = unicode.trim(written)
     is_digits = not digits.is_empty() and digits.bytes.all(byte => byte.is_digit())

@@ -30,6 +30,7 @@ pub fn Performance.wind_text(self) -> Text {
   if @wind is some(wind) { winds.text(wind) } else { "" }
 }
 
+// A row that its status or place rules out is unreadable too, since it gives no performance.
 pub type Line = readable(line: Size, Performance) | unreadable(sheets.Problem)
 
 // A meet with no wind-affected events has no use for a wind column, so that one is optional.
