@@ -1,29 +1,25 @@
 # Notes
 
 ## Open questions
-The owner will ask separately for a way to withdraw a wrong or impossible mark.
-- **How is a wrong result withdrawn?** Adding results never makes a best mark worse, so a director's
-  correction to a worse mark changes nothing. Nor does a later DQ, or a correction of the wind to over
-  +2.0: the new row is set aside, and the old one still counts. For now, take the wrong mail out of the
-  saved mail, delete results.json, and update from all of the season's mail.
-- **Should an impossible mark be set aside?** None is, so 2.15 for the 800m (meant as 2:15) or 61.00
-  for the long jump qualifies, and can't be bettered. A check would need a limit for each event.
-- **Should a line break in a heading be refused too?** It's allowed, so a stray quote in the headings
-  that closes in the next row's first cell makes that row part of them. It gets no report of its own,
-  against rule 9. The rows below it are reported for their length, or the file for having no results.
+None.
 
 ## Rules that must always hold
 1. A mark that's read and written back is the same mark, character for character.
 2. In a wind-affected event, a mark counts only with a reading of at most +2.0 m/s.
 3. A mark from an unrostered sender or an unsanctioned meet never counts.
-4. Adding results never makes an athlete's best counted mark worse.
+4. Adding results never makes an athlete's best counted mark worse, so mail alone never does.
 5. An athlete is listed exactly when a counted mark of theirs meets the standard, and with their best.
 6. Nothing is dropped in silence: each message, file or row that doesn't count is reported, with why.
-7. A run that fails or is interrupted loses no saved result.
+7. A run that fails, is interrupted or overlaps another loses no saved result or ruling.
 8. A row whose status or place says DQ, DSQ, DNF or DNS never gives a counted mark, and is reported.
 9. Every counted mark comes from one line of a director's file, and no row is lost without a report.
+   A row that a stray quote joins to the headings needs none of its own: the file or its other rows get one.
 10. An athlete is listed at most once for a category and event, however many leading zeros their number
     was sent with.
+11. A result that a ruling in force covers never counts, however often or by whom it's mailed. A ruling
+    touches no other result.
+12. After `restore`, the lists are just as if that ruling had never been made.
+13. Rulings are numbered from 1, and no number is reused.
 
 ## Other rules
 - The From line is enough to name the sender, whatever a spam label says. No signature is checked.
@@ -59,7 +55,28 @@ The owner will ask separately for a way to withdraw a wrong or impossible mark.
 - A heading can have a line break, but not together with a separator.
 - Cells may be separated by commas, semicolons, tabs or bars.
 - An attachment that names no character set has to be UTF-8.
-- What's set aside isn't saved. After adding to the roster or the calendar, update from that mail again.
+- What's set aside isn't saved, unless it's only struck. After adding to the roster or the calendar,
+  update from that mail again.
 - A mistake in the season's own files, or a mailbox that can't be read, stops the run with nothing saved.
 - Every command warns of saved marks that no longer count, of marks with no standard, and of an id
   that has two names.
+
+## Other rules about rulings
+- A ruling covers each result, saved or mailed later, that fits all its options. Values match as they
+  do in a director's file, a mark by what it's worth, and both dates are included.
+- `strike` is refused without `--athlete` or `--meet`, with `--mark` but no `--event`, with `--from`
+  after `--to`, with an option given twice, or with a value or reason that's blank, can't be read or
+  has a line break (LF or CR). `restore` is refused for a number that isn't in force.
+- A ruling that covers nothing yet is kept, with a warning. So is one that repeats another, without one.
+- The number of results that a ruling covers includes those that another covers too, and those that no
+  longer count. A result that two directors sent is saved twice, and so is two.
+- `update` reports a struck row after the other things that it set aside, under the lowest ruling that
+  covers it, and doesn't tally it as counted or new. A row that wouldn't count anyway gets that reason.
+- Struck results cause no warnings.
+- Rulings outlast results.json. If they're damaged, every command exits with 2.
+- Every command warns of each counted mark, best or not, that's a time under half its standard, or a
+  distance or height over twice it. The mark still counts.
+- `update` warns that a result still counts if a row in this mail has its id, event, meet, date and
+  mark, and is set aside for its status, its place or a wind over +2.0. The row's name and category
+  needn't match. A wind that can't be read, such as +2.04, gives no such warning.
+- Results with the same id, event, meet, date and mark share one warning of each of those two kinds.
