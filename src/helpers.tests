@@ -1,8 +1,11 @@
 // A small season that the tests share.
+import cli
 import codec
+import shlex
 import ./names { Address }
 import ./results { Performance }
 import ./season { Season }
+import ./terms { Terms }
 
 pub const roster = "address\nann@example.org\nkim@example.org\n"
 pub const calendar = "meet,date\nOpen,2027-05-01\nOpen,2027-05-02\nCup,2027-06-12\n"
@@ -28,6 +31,12 @@ pub fn performance_of(row: Str, sender: Str = "ann@example.org") -> Performance 
   }
 
   performance
+}
+
+// Makes a ruling's terms from the options of `strike`.
+pub fn terms_of(options: Str) -> Terms {
+  words = shlex.split(options) else panic("a quote isn't closed")
+  cli.parse<Terms>("strike", words.map(word => word[..]))
 }
 
 // Makes a message with a few words of text, and these files attached by name.

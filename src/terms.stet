@@ -1,0 +1,88 @@
+// What a ruling says: which results it covers, and why.
+import cli
+import system
+import time
+import unicode
+import ./events { Event }
+import ./marks { Mark }
+import ./names { AthleteId, Name }
+import ./results { Performance }
+
+// A value that's read as it would be from a cell, and shown as the statistician typed it.
+pub type Typed<T: FromText> { pub readonly written: Text, pub readonly value: T }
+
+pub Typed<T: FromText> is Shown {
+  fn text(self) -> Text { @written }
+}
+
+pub Typed<T: FromText> is FromText {
+  misfit =
+    "{if T.misfit == "" { "must be valid" } else { T.misfit }}, and must be one line of UTF-8"
+
+  fn read(written: Str) -> Typed<T>? {
+    if written.has('\n') or written.has('\r') { return none }
+
+    // An argument can have bytes that aren't UTF-8, which no result could match.
+    if system.raw_name_bytes(written).utf8() is none { return none }
+    Typed { written, value: try T.read(unicode.trim(written)) }
+  }
+}
+
+pub data Terms {
+  reason: Typed<Name>,         // why the results are struck
+  athlete: Typed<AthleteId>?,  // only this athlete's results
+  meet: Typed<Name>?,          // only at this meet
+  category: Typed<Name>?,      // only in this category
+  event: Typed<Event>?,        // only in this event
+  mark: Typed<Mark>?,          // only with this mark
+  from: Typed<time.Date>?,     // only on this day or later
+  to: Typed<time.Date>?,       // only on this day or earlier
+}
+  where athlete is not none or meet is not none, "a ruling needs --athlete or --meet",
+    mark is none or event is not none, "--mark needs --event",
+    suits(mark, event), "--mark must be in metres for that event, such as 7.81",
+    are_in_order(from, to), "--from is after --to"
+
+pub Terms is cli.Cli {
+  reason as "--reason TEXT",
+  athlete as "--athlete ID",
+  meet as "--meet NAME",
+  category as "--category LABEL",
+  event as "--event EVENT",
+  mark as "--mark MARK",
+  from as "--from DATE",
+  to as "--to DATE"
+}
+
+fn suits(mark: Typed<Mark>?, event: Typed<Event>?) -> Bool {
+  not (event?.value is some(:field(_)) and mark?.value.notation == :with_minutes)
+}
+
+fn are_in_order(from: Typed<time.Date>?, to: Typed<time.Date>?) -> Bool {
+  (some(first), some(last)) = (from, to) else return true
+  first.value <= last.value
+}
+
+pub fn Terms.covers(self, performance: Performance) -> Bool {
+  claim result == fits(performance, self)
+
+  if @athlete is some(id) and id.value.key != performance.athlete_id.key { return false }
+  if @meet is some(meet) and meet.value.key != performance.meet.key { return false }
+  if @category is some(label) and label.value.key != performance.category.key { return false }
+  if @event is some(event) and event.value != performance.event { return false }
+  if @mark is some(mark) and mark.value.hundredths != performance.mark.hundredths { return false }
+  if @from is some(first) and performance.date < first.value { return false }
+  if @to is some(last) and performance.date > last.value { return false }
+  true
+}
+
+// The rule as the owner gives it: a result fits all the options given, and both dates are included.
+pub spec fn fits(performance: Performance, terms: Terms) -> Bool {
+  (terms.athlete is none or terms.athlete?.value.key == performance.athlete_id.key)
+    and (terms.meet is none or terms.meet?.value.key == performance.meet.key)
+    and (terms.category is none or terms.category?.value.key == performance.category.key)
+    and (terms.event is none or terms.event?.value == performance.event)
+    and (terms.mark is none or terms.mark?.value.hundredths == performance.mark.hundredths)
+    and (terms.from?.value else performance.date) <= performance.date
+    and performance.date <= (terms.to?.value else performance.date)
+}
