@@ -4,6 +4,7 @@ import codec
 import shlex
 import ./names { Address }
 import ./results { Performance }
+import ./rulings { Register }
 import ./season { Season }
 import ./terms { Terms }
 
@@ -37,6 +38,16 @@ pub fn performance_of(row: Str, sender: Str = "ann@example.org") -> Performance 
 pub fn terms_of(options: Str) -> Terms {
   words = shlex.split(options) else panic("a quote isn't closed")
   cli.parse<Terms>("strike", words.map(word => word[..]))
+}
+
+// Makes a ruling from each line of options, with those options as its reason.
+pub fn register_of(lines: [Str]) -> Register {
+  var register = Register.new()
+  for options in lines {
+    _ = register.strike(terms_of("{options} '--reason={options}'"))
+  }
+
+  register
 }
 
 // Makes a message with a few words of text, and these files attached by name.
