@@ -4,11 +4,15 @@ import io
 import printf
 import system
 import extra/mbox
+import ./amendments { Amendment }
 import ./intake { Intake }
 import ./ledger { Ledger }
 import ./report
+import ./results { Performance }
+import ./rulings { Register, Ruling }
 import ./season { Season }
 import ./sheets
+import ./terms { Terms }
 import ./warnings
 
 // Tracks who has met the championship standards. SEASON is a folder that holds roster.csv,
@@ -18,6 +22,8 @@ type Command =
   | update(season: cli.File, mail: Mailboxes)
   | list(season: cli.File)   // list the qualifiers
   | bests(season: cli.File)  // list every athlete's best marks, qualified or not
+  // make a ruling that strikes every result that fits all the options, and list the qualifiers
+  | strike(season: cli.File, Terms)
 
 type Mailboxes = List<cli.File> where it.size > 0
 
@@ -26,12 +32,15 @@ Command is cli.Cli
 // A file that can't be used. The message names it.
 data BadFile { message: Text }
 
+// What's kept from run to run. The saved results include the struck ones.
+data Records { saved: List<Performance>, register: Register }
+
 // `io.update` takes turns with other runs, and leaves either the old file or the new one.
-claim never uses files except [files.read, io.update]
-claim never uses io.update except [update]
+claim never uses files except [files.read, io.lock, io.update]
+claim never uses io.update except [update, amend]
 
 fn main() -> u8 {
-  command = cli.read<Command>("qualifiers") catch e { return cli.report(e) }
+  command = cli.read<Command>("qualifiers", reject_repeats: true) catch e { return cli.report(e) }
   var reports = List<Text>()
   listing = run(command, edit reports) catch e {
     message = match e {
@@ -53,22 +62,25 @@ fn main() -> u8 {
 
 // Returns the list to print, and adds the lines for standard error to `reports`.
 fn run(command: Command, edit reports: List<Text>) -> Text {
-  claim if command is not :update(_, _) { io.update never called }
+  claim if command is not :update(_, _) { update never called }
+  claim if command is not :strike(_, _) { amend never called }
 
   folder = match command {
-    :update(named, _) | :list(named) | :bests(named) => named.path()
+    :update(named, _) | :list(named) | :bests(named) | :strike(named, _) => named.path()
   }
 
   rules = read_season(folder)
-  saved = match command {
+  records = match command {
     :update(_, mailboxes) => update(folder, rules, mailboxes, edit reports)
-    :list(_) | :bests(_) => read_ledger(folder)
+    :strike(_, terms) =>
+      amend(folder, rules, edit reports, (edit register) => register.strike(terms))
+    :list(_) | :bests(_) => read_records(folder)
   }
 
-  performances = saved.performances()
+  performances = records.register.unstruck(records.saved)
   for warning in warnings.find(rules, performances) { reports.push("warning: {warning}") }
   match command {
-    :update(_, _) | :list(_) => report.qualifiers(rules, performances)
+    :update(_, _) | :list(_) | :strike(_, _) => report.qualifiers(rules, performances)
     :bests(_) => report.best_marks(rules, performances)
   }
 }
@@ -87,7 +99,7 @@ fn read_sheet<T: Owned>(path: Path, parse: fn(Str) -> T fails sheets.Problem) ->
 }
 
 // Saves nothing unless every mailbox can be read.
-fn update(folder: Path, rules: Season, mailboxes: [cli.File], edit reports: List<Text>) -> Ledger {
+fn update(folder: Path, rules: Season, mailboxes: [cli.File], edit reports: List<Text>) -> Records {
   claim before io.update(_, _, _, _) {
     Intake.add_mailbox never failed and Intake.add_mailbox.calls.size == mailboxes.size
   }
@@ -100,6 +112,9 @@ fn update(folder: Path, rules: Season, mailboxes: [cli.File], edit reports: List
     }
   }
 
+  // The mail may have been slow to read, so the rulings are only read now.
+  _turn = take_turn(folder)
+  register = read_register(folder)
   path = ledger_path(folder)
   var updated = Ledger.new(), new_count = 0
   io.update(path, saved => {
@@ -110,7 +125,40 @@ fn update(folder: Path, rules: Season, mailboxes: [cli.File], edit reports: List
 
   for line in found.set_aside { reports.push("set aside: {line}") }
   reports.push(summary(found, new_count))
-  updated
+  Records { saved: updated.performances(), register }
+}
+
+// Makes or cancels a ruling. Saves nothing unless the results and the rulings can both be read.
+fn amend<E>(
+  folder: Path,
+  rules: Season,
+  edit reports: List<Text>,
+  change: pure fn(edit Register) -> Ruling fails E,
+) -> Records {
+  _turn = take_turn(folder)
+  saved = read_ledger(folder).performances()
+  path = register_path(folder)
+  var made: Amendment? = none
+  io.update(path, contents => {
+    before = if contents is some(bytes) { decode_register(path, bytes) } else { Register.new() }
+    var after = copy before
+    ruling = change(edit after)
+    made = Amendment { ruling, before, after }
+    after.encode()
+  })
+
+  amendment = made else panic("an update that succeeds has called its closure")
+  reports.extend(amendment.explain(rules, saved))
+  Records { saved, register: amendment.after }
+}
+
+// A run that changes the results or the rulings reports on both, so neither may change under it.
+fn take_turn(folder: Path) -> io.Lock { io.lock("{folder}/") }
+
+// The rulings are read last, so a result that was struck before it was saved is never missed.
+fn read_records(folder: Path) -> Records {
+  saved = read_ledger(folder).performances()
+  Records { saved, register: read_register(folder) }
 }
 
 fn summary(found: Intake, new_count: Int) -> Text {
@@ -130,6 +178,19 @@ fn read_ledger(folder: Path) -> Ledger {
 
 fn decode_ledger(path: Path, saved: [u8]) -> Ledger {
   ledger.decode(saved) catch e { fail BadFile { message: "{path} is damaged: {e}" } }
+}
+
+// They have a file of their own, so that the results can be deleted and read again from the mail.
+fn register_path(folder: Path) -> Path { "{folder}/rulings.json" }
+
+fn read_register(folder: Path) -> Register {
+  path = register_path(folder)
+  saved = io.read(path) catch io.Error { reason: :missing, .. } { return Register.new() }
+  decode_register(path, saved)
+}
+
+fn decode_register(path: Path, saved: [u8]) -> Register {
+  rulings.decode(saved) catch e { fail BadFile { message: "{path} is damaged: {e}" } }
 }
 
 // Prints one line on standard error, even if a sender has put a line break in it. Returns whether

@@ -1,7 +1,7 @@
 // These tests run the real main on a simulated machine.
 import server/scenarios {
-  CommandResult, check_all_or_nothing, check_concurrent, read_file, run_command, start_command,
-  write_file,
+  CommandResult, check_all_or_nothing, check_concurrent, read_file, remove_file, run_command,
+  start_command, write_file,
 }
 import ./helpers { heading, mailbox_of, message_with }
 
@@ -529,5 +529,96 @@ test "leading zeros are ignored in saved results too, and in the warning about t
         """,
       stderr: "warning: Al Reyes and Alan Reyes share the id 101, so they count as one athlete\n",
     }
+  })
+}
+
+const nobody = "Nobody has qualified yet.\n"
+
+test "a struck result gives way to the athlete's next best, if there is one" with scenarios {
+  with_tool(() => {
+    expect run_command("update s may june").stdout == june_list
+    saved = read_file("s/results.json")
+    expect run_command("strike s --meet cup --reason 'short track'")
+      == CommandResult { stdout: may_list, stderr: "made ruling 1, which covers 1 saved result\n" }
+    expect run_command("list s") == CommandResult { stdout: may_list }
+    expect printed_rows(run_command("bests s").stdout)
+      == ["W 100m 11.70 +2.0 Bo 1 Open 2027-05-01 yes"]
+
+    expect run_command("strike s --athlete 01 --reason banned") == CommandResult {
+      stdout: nobody,
+      stderr: "made ruling 2, which covers 2 saved results\nno longer qualified: Bo (id 1), W 100m\n",
+    }
+
+    expect run_command("bests s") == CommandResult { stdout: "No marks count yet.\n" }
+    expect read_file("s/results.json") == saved
+  })
+}
+
+test "a ruling covers later mail from anyone, and outlasts the saved results" with scenarios {
+  with_tool(() => {
+    expect run_command("strike s --meet Cup --reason 'short track'") == CommandResult {
+      stdout: nobody,
+      stderr: "made ruling 1, which covers 0 saved results\nwarning: ruling 1 covers no saved result\n",
+    }
+
+    write_file("in", mail_from("ann@example.org", "CUP,2027-06-12,001,Bo Li,w,100,11.65,0\n"))
+    expect run_command("update s may june in june").stdout == may_list
+    remove_file("s/results.json")
+    expect run_command("update s june may").stdout == may_list
+  })
+}
+
+test "a struck result causes no warning" with scenarios {
+  with_tool(() => {
+    write_file("in", mail_from("kim@example.org", "Cup,2027-06-12,1,Di,W,HJ,1.70,\n"))
+    expect run_command("update s may june in").stderr.count("warning: ") == 2
+    expect not run_command("strike s --meet Cup --reason void").stderr.contains("warning")
+    write_file("s/roster.csv", "address\nann@example.org\n")
+    expect run_command("list s") == CommandResult { stdout: may_list }
+  })
+}
+
+test "a strike that's refused changes nothing" with scenarios {
+  options = each(
+    "--reason slip --event 100m",
+    "--athlete 1",
+    "--athlete 1 --reason ' '",
+    "--athlete 1 --reason 'a\nb'",
+    "--athlete 1 --athlete 2 --reason slip",
+    "--athlete 1 --mark 11.70 --reason slip",
+  )
+  with_tool(() => {
+    outcome = run_command("strike s {options}")
+    expect outcome.exit_code == 2 and outcome.stdout == ""
+    expect read_file("s/rulings.json") is none
+  })
+}
+
+const every_command: [Str] = ["update s may", "list s", "bests s", "strike s --meet a --reason b"]
+
+test "damaged rulings stop every command, and nothing is saved" with scenarios {
+  with_tool(() => {
+    write_file("s/rulings.json", "[]")
+    for command in every_command {
+      expect run_command(command) == failure("s/rulings.json is damaged: must be an object")
+    }
+
+    expect read_file("s/rulings.json") == "[]" and read_file("s/results.json") is none
+  })
+}
+
+test "rulings that can't be read aren't taken for none" with scenarios {
+  with_tool(() => {
+    write_file("s/rulings.json/inside", "")
+    expect run_command(each(every_command)) == failure("s/rulings.json: it's a folder")
+  })
+}
+
+test "no ruling is made while the saved results are damaged" with scenarios {
+  with_tool(() => {
+    write_file("s/results.json", "[]")
+    expect run_command("strike s --meet Cup --reason void")
+      == failure("s/results.json is damaged: must be an object")
+    expect read_file("s/rulings.json") is none
   })
 }

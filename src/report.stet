@@ -65,7 +65,7 @@ fn status(season: Season, best: Performance) -> Text {
 }
 
 // Sorts by category and event, and then puts the best mark first.
-fn ranked(bests: [Performance]) -> List<Performance> {
+pub fn ranked(bests: [Performance]) -> List<Performance> {
   claim is_permutation(result, bests) and is_in_order(result)
 
   bests.sorted_by(best => {

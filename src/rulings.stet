@@ -5,6 +5,12 @@ import ./terms { Terms, fits }
 
 pub data Ruling { number: Int, is_in_force: Bool, terms: Terms }
 
+pub fn Ruling.count_covered(self, performances: [Performance]) -> Int {
+  claim result == performances.count(performance => fits(performance, @terms))
+
+  performances.count(performance => @terms.covers(performance))
+}
+
 // A ruling that's cancelled stays here, so that its number isn't reused.
 pub type Register { pub readonly rulings: List<Ruling> }
   claim every at, ruling in @rulings { ruling.number == at + 1 }

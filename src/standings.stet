@@ -150,6 +150,16 @@ pub proof fn the_qualifiers_are_the_best_marks_that_qualify(
     == best_marks(season, performances).filter(best => is_qualifying(season, best))
 }
 
+// Returns the marks in one list whose athletes aren't in the other for that contest.
+pub fn only_in(listed: [Performance], others: [Performance]) -> List<Performance> {
+  claim every best: Performance {
+    result.has(best) == (listed.has(best) and every other in others { not same_entry(best, other) })
+  }
+
+  entries = Set.of(others.map(other => entry_of(other)))
+  listed.filter(best => not entries.has(entry_of(best)))
+}
+
 pub fn meets_standard(season: Season, performance: Performance) -> Bool {
   season.standards.get(performance.contest()) is some(standard)
     and performance.event.is_as_good(performance.mark, standard)

@@ -1,0 +1,32 @@
+// What the statistician is told when a ruling is made or cancelled.
+import ./report
+import ./results { Performance }
+import ./rulings { Register, Ruling }
+import ./season { Season }
+import ./standings
+
+// `ruling` is the one that was made or cancelled, as it is in `after`.
+pub data Amendment { ruling: Ruling, before: Register, after: Register }
+
+pub fn Amendment.explain(self, season: Season, saved: [Performance]) -> List<Text> {
+  number = @ruling.number
+  count = @ruling.count_covered(saved)
+  covered = count.with_noun("saved result", "saved results")
+  var lines: List<Text> = ["made ruling {number}, which covers {covered}"]
+
+  was_listed = standings.qualifiers(season, @before.unstruck(saved))
+  is_listed = standings.qualifiers(season, @after.unstruck(saved))
+  for best in report.ranked(standings.only_in(was_listed, is_listed)) {
+    lines.push("no longer qualified: {entrant(best)}")
+  }
+
+  if count == 0 {
+    lines.push("warning: ruling {number} covers no saved result")
+  }
+
+  lines
+}
+
+fn entrant(best: Performance) -> Text {
+  "{best.athlete} (id {best.athlete_id}), {best.category} {best.event}"
+}
