@@ -12,7 +12,8 @@ pub fn Amendment.explain(self, season: Season, saved: [Performance]) -> List<Tex
   number = @ruling.number
   count = @ruling.count_covered(saved)
   covered = count.with_noun("saved result", "saved results")
-  var lines: List<Text> = ["made ruling {number}, which covers {covered}"]
+  action = if @ruling.is_in_force { "made" } else { "cancelled" }
+  var lines: List<Text> = ["{action} ruling {number}, which covers {covered}"]
 
   was_listed = standings.qualifiers(season, @before.unstruck(saved))
   is_listed = standings.qualifiers(season, @after.unstruck(saved))
@@ -20,7 +21,11 @@ pub fn Amendment.explain(self, season: Season, saved: [Performance]) -> List<Tex
     lines.push("no longer qualified: {entrant(best)}")
   }
 
-  if count == 0 {
+  for best in report.ranked(standings.only_in(is_listed, was_listed)) {
+    lines.push("now qualified: {entrant(best)}")
+  }
+
+  if @ruling.is_in_force and count == 0 {
     lines.push("warning: ruling {number} covers no saved result")
   }
 

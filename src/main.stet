@@ -24,6 +24,7 @@ type Command =
   | bests(season: cli.File)  // list every athlete's best marks, qualified or not
   // make a ruling that strikes every result that fits all the options, and list the qualifiers
   | strike(season: cli.File, Terms)
+  | restore(season: cli.File, number: Int)  // cancel a ruling, and list the qualifiers
 
 type Mailboxes = List<cli.File> where it.size > 0
 
@@ -45,6 +46,7 @@ fn main() -> u8 {
   listing = run(command, edit reports) catch e {
     message = match e {
       BadFile(bad) => bad.message
+      rulings.NotInForce(wrong) => "ruling {wrong.number} isn't in force"
       mbox.TooLargeError(_) => panic("a message's size has no limit")
       io.Error(error) => "{error.unquoted()}"
     }
@@ -63,10 +65,11 @@ fn main() -> u8 {
 // Returns the list to print, and adds the lines for standard error to `reports`.
 fn run(command: Command, edit reports: List<Text>) -> Text {
   claim if command is not :update(_, _) { update never called }
-  claim if command is not :strike(_, _) { amend never called }
+  claim if command is not (:strike(_, _) | :restore(_, _)) { amend never called }
 
   folder = match command {
-    :update(named, _) | :list(named) | :bests(named) | :strike(named, _) => named.path()
+    :update(named, _) | :list(named) | :bests(named) | :strike(named, _) | :restore(named, _) =>
+      named.path()
   }
 
   rules = read_season(folder)
@@ -74,13 +77,16 @@ fn run(command: Command, edit reports: List<Text>) -> Text {
     :update(_, mailboxes) => update(folder, rules, mailboxes, edit reports)
     :strike(_, terms) =>
       amend(folder, rules, edit reports, (edit register) => register.strike(terms))
+    :restore(_, number) =>
+      amend(folder, rules, edit reports, (edit register) => register.restore(number))
     :list(_) | :bests(_) => read_records(folder)
   }
 
   performances = records.register.unstruck(records.saved)
   for warning in warnings.find(rules, performances) { reports.push("warning: {warning}") }
   match command {
-    :update(_, _) | :list(_) | :strike(_, _) => report.qualifiers(rules, performances)
+    :update(_, _) | :list(_) | :strike(_, _) | :restore(_, _) =>
+      report.qualifiers(rules, performances)
     :bests(_) => report.best_marks(rules, performances)
   }
 }

@@ -594,7 +594,13 @@ test "a strike that's refused changes nothing" with scenarios {
   })
 }
 
-const every_command: [Str] = ["update s may", "list s", "bests s", "strike s --meet a --reason b"]
+const every_command: [Str] = [
+  "update s may",
+  "list s",
+  "bests s",
+  "strike s --meet a --reason b",
+  "restore s 1",
+]
 
 test "damaged rulings stop every command, and nothing is saved" with scenarios {
   with_tool(() => {
@@ -620,5 +626,55 @@ test "no ruling is made while the saved results are damaged" with scenarios {
     expect run_command("strike s --meet Cup --reason void")
       == failure("s/results.json is damaged: must be an object")
     expect read_file("s/rulings.json") is none
+  })
+}
+
+test "restore brings back what no other ruling covers, and needs no mail" with scenarios {
+  with_tool(() => {
+    expect run_command("strike s --meet Cup --reason 'short track'").exit_code == 0
+    expect run_command("strike s --athlete 1 --reason banned").exit_code == 0
+    expect run_command("update s may june").stdout == nobody
+    expect run_command("restore s 2") == CommandResult {
+      stdout: may_list,
+      stderr: "cancelled ruling 2, which covers 2 saved results\nnow qualified: Bo (id 1), W 100m\n",
+    }
+
+    expect run_command("restore s 1") == CommandResult {
+      stdout: june_list,
+      stderr: "cancelled ruling 1, which covers 1 saved result\n",
+    }
+
+    expect run_command("list s") == CommandResult { stdout: june_list }
+  })
+}
+
+test "restoring a number that isn't in force changes nothing" with scenarios {
+  with_tool(() => {
+    expect run_command("restore s 1") == failure("ruling 1 isn't in force")
+    expect read_file("s/rulings.json") is none
+    expect run_command("strike s --meet Cup --reason void").exit_code == 0
+    expect run_command("restore s 1") == CommandResult {
+      stdout: nobody,
+      stderr: "cancelled ruling 1, which covers 0 saved results\n",
+    }
+
+    saved = read_file("s/rulings.json")
+    for number in [-1, 0, 1, 2] {
+      expect run_command("restore s {number}") == failure("ruling {number} isn't in force")
+    }
+
+    expect run_command("restore s one").exit_code == 2
+    expect read_file("s/rulings.json") == saved
+  })
+}
+
+test "a mark that was struck when it was read keeps its place in a tie" with scenarios {
+  rows = "Open,2027-05-01,1,Bo,W,100m,11.70,+2.0\nCup,2027-05-01,1,Bo,W,100m,11.70,0.0\n"
+  with_tool(() => {
+    write_file("s/calendar.csv", "{helpers.calendar}Cup,2027-05-01\n")
+    write_file("in", mail_from("ann@example.org", rows))
+    expect run_command("strike s --meet Open --reason void").exit_code == 0
+    expect run_command("update s in").stdout.contains("Cup")
+    expect run_command("restore s 1").stdout == may_list
   })
 }
