@@ -25,6 +25,7 @@ type Command =
   // make a ruling that strikes every result that fits all the options, and list the qualifiers
   | strike(season: cli.File, Terms)
   | restore(season: cli.File, number: Int)  // cancel a ruling, and list the qualifiers
+  | rulings(season: cli.File)               // list the rulings in force
 
 type Mailboxes = List<cli.File> where it.size > 0
 
@@ -68,8 +69,12 @@ fn run(command: Command, edit reports: List<Text>) -> Text {
   claim if command is not (:strike(_, _) | :restore(_, _)) { amend never called }
 
   folder = match command {
-    :update(named, _) | :list(named) | :bests(named) | :strike(named, _) | :restore(named, _) =>
-      named.path()
+    :update(named, _)
+      | :list(named)
+      | :bests(named)
+      | :strike(named, _)
+      | :restore(named, _)
+      | :rulings(named) => named.path()
   }
 
   rules = read_season(folder)
@@ -79,7 +84,7 @@ fn run(command: Command, edit reports: List<Text>) -> Text {
       amend(folder, rules, edit reports, (edit register) => register.strike(terms))
     :restore(_, number) =>
       amend(folder, rules, edit reports, (edit register) => register.restore(number))
-    :list(_) | :bests(_) => read_records(folder)
+    :list(_) | :bests(_) | :rulings(_) => read_records(folder)
   }
 
   performances = records.register.unstruck(records.saved)
@@ -88,6 +93,7 @@ fn run(command: Command, edit reports: List<Text>) -> Text {
     :update(_, _) | :list(_) | :strike(_, _) | :restore(_, _) =>
       report.qualifiers(rules, performances)
     :bests(_) => report.best_marks(rules, performances)
+    :rulings(_) => report.rulings_in_force(records.register, records.saved)
   }
 }
 

@@ -600,6 +600,7 @@ const every_command: [Str] = [
   "bests s",
   "strike s --meet a --reason b",
   "restore s 1",
+  "rulings s",
 ]
 
 test "damaged rulings stop every command, and nothing is saved" with scenarios {
@@ -676,5 +677,34 @@ test "a mark that was struck when it was read keeps its place in a tie" with sce
     expect run_command("strike s --meet Open --reason void").exit_code == 0
     expect run_command("update s in").stdout.contains("Cup")
     expect run_command("restore s 1").stdout == may_list
+  })
+}
+
+test "rulings lists those in force, with their options as typed but in order" with scenarios {
+  backwards = "--to 2027-06-12 --from 2027-05-01 --mark 0:11.65 --event 100 --category w"
+  with_tool(() => {
+    expect run_command("rulings s") == CommandResult { stdout: "No rulings.\n" }
+    for command in [
+      "update s may june",
+      "strike s --athlete 1 --reason banned",
+      "strike s --meet Open --reason void",
+      "strike s --reason 'timer, or gun' {backwards} --meet CUP --athlete 01",
+      "strike s --meet Fete --reason 'a\u{1b}[2J'",
+      "restore s 2",
+    ] {
+      expect run_command(command).exit_code == 0
+    }
+
+    expect run_command("rulings s") == CommandResult {
+      stdout: """
+        1 (2 results): athlete 1: banned
+        3 (1 result): athlete 01, meet CUP, category w, event 100, mark 0:11.65, from 2027-05-01, to 2027-06-12: timer, or gun
+        4 (0 results): meet Fete: a\u{fffd}[2J
+
+        """,
+    }
+
+    for number in [1, 3, 4] { expect run_command("restore s {number}").exit_code == 0 }
+    expect run_command("rulings s") == CommandResult { stdout: "No rulings.\n" }
   })
 }

@@ -1,8 +1,10 @@
-// The list that the statistician reads.
+// The lists that the statistician reads.
+import printf
 import unicode
 import ./eligibility { counts }
 import ./events { Event }
 import ./results { Performance }
+import ./rulings { Register }
 import ./season { Contest, Season }
 import ./standings { is_qualifying, outranks }
 import ./winds
@@ -55,6 +57,18 @@ pub fn best_marks(season: Season, performances: [Performance]) -> Text {
   if listed.is_empty() { return "No marks count yet.\n" }
   rows = ranked(listed).map(best => cells(best) + [status(season, best)])
   format([headings + ["Qualified"]] + rows)
+}
+
+pub fn rulings_in_force(register: Register, saved: [Performance]) -> Text {
+  var listing = ""
+  for ruling in register.rulings {
+    if not ruling.is_in_force { continue }
+    covered = ruling.count_covered(saved).with_noun("result", "results")
+    line = "{ruling.number} ({covered}): {ruling.terms.options()}: {ruling.terms.reason}"
+    listing.add("{printf.replace_control_chars(line)}\n")
+  }
+
+  if listing.is_empty() { "No rulings.\n" } else { listing }
 }
 
 fn status(season: Season, best: Performance) -> Text {

@@ -63,6 +63,22 @@ fn are_in_order(from: Typed<time.Date>?, to: Typed<time.Date>?) -> Bool {
   first.value <= last.value
 }
 
+// The options as they were typed, but always in the same order.
+pub fn Terms.options(self) -> Text {
+  options = [
+    labelled("athlete", @athlete),
+    labelled("meet", @meet),
+    labelled("category", @category),
+    labelled("event", @event),
+    labelled("mark", @mark),
+    labelled("from", @from),
+    labelled("to", @to),
+  ]
+  options.filter_map(option => option).join(", ")
+}
+
+fn labelled<T: FromText>(name: Str, option: Typed<T>?) -> Text? { "{name} {try option}" }
+
 pub fn Terms.covers(self, performance: Performance) -> Bool {
   claim result == fits(performance, self)
 
