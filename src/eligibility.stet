@@ -1,4 +1,4 @@
-// Which marks count.
+// Which marks count, unless a ruling strikes them (see `rulings.Register.unstruck`).
 import ./events { needs_reading }
 import ./results { Performance }
 import ./season { MeetDay, Season }
@@ -56,5 +56,5 @@ pub fn Refusal.explain(self, performance: Performance) -> Text {
     :wind_aided => "the wind was {performance.wind_text()}, which is over +{max_tailwind}"
   }
 
-  "{performance.athlete}, {performance.event} {performance.mark}: {reason}"
+  "{performance.brief()}: {reason}"
 }

@@ -5,18 +5,26 @@ import ./mail
 import ./mailboxes { Stored }
 import ./names { Address }
 import ./results { Line, Performance, required_columns, states }
+import ./rulings { Register, is_struck }
 import ./season { Season }
 import ./sheets
 
 // Dovecot and Alpine begin a mailbox with a message of their own, which isn't mail.
 const folder_data_subject = "DON'T DELETE THIS MESSAGE -- FOLDER INTERNAL DATA"
 
+// A line of an attached file, as the reports name it.
+data Origin { place: Frozen<Text>, line: Size }
+
+// It knows nothing of the rulings, so they can't change what's saved, or in what order.
 pub type Intake {
   pub readonly message_count: Int = 0,
+  // These count unless a ruling strikes them.
   pub readonly counted: List<Performance> = [],
+  origins: List<Origin> = [],
   // Each says where something was found, and what's wrong.
   pub readonly set_aside: List<Text> = [],
 }
+  claim @origins.size == @counted.size
 
 pub fn Intake.new() -> Intake { Intake {} }
 
@@ -140,6 +148,7 @@ fn Intake.add_file(edit self, season: Season, place: Str, sender: Address, text:
   }
 
   if lines.is_empty() { return @set_aside.push("{place}: it has no results") }
+  shared_place = Frozen.of(copy place)
   spec all_lines = lines
   for at, line in take lines {
     invariant @outcome_count() == (old self).outcome_count() + at
@@ -153,11 +162,11 @@ fn Intake.add_file(edit self, season: Season, place: Str, sender: Address, text:
 
     invariant every done in all_lines[..at] { @has_settled(place, done) }
 
-    @add_line(season, place, line)
+    @add_line(season, shared_place, line)
   }
 }
 
-fn Intake.add_line(edit self, season: Season, place: Str, take line: Line) {
+fn Intake.add_line(edit self, season: Season, place: Frozen<Text>, take line: Line) {
   claim if old line is :readable(_, performance) and counts(season, performance) {
     @counted == old @counted + [performance] and @set_aside == old @set_aside
   } else {
@@ -172,9 +181,27 @@ fn Intake.add_line(edit self, season: Season, place: Str, take line: Line) {
     :unreadable(problem) => @set_aside.push("{place}, {problem}")
     :readable(number, performance) => match eligibility.refusal(season, performance) {
       some(refusal) => @set_aside.push("{place}, line {number}: {refusal.explain(performance)}")
-      none => @counted.push(performance)
+      none => {
+        @counted.push(performance)
+        @origins.push(Origin { place, line: number })
+      }
     }
   }
+}
+
+// Returns a report, like those in `set_aside`, on each row that would count but for a ruling.
+pub fn Intake.struck_rows(self, register: Register) -> List<Text> {
+  claim result.size == @counted.count(performance => is_struck(register, performance))
+
+  var reports = List<Text>()
+  for at, performance in @counted {
+    ruling = register.ruling_on(performance) else continue
+    Origin { place, line } = @origins[at]
+    reason = "it's struck by ruling {ruling.number}: {ruling.terms.reason}"
+    reports.push("{place}, line {line}: {performance.brief()}: {reason}")
+  }
+
+  reports
 }
 
 // The claims use these terms.

@@ -254,3 +254,18 @@ test "a stranger's small message can't use up the memory" {
     intake.counted.size == 1 and intake.set_aside.size == 1
   })
 }
+
+test "a struck row's report names its own file and line" {
+  bad_row = "Open,2027-05-01,2,Cy,W,100m,DNF,\n"
+  cup_row = "Cup,2027-06-12,3,Di,W,HJ,1.70,\n"
+  files: List<(Str, Str)> = [
+    ("a.csv", "{heading}{bad_row}{good_row}{cup_row}"),
+    ("b.csv", "{heading}{cup_row}{good_row}"),
+  ]
+  intake = intake_of(mailbox_of([from_ann(good_row), message_with("kim@example.org", files)]))
+  reason = "Di, high jump 1.70: it's struck by ruling 1: --meet Cup"
+  expect intake.struck_rows(helpers.register_of(["--meet Cup"])) == [
+    "in, message 2 (Results), a.csv, line 4: {reason}",
+    "in, message 2 (Results), b.csv, line 2: {reason}",
+  ]
+}

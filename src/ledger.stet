@@ -1,5 +1,6 @@
-// Every result that counted when it was read. The best marks are worked out from these on each run,
-// and aren't saved, so that a meet that loses its sanction gives way to the athlete's next best.
+// Every result that counted when it was read, or would have but for a ruling. The best marks are
+// worked out from these on each run, and aren't saved, so that a mark that's struck or a meet that
+// loses its sanction gives way to the athlete's next best.
 import json { Json }
 import ./results { Performance }
 
@@ -16,7 +17,7 @@ pub fn Ledger.performances(self) -> List<Performance> {
   @results.keys()
 }
 
-// Returns how many of the results are new.
+// Returns how many of the results are new. Those go at the end.
 pub fn Ledger.add(edit self, performances: [Performance]) -> Int {
   claim every performance: Performance {
     @results.has(performance) == ((old @results).has(performance) or performances.has(performance))

@@ -129,15 +129,18 @@ fn update(folder: Path, rules: Season, mailboxes: [cli.File], edit reports: List
   register = read_register(folder)
   path = ledger_path(folder)
   var updated = Ledger.new(), new_count = 0
-  io.update(path, saved => {
-    updated = if saved is some(bytes) { decode_ledger(path, bytes) } else { Ledger.new() }
+  io.update(path, contents => {
+    updated = if contents is some(bytes) { decode_ledger(path, bytes) } else { Ledger.new() }
     new_count = updated.add(found.counted)
     updated.encode()
   })
 
-  for line in found.set_aside { reports.push("set aside: {line}") }
-  reports.push(summary(found, new_count))
-  Records { saved: updated.performances(), register }
+  saved = updated.performances()
+  struck_rows = found.struck_rows(register)
+  for line in found.set_aside + struck_rows { reports.push("set aside: {line}") }
+  newly_counted = saved.last_items(new_count).count(added => register.ruling_on(added) is none)
+  reports.push(summary(found, struck_rows.size, newly_counted))
+  Records { saved, register }
 }
 
 // Makes or cancels a ruling. Saves nothing unless the results and the rulings can both be read.
@@ -173,10 +176,10 @@ fn read_records(folder: Path) -> Records {
   Records { saved, register: read_register(folder) }
 }
 
-fn summary(found: Intake, new_count: Int) -> Text {
+fn summary(found: Intake, struck_count: Int, new_count: Int) -> Text {
   messages = found.message_count.with_noun("message", "messages")
-  counted = found.counted.size.with_noun("result", "results")
-  set_aside = found.set_aside.size.with_commas()
+  counted = (found.counted.size - struck_count).with_noun("result", "results")
+  set_aside = (found.set_aside.size + struck_count).with_commas()
   "read {messages}: {counted} counted ({new_count.with_commas()} new), {set_aside} set aside"
 }
 

@@ -708,3 +708,31 @@ test "rulings lists those in force, with their options as typed but in order" wi
     expect run_command("rulings s") == CommandResult { stdout: "No rulings.\n" }
   })
 }
+
+test "a struck row is set aside each time, under the lowest ruling in force" with scenarios {
+  with_tool(() => {
+    for command in [
+      "strike s --athlete 1 --reason banned",
+      "strike s --meet Cup --reason 'short track'",
+      "strike s --athlete 1 --from 2027-06-01 --reason injured",
+      "strike s --athlete 2 --reason 'too young'",
+      "restore s 1",
+    ] {
+      expect run_command(command).exit_code == 0
+    }
+
+    // Cy's row wouldn't count anyway, so no ruling is named for it.
+    for new_count in [1, 0] {
+      expect run_command("update s june may june") == CommandResult {
+        stdout: may_list,
+        stderr: """
+          set aside: may, message 1 (Results), a.csv, line 3: Cy, 100m 11.60: the wind was +2.1, which is over +2.0
+          set aside: june, message 1 (Results), a.csv, line 2: Bo, 100m 11.65: it's struck by ruling 2: short track
+          set aside: june, message 1 (Results), a.csv, line 2: Bo, 100m 11.65: it's struck by ruling 2: short track
+          read 3 messages: 1 result counted ({new_count} new), 3 set aside
+
+          """,
+      }
+    }
+  })
+}

@@ -30,6 +30,8 @@ pub fn Performance.wind_text(self) -> Text {
   if @wind is some(wind) { winds.text(wind) } else { "" }
 }
 
+pub fn Performance.brief(self) -> Text { "{@athlete}, {@event} {@mark}" }
+
 // A row that its status or place rules out is unreadable too, since it gives no performance.
 pub type Line = readable(line: Size, Performance) | unreadable(sheets.Problem)
 
