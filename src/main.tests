@@ -736,3 +736,16 @@ test "a struck row is set aside each time, under the lowest ruling in force" wit
     }
   })
 }
+
+test "every command warns of an impossible mark, which counts until it's struck" with scenarios {
+  warning = "warning: Di (id 3), 800m 2.05 at Cup on 2027-06-12 looks impossible"
+  with_tool(() => {
+    write_file("in", mail_from("kim@example.org", "Cup,2027-06-12,3,Di,W,800m,2.05,\n"))
+    expect run_command("update s in").stdout.contains(" 2.05 ")
+    for command in every_command { expect run_command(command).stderr.count(warning) == 1 }
+
+    expect not run_command("strike s --athlete 3 --reason slip").stderr.contains("warning")
+    expect not run_command("update s in").stderr.contains("warning")
+    expect run_command("restore s 2").stderr.contains(warning)
+  })
+}

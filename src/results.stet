@@ -26,6 +26,18 @@ pub fn Performance.contest(self) -> Contest {
   Contest { category_key: @category.key, event: @event }
 }
 
+// One race, jump or throw, which several rows may report with other names, categories or winds.
+pub data Attempt { athlete_key: Text, event: Event, day: MeetDay, hundredths: marks.Hundredths }
+
+pub fn Performance.attempt(self) -> Attempt {
+  Attempt {
+    athlete_key: @athlete_id.key,
+    event: @event,
+    day: @meet_day(),
+    hundredths: @mark.hundredths,
+  }
+}
+
 pub fn Performance.wind_text(self) -> Text {
   if @wind is some(wind) { winds.text(wind) } else { "" }
 }

@@ -1,11 +1,13 @@
-// Things about the saved results that could keep an athlete off the list without anyone noticing.
+// Things about the saved results that could make the list wrong without anyone noticing.
 import ./eligibility
-import ./results { Performance }
+import ./marks { Mark }
+import ./results { Attempt, Performance }
 import ./season { Contest, Season }
 
-pub fn find(season: Season, saved: [Performance]) -> List<Text> {
+// A struck result causes no warning, so the caller leaves those out.
+pub fn find(season: Season, unstruck: [Performance]) -> List<Text> {
   var warnings = List<Text>(), counted = List<Performance>()
-  for performance in saved {
+  for performance in unstruck {
     match eligibility.refusal(season, performance) {
       some(refusal) =>
         warnings.push("a saved mark no longer counts: {refusal.explain(performance)}")
@@ -13,7 +15,45 @@ pub fn find(season: Season, saved: [Performance]) -> List<Text> {
     }
   }
 
-  warnings + missing_standards(season, counted) + shared_ids(counted)
+  warnings
+    + missing_standards(season, counted)
+    + shared_ids(counted)
+    + impossible_marks(season, counted)
+}
+
+// The cause is often a slip, such as 1.52 for 1:52.00.
+fn impossible_marks(season: Season, counted: [Performance]) -> List<Text> {
+  var seen = Set<Attempt>(), warnings = List<Text>()
+  for performance in counted {
+    standard = season.standards.get(performance.contest()) else continue
+    if looks_impossible(performance, standard) and seen.add(performance.attempt()) {
+      warnings.push("{in_full(performance)} looks impossible, since the standard is {standard}")
+    }
+  }
+
+  warnings
+}
+
+fn looks_impossible(performance: Performance, standard: Mark) -> Bool {
+  claim result
+    == if performance.event is :field(_) {
+      performance.mark.hundredths > 2 * standard.hundredths
+    } else {
+      2 * performance.mark.hundredths < standard.hundredths
+    }
+
+  // Doubling a director's mark could overflow.
+  mark = performance.mark.hundredths
+  match performance.event {
+    :track(_, _) | :mile => mark < standard.hundredths - mark
+    :field(_) => mark - standard.hundredths > standard.hundredths
+  }
+}
+
+// Gives all that `strike` needs to pick out a result.
+fn in_full(performance: Performance) -> Text {
+  Performance { athlete, athlete_id, event, mark, meet, date, .. } = performance
+  "{athlete} (id {athlete_id}), {event} {mark} at {meet} on {date}"
 }
 
 // The cause is often a director who writes "Women" where the standards say "W".

@@ -22,3 +22,28 @@ test "each saved mark that no longer counts is named, and causes no other warnin
     "a saved mark no longer counts: Di, triple jump 13.00: there's no wind reading",
   ]
 }
+
+test "a time under half its standard looks impossible, and so does a distance over twice it" {
+  expect warnings_for(["01,Bo,W,800m,1:03.99,", "2,Cy,W,LJ,12.21,0", "3,Al,M,100m,5.29,0"]) == [
+    "Bo (id 01), 800m 1:03.99 at Open on 2027-05-01 looks impossible, since the standard is 2:08.00",
+    "Cy (id 2), long jump 12.21 at Open on 2027-05-01 looks impossible, since the standard is 6.10",
+    "Al (id 3), 100m 5.29 at Open on 2027-05-01 looks impossible, since the standard is 10.60",
+  ]
+}
+
+const largest_mark = "92233720368547758.07"
+
+test "just half or twice the standard doesn't look impossible, and nor does a poor mark" {
+  result = each("800m,64.00", "LJ,12.20", "LJ,0.01", "800m,{largest_mark}")
+  expect warnings_for(["1,Bo,W,{result},0"]) == []
+}
+
+test "each impossible mark is named once, even if it isn't the athlete's best" {
+  rows = ["1,Bo,W,LJ,{largest_mark},0", "1,Bo,W,LJ,61.00,0", "01,BO,W,LJ,61.00,+0.1"]
+  expect warnings_for(rows).count(warning => warning.contains("looks impossible")) == 2
+}
+
+test "a mark that doesn't count, or has no standard, doesn't look impossible" {
+  warnings = warnings_for(["1,Bo,W,LJ,61.00,+2.1", "1,Bo,W,HJ,170.00,"])
+  expect warnings.size == 2 and not warnings.any(warning => warning.contains("looks impossible"))
+}
