@@ -4,7 +4,7 @@ import ./eligibility { counts }
 import ./mail
 import ./mailboxes { Stored }
 import ./names { Address }
-import ./results { Line, Performance, required_columns, states }
+import ./results { Attempt, Line, Performance, required_columns, states }
 import ./rulings { Register, is_struck }
 import ./season { Season }
 import ./sheets
@@ -23,6 +23,8 @@ pub type Intake {
   origins: List<Origin> = [],
   // Each says where something was found, and what's wrong.
   pub readonly set_aside: List<Text> = [],
+  // What the rows that were set aside for their status, their place or a tailwind are about.
+  pub readonly disallowed: Set<Attempt> = Set(),
 }
   claim @origins.size == @counted.size
 
@@ -179,8 +181,15 @@ fn Intake.add_line(edit self, season: Season, place: Frozen<Text>, take line: Li
 
   match take line {
     :unreadable(problem) => @set_aside.push("{place}, {problem}")
+    :ruled_out(problem, attempt) => {
+      @set_aside.push("{place}, {problem}")
+      if attempt is some(known) { _ = @disallowed.add(known) }
+    }
     :readable(number, performance) => match eligibility.refusal(season, performance) {
-      some(refusal) => @set_aside.push("{place}, line {number}: {refusal.explain(performance)}")
+      some(refusal) => {
+        @set_aside.push("{place}, line {number}: {refusal.explain(performance)}")
+        if refusal is :wind_aided { _ = @disallowed.add(performance.attempt()) }
+      }
       none => {
         @counted.push(performance)
         @origins.push(Origin { place, line: number })
@@ -240,6 +249,6 @@ spec fn Intake.has_settled(self, place: Str, line: Line) -> Bool {
   match line {
     :readable(number, performance) =>
       @counted.has(performance) or has_report(@set_aside, place, number)
-    :unreadable(problem) => has_report(@set_aside, place, problem.line)
+    :ruled_out(problem, _) | :unreadable(problem) => has_report(@set_aside, place, problem.line)
   }
 }

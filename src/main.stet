@@ -8,7 +8,7 @@ import ./amendments { Amendment }
 import ./intake { Intake }
 import ./ledger { Ledger }
 import ./report
-import ./results { Performance }
+import ./results { Attempt, Performance }
 import ./rulings { Register, Ruling }
 import ./season { Season }
 import ./sheets
@@ -78,8 +78,9 @@ fn run(command: Command, edit reports: List<Text>) -> Text {
   }
 
   rules = read_season(folder)
+  var disallowed = Set<Attempt>()
   records = match command {
-    :update(_, mailboxes) => update(folder, rules, mailboxes, edit reports)
+    :update(_, mailboxes) => update(folder, rules, mailboxes, edit reports, edit disallowed)
     :strike(_, terms) =>
       amend(folder, rules, edit reports, (edit register) => register.strike(terms))
     :restore(_, number) =>
@@ -88,7 +89,10 @@ fn run(command: Command, edit reports: List<Text>) -> Text {
   }
 
   performances = records.register.unstruck(records.saved)
-  for warning in warnings.find(rules, performances) { reports.push("warning: {warning}") }
+  for warning in warnings.find(rules, performances, disallowed) {
+    reports.push("warning: {warning}")
+  }
+
   match command {
     :update(_, _) | :list(_) | :strike(_, _) | :restore(_, _) =>
       report.qualifiers(rules, performances)
@@ -110,8 +114,15 @@ fn read_sheet<T: Owned>(path: Path, parse: fn(Str) -> T fails sheets.Problem) ->
   parse(text) catch problem { fail BadFile { message: "{path}, {problem}" } }
 }
 
-// Saves nothing unless every mailbox can be read.
-fn update(folder: Path, rules: Season, mailboxes: [cli.File], edit reports: List<Text>) -> Records {
+// Saves nothing unless every mailbox can be read. `disallowed` gets the attempts that the mail
+// disallows.
+fn update(
+  folder: Path,
+  rules: Season,
+  mailboxes: [cli.File],
+  edit reports: List<Text>,
+  edit disallowed: Set<Attempt>,
+) -> Records {
   claim before io.update(_, _, _, _) {
     Intake.add_mailbox never failed and Intake.add_mailbox.calls.size == mailboxes.size
   }
@@ -140,6 +151,7 @@ fn update(folder: Path, rules: Season, mailboxes: [cli.File], edit reports: List
   for line in found.set_aside + struck_rows { reports.push("set aside: {line}") }
   newly_counted = saved.last_items(new_count).count(added => register.ruling_on(added) is none)
   reports.push(summary(found, struck_rows.size, newly_counted))
+  disallowed.add_all(found.disallowed)
   Records { saved, register }
 }
 

@@ -412,6 +412,7 @@ test "either of two place columns can stop a mark, and a club's name can't" with
         set aside: in, message 1 (Results), r.csv, line 6: place "DNS" stops the mark from counting
         set aside: in, message 1 (Results), r.csv, line 7: place "DQ" stops the mark from counting
         read 1 message: 1 result counted (1 new), 5 set aside
+        warning: Bo Li (id 101), 100m 11.72 at Riverside Open on 2027-05-01 still counts, though a row in this mail disallows it
 
         """,
     }
@@ -424,7 +425,10 @@ test "a disqualification doesn't take back a saved mark" with scenarios {
     expect update_from_ann(results).stdout == only_cy_dunn
     later = update_from_ann("{results}DQ")
     expect later.stdout == only_cy_dunn
-    expect later.stderr.ends_with("0 results counted (0 new), 1 set aside\n")
+    expect later.stderr.lines()[1..] == [
+      "read 1 message: 0 results counted (0 new), 1 set aside",
+      "warning: Cy Dunn (id 203), 800m 1:52.00 at Riverside Open on 2027-05-01 still counts, though a row in this mail disallows it",
+    ]
   })
 }
 
@@ -747,5 +751,66 @@ test "every command warns of an impossible mark, which counts until it's struck"
     expect not run_command("strike s --athlete 3 --reason slip").stderr.contains("warning")
     expect not run_command("update s in").stderr.contains("warning")
     expect run_command("restore s 2").stderr.contains(warning)
+  })
+}
+
+// Updates from rows that end with a status and a place, and counts the results that "still count".
+fn still_counting_after(rows: [Str], sender: Str = "kim@example.org") -> Int {
+  results = "{heading.trim()},status,place\n{rows.join("\n")}\n"
+  write_file("in", mailbox_of([message_with(sender, [("a.csv", results)])]))
+  outcome = run_command("update s in")
+  expect outcome.exit_code == 0
+  outcome.stderr.count(" still counts")
+}
+
+const good_sprint = "Open,2027-05-01,1,Bo,W,100m,11.70,+2.0,,"
+
+test "a result still counts after a row disallows it, whichever comes first" with scenarios {
+  correction = each(
+    "Open,2027-05-01,1,Bo,W,100m,11.70,+2.1,,",
+    "Open,2027-05-01,1,Bo,W,100m,11.70,+2.0,DQ,",
+    "OPEN,2027-05-01,001,Bo Li,U20,100,0:11.70,+3.0,,",
+    "open,2027-05-01,01,,,100 m,0:11.70,gale,,dsq",
+  )
+  rows = [good_sprint, correction, correction]
+  with_tool(() => {
+    expect still_counting_after(each(rows, rows.reversed())) == 1
+
+    // It's one warning even if two directors sent the result, and it's only about this run's mail.
+    expect still_counting_after([good_sprint], "ann@example.org") == 0
+    expect still_counting_after([correction]) == 1
+    expect still_counting_after([correction], "eve@evil.test") == 0
+    expect run_command("list s") == CommandResult { stdout: may_list }
+
+    expect run_command("strike s --athlete 1 --reason corrected").exit_code == 0
+    expect still_counting_after(rows) == 0
+  })
+}
+
+test "a row about another result, or set aside for another reason, disallows nothing"
+    with scenarios {
+  ending = each("+2.1,,", "+2.0,DQ,")
+  others = [
+    "Open,2027-05-01,2,Bo,W,100m,11.70,{ending}",
+    "Open,2027-05-01,1,Bo,W,200m,11.70,{ending}",
+    "Cup,2027-05-01,1,Bo,W,100m,11.70,{ending}",
+    "Open,2027-05-02,1,Bo,W,100m,11.70,{ending}",
+    "Open,2027-05-01,1,Bo,W,100m,11.71,{ending}",
+    "Open,2027-05-01,1,Bo,W,100m,,{ending}",
+    "Open,2027-05-01,1,Bo,W,100m,11.70,{ending},one too many",
+    "Open,2027-05-01,1,Bo,W,100m,11.70,NWI,,",
+    "Open,2027-05-01,1,Bo,W,100m,11.70,+2.04,,",
+  ]
+  with_tool(() => {
+    write_file("s/calendar.csv", "{helpers.calendar}Cup,2027-05-01\n")
+    expect still_counting_after([good_sprint] + others.map(row => row[..])) == 0
+  })
+}
+
+test "a saved result whose sender is off the roster doesn't still count" with scenarios {
+  with_tool(() => {
+    expect still_counting_after([good_sprint], "ann@example.org") == 0
+    write_file("s/roster.csv", "address\nkim@example.org\n")
+    expect still_counting_after([good_sprint.replace("+2.0", "+2.1")]) == 0
   })
 }

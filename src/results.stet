@@ -44,8 +44,11 @@ pub fn Performance.wind_text(self) -> Text {
 
 pub fn Performance.brief(self) -> Text { "{@athlete}, {@event} {@mark}" }
 
-// A row that its status or place rules out is unreadable too, since it gives no performance.
-pub type Line = readable(line: Size, Performance) | unreadable(sheets.Problem)
+pub type Line =
+  | readable(line: Size, Performance)
+  // Its status or place stops the mark. It may still say which attempt it's about.
+  | ruled_out(sheets.Problem, Attempt?)
+  | unreadable(sheets.Problem)
 
 // A meet with no wind-affected events has no use for a wind column, so that one is optional.
 pub const required_columns: [Str] = [
@@ -65,10 +68,13 @@ pub fn read_file(text: Str, sender: Address) -> List<Line> {
 fn read_line(row: sheets.Row, sender: Address) -> Line {
   claim is_line_for(row, sender, result)
 
+  row.check_shape() catch problem { return :unreadable(problem) }
+  if status_problem(row) is some(problem) { return :ruled_out(problem, read_attempt(row)) }
   Line.readable(row.line, read_row(row, sender)) catch problem { :unreadable(problem) }
 }
 
 fn read_row(row: sheets.Row, sender: Address) -> Performance {
+  proved require not is_ruled_out(row)
   claim if succeeds { states(row, sender, result) }
   claim every stated: Performance {
     if states(row, sender, stated) { succeeds and result == stated }
@@ -76,7 +82,6 @@ fn read_row(row: sheets.Row, sender: Address) -> Performance {
 
   claim if fails problem { problem.line == row.line }
 
-  check_status(row)
   event = row.value<Event>("event")
   Performance {
     sender,
@@ -91,20 +96,38 @@ fn read_row(row: sheets.Row, sender: Address) -> Performance {
   }
 }
 
-// Fails if the athlete was disqualified, didn't finish or didn't start. Either column may be
-// repeated.
-fn check_status(row: sheets.Row) {
-  claim succeeds == (row.check_shape() returns _ and not is_ruled_out(row))
-  claim if fails problem { problem.line == row.line }
+// A row that's ruled out has its report already, and often has no mark, so a bad cell isn't an
+// error.
+fn read_attempt(row: sheets.Row) -> Attempt? {
+  {
+    event = row.value<Event>("event")
+    Attempt {
+      athlete_key: row.value<AthleteId>("athlete_id").key,
+      event,
+      day: MeetDay { name_key: row.value<Name>("meet").key, date: row.value<time.Date>("date") },
+      hundredths: season.mark_in(row, "mark", event).hundredths,
+    }
+  } catch sheets.Problem(_) {
+    return none
+  }
+}
 
-  row.check_shape()
+// Says if the athlete was disqualified, didn't finish or didn't start. Either column may be
+// repeated.
+fn status_problem(row: sheets.Row) -> sheets.Problem? {
+  require row.cells.size == row.headings.size
+  claim (result is not none) == is_ruled_out(row)
+  claim if result is some(problem) { problem.line == row.line }
+
   for at, heading in row.headings {
     if heading != "status" and heading != "place" { continue }
     cell = unicode.trim(row.cells[at])
     if stops_mark(cell) {
-      fail row.problem("{heading} \"{cell}\" stops the mark from counting")
+      return row.problem("{heading} \"{cell}\" stops the mark from counting")
     }
   }
+
+  none
 }
 
 fn stops_mark(status: [u8]) -> Bool {
@@ -175,7 +198,7 @@ pub spec fn is_line_for(row: sheets.Row, sender: Address, line: Line) -> Bool {
       and every stated: Performance {
         if states(row, sender, stated) { stated == performance }
       }
-    :unreadable(problem) => problem.line == row.line
+    :ruled_out(problem, _) | :unreadable(problem) => problem.line == row.line
       and every stated: Performance { not states(row, sender, stated) }
   }
 }

@@ -4,8 +4,13 @@ import ./marks { Mark }
 import ./results { Attempt, Performance }
 import ./season { Contest, Season }
 
-// A struck result causes no warning, so the caller leaves those out.
-pub fn find(season: Season, unstruck: [Performance]) -> List<Text> {
+// A struck result causes no warning, so the caller leaves those out. `disallowed` is from the
+// mail that this run has read.
+pub fn find(
+  season: Season,
+  unstruck: [Performance],
+  disallowed: Set<Attempt> = Set(),
+) -> List<Text> {
   var warnings = List<Text>(), counted = List<Performance>()
   for performance in unstruck {
     match eligibility.refusal(season, performance) {
@@ -19,6 +24,21 @@ pub fn find(season: Season, unstruck: [Performance]) -> List<Text> {
     + missing_standards(season, counted)
     + shared_ids(counted)
     + impossible_marks(season, counted)
+    + still_counting(counted, disallowed)
+}
+
+// Mail never makes a best worse, so only a ruling can act on a director's correction.
+fn still_counting(counted: [Performance], disallowed: Set<Attempt>) -> List<Text> {
+  if disallowed.is_empty() { return [] }
+  var seen = Set<Attempt>(), warnings = List<Text>()
+  for performance in counted {
+    attempt = performance.attempt()
+    if disallowed.has(attempt) and seen.add(attempt) {
+      warnings.push("{in_full(performance)} still counts, though a row in this mail disallows it")
+    }
+  }
+
+  warnings
 }
 
 // The cause is often a slip, such as 1.52 for 1:52.00.
