@@ -814,3 +814,237 @@ test "a saved result whose sender is off the roster doesn't still count" with sc
     expect still_counting_after([good_sprint.replace("+2.0", "+2.1")]) == 0
   })
 }
+
+// Returns what a command lists. It has to succeed, with these words on standard error.
+fn listing_of(command: Str, words: Str) -> Text {
+  outcome = run_command(command)
+  expect outcome.exit_code == 0 and outcome.stderr.contains(words)
+  outcome.stdout
+}
+
+test "the owner's own example of striking and restoring" with scenarios {
+  riverside = """
+    Riverside Open,2027-05-01,201,Al Reyes,M,800m,1.52,
+    Riverside Open,2027-05-01,203,Cy Dunn,M,800m,1:52.50,
+    Riverside Open,2027-05-01,202,Ed Novak,M,long jump,7.50,+1.0
+    Riverside Open,2027-05-01,101,Bo Li,W,100m,11.75,+0.5
+
+    """
+  hilltop = """
+    Hilltop Games,2027-06-12,201,Al Reyes,M,800m,1:54.00,
+    Hilltop Games,2027-06-12,202,Ed Novak,M,long jump,7.81,+1.4
+    Hilltop Games,2027-06-12,101,Bo Li,W,100m,11.60,+1.2
+
+    """
+  late = """
+    Riverside Open,2027-05-01,201,Al Reyes,M,800m,1:52.00,
+    Hilltop Games,2027-06-12,204,Gus Hale,M,Long Jump,7.60,+0.8
+
+    """
+  correction = "Hilltop Games,2027-06-12,101,Bo Li,W,100m,11.60,+2.1\n"
+  with_owners_season(() => {
+    (ann, kim) = ("ann@riverside.example", "kim@hilltop.example")
+    write_file(
+      "m.mbox",
+      mail_from(ann, riverside) + mail_from(kim, hilltop) + mail_from(kim, correction),
+    )
+    write_file("late.mbox", mail_from(ann, late))
+
+    expect listing_of("update s m.mbox", "still counts") == """
+      Category  Event         Mark  Wind  Athlete   ID   Meet            Date
+      M         800m          1.52        Al Reyes  201  Riverside Open  2027-05-01
+      M         800m       1:52.50        Cy Dunn   203  Riverside Open  2027-05-01
+      M         long jump     7.81  +1.4  Ed Novak  202  Hilltop Games   2027-06-12
+      W         100m         11.60  +1.2  Bo Li     101  Hilltop Games   2027-06-12
+
+      """
+
+    expect listing_of(
+      "strike s --event LJ --meet 'hilltop games' --reason 'faulty gauge'",
+      "looks impossible",
+    ) == """
+      Category  Event         Mark  Wind  Athlete   ID   Meet            Date
+      M         800m          1.52        Al Reyes  201  Riverside Open  2027-05-01
+      M         800m       1:52.50        Cy Dunn   203  Riverside Open  2027-05-01
+      M         long jump     7.50  +1.0  Ed Novak  202  Riverside Open  2027-05-01
+      W         100m         11.60  +1.2  Bo Li     101  Hilltop Games   2027-06-12
+
+      """
+
+    expect listing_of(
+      "strike s --reason 'typing slip' --athlete 0201 --event 800m --mark 1.52",
+      "no longer qualified",
+    ) == """
+      Category  Event         Mark  Wind  Athlete   ID   Meet            Date
+      M         800m       1:52.50        Cy Dunn   203  Riverside Open  2027-05-01
+      M         long jump     7.50  +1.0  Ed Novak  202  Riverside Open  2027-05-01
+      W         100m         11.60  +1.2  Bo Li     101  Hilltop Games   2027-06-12
+
+      """
+
+    expect listing_of("update s m.mbox late.mbox", "ruling 1") == """
+      Category  Event         Mark  Wind  Athlete   ID   Meet            Date
+      M         800m       1:52.00        Al Reyes  201  Riverside Open  2027-05-01
+      M         800m       1:52.50        Cy Dunn   203  Riverside Open  2027-05-01
+      M         long jump     7.50  +1.0  Ed Novak  202  Riverside Open  2027-05-01
+      W         100m         11.60  +1.2  Bo Li     101  Hilltop Games   2027-06-12
+
+      """
+
+    expect listing_of(
+      "strike s --athlete 202 --to 2027-12-31 --from 2027-06-12 --reason banned",
+      "ruling 3",
+    ) == """
+      Category  Event         Mark  Wind  Athlete   ID   Meet            Date
+      M         800m       1:52.00        Al Reyes  201  Riverside Open  2027-05-01
+      M         800m       1:52.50        Cy Dunn   203  Riverside Open  2027-05-01
+      M         long jump     7.50  +1.0  Ed Novak  202  Riverside Open  2027-05-01
+      W         100m         11.60  +1.2  Bo Li     101  Hilltop Games   2027-06-12
+
+      """
+
+    expect listing_of("restore s 1", "now qualified") == """
+      Category  Event         Mark  Wind  Athlete   ID   Meet            Date
+      M         800m       1:52.00        Al Reyes  201  Riverside Open  2027-05-01
+      M         800m       1:52.50        Cy Dunn   203  Riverside Open  2027-05-01
+      M         long jump     7.60  +0.8  Gus Hale  204  Hilltop Games   2027-06-12
+      M         long jump     7.50  +1.0  Ed Novak  202  Riverside Open  2027-05-01
+      W         100m         11.60  +1.2  Bo Li     101  Hilltop Games   2027-06-12
+
+      """
+
+    expect run_command("restore s 1") == failure("ruling 1 isn't in force")
+    expect run_command("rulings s") == CommandResult {
+      stdout: """
+        2 (1 result): athlete 0201, event 800m, mark 1.52: typing slip
+        3 (1 result): athlete 202, from 2027-06-12, to 2027-12-31: banned
+
+        """,
+    }
+  })
+}
+
+// The model's rulings. Each names an athlete, a meet or both, and may narrow that down.
+type Subject = athlete(Athlete) | meet(Meet) | both(Athlete, Meet)
+type Narrowing = nothing | category(is_womens: Bool) | event(Discipline) | mark(Discipline, Rank)
+
+data Order { subject: Subject, narrowing: Narrowing, from: Meet?, to: Meet? }
+
+type Number = Int where 0 <= it <= 4
+type Step = update(Batch) | strike(Order) | restore(Number) | delete_results
+type Steps = List<Step> where it.size <= 8
+
+fn Meet.title(self) -> Text { @cells.cut(',').0 }
+
+fn Meet.day(self) -> Text { @cells.last_bytes(10) }
+
+fn Order.options(self) -> Text {
+  var options: Text = match @subject {
+    :athlete(athlete) => "--athlete {athlete.id}"
+    :meet(meet) => "--meet {meet.title()}"
+    :both(athlete, meet) => "--athlete {athlete.id} --meet {meet.title()}"
+  }
+
+  options.add(match @narrowing {
+    :nothing => ""
+    :category(is_womens) => " --category {if is_womens { "w" } else { "m" }}"
+    :event(discipline) => " --event '{discipline.title}'"
+    :mark(discipline, rank) => " --event '{discipline.title}' --mark {discipline.mark(rank)}"
+  })
+
+  if @from is some(first) { options.add(" --from {first.day()}") }
+  if @to is some(last) { options.add(" --to {last.day()}") }
+  options
+}
+
+fn Order.covers(self, sent: Sent) -> Bool {
+  is_subject = match @subject {
+    :athlete(athlete) => sent.athlete == athlete
+    :meet(meet) => sent.meet.title() == meet.title()
+    :both(athlete, meet) => sent.athlete == athlete and sent.meet.title() == meet.title()
+  }
+
+  is_within = match @narrowing {
+    :nothing => true
+    :category(is_womens) => is_womens
+    :event(discipline) => sent.discipline == discipline
+    :mark(discipline, rank) => sent.discipline == discipline and sent.rank == rank
+  }
+
+  days = [(@from else sent.meet).day(), sent.meet.day(), (@to else sent.meet).day()]
+  is_subject and is_within and days.is_sorted()
+}
+
+// A cancelled ruling is forgotten, apart from its number.
+data Model { sent: List<Sent> = [], in_force: Map<Int, Order> = Map(), last_number: Int = 0 }
+
+fn Model.is_struck(self, sent: Sent) -> Bool { @in_force.any((_, order) => order.covers(sent)) }
+
+fn Model.unstruck(self) -> List<Sent> { @sent.filter(sent => not @is_struck(sent)) }
+
+// Returns each qualifier's event and name.
+fn Model.entrants(self) -> Set<(Discipline, Athlete)> {
+  qualifying = @unstruck().filter(sent => sent.counts() and sent.rank <= 2)
+  Set.of(qualifying.map(sent => (sent.discipline, sent.athlete)))
+}
+
+// Runs a step's command, and does the same to the model. Returns none if there's no list to check.
+fn Model.take_step(edit self, step: Step) -> CommandResult? {
+  match step {
+    :update(batch) => {
+      @sent.extend(batch)
+      write_file("in", batch.map(sent => sent.mail()).join(""))
+      outcome = run_command("update s in")
+      struck = batch.count(sent => sent.counts() and @is_struck(sent))
+      expect outcome.stderr.count("struck by ruling") == struck
+      expect outcome.stderr.count("set aside: ") == struck + batch.count(sent => not sent.counts())
+      return outcome
+    }
+    :strike(order) => {
+      outcome = run_command("strike s --reason slip {order.options()}")
+      if order.from is some(first) and order.to is some(last) and first.day() > last.day() {
+        expect outcome.exit_code == 2
+        return none
+      }
+
+      @last_number += 1
+      @in_force[@last_number] = order
+      expect outcome.stderr.starts_with("made ruling {@last_number},")
+      return outcome
+    }
+    :restore(number) => {
+      outcome = run_command("restore s {number}")
+      if @in_force.swap_remove(number) is not none { return outcome }
+      expect outcome.exit_code == 2
+    }
+    :delete_results => {
+      if read_file("s/results.json") is not none { remove_file("s/results.json") }
+      @sent.clear()
+    }
+  }
+
+  none
+}
+
+test "any mix of mail and rulings matches a simple model" (start: Batch, steps: Steps)
+    with scenarios {
+  // Most of what's drawn wouldn't count, which would leave little to strike.
+  good = start.map(sent => Sent { ..sent, sender: :ann, reading: :limit, status: :blank })
+  with_tool(() => {
+    var model = Model {}
+    for step in [Step.update(good)] + steps {
+      before = model.entrants()
+      if model.take_step(step) is some(outcome) {
+        expect outcome.exit_code == 0
+        expect printed_qualifiers(outcome.stdout) == model_qualifiers(model.unstruck())
+        if step is not :update(_) {
+          after = model.entrants()
+          expect outcome.stderr.count("no longer qualified") == before.difference(after).size
+          expect outcome.stderr.count("now qualified") == after.difference(before).size
+        }
+      }
+
+      expect printed_rows(run_command("bests s").stdout) == model_bests(model.unstruck())
+    }
+  })
+}
