@@ -174,6 +174,36 @@ test "whatever fails, the saved results are the old ones or the new ones" with s
   })
 }
 
+const overlapping: [Str] = [
+  "update s june",
+  "strike s --meet Cup --reason void",
+  "strike s --athlete 1 --reason banned",
+  "restore s 1",
+  "rulings s",
+  "list s",
+]
+
+test "a ruling and another command at once act as if one ran after the other" with scenarios {
+  (first, second) = (each(overlapping), each(overlapping))
+  with_tool(() => {
+    expect run_command("update s may").exit_code == 0
+    expect run_command("strike s --meet Open --reason void").exit_code == 0
+    check_concurrent(first, second)
+  })
+}
+
+test "the first two rulings at once are both kept" with scenarios {
+  with_tool(() => check_concurrent(overlapping[1], overlapping[2]))
+}
+
+test "whatever fails, the rulings are the old ones or the new ones" with scenarios {
+  with_tool(() => {
+    expect run_command("update s may").exit_code == 0
+    expect run_command("strike s --meet Open --reason void").exit_code == 0
+    check_all_or_nothing(each(overlapping[..4]), reads: ["list s", "rulings s"])
+  })
+}
+
 test "a reader that goes away ends the tool with 141" with scenarios {
   with_tool(() => {
     process = start_command("list s")

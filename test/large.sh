@@ -42,3 +42,16 @@ awk 'NR <= 5 || /^Meet /' mail > one_message
 "$PROGRAM" update season one_message > listed 2> err
 [ "$(tail -n 1 err)" = 'read 1 message: 180,000 results counted (180,000 new), 20,000 set aside' ]
 cmp out listed
+
+# Meet 320 has the best marks of 500 athletes, and half of them have qualified with those.
+"$PROGRAM" strike season --meet 'Meet 320' --reason 'short track' > listed 2> err
+[ "$(head -n 1 err)" = 'made ruling 1, which covers 500 saved results' ]
+[ "$(grep -c '^no longer qualified: ' err)" -eq 250 ]
+[ "$(wc -l < listed)" -eq 9751 ]
+"$PROGRAM" update season mail > again 2> err
+[ "$(tail -n 1 err)" = 'read 400 messages: 179,500 results counted (0 new), 20,500 set aside' ]
+cmp listed again
+[ "$("$PROGRAM" rulings season)" = '1 (500 results): meet Meet 320: short track' ]
+"$PROGRAM" restore season 1 > listed 2> err
+[ "$(grep -c '^now qualified: ' err)" -eq 250 ]
+cmp out listed

@@ -35,6 +35,33 @@ code=0
 [ "$code" = 2 ]
 echo 'qualifiers: missing: no such file or folder' | diff - err
 
+# An update that's waiting for its mail doesn't hold up a ruling, and then abides by it. The pipe
+# only opens once the update has begun to read it.
+mkfifo slow
+"$PROGRAM" update season slow > out 2> err &
+exec 3> slow
+"$PROGRAM" strike season --athlete 1 --reason slip > /dev/null 2>&1 3>&-
+cat mail >&3
+exec 3>&-
+wait $!
+echo 'Nobody has qualified yet.' | diff - out
+grep -q 'ruling 1: slip$' err
+"$PROGRAM" restore season 1 > out 2> err
+diff expected out
+
+# Twenty rulings and twenty updates at once lose nothing.
+for id in $(seq 101 120); do
+  sed "s/,1,Al,/,$id,Al,/" mail > "mail$id"
+  "$PROGRAM" update season "mail$id" > /dev/null 2>&1 &
+  "$PROGRAM" strike season --athlete "$id" --reason slip > /dev/null 2>&1 &
+done
+wait
+"$PROGRAM" rulings season > out
+[ "$(grep -c ' (1 result): athlete 1[0-2][0-9]: slip$' out)" -eq 20 ]
+[ "$(cut -d ' ' -f 1 out)" = "$(seq 2 21)" ]
+"$PROGRAM" list season > out
+diff expected out
+
 # A list that couldn't be written mustn't look like a success. Not every system has a full device.
 if [ -c /dev/full ]; then
   code=0
