@@ -169,10 +169,13 @@ fn Intake.add_file(edit self, season: Season, place: Str, sender: Address, text:
 }
 
 fn Intake.add_line(edit self, season: Season, place: Frozen<Text>, take line: Line) {
-  claim if old line is :readable(_, performance) and counts(season, performance) {
-    @counted == old @counted + [performance] and @set_aside == old @set_aside
+  claim if old line is :readable(number, performance) and counts(season, performance) {
+    @counted == old @counted + [performance]
+      and @set_aside == old @set_aside
+      and @origins == old @origins + [Origin { place, line: number }]
   } else {
     @counted == old @counted
+      and @origins == old @origins
       and @set_aside.last() is some(report)
       and @set_aside == old @set_aside + [report]
   }
@@ -201,6 +204,11 @@ fn Intake.add_line(edit self, season: Season, place: Frozen<Text>, take line: Li
 // Returns a report, like those in `set_aside`, on each row that would count but for a ruling.
 pub fn Intake.struck_rows(self, register: Register) -> List<Text> {
   claim result.size == @counted.count(performance => is_struck(register, performance))
+  claim every at, performance in @counted {
+    if is_struck(register, performance) {
+      has_report(result, @origins[at].place, @origins[at].line)
+    }
+  }
 
   var reports = List<Text>()
   for at, performance in @counted {

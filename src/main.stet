@@ -37,6 +37,12 @@ data BadFile { message: Text }
 // What's kept from run to run. The saved results include the struck ones.
 data Records { saved: List<Performance>, register: Register }
 
+fn Records.unstruck(self) -> List<Performance> {
+  claim result == @saved.filter(performance => not rulings.is_struck(@register, performance))
+
+  @register.unstruck(@saved)
+}
+
 // `io.update` takes turns with other runs, and leaves either the old file or the new one.
 claim never uses files except [files.read, io.lock, io.update]
 claim never uses io.update except [update, amend]
@@ -68,6 +74,11 @@ fn run(command: Command, edit reports: List<Text>) -> Text {
   claim if command is not :update(_, _) { update never called }
   claim if command is not (:strike(_, _) | :restore(_, _)) { amend never called }
 
+  // The lists and the warnings get all the saved results but the struck ones.
+  claim before warnings.find(_, given, _) { last Records.unstruck returned kept and given == kept }
+  claim before report.qualifiers(_, given) { last Records.unstruck returned kept and given == kept }
+  claim before report.best_marks(_, given) { last Records.unstruck returned kept and given == kept }
+
   folder = match command {
     :update(named, _)
       | :list(named)
@@ -88,7 +99,7 @@ fn run(command: Command, edit reports: List<Text>) -> Text {
     :list(_) | :bests(_) | :rulings(_) => read_records(folder)
   }
 
-  performances = records.register.unstruck(records.saved)
+  performances = records.unstruck()
   for warning in warnings.find(rules, performances, disallowed) {
     reports.push("warning: {warning}")
   }

@@ -1,6 +1,9 @@
 // The statistician's own rulings, which strike results.
 import json { Json }
+import ./eligibility
 import ./results { Performance }
+import ./season { Season }
+import ./standings { best_marks, is_matched }
 import ./terms { Terms, fits }
 
 pub data Ruling { number: Int, is_in_force: Bool, terms: Terms }
@@ -65,6 +68,51 @@ pub fn Register.unstruck(self, performances: [Performance]) -> List<Performance>
   performances.filter(performance => @ruling_on(performance) is none)
 }
 
+// A ruling takes nobody's place in the list unless it covers their result.
+pub proof fn a_ruling_touches_no_other_result(
+  season: Season,
+  register: Register,
+  saved: [Performance],
+) {
+  spec bests = best_marks(season, register.unstruck(saved))
+  claim every best in bests { saved.has(best) and not is_struck(register, best) }
+  claim every performance in saved {
+    if eligibility.counts(season, performance) and not is_struck(register, performance) {
+      is_matched(performance, bests)
+    }
+  }
+}
+
+pub proof fn mail_alone_never_makes_a_best_worse(
+  season: Season,
+  register: Register,
+  before: [Performance],
+  after: [Performance],
+) {
+  require every performance in before { after.has(performance) }
+
+  claim every best in best_marks(season, register.unstruck(before)) {
+    is_matched(best, best_marks(season, register.unstruck(after)))
+  }
+}
+
+// So a ruling that's been cancelled might as well never have been made, whatever came after it.
+pub proof fn only_the_terms_in_force_matter(a: Register, b: Register, saved: [Performance]) {
+  require every terms: Terms { has_in_force(a, terms) == has_in_force(b, terms) }
+
+  claim a.unstruck(saved) == b.unstruck(saved)
+
+  prove every ruling in a.rulings {
+    if ruling.is_in_force { has_in_force(b, ruling.terms) }
+  }
+
+  prove every ruling in b.rulings {
+    if ruling.is_in_force { has_in_force(a, ruling.terms) }
+  }
+
+  prove every performance in saved { is_struck(a, performance) == is_struck(b, performance) }
+}
+
 pub fn Register.encode(self) -> List<u8> { (json.pretty(json.encode(self)) + "\n").into_bytes() }
 
 pub fn decode(saved: [u8]) -> Register { json.decode_saved<Register>(saved) }
@@ -72,6 +120,10 @@ pub fn decode(saved: [u8]) -> Register { json.decode_saved<Register>(saved) }
 // The claims use these terms.
 pub spec fn strikes(ruling: Ruling, performance: Performance) -> Bool {
   ruling.is_in_force and fits(performance, ruling.terms)
+}
+
+pub spec fn has_in_force(register: Register, terms: Terms) -> Bool {
+  any ruling in register.rulings { ruling.is_in_force and ruling.terms == terms }
 }
 
 pub spec fn is_struck(register: Register, performance: Performance) -> Bool {
