@@ -102,14 +102,6 @@ pub proof fn only_the_terms_in_force_matter(a: Register, b: Register, saved: [Pe
 
   claim a.unstruck(saved) == b.unstruck(saved)
 
-  prove every ruling in a.rulings {
-    if ruling.is_in_force { has_in_force(b, ruling.terms) }
-  }
-
-  prove every ruling in b.rulings {
-    if ruling.is_in_force { has_in_force(a, ruling.terms) }
-  }
-
   prove every performance in saved { is_struck(a, performance) == is_struck(b, performance) }
 }
 
