@@ -37,10 +37,11 @@ data BadFile { message: Text }
 // What's kept from run to run. The saved results include the struck ones.
 data Records { saved: List<Performance>, register: Register }
 
-fn Records.unstruck(self) -> List<Performance> {
-  claim result == @saved.filter(performance => not rulings.is_struck(@register, performance))
+fn Records.unstruck(take self) -> List<Performance> {
+  claim result
+    == (old @saved).filter(performance => not rulings.is_struck(old @register, performance))
 
-  @register.unstruck(@saved)
+  @register.unstruck(take @saved)
 }
 
 // `io.update` takes turns with other runs, and leaves either the old file or the new one.
@@ -99,6 +100,13 @@ fn run(command: Command, edit reports: List<Text>) -> Text {
     :list(_) | :bests(_) | :rulings(_) => read_records(folder)
   }
 
+  // Only this needs the struck results, so it comes first, and the rest needn't be copied.
+  in_force = if command is :rulings(_) {
+    report.rulings_in_force(records.register, records.saved)
+  } else {
+    ""
+  }
+
   performances = records.unstruck()
   for warning in warnings.find(rules, performances, disallowed) {
     reports.push("warning: {warning}")
@@ -108,7 +116,7 @@ fn run(command: Command, edit reports: List<Text>) -> Text {
     :update(_, _) | :list(_) | :strike(_, _) | :restore(_, _) =>
       report.qualifiers(rules, performances)
     :bests(_) => report.best_marks(rules, performances)
-    :rulings(_) => report.rulings_in_force(records.register, records.saved)
+    :rulings(_) => in_force
   }
 }
 

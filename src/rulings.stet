@@ -62,10 +62,11 @@ pub fn Register.ruling_on(self, performance: Performance) -> read Ruling? {
 }
 
 // Leaves out the struck results. The rest keep their order, which settles ties.
-pub fn Register.unstruck(self, performances: [Performance]) -> List<Performance> {
-  claim result == performances.filter(performance => not is_struck(self, performance))
+pub fn Register.unstruck(self, take performances: List<Performance>) -> List<Performance> {
+  claim result == (old performances).filter(performance => not is_struck(self, performance))
 
-  performances.filter(performance => @ruling_on(performance) is none)
+  performances.retain(performance => @ruling_on(performance) is none)
+  performances
 }
 
 // A ruling takes nobody's place in the list unless it covers their result.
@@ -94,6 +95,13 @@ pub proof fn mail_alone_never_makes_a_best_worse(
   claim every best in best_marks(season, register.unstruck(before)) {
     is_matched(best, best_marks(season, register.unstruck(after)))
   }
+
+  // A result that's unstruck before is unstruck after, so the rule without rulings applies.
+  standings.more_results_never_make_a_best_worse(
+    season,
+    register.unstruck(before),
+    register.unstruck(after),
+  )
 }
 
 // So a ruling that's been cancelled might as well never have been made, whatever came after it.

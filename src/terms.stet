@@ -34,7 +34,7 @@ pub data Terms {
   meet: Typed<Name>?,          // only at this meet
   category: Typed<Name>?,      // only in this category
   event: Typed<Event>?,        // only in this event
-  mark: Typed<Mark>?,          // only with this mark
+  mark: Typed<Mark>?,          // only with this mark, such as 7.81 or 1:52.34
   from: Typed<time.Date>?,     // only on this day or later
   to: Typed<time.Date>?,       // only on this day or earlier
 }
