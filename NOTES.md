@@ -66,13 +66,15 @@ None.
   do in a director's file, a mark by what it's worth, and both dates are included.
 - `strike` is refused without `--athlete` or `--meet`, with `--mark` but no `--event`, with `--from`
   after `--to`, with an option given twice, or with a value or reason that's blank, can't be read or
-  has a line break (LF or CR). `restore` is refused for a number that isn't in force.
+  has a line break (LF or CR). A mark with minutes can't be read for a field event, and nor can text
+  that isn't UTF-8. `restore` is refused for a number that isn't in force.
 - A ruling that covers nothing yet is kept, with a warning. So is one that repeats another, without one.
 - The number of results that a ruling covers includes those that another covers too, and those that no
   longer count. A result that two directors sent is saved twice, and so is two.
 - `update` reports a struck row after the other things that it set aside, under the lowest ruling that
   covers it, and doesn't tally it as counted or new. A row that wouldn't count anyway gets that reason.
 - Struck results cause no warnings.
+- `rulings` shows a tab or another control character in a value or a reason as U+FFFD, as the lists do.
 - Rulings outlast results.json. If they're damaged, every command exits with 2.
 - Every command warns of each counted mark, best or not, that's a time under half its standard, or a
   distance or height over twice it. The mark still counts.

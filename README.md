@@ -24,10 +24,39 @@ Build it with `stet build`, which writes tmp/main. Then try the season in exampl
 | `update SEASON MAIL...` | Adds the results in these mbox files to SEASON/results.json, and lists the qualifiers. Reading the same mail twice is harmless. |
 | `list SEASON` | Lists the qualifiers. |
 | `bests SEASON` | Lists every athlete's best marks, qualified or not. |
+| `strike SEASON --reason TEXT ...` | Makes a ruling that strikes results, and lists the qualifiers. |
+| `restore SEASON NUMBER` | Cancels a ruling, and lists the qualifiers. |
+| `rulings SEASON` | Lists the rulings in force. |
 
 The list goes to standard output, and the reports to standard error. The exit code is 0 even if
 something was set aside. It's 2 for a wrong command or a file that can't be used, and 3 if the list
 or the reports couldn't be written.
+
+## Striking a wrong result
+
+Mail never makes a best mark worse, so a slip or a later disqualification needs a ruling of your own.
+Two warnings say what may need one. Every command warns of a mark that "looks impossible", which is a
+time under half its standard, or a distance or height over twice it. `update` warns that a result
+"still counts" if a row in the mail disallows it, by its status, its place or a wind over +2.0.
+
+    strike SEASON --reason TEXT [--athlete ID] [--meet NAME] [--category LABEL]
+           [--event EVENT] [--mark MARK] [--from DATE] [--to DATE]
+
+A ruling covers every result that fits all its options, whether it's already saved or mailed later,
+and the athlete's next best takes its place. It needs `--athlete` or `--meet`, and `--mark` needs
+`--event`. Both dates are included.
+
+    $ tmp/main strike example --meet 'Riverside Open' --event 800m --reason 'short track' > /dev/null
+    made ruling 1, which covers 1 saved result
+    no longer qualified: Al Reyes (id 201), M 800m
+    $ tmp/main rulings example
+    1 (1 result): meet Riverside Open, event 800m: short track
+    $ tmp/main restore example 1 > /dev/null
+    cancelled ruling 1, which covers 1 saved result
+    now qualified: Al Reyes (id 201), M 800m
+
+`update` reports a struck row as set aside, but saves it, so `restore` needs no mail. The rulings are
+kept in SEASON/rulings.json, so results.json can be deleted and rebuilt without losing them.
 
 ## The files
 
@@ -50,7 +79,7 @@ sent as text/csv. Each begins with its headings, in any order, and other columns
   eight field events, by name or as HJ, PV, LJ, TJ, SP, DT, HT or JT.
 - A director's file may also have any number of `status` or `place` columns. A row is set aside if one
   of them begins with DQ, DSQ, DNF or DNS, in any case. That doesn't take back a mark that counts from
-  another row, or that's already saved.
+  another row, or that's already saved, which takes a ruling.
 - The wind affects races of up to 200m, the long jump and the triple jump.
 
 ## What's proved, and what's tested
@@ -62,9 +91,9 @@ cells of the printed table. They rely on the claims of Stet's libraries, and cov
 - A mark is worth what was written, so 1:52.34 is 11,234 hundredths. It's written back character for
   character, and every mark reads back.
 - A wind reading is exactly the number in its cell, and it's missing only if the cell is blank or NWI.
-- A mark that a row states counts exactly when its sender is on the roster, its meet and day are on
-  the calendar and, in a wind-affected event, its wind cell states at most +2.0. So +2.0 counts, and
-  +2.1 and a blank don't.
+- Unless it's struck, a mark that a row states counts exactly when its sender is on the roster, its
+  meet and day are on the calendar and, in a wind-affected event, its wind cell states at most +2.0.
+  So +2.0 counts, and +2.1 and a blank don't.
 
 **Files and messages**
 - Every row of a CSV file that isn't blank is read, cell for cell. A file is only refused whole if
@@ -77,7 +106,7 @@ cells of the printed table. They rely on the claims of Stet's libraries, and cov
   place that begins with DQ, DSQ, DNF or DNS.
 - So stray quotes can't join two rows into a result. A disqualified athlete's row gives none either,
   and always gets a report.
-- Each row of a director's file is counted, or gets a report with its line. A file or a message
+- Each row of a director's file is taken, or gets a report with its line. A file or a message
   that's refused whole, or is empty, gets one report. Lines that quotes join are one row here.
 - A message's files aren't opened unless its sender is on the roster.
 
@@ -96,8 +125,20 @@ cells of the printed table. They rely on the claims of Stet's libraries, and cov
 - The Qualified column says "yes" beside just the marks that `list` shows. Beside the others, it
   gives the standard that was missed, or says that there's none.
 
+**Rulings**
+- A result is struck exactly when it fits all the options of a ruling in force, whoever sent it. The
+  lists and the warnings are made from all the saved results but those, in the same order.
+- So no best mark is a struck one, and each other counted mark is equalled or bettered by its
+  athlete's best. Under the same rulings, adding results never makes a best mark worse.
+- A new ruling has a higher number than any before it, cancelled or not, and changes none of them.
+  `restore` cancels just the ruling with its number, and is refused exactly when that isn't in force.
+- Which results are struck depends only on the rulings in force, so a cancelled one has no effect.
+  That rulings don't change what's saved is only tested.
+- Each row that's taken from the mail and is struck has one report, with its line.
+
 **Saving**
-- Only `update` writes a file, and only after it has read every mailbox that it was given.
+- `list`, `bests` and `rulings` write no file. `update` only writes after it has read every mailbox
+  that it was given.
 
 These are only tested:
 - Splitting a mailbox into messages, noticing one that's cut short or runs into the next, passing each
@@ -106,12 +147,14 @@ These are only tested:
   numbering its lines, and the reason that a report gives.
 - Reading dates, event names and addresses, the matching of names and of ids that aren't numbers, and
   which event is listed first.
-- Saving the results and reading them back, in their order, and handing them to the right list.
+- Reading a ruling's options and refusing wrong ones, the ruling that a report names, the tallies, the
+  list of rulings, and naming who's no longer or now qualified.
+- Saving the results and the rulings and reading them back, in their order, and which list is printed.
 - Lining up the table's columns, printing, the warnings and the exit codes.
 
-The tests compare whole runs with a simple model, kill an update at each of its file operations, run
-two at once, and put 200,000 results through the built program, which takes about a second and
-300 MB.
+The tests compare whole runs with a simple model, kill an update, a strike and a restore at each of
+their file operations, run two at once, and put 200,000 results through the built program, which takes
+about a second and 300 MB. With 1,000 rulings as well, a command takes 2 to 6 seconds.
 
 ## Limits
 
@@ -120,5 +163,8 @@ two at once, and put 200,000 results through the built program, which takes abou
 - A mailbox needs no blank line after a message, so a cut in the last cell can go unnoticed. If an
   unencoded message with one part is cut there, and something then adds a line break, +2.1 can be
   read as +2.
+- Headings may have line breaks, so a stray quote in them that closes in the next row's first cell
+  makes that row part of the headings. It gets no report of its own, but the rows below it are
+  reported for their length, or the file for having no results.
 
-NOTES.md has the open questions, and the finer rules.
+NOTES.md has the finer rules.

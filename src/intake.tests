@@ -269,3 +269,11 @@ test "a struck row's report names its own file and line" {
     "in, message 2 (Results), b.csv, line 2: {reason}",
   ]
 }
+
+test "a row that a stray quote joins to the headings costs the file or its other rows a report" {
+  (rest, ending) =
+    each(("", ": it has no results"), (good_row, ", line 3: the row has 8 cells, not 16"))
+  results = "{heading.trim()},\"note\n{good_row.replace("Open", "Open\"")}{rest}"
+  intake = intake_of(mailbox_of([message_with("ann@example.org", [("a.csv", results)])]))
+  expect intake.counted == [] and intake.set_aside == ["in, message 1 (Results), a.csv{ending}"]
+}
