@@ -1,12 +1,16 @@
 # Notes
 
 ## Open questions
-None.
+- What should `strike --meet` cover when it's given one of a meet's other names? For now it's the whole
+  meet on that name's dates, so that a struck result can't return by being mailed under another name.
+  If the name is later taken off the calendar, that ruling covers only the results sent under it, and
+  the meet's other results count again. A ruling under the meet's own name has no such catch.
 
 ## Rules that must always hold
 1. A mark that's read and written back is the same mark, character for character.
 2. In a wind-affected event, a mark counts only with a reading of at most +2.0 m/s.
-3. A mark from an unrostered sender or an unsanctioned meet never counts.
+3. A mark from an unrostered sender or an unsanctioned meet never counts. So a result never counts
+   unless the calendar gives its meet's name, as `meet` or as `also`, for its date.
 4. Adding results never makes an athlete's best counted mark worse, so mail alone never does.
 5. An athlete is listed exactly when a counted mark of theirs meets the standard, and with their best.
 6. Nothing is dropped in silence: each message, file or row that doesn't count is reported, with why.
@@ -20,11 +24,13 @@ None.
     touches no other result.
 12. After `restore`, the lists are just as if that ruling had never been made.
 13. Rulings are numbered from 1, and no number is reused.
+14. A calendar with no other names gives the same answers as one with no `also` column.
 
 ## Other rules
 - The From line is enough to name the sender, whatever a spam label says. No signature is checked.
 - Any rostered director may report any sanctioned meet.
-- A director or a meet that's taken off stops counting, saved marks included, until it's put back.
+- A director, a meet or a meet's other name that's taken off stops counting, saved marks included,
+  until it's put back.
 - Indoor marks need a wind reading like any others.
 - Athletes who share an id, such as N/A, count as one, with the warning about an id with two names.
 - A mark needs both decimal places and no leading zero. So 10.9 (perhaps a hand time), 7.8, 10.21w,
@@ -61,9 +67,23 @@ None.
 - Every command warns of saved marks that no longer count, of marks with no standard, and of an id
   that has two names.
 
+## Other rules about a meet's other names
+- A result with a row's other name and date is from that row's meet, for the lists, the rulings and the
+  warnings alike. The lists and the warnings show it under the name in that row's `meet` column.
+- Other names match whatever their case and extra spaces. A blank cell gives none.
+- One name for two meets on one date, even if it's the own name of one, stops every command with exit
+  code 2. The message gives the name, both meets and the later row's line.
+- A row may be repeated, and may give its meet's own name as `also`, which changes nothing. If two rows
+  give the same other name and spell their meet differently, the first spelling is shown.
+- Two `also` columns are a mistake in the calendar, unless both are blank.
+- A result is saved under the name that it was sent with. So one that's sent under two names is saved
+  twice, and is two in the tallies and in the number that a ruling covers.
+
 ## Other rules about rulings
 - A ruling covers each result, saved or mailed later, that fits all its options. Values match as they
   do in a director's file, a mark by what it's worth, and both dates are included.
+- `--meet` fits a result if it's a name of that result's meet on that result's date, as the calendar now
+  stands, or if it's the name that the result was sent with.
 - `strike` is refused without `--athlete` or `--meet`, with `--mark` but no `--event`, with `--from`
   after `--to`, with an option given twice, or with a value or reason that's blank, can't be read or
   has a line break (LF or CR). A mark with minutes can't be read for a field event, and nor can text
