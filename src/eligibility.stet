@@ -1,7 +1,8 @@
 // Which marks count, unless a ruling strikes them (see `rulings.Register.unstruck`).
 import ./events { needs_reading }
+import ./meets { MeetDay }
 import ./results { Performance }
-import ./season { MeetDay, Season }
+import ./season { Season }
 import ./sheets
 import ./winds { Wind }
 
@@ -12,9 +13,13 @@ pub type Refusal = unrostered_sender | unsanctioned_meet | no_wind_reading | win
 // The rules as the federation gives them. They share no helper with the code below.
 pub spec fn counts(season: Season, performance: Performance) -> Bool {
   season.roster.has(performance.sender)
-    and season.calendar.has(MeetDay { name_key: performance.meet.key, date: performance.date })
+    and is_sanctioned(season, performance)
     and (not needs_reading(performance.event)
       or (performance.wind is some(wind) and wind.units <= 20))
+}
+
+spec fn is_sanctioned(season: Season, performance: Performance) -> Bool {
+  season.calendar.meets.has(MeetDay { name_key: performance.meet.key, date: performance.date })
 }
 
 // Returns why a mark doesn't count, or none if it does.
@@ -22,7 +27,7 @@ pub fn refusal(season: Season, performance: Performance) -> Refusal? {
   claim (result is none) == counts(season, performance)
 
   if not season.roster.has(performance.sender) { return :unrostered_sender }
-  if not season.calendar.has(performance.meet_day()) { return :unsanctioned_meet }
+  if not season.calendar.meets.has(performance.meet_day()) { return :unsanctioned_meet }
   if not performance.event.is_wind_affected() { return none }
   wind = performance.wind else return :no_wind_reading
   if wind > max_tailwind { :wind_aided } else { none }
@@ -33,8 +38,7 @@ pub proof fn the_written_wind_decides(season: Season, row: sheets.Row, performan
   require results.states(row, performance.sender, performance)
   require needs_reading(performance.event)
 
-  spec is_approved = season.roster.has(performance.sender)
-    and season.calendar.has(MeetDay { name_key: performance.meet.key, date: performance.date })
+  spec is_approved = season.roster.has(performance.sender) and is_sanctioned(season, performance)
 
   claim if row.cell("wind") returns written {
     counts(season, performance)

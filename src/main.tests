@@ -1078,3 +1078,53 @@ test "any mix of mail and rulings matches a simple model" (start: Batch, steps: 
     }
   })
 }
+
+// The sample season's calendar, in which the Open's first day has two other names.
+const calendar_with_names = """
+  meet,date,also
+  Open,2027-05-01,42nd Open
+  Open,2027-05-01,RO
+  Open,2027-05-02,
+  Cup,2027-06-12,
+
+  """
+
+test "a result under another name only counts while the calendar gives that name for its date"
+    with scenarios {
+  rows = "ro,2027-05-01,1,Bo,W,100m,11.70,+2.0\nRO,2027-05-02,2,Cy,W,100m,11.60,0.0\n"
+  with_tool(() => {
+    write_file("s/calendar.csv", calendar_with_names)
+    write_file("in", mail_from("ann@example.org", rows))
+    outcome = run_command("update s in")
+    expect printed_qualifiers(outcome.stdout) == ["100m 11.70 Bo"]
+    expect outcome.stderr == """
+      set aside: in, message 1 (Results), a.csv, line 3: Cy, 100m 11.60: RO on 2027-05-02 isn't on the calendar
+      read 1 message: 1 result counted (1 new), 1 set aside
+
+      """
+
+    write_file("s/calendar.csv", calendar_with_names.replace("RO", ""))
+    expect run_command("list s") == CommandResult {
+      stdout: nobody,
+      stderr: "warning: a saved mark no longer counts: Bo, 100m 11.70: ro on 2027-05-01 isn't on the calendar\n",
+    }
+
+    write_file("s/calendar.csv", calendar_with_names)
+    expect run_command("list s") == CommandResult { stdout: outcome.stdout }
+  })
+}
+
+test "a name for two meets stops every command, and nothing is changed" with scenarios {
+  with_tool(() => {
+    expect run_command("update s june").exit_code == 0
+    expect run_command("strike s --meet Cup --reason void").exit_code == 0
+    saved = (read_file("s/results.json"), read_file("s/rulings.json"))
+    write_file("s/calendar.csv", "{calendar_with_names}Relays,2027-05-01,RO\n")
+    for command in every_command {
+      expect run_command(command)
+        == failure(`s/calendar.csv, line 6: "RO" stands for both Open and Relays on 2027-05-01`)
+    }
+
+    expect (read_file("s/results.json"), read_file("s/rulings.json")) == saved
+  })
+}

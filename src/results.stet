@@ -3,8 +3,9 @@ import time
 import unicode
 import ./events { Event }
 import ./marks { Mark }
+import ./meets { MeetDay }
 import ./names { Address, AthleteId, Name }
-import ./season { Contest, MeetDay }
+import ./season { Contest }
 import ./sheets
 import ./winds { Wind }
 

@@ -1,14 +1,13 @@
 // What the federation decides: who may send results, which meets are sanctioned, and the standards.
 import time
+import unicode
 import ./events { Event }
 import ./marks { Mark }
+import ./meets { Calendar, MeetDay }
 import ./names { Address, Name }
 import ./sheets
 
-pub data Season { roster: Set<Address>, calendar: Set<MeetDay>, standards: Map<Contest, Mark> }
-
-// A meet keeps its name from year to year, so it's only sanctioned for the days that are listed.
-pub data MeetDay { name_key: Text, date: time.Date }
+pub data Season { roster: Set<Address>, calendar: Calendar, standards: Map<Contest, Mark> }
 
 // One event for one category, such as the women's long jump.
 pub data Contest { category_key: Text, event: Event }
@@ -25,20 +24,41 @@ pub fn read_roster(text: Str) -> Set<Address> {
   roster
 }
 
-pub fn read_calendar(text: Str) -> Set<MeetDay> {
+pub fn read_calendar(text: Str) -> Calendar {
   claim if succeeds and sheets.read_rows(text, ["meet", "date"]) returns rows {
     every day: MeetDay {
-      result.has(day) == any row in rows { states_day(row, day) }
+      result.meets.has(day) == any row in rows { states_day(row, day) }
     }
   }
 
-  var calendar = Set<MeetDay>()
+  var calendar = Calendar.new()
   for row in sheets.read_rows(text, ["meet", "date"]) {
-    name = row.value<Name>("meet")
-    _ = calendar.add(MeetDay { name_key: name.key, date: row.value<time.Date>("date") })
+    meet = row.value<Name>("meet")
+    add_name(edit calendar, row, meet, meet)
+    if other_name(row) is some(name) { add_name(edit calendar, row, name, meet) }
   }
 
   calendar
+}
+
+fn add_name(edit calendar: Calendar, row: sheets.Row, name: Name, meet: Name) {
+  date = row.value<time.Date>("date")
+  calendar.add(MeetDay { name_key: name.key, date }, meet) catch taken {
+    fail row.problem("\"{name}\" stands for both {taken.meet} and {meet} on {date}")
+  }
+}
+
+// `Row.cell` refuses a repeated column, which is no mistake until there's a name in it.
+fn other_name(row: sheets.Row) -> Name? {
+  require row.cells.size == row.headings.size
+
+  for at, heading in row.headings {
+    if heading == "also" and Name.read(unicode.trim(row.cells[at])) is not none {
+      return Name.read(row.cell("also"))
+    }
+  }
+
+  none
 }
 
 pub fn read_standards(text: Str) -> Map<Contest, Mark> {
@@ -76,7 +96,8 @@ spec fn states_address(row: sheets.Row, address: Address) -> Bool {
 }
 
 spec fn states_day(row: sheets.Row, day: MeetDay) -> Bool {
-  (row.cell("meet") returns meet and Name.read(meet)?.key == day.name_key)
+  ((row.cell("meet") returns meet and Name.read(meet)?.key == day.name_key)
+      or (row.cell("also") returns also and Name.read(also)?.key == day.name_key))
     and (row.cell("date") returns date and time.Date.read(date) == day.date)
 }
 

@@ -1,0 +1,30 @@
+// The sanctioned meets, and the names that they go by.
+import time
+import ./names { Name }
+
+// A meet keeps its name from year to year, so it's only sanctioned for the days that are listed.
+pub data MeetDay { name_key: Text, date: time.Date }
+
+pub type Calendar {
+  // The meet that each name stands for on each day, whether it's the meet's own name or another.
+  pub readonly meets: Map<MeetDay, Name> = Map(),
+}
+
+// The name already stands for this meet.
+pub data NameTaken { meet: Name }
+
+pub fn Calendar.new() -> Calendar { Calendar {} }
+
+// Lets a name stand for a meet on one day. If it already does, the first spelling is kept.
+pub fn Calendar.add(edit self, day: MeetDay, meet: Name) {
+  claim fails == ((old @meets).get(day) is some(first) and first.key != meet.key)
+  claim @meets.get(day) == ((old @meets).get(day) else meet)
+  claim every other: MeetDay { other == day or @meets.get(other) == (old @meets).get(other) }
+
+  if @meets.get(day) is some(first) {
+    if first.key != meet.key { fail NameTaken { meet: first } }
+    return
+  }
+
+  @meets[day] = meet
+}
