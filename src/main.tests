@@ -1128,3 +1128,19 @@ test "a name for two meets stops every command, and nothing is changed" with sce
     expect (read_file("s/results.json"), read_file("s/rulings.json")) == saved
   })
 }
+
+test "another name is shown as the calendar now has its meet, and the meet's own as it was sent"
+    with scenarios {
+  rows = "ro,2027-05-01,1,Bo,W,100m,11.70,+2.0\nOPEN,2027-05-01,2,Cy,W,100m,11.75,0.0\n"
+  with_tool(() => {
+    write_file("s/calendar.csv", calendar_with_names)
+    write_file("in", mail_from("ann@example.org", rows))
+    cy = "W 100m 11.75 0.0 Cy 2 OPEN 2027-05-01"
+    expect printed_rows(run_command("update s in").stdout)
+      == ["W 100m 11.70 +2.0 Bo 1 Open 2027-05-01", cy]
+
+    write_file("s/calendar.csv", "meet,date,also\nOpen,2027-05-01,\nRelays,2027-05-01,RO\n")
+    expect printed_rows(run_command("bests s").stdout)
+      == ["W 100m 11.70 +2.0 Bo 1 Relays 2027-05-01 yes", "{cy} yes"]
+  })
+}

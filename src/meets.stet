@@ -28,3 +28,21 @@ pub fn Calendar.add(edit self, day: MeetDay, meet: Name) {
 
   @meets[day] = meet
 }
+
+// Returns the name under which to show a result that was sent with this one.
+pub fn Calendar.shown_name(self, sent: Name, date: time.Date) -> Text {
+  claim is_shown_as(self, sent, date, result)
+
+  meet = @meets.get(MeetDay { name_key: sent.key, date }) else return sent.written
+  if meet.key == sent.key { sent.written } else { meet.written }
+}
+
+// The claims use these terms.
+pub spec fn is_shown_as(calendar: Calendar, sent: Name, date: time.Date, shown: Str) -> Bool {
+  if calendar.meets.get(MeetDay { name_key: sent.key, date }) is some(meet)
+      and meet.key != sent.key {
+    shown == meet.written
+  } else {
+    shown == sent.written
+  }
+}

@@ -3,6 +3,7 @@ import printf
 import unicode
 import ./eligibility { counts }
 import ./events { Event }
+import ./meets { is_shown_as }
 import ./results { Performance }
 import ./rulings { Register }
 import ./season { Contest, Season }
@@ -24,12 +25,12 @@ pub fn qualifiers(season: Season, performances: [Performance]) -> Text {
       and is_permutation(listed, standings.qualifiers(season, performances))
       and is_in_order(listed)
       and rows.size == listed.size + 1
-      and every at, best in listed { shows(rows[0], rows[at + 1], best) }
+      and every at, best in listed { shows(season, rows[0], rows[at + 1], best) }
   }
 
   listed = standings.qualifiers(season, performances)
   if listed.is_empty() { return "Nobody has qualified yet.\n" }
-  format([headings] + ranked(listed).map(best => cells(best)))
+  format([headings] + ranked(listed).map(best => cells(season, best)))
 }
 
 // Lists every athlete's best counted marks, whether or not they meet a standard.
@@ -46,7 +47,7 @@ pub fn best_marks(season: Season, performances: [Performance]) -> Text {
       and is_in_order(listed)
       and rows.size == listed.size + 1
       and every at, best in listed {
-        shows(rows[0], rows[at + 1], best)
+        shows(season, rows[0], rows[at + 1], best)
           and rows[0].last() == "Qualified"
           and rows[at + 1].last() is some(cell)
           and is_status_of(season, best, cell)
@@ -55,7 +56,7 @@ pub fn best_marks(season: Season, performances: [Performance]) -> Text {
 
   listed = standings.best_marks(season, performances)
   if listed.is_empty() { return "No marks count yet.\n" }
-  rows = ranked(listed).map(best => cells(best) + [status(season, best)])
+  rows = ranked(listed).map(best => cells(season, best) + [status(season, best)])
   format([headings + ["Qualified"]] + rows)
 }
 
@@ -97,8 +98,8 @@ fn program_order(event: Event) -> (Int, Int, Int) {
   }
 }
 
-fn cells(best: Performance) -> List<Text> {
-  claim shows(headings, result, best)
+fn cells(season: Season, best: Performance) -> List<Text> {
+  claim shows(season, headings, result, best)
 
   [
     "{best.category}",
@@ -107,7 +108,7 @@ fn cells(best: Performance) -> List<Text> {
     best.wind_text(),
     "{best.athlete}",
     "{best.athlete_id}",
-    "{best.meet}",
+    season.calendar.shown_name(best.meet, best.date),
     "{best.date}",
   ]
 }
@@ -128,7 +129,7 @@ spec fn may_come_before(a: Performance, b: Performance) -> Bool {
 }
 
 // Whether each part of a result is in the column that has its heading.
-spec fn shows(top: [Text], row: [Text], best: Performance) -> Bool {
+spec fn shows(season: Season, top: [Text], row: [Text], best: Performance) -> Bool {
   row.size == top.size
     and top.size >= 8
     and (top[0] == "Category" and row[0] == best.category.written)
@@ -142,7 +143,7 @@ spec fn shows(top: [Text], row: [Text], best: Performance) -> Bool {
       })
     and (top[4] == "Athlete" and row[4] == best.athlete.written)
     and (top[5] == "ID" and row[5] == best.athlete_id.written)
-    and (top[6] == "Meet" and row[6] == best.meet.written)
+    and (top[6] == "Meet" and is_shown_as(season.calendar, best.meet, best.date, row[6]))
     and (top[7] == "Date" and row[7] == "{best.date}")
 }
 
