@@ -10,13 +10,13 @@ pub data Amendment { ruling: Ruling, before: Register, after: Register }
 
 pub fn Amendment.explain(self, season: Season, saved: [Performance]) -> List<Text> {
   number = @ruling.number
-  count = @ruling.count_covered(saved)
+  count = rulings.count_covered([@ruling], season.calendar, saved)[0]
   covered = count.with_noun("saved result", "saved results")
   action = if @ruling.is_in_force { "made" } else { "cancelled" }
   var lines: List<Text> = ["{action} ruling {number}, which covers {covered}"]
 
-  was_listed = standings.qualifiers(season, @before.unstruck(saved))
-  is_listed = standings.qualifiers(season, @after.unstruck(saved))
+  was_listed = standings.qualifiers(season, @before.unstruck(season.calendar, saved))
+  is_listed = standings.qualifiers(season, @after.unstruck(season.calendar, saved))
   for best in report.ranked(standings.only_in(was_listed, is_listed)) {
     lines.push("no longer qualified: {entrant(best)}")
   }

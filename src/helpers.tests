@@ -2,6 +2,7 @@
 import cli
 import codec
 import shlex
+import ./meets { Calendar }
 import ./names { Address }
 import ./results { Performance }
 import ./rulings { Register }
@@ -16,10 +17,12 @@ pub const standards =
 
 pub const heading = "meet,date,athlete_id,athlete,category,event,mark,wind\n"
 
+pub fn sample_calendar() -> Calendar { season.read_calendar(calendar) }
+
 pub fn sample_season() -> Season {
   Season {
     roster: season.read_roster(roster),
-    calendar: season.read_calendar(calendar),
+    calendar: sample_calendar(),
     standards: season.read_standards(standards),
   }
 }

@@ -3,6 +3,7 @@ import extra/mime
 import ./eligibility { counts }
 import ./mail
 import ./mailboxes { Stored }
+import ./meets { Calendar }
 import ./names { Address }
 import ./results { Attempt, Line, Performance, required_columns, states }
 import ./rulings { Register, is_struck }
@@ -202,17 +203,17 @@ fn Intake.add_line(edit self, season: Season, place: Frozen<Text>, take line: Li
 }
 
 // Returns a report, like those in `set_aside`, on each row that would count but for a ruling.
-pub fn Intake.struck_rows(self, register: Register) -> List<Text> {
-  claim result.size == @counted.count(performance => is_struck(register, performance))
+pub fn Intake.struck_rows(self, register: Register, calendar: Calendar) -> List<Text> {
+  claim result.size == @counted.count(performance => is_struck(register, calendar, performance))
   claim every at, performance in @counted {
-    if is_struck(register, performance) {
+    if is_struck(register, calendar, performance) {
       has_report(result, @origins[at].place, @origins[at].line)
     }
   }
 
   var reports = List<Text>()
   for at, performance in @counted {
-    ruling = register.ruling_on(performance) else continue
+    ruling = register.ruling_on(calendar, performance) else continue
     Origin { place, line } = @origins[at]
     reason = "it's struck by ruling {ruling.number}: {ruling.terms.reason}"
     reports.push("{place}, line {line}: {performance.brief()}: {reason}")

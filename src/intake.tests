@@ -264,7 +264,7 @@ test "a struck row's report names its own file and line" {
   ]
   intake = intake_of(mailbox_of([from_ann(good_row), message_with("kim@example.org", files)]))
   reason = "Di, high jump 1.70: it's struck by ruling 1: --meet Cup"
-  expect intake.struck_rows(helpers.register_of(["--meet Cup"])) == [
+  expect intake.struck_rows(helpers.register_of(["--meet Cup"]), helpers.sample_calendar()) == [
     "in, message 2 (Results), a.csv, line 4: {reason}",
     "in, message 2 (Results), b.csv, line 2: {reason}",
   ]

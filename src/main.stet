@@ -7,6 +7,7 @@ import extra/mbox
 import ./amendments { Amendment }
 import ./intake { Intake }
 import ./ledger { Ledger }
+import ./meets { Calendar }
 import ./report
 import ./results { Attempt, Performance }
 import ./rulings { Register, Ruling }
@@ -37,11 +38,12 @@ data BadFile { message: Text }
 // What's kept from run to run. The saved results include the struck ones.
 data Records { saved: List<Performance>, register: Register }
 
-fn Records.unstruck(take self) -> List<Performance> {
-  claim result
-    == (old @saved).filter(performance => not rulings.is_struck(old @register, performance))
+fn Records.unstruck(take self, calendar: Calendar) -> List<Performance> {
+  claim result == (old @saved).filter(
+    performance => not rulings.is_struck(old @register, calendar, performance)
+  )
 
-  @register.unstruck(take @saved)
+  @register.unstruck(calendar, take @saved)
 }
 
 // `io.update` takes turns with other runs, and leaves either the old file or the new one.
@@ -102,12 +104,12 @@ fn run(command: Command, edit reports: List<Text>) -> Text {
 
   // Only this needs the struck results, so it comes first, and the rest needn't be copied.
   in_force = if command is :rulings(_) {
-    report.rulings_in_force(records.register, records.saved)
+    report.rulings_in_force(records.register, rules.calendar, records.saved)
   } else {
     ""
   }
 
-  performances = records.unstruck()
+  performances = records.unstruck(rules.calendar)
   for warning in warnings.find(rules, performances, disallowed) {
     reports.push("warning: {warning}")
   }
@@ -166,9 +168,10 @@ fn update(
   })
 
   saved = updated.performances()
-  struck_rows = found.struck_rows(register)
+  struck_rows = found.struck_rows(register, rules.calendar)
   for line in found.set_aside + struck_rows { reports.push("set aside: {line}") }
-  newly_counted = saved.last_items(new_count).count(added => register.ruling_on(added) is none)
+  newly_counted =
+    saved.last_items(new_count).count(added => register.ruling_on(rules.calendar, added) is none)
   reports.push(summary(found, struck_rows.size, newly_counted))
   disallowed.add_all(found.disallowed)
   Records { saved, register }

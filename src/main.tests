@@ -1144,3 +1144,41 @@ test "another name is shown as the calendar now has its meet, and the meet's own
       == ["W 100m 11.70 +2.0 Bo 1 Relays 2027-05-01 yes", "{cy} yes"]
   })
 }
+
+test "a struck result can't return by being mailed under another of its meet's names"
+    with scenarios {
+  meet = each("Open", "RO")
+  rows = ["Open", "RO", "42nd Open"].map(name => "{name},2027-05-01,1,Bo,W,100m,11.70,+2.0\n")
+  with_tool(() => {
+    write_file("s/calendar.csv", calendar_with_names)
+    expect run_command("update s may").stdout == may_list
+    expect run_command("strike s --meet {meet} --reason void") == CommandResult {
+      stdout: nobody,
+      stderr: "made ruling 1, which covers 1 saved result\nno longer qualified: Bo (id 1), W 100m\n",
+    }
+
+    write_file("in", mail_from("ann@example.org", rows.join("")))
+    outcome = run_command("update s in")
+    expect outcome.stdout == nobody and outcome.stderr.count("struck by ruling 1: void") == 3
+    expect outcome.stderr.ends_with("0 results counted (0 new), 3 set aside\n")
+    expect run_command("rulings s")
+      == CommandResult { stdout: "1 (3 results): meet {meet}: void\n" }
+    expect run_command("restore s 1") == CommandResult {
+      stdout: may_list,
+      stderr: "cancelled ruling 1, which covers 3 saved results\nnow qualified: Bo (id 1), W 100m\n",
+    }
+  })
+}
+
+test "a ruling goes by the calendar as it now stands" with scenarios {
+  with_tool(() => {
+    write_file("s/calendar.csv", "{helpers.calendar}RO,2027-05-01\n")
+    write_file("in", mail_from("ann@example.org", "RO,2027-05-01,2,Cy,W,100m,11.75,0.0\n"))
+    expect run_command("update s may in").exit_code == 0
+    expect run_command("strike s --meet RO --reason void").stdout == may_list
+    write_file("s/calendar.csv", calendar_with_names)
+    expect run_command("list s") == CommandResult { stdout: nobody }
+    write_file("s/calendar.csv", helpers.calendar)
+    expect run_command("list s") == CommandResult { stdout: may_list }
+  })
+}

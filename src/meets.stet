@@ -8,15 +8,36 @@ pub data MeetDay { name_key: Text, date: time.Date }
 pub type Calendar {
   // The meet that each name stands for on each day, whether it's the meet's own name or another.
   pub readonly meets: Map<MeetDay, Name> = Map(),
+  // The other names again, under their meet's own.
+  other_keys: Map<MeetDay, List<Text>> = Map(),
 }
+  claim every day, meet in @meets {
+    own = MeetDay { name_key: meet.key, date: day.date }
+    @meets.get(own)?.key == meet.key
+      and (day == own or (@other_keys.get(own) is some(keys) and keys.has(day.name_key)))
+  }
+
+  claim every own, keys in @other_keys {
+    every key in keys {
+      @meets.get(MeetDay { name_key: key, date: own.date })?.key == own.name_key
+    }
+  }
+
+// All the names that one meet has on one day.
+pub data MeetNames { own_key: Str, other_keys: [Text] }
+
+pub fn MeetNames.has(self, name: Name) -> Bool { name.key == @own_key or @other_keys.has(name.key) }
 
 // The name already stands for this meet.
 pub data NameTaken { meet: Name }
 
 pub fn Calendar.new() -> Calendar { Calendar {} }
 
-// Lets a name stand for a meet on one day. If it already does, the first spelling is kept.
+// Lets a name stand for a meet on one day. If it already does, the first spelling is kept. The
+// meet's own name has to be added first.
 pub fn Calendar.add(edit self, day: MeetDay, meet: Name) {
+  proved require day.name_key == meet.key
+    or @meets.get(MeetDay { name_key: meet.key, date: day.date })?.key == meet.key
   claim fails == ((old @meets).get(day) is some(first) and first.key != meet.key)
   claim @meets.get(day) == ((old @meets).get(day) else meet)
   claim every other: MeetDay { other == day or @meets.get(other) == (old @meets).get(other) }
@@ -27,6 +48,20 @@ pub fn Calendar.add(edit self, day: MeetDay, meet: Name) {
   }
 
   @meets[day] = meet
+  if day.name_key != meet.key {
+    @other_keys.get_or_insert(MeetDay { name_key: meet.key, date: day.date }, []).push(day.name_key)
+  }
+}
+
+// Returns the names of the meet that a name stands for. One that isn't on the calendar has no
+// others.
+pub fn Calendar.names_of(self, sent: Name, date: time.Date) -> MeetNames {
+  claim every name: Name { result.has(name) == is_same_meet(self, name, sent, date) }
+
+  meet = @meets.get(MeetDay { name_key: sent.key, date })
+    else return MeetNames { own_key: sent.key, other_keys: [] }
+  other_keys: [Text] = @other_keys.get(MeetDay { name_key: meet.key, date }) else []
+  MeetNames { own_key: meet.key, other_keys }
 }
 
 // Returns the name under which to show a result that was sent with this one.
@@ -38,6 +73,12 @@ pub fn Calendar.shown_name(self, sent: Name, date: time.Date) -> Text {
 }
 
 // The claims use these terms.
+pub spec fn is_same_meet(calendar: Calendar, a: Name, b: Name, date: time.Date) -> Bool {
+  a.key == b.key
+    or (calendar.meets.get(MeetDay { name_key: a.key, date }) is some(meet)
+      and calendar.meets.get(MeetDay { name_key: b.key, date })?.key == meet.key)
+}
+
 pub spec fn is_shown_as(calendar: Calendar, sent: Name, date: time.Date, shown: Str) -> Bool {
   if calendar.meets.get(MeetDay { name_key: sent.key, date }) is some(meet)
       and meet.key != sent.key {

@@ -3,7 +3,7 @@ import printf
 import unicode
 import ./eligibility { counts }
 import ./events { Event }
-import ./meets { is_shown_as }
+import ./meets { Calendar, is_shown_as }
 import ./results { Performance }
 import ./rulings { Register }
 import ./season { Contest, Season }
@@ -60,11 +60,12 @@ pub fn best_marks(season: Season, performances: [Performance]) -> Text {
   format([headings + ["Qualified"]] + rows)
 }
 
-pub fn rulings_in_force(register: Register, saved: [Performance]) -> Text {
+pub fn rulings_in_force(register: Register, calendar: Calendar, saved: [Performance]) -> Text {
+  in_force = register.rulings.filter(ruling => ruling.is_in_force)
+  result_counts = rulings.count_covered(in_force, calendar, saved)
   var listing = ""
-  for ruling in register.rulings {
-    if not ruling.is_in_force { continue }
-    covered = ruling.count_covered(saved).with_noun("result", "results")
+  for at, ruling in in_force {
+    covered = result_counts[at].with_noun("result", "results")
     line = "{ruling.number} ({covered}): {ruling.terms.options()}: {ruling.terms.reason}"
     listing.add("{printf.replace_control_chars(line)}\n")
   }

@@ -1,6 +1,7 @@
 // The statistician's own rulings, which strike results.
 import json { Json }
 import ./eligibility
+import ./meets { Calendar }
 import ./results { Performance }
 import ./season { Season }
 import ./standings { best_marks, is_matched }
@@ -8,10 +9,25 @@ import ./terms { Terms, fits }
 
 pub data Ruling { number: Int, is_in_force: Bool, terms: Terms }
 
-pub fn Ruling.count_covered(self, performances: [Performance]) -> Int {
-  claim result == performances.count(performance => fits(performance, @terms))
+// Returns how many of the results each ruling covers.
+pub fn count_covered(
+  rulings: [Ruling],
+  calendar: Calendar,
+  performances: [Performance],
+) -> List<Int> {
+  claim result.size == rulings.size and every at, ruling in rulings {
+    result[at] == performances.count(performance => fits(calendar, performance, ruling.terms))
+  }
 
-  performances.count(performance => @terms.covers(performance))
+  var counts = List.filled(rulings.size, 0)
+  for performance in performances {
+    meet_names = calendar.names_of(performance.meet, performance.date)
+    for at, ruling in rulings {
+      if ruling.terms.covers(performance, meet_names) { counts[at] += 1 }
+    }
+  }
+
+  counts
 }
 
 // A ruling that's cancelled stays here, so that its number isn't reused.
@@ -50,22 +66,30 @@ pub fn Register.restore(edit self, number: Int) -> Ruling {
 }
 
 // Returns the lowest ruling in force that covers a result.
-pub fn Register.ruling_on(self, performance: Performance) -> read Ruling? {
-  claim (result is not none) == is_struck(self, performance)
+pub fn Register.ruling_on(self, calendar: Calendar, performance: Performance) -> read Ruling? {
+  claim (result is not none) == is_struck(self, calendar, performance)
   claim if result is some(lowest) {
-    @rulings.has(lowest) and strikes(lowest, performance) and every ruling in @rulings {
-      if strikes(ruling, performance) { lowest.number <= ruling.number }
+    @rulings.has(lowest) and strikes(lowest, calendar, performance) and every ruling in @rulings {
+      if strikes(ruling, calendar, performance) { lowest.number <= ruling.number }
     }
   }
 
-  @rulings.first_where(ruling => ruling.is_in_force and ruling.terms.covers(performance))
+  meet_names = calendar.names_of(performance.meet, performance.date)
+  @rulings.first_where(
+    ruling => ruling.is_in_force and ruling.terms.covers(performance, meet_names)
+  )
 }
 
 // Leaves out the struck results. The rest keep their order, which settles ties.
-pub fn Register.unstruck(self, take performances: List<Performance>) -> List<Performance> {
-  claim result == (old performances).filter(performance => not is_struck(self, performance))
+pub fn Register.unstruck(
+  self,
+  calendar: Calendar,
+  take performances: List<Performance>,
+) -> List<Performance> {
+  claim result
+    == (old performances).filter(performance => not is_struck(self, calendar, performance))
 
-  performances.retain(performance => @ruling_on(performance) is none)
+  performances.retain(performance => @ruling_on(calendar, performance) is none)
   performances
 }
 
@@ -75,10 +99,14 @@ pub proof fn a_ruling_touches_no_other_result(
   register: Register,
   saved: [Performance],
 ) {
-  spec bests = best_marks(season, register.unstruck(saved))
-  claim every best in bests { saved.has(best) and not is_struck(register, best) }
+  spec bests = best_marks(season, register.unstruck(season.calendar, saved))
+  claim every best in bests {
+    saved.has(best) and not is_struck(register, season.calendar, best)
+  }
+
   claim every performance in saved {
-    if eligibility.counts(season, performance) and not is_struck(register, performance) {
+    if eligibility.counts(season, performance)
+        and not is_struck(register, season.calendar, performance) {
       is_matched(performance, bests)
     }
   }
@@ -92,25 +120,32 @@ pub proof fn mail_alone_never_makes_a_best_worse(
 ) {
   require every performance in before { after.has(performance) }
 
-  claim every best in best_marks(season, register.unstruck(before)) {
-    is_matched(best, best_marks(season, register.unstruck(after)))
+  claim every best in best_marks(season, register.unstruck(season.calendar, before)) {
+    is_matched(best, best_marks(season, register.unstruck(season.calendar, after)))
   }
 
   // A result that's unstruck before is unstruck after, so the rule without rulings applies.
   standings.more_results_never_make_a_best_worse(
     season,
-    register.unstruck(before),
-    register.unstruck(after),
+    register.unstruck(season.calendar, before),
+    register.unstruck(season.calendar, after),
   )
 }
 
 // So a ruling that's been cancelled might as well never have been made, whatever came after it.
-pub proof fn only_the_terms_in_force_matter(a: Register, b: Register, saved: [Performance]) {
+pub proof fn only_the_terms_in_force_matter(
+  a: Register,
+  b: Register,
+  calendar: Calendar,
+  saved: [Performance],
+) {
   require every terms: Terms { has_in_force(a, terms) == has_in_force(b, terms) }
 
-  claim a.unstruck(saved) == b.unstruck(saved)
+  claim a.unstruck(calendar, saved) == b.unstruck(calendar, saved)
 
-  prove every performance in saved { is_struck(a, performance) == is_struck(b, performance) }
+  prove every performance in saved {
+    is_struck(a, calendar, performance) == is_struck(b, calendar, performance)
+  }
 }
 
 pub fn Register.encode(self) -> List<u8> { (json.pretty(json.encode(self)) + "\n").into_bytes() }
@@ -118,14 +153,14 @@ pub fn Register.encode(self) -> List<u8> { (json.pretty(json.encode(self)) + "\n
 pub fn decode(saved: [u8]) -> Register { json.decode_saved<Register>(saved) }
 
 // The claims use these terms.
-pub spec fn strikes(ruling: Ruling, performance: Performance) -> Bool {
-  ruling.is_in_force and fits(performance, ruling.terms)
+pub spec fn strikes(ruling: Ruling, calendar: Calendar, performance: Performance) -> Bool {
+  ruling.is_in_force and fits(calendar, performance, ruling.terms)
 }
 
 pub spec fn has_in_force(register: Register, terms: Terms) -> Bool {
   any ruling in register.rulings { ruling.is_in_force and ruling.terms == terms }
 }
 
-pub spec fn is_struck(register: Register, performance: Performance) -> Bool {
-  any ruling in register.rulings { strikes(ruling, performance) }
+pub spec fn is_struck(register: Register, calendar: Calendar, performance: Performance) -> Bool {
+  any ruling in register.rulings { strikes(ruling, calendar, performance) }
 }

@@ -1,4 +1,4 @@
-import ./helpers { performance_of, register_of, terms_of }
+import ./helpers { performance_of, register_of, sample_calendar, terms_of }
 import ./names
 
 fn results() -> List<Performance> {
@@ -11,15 +11,52 @@ fn results() -> List<Performance> {
 
 test "a result stays struck until every ruling that covers it is cancelled" {
   var register = register_of(["--meet Cup", "--athlete 2"])
-  expect register.unstruck(results()) == results()[..1]
-  expect register.ruling_on(results()[2])?.number == 1
+  expect register.unstruck(sample_calendar(), results()) == results()[..1]
+  expect register.ruling_on(sample_calendar(), results()[2])?.number == 1
 
   _ = register.restore(1)
-  expect register.unstruck(results()) == results()[..2]
-  expect register.ruling_on(results()[2])?.number == 2
+  expect register.unstruck(sample_calendar(), results()) == results()[..2]
+  expect register.ruling_on(sample_calendar(), results()[2])?.number == 2
 
   _ = register.restore(2)
-  expect register.unstruck(results()) == results()
+  expect register.unstruck(sample_calendar(), results()) == results()
+}
+
+test "a ruling covers a meet under any name that it has on the result's date" {
+  calendar = season.read_calendar("""
+    meet,date,also
+    Open,2027-05-01,RO
+    Open,2027-05-01,Club Meet
+    Open,2027-05-02,
+    Relays,2027-05-01,
+    Cup,2027-06-12,Club Meet
+    """)
+  saved = [
+    "Open,2027-05-01",
+    "ro,2027-05-01",
+    "Club Meet,2027-05-01",
+    "Open,2027-05-02",
+    "RO,2027-05-02",
+    "Relays,2027-05-01",
+    "Cup,2027-06-12",
+    "Club Meet,2027-06-12",
+  ].map(day => performance_of("{day},1,Bo,W,HJ,1.70,"))
+
+  // There's an x for each result that's struck.
+  (meet, struck) = each(
+    ("open", "xxxx...."),
+    ("RO", "xxx.x..."),
+    (`"club  meet"`, "xxx...xx"),
+    ("Relays", ".....x.."),
+    ("Cup", "......xx"),
+    ("Fete", "........"),
+  )
+  register = register_of(["--meet {meet}"])
+  for at, performance in saved {
+    expect (register.ruling_on(calendar, performance) is not none) == (struck[at] == 'x')
+  }
+
+  expect count_covered(register.rulings, calendar, saved) == [struck.count("x")]
 }
 
 test "no number is reused, even after the last ruling is cancelled and the rest are saved" {
@@ -37,7 +74,8 @@ test "only a ruling in force can be cancelled" {
 
 const saved_by_first_version = `{"rulings":[{"number":1,"is_in_force":true,"terms":{"reason":"slip","athlete":"01","meet":"Cup","category":"W","event":"HJ","mark":"1.75","from":"2027-06-01","to":"2027-06-30"}}]}`
 
-expect decode(saved_by_first_version).unstruck(results()) == [results()[0], results()[2]]
+expect decode(saved_by_first_version).unstruck(sample_calendar(), results())
+  == [results()[0], results()[2]]
 
 test "a damaged file isn't taken for an empty register" {
   expect decode(each("", `{}`, `[]`, `{"rulings":[`, `{"rulings":[{}]}`)) fails json.Error { .. }

@@ -5,6 +5,7 @@ import time
 import unicode
 import ./events { Event }
 import ./marks { Mark }
+import ./meets { Calendar, MeetNames, is_same_meet }
 import ./names { AthleteId, Name }
 import ./results { Performance }
 
@@ -79,11 +80,16 @@ pub fn Terms.options(self) -> Text {
 
 fn labelled<T: FromText>(name: Str, option: Typed<T>?) -> Text? { "{name} {try option}" }
 
-pub fn Terms.covers(self, performance: Performance) -> Bool {
-  claim result == fits(performance, self)
+// The caller looks up the names of the result's meet, so that it's done once for all the rulings.
+pub fn Terms.covers(self, performance: Performance, meet_names: MeetNames) -> Bool {
+  claim every calendar: Calendar {
+    if meet_names == calendar.names_of(performance.meet, performance.date) {
+      result == fits(calendar, performance, self)
+    }
+  }
 
   if @athlete is some(id) and id.value.key != performance.athlete_id.key { return false }
-  if @meet is some(meet) and meet.value.key != performance.meet.key { return false }
+  if @meet is some(meet) and not meet_names.has(meet.value) { return false }
   if @category is some(label) and label.value.key != performance.category.key { return false }
   if @event is some(event) and event.value != performance.event { return false }
   if @mark is some(mark) and mark.value.hundredths != performance.mark.hundredths { return false }
@@ -93,9 +99,11 @@ pub fn Terms.covers(self, performance: Performance) -> Bool {
 }
 
 // The rule as the owner gives it: a result fits all the options given, and both dates are included.
-pub spec fn fits(performance: Performance, terms: Terms) -> Bool {
+pub spec fn fits(calendar: Calendar, performance: Performance, terms: Terms) -> Bool {
   (terms.athlete is none or terms.athlete?.value.key == performance.athlete_id.key)
-    and (terms.meet is none or terms.meet?.value.key == performance.meet.key)
+    and (terms.meet is none
+      or (terms.meet is some(meet)
+        and is_same_meet(calendar, meet.value, performance.meet, performance.date)))
     and (terms.category is none or terms.category?.value.key == performance.category.key)
     and (terms.event is none or terms.event?.value == performance.event)
     and (terms.mark is none or terms.mark?.value.hundredths == performance.mark.hundredths)

@@ -2,7 +2,7 @@ import ./helpers { performance_of, terms_of }
 
 fn covers_the_race(options: Str) -> Bool {
   race = performance_of("Spring Open,2027-05-02,201,Al,U20 M,800m,1:52.00,")
-  terms_of("--reason slip {options}").covers(race)
+  terms_of("--reason slip {options}").covers(race, Calendar.new().names_of(race.meet, race.date))
 }
 
 test "each option matches as it does in a director's file" {
