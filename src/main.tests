@@ -1182,3 +1182,15 @@ test "a ruling goes by the calendar as it now stands" with scenarios {
     expect run_command("list s") == CommandResult { stdout: may_list }
   })
 }
+
+test "a row disallows a result whichever of the meet's names each was sent under" with scenarios {
+  names = ["Open", "RO", "42nd Open"]
+  sent = good_sprint.replace("Open", each(names))
+  correction = "{each(names)},2027-05-01,1,Bo,W,100m,11.70,{each("+2.1,,", "+2.0,DQ,")}"
+  with_tool(() => {
+    write_file("s/calendar.csv", "{calendar_with_names}Relays,2027-05-01,RR\n")
+    expect still_counting_after([sent, "RR,2027-05-01,1,Bo,W,100m,11.70,+2.1,,"]) == 0
+    expect still_counting_after([correction, good_sprint.replace("Open", "ro")]) == 1
+    expect run_command("update s in").stderr.contains("11.70 at Open on 2027-05-01 still counts")
+  })
+}

@@ -64,6 +64,11 @@ pub fn Calendar.names_of(self, sent: Name, date: time.Date) -> MeetNames {
   MeetNames { own_key: meet.key, other_keys }
 }
 
+// Returns the same day, under its meet's own name.
+pub fn Calendar.own_day(self, day: MeetDay) -> MeetDay {
+  MeetDay { name_key: @meets.get(day)?.key else day.name_key, date: day.date }
+}
+
 // Returns the name under which to show a result that was sent with this one.
 pub fn Calendar.shown_name(self, sent: Name, date: time.Date) -> Text {
   claim is_shown_as(self, sent, date, result)

@@ -3,7 +3,7 @@ import time
 import unicode
 import ./events { Event }
 import ./marks { Mark }
-import ./meets { MeetDay }
+import ./meets { Calendar, MeetDay }
 import ./names { Address, AthleteId, Name }
 import ./season { Contest }
 import ./sheets
@@ -37,6 +37,11 @@ pub fn Performance.attempt(self) -> Attempt {
     day: @meet_day(),
     hundredths: @mark.hundredths,
   }
+}
+
+// Rows that give its meet different names are then about the same attempt.
+pub fn Attempt.under_own_name(take self, calendar: Calendar) -> Attempt {
+  Attempt { ..self, day: calendar.own_day(@day) }
 }
 
 pub fn Performance.wind_text(self) -> Text {

@@ -24,17 +24,20 @@ pub fn find(
     + missing_standards(season, counted)
     + shared_ids(counted)
     + impossible_marks(season, counted)
-    + still_counting(counted, disallowed)
+    + still_counting(season, counted, disallowed)
 }
 
 // Mail never makes a best worse, so only a ruling can act on a director's correction.
-fn still_counting(counted: [Performance], disallowed: Set<Attempt>) -> List<Text> {
+fn still_counting(season: Season, counted: [Performance], disallowed: Set<Attempt>) -> List<Text> {
   if disallowed.is_empty() { return [] }
+  attempts = Set.of(disallowed.map(attempt => attempt.under_own_name(season.calendar)))
   var seen = Set<Attempt>(), warnings = List<Text>()
   for performance in counted {
-    attempt = performance.attempt()
-    if disallowed.has(attempt) and seen.add(attempt) {
-      warnings.push("{in_full(performance)} still counts, though a row in this mail disallows it")
+    attempt = performance.attempt().under_own_name(season.calendar)
+    if attempts.has(attempt) and seen.add(attempt) {
+      warnings.push(
+        "{in_full(season, performance)} still counts, though a row in this mail disallows it"
+      )
     }
   }
 
@@ -46,8 +49,11 @@ fn impossible_marks(season: Season, counted: [Performance]) -> List<Text> {
   var seen = Set<Attempt>(), warnings = List<Text>()
   for performance in counted {
     standard = season.standards.get(performance.contest()) else continue
-    if looks_impossible(performance, standard) and seen.add(performance.attempt()) {
-      warnings.push("{in_full(performance)} looks impossible, since the standard is {standard}")
+    if not looks_impossible(performance, standard) { continue }
+    if seen.add(performance.attempt().under_own_name(season.calendar)) {
+      warnings.push(
+        "{in_full(season, performance)} looks impossible, since the standard is {standard}"
+      )
     }
   }
 
@@ -71,9 +77,9 @@ fn looks_impossible(performance: Performance, standard: Mark) -> Bool {
 }
 
 // Gives all that `strike` needs to pick out a result.
-fn in_full(performance: Performance) -> Text {
+fn in_full(season: Season, performance: Performance) -> Text {
   Performance { athlete, athlete_id, event, mark, meet, date, .. } = performance
-  "{athlete} (id {athlete_id}), {event} {mark} at {meet} on {date}"
+  "{athlete} (id {athlete_id}), {event} {mark} at {season.calendar.shown_name(meet, date)} on {date}"
 }
 
 // The cause is often a director who writes "Women" where the standards say "W".

@@ -47,3 +47,11 @@ test "a mark that doesn't count, or has no standard, doesn't look impossible" {
   warnings = warnings_for(["1,Bo,W,LJ,61.00,+2.1", "1,Bo,W,HJ,170.00,"])
   expect warnings.size == 2 and not warnings.any(warning => warning.contains("looks impossible"))
 }
+
+test "an impossible mark that's sent under two names is named once, under its meet's own" {
+  calendar = season.read_calendar("meet,date,also\nOpen,2027-05-01,RO\n")
+  saved = ["RO", "Open"].map(meet => performance_of("{meet},2027-05-01,1,Bo,W,LJ,61.00,0"))
+  expect find(Season { ..sample_season(), calendar }, saved) == [
+    "Bo (id 1), long jump 61.00 at Open on 2027-05-01 looks impossible, since the standard is 6.10",
+  ]
+}
