@@ -261,6 +261,7 @@ type Rank = Int where 0 <= it <= 3
 data Sent {
   sender: Sender,
   meet: Meet,
+  has_other_name: Bool,
   athlete: Athlete,
   zeros: Zeros,
   discipline: Discipline,
@@ -280,13 +281,28 @@ fn Sent.counts(self) -> Bool {
     and not @status.stops_mark
 }
 
+// Both meets have the same other name, each on its own day, or else there's no such column.
+fn write_calendar(gives_names: Bool) {
+  with_names = "meet,date,also\n{Meet.open.cells},club\n{Meet.cup.cells},CLUB\n"
+  write_file("s/calendar.csv", if gives_names { with_names } else { helpers.calendar })
+}
+
+// Leaves out what was sent under a name that the calendar doesn't give.
+fn known(all_sent: [Sent], gives_names: Bool) -> List<Sent> {
+  all_sent.filter(sent => gives_names or not sent.has_other_name)
+}
+
+fn Sent.meet_name(self) -> Text {
+  if @has_other_name { "Club" } else { @meet.title() }
+}
+
 fn Sent.id(self) -> Text {
   "0".repeat(if @athlete.is_number { @zeros } else { 0 }) + @athlete.id
 }
 
 fn Sent.mail(self) -> Text {
   result = "{@discipline.title},{@discipline.mark(@rank)},{@reading.cell},{@status.cell}"
-  row = "{@meet.cells},{@id()},{@athlete.name},W,{result}"
+  row = "{@meet_name()},{@meet.day()},{@id()},{@athlete.name},W,{result}"
   mailbox_of([message_with(@sender.address, [("a.csv", "{heading.trim()},status\n{row}\n")])])
 }
 
@@ -342,16 +358,19 @@ fn printed_rows(listing: Str) -> List<Text> {
   listing.lines()[1..].map(line => line.words().list().join(" "))
 }
 
-test "two updates match a simple model" (first: Batch, second: Batch) with scenarios {
+test "two updates match a simple model" (first: Batch, second: Batch, gives_names: Bool)
+    with scenarios {
   with_tool(() => {
+    write_calendar(gives_names)
     var all_sent = List<Sent>()
     for batch in [first, second] {
-      all_sent.extend(batch)
+      named = known(batch, gives_names)
+      all_sent.extend(named)
       write_file("in", batch.map(sent => sent.mail()).join(""))
       outcome = run_command("update s in")
       expect outcome.exit_code == 0
       expect printed_qualifiers(outcome.stdout) == model_qualifiers(all_sent)
-      expect outcome.stderr.count("set aside: ") == batch.count(sent => not sent.counts())
+      expect outcome.stderr.count("set aside: ") == batch.size - named.count(sent => sent.counts())
       expect printed_rows(run_command("bests s").stdout) == model_bests(all_sent)
     }
   })
@@ -955,13 +974,13 @@ test "the owner's own example of striking and restoring" with scenarios {
 }
 
 // The model's rulings. Each names an athlete, a meet or both, and may narrow that down.
-type Subject = athlete(Athlete) | meet(Meet) | both(Athlete, Meet)
+type Subject = athlete(Athlete) | meet(Meet) | both(Athlete, Meet) | other_name
 type Narrowing = nothing | category(is_womens: Bool) | event(Discipline) | mark(Discipline, Rank)
 
 data Order { subject: Subject, narrowing: Narrowing, from: Meet?, to: Meet? }
 
 type Number = Int where 0 <= it <= 4
-type Step = update(Batch) | strike(Order) | restore(Number) | delete_results
+type Step = update(Batch) | strike(Order) | restore(Number) | delete_results | change_calendar
 type Steps = List<Step> where it.size <= 8
 
 fn Meet.title(self) -> Text { @cells.cut(',').0 }
@@ -973,6 +992,7 @@ fn Order.options(self) -> Text {
     :athlete(athlete) => "--athlete {athlete.id}"
     :meet(meet) => "--meet {meet.title()}"
     :both(athlete, meet) => "--athlete {athlete.id} --meet {meet.title()}"
+    :other_name => "--meet Club"
   }
 
   options.add(match @narrowing {
@@ -987,11 +1007,12 @@ fn Order.options(self) -> Text {
   options
 }
 
-fn Order.covers(self, sent: Sent) -> Bool {
+fn Order.covers(self, sent: Sent, gives_names: Bool) -> Bool {
   is_subject = match @subject {
     :athlete(athlete) => sent.athlete == athlete
     :meet(meet) => sent.meet.title() == meet.title()
     :both(athlete, meet) => sent.athlete == athlete and sent.meet.title() == meet.title()
+    :other_name => gives_names
   }
 
   is_within = match @narrowing {
@@ -1006,11 +1027,20 @@ fn Order.covers(self, sent: Sent) -> Bool {
 }
 
 // A cancelled ruling is forgotten, apart from its number.
-data Model { sent: List<Sent> = [], in_force: Map<Int, Order> = Map(), last_number: Int = 0 }
+data Model {
+  sent: List<Sent> = [],
+  in_force: Map<Int, Order> = Map(),
+  last_number: Int = 0,
+  gives_names: Bool,
+}
 
-fn Model.is_struck(self, sent: Sent) -> Bool { @in_force.any((_, order) => order.covers(sent)) }
+fn Model.is_struck(self, sent: Sent) -> Bool {
+  @in_force.any((_, order) => order.covers(sent, @gives_names))
+}
 
-fn Model.unstruck(self) -> List<Sent> { @sent.filter(sent => not @is_struck(sent)) }
+fn Model.unstruck(self) -> List<Sent> {
+  known(@sent, @gives_names).filter(sent => not @is_struck(sent))
+}
 
 // Returns each qualifier's event and name.
 fn Model.entrants(self) -> Set<(Discipline, Athlete)> {
@@ -1022,12 +1052,14 @@ fn Model.entrants(self) -> Set<(Discipline, Athlete)> {
 fn Model.take_step(edit self, step: Step) -> CommandResult? {
   match step {
     :update(batch) => {
-      @sent.extend(batch)
+      named = known(batch, @gives_names)
+      @sent.extend(named)
       write_file("in", batch.map(sent => sent.mail()).join(""))
       outcome = run_command("update s in")
-      struck = batch.count(sent => sent.counts() and @is_struck(sent))
+      struck = named.count(sent => sent.counts() and @is_struck(sent))
       expect outcome.stderr.count("struck by ruling") == struck
-      expect outcome.stderr.count("set aside: ") == struck + batch.count(sent => not sent.counts())
+      expect outcome.stderr.count("set aside: ")
+        == struck + batch.size - named.count(sent => sent.counts())
       return outcome
     }
     :strike(order) => {
@@ -1051,17 +1083,25 @@ fn Model.take_step(edit self, step: Step) -> CommandResult? {
       if read_file("s/results.json") is not none { remove_file("s/results.json") }
       @sent.clear()
     }
+    :change_calendar => {
+      @gives_names = not @gives_names
+      write_calendar(@gives_names)
+    }
   }
 
   none
 }
 
-test "any mix of mail and rulings matches a simple model" (start: Batch, steps: Steps)
-    with scenarios {
+test "any mix of mail and rulings matches a simple model" (
+  start: Batch,
+  steps: Steps,
+  gives_names: Bool,
+) with scenarios {
   // Most of what's drawn wouldn't count, which would leave little to strike.
   good = start.map(sent => Sent { ..sent, sender: :ann, reading: :limit, status: :blank })
   with_tool(() => {
-    var model = Model {}
+    write_calendar(gives_names)
+    var model = Model { gives_names }
     for step in [Step.update(good)] + steps {
       before = model.entrants()
       if model.take_step(step) is some(outcome) {
@@ -1192,5 +1232,94 @@ test "a row disallows a result whichever of the meet's names each was sent under
     expect still_counting_after([sent, "RR,2027-05-01,1,Bo,W,100m,11.70,+2.1,,"]) == 0
     expect still_counting_after([correction, good_sprint.replace("Open", "ro")]) == 1
     expect run_command("update s in").stderr.contains("11.70 at Open on 2027-05-01 still counts")
+  })
+}
+
+const owners_calendar = """
+  meet,date,also
+  Riverside Open,2027-05-01,42nd Riverside Open
+  Riverside Open,2027-05-01,RO 2027
+  Hilltop Games,2027-06-12,
+
+  """
+
+test "the owner's own example of a meet's other names" with scenarios {
+  riverside = """
+    42nd Riverside Open,2027-05-01,203,Cy Dunn,M,800m,1:52.00,
+    ro  2027,2027-05-01,202,Ed Novak,M,LJ,7.55,+1.4
+    RO 2027,2027-05-01,202,Ed Novak,M,LJ,7.90,+2.1
+    Riverside Open,2027-05-01,101,Bo Li,W,100m,11.72,+2.0
+    RO 2027,2027-05-01,102,Di Moss,W,100m,11.95,-0.3
+
+    """
+  hilltop = "HILLTOP GAMES,2027-06-12,203,Cy Dunn,M,800m,1:52.90,\n"
+  wrong_day = "RO 2027,2027-06-12,102,Di Moss,W,100m,11.60,+0.5\n"
+  listed = """
+    Category  Event         Mark  Wind  Athlete   ID   Meet            Date
+    M         800m       1:52.00        Cy Dunn   203  Riverside Open  2027-05-01
+    M         long jump     7.55  +1.4  Ed Novak  202  Riverside Open  2027-05-01
+    W         100m         11.72  +2.0  Bo Li     101  Riverside Open  2027-05-01
+
+    """
+  with_owners_season(() => {
+    (ann, kim) = ("ann@riverside.example", "kim@hilltop.example")
+    write_file("s/calendar.csv", owners_calendar)
+    write_file("a.mbox", mail_from(ann, riverside) + mail_from(kim, hilltop))
+    write_file("b.mbox", mail_from(ann, wrong_day))
+    expect listing_of("update s a.mbox", "5 results counted (5 new), 1 set aside") == listed
+    expect listing_of("update s b.mbox", "isn't on the calendar") == listed
+
+    write_file(
+      "s/calendar.csv",
+      owners_calendar.replace("Riverside Open,2027-05-01,42nd Riverside Open\n", ""),
+    )
+    expect listing_of("list s", "no longer counts") == """
+      Category  Event         Mark  Wind  Athlete   ID   Meet            Date
+      M         800m       1:52.90        Cy Dunn   203  HILLTOP GAMES   2027-06-12
+      M         long jump     7.55  +1.4  Ed Novak  202  Riverside Open  2027-05-01
+      W         100m         11.72  +2.0  Bo Li     101  Riverside Open  2027-05-01
+
+      """
+
+    write_file("s/calendar.csv", owners_calendar)
+    expect listing_of("bests s", "") == """
+      Category  Event         Mark  Wind  Athlete   ID   Meet            Date        Qualified
+      M         800m       1:52.00        Cy Dunn   203  Riverside Open  2027-05-01  yes
+      M         long jump     7.55  +1.4  Ed Novak  202  Riverside Open  2027-05-01  yes
+      W         100m         11.72  +2.0  Bo Li     101  Riverside Open  2027-05-01  yes
+      W         100m         11.95  -0.3  Di Moss   102  Riverside Open  2027-05-01  no, needs 11.80
+
+      """
+
+    for name in ["RO 2027", "Riverside Open"] {
+      write_file("s/calendar.csv", "{owners_calendar}Valley Relays,2027-05-01,{name}\n")
+      expect run_command("list s") == failure(
+        "s/calendar.csv, line 5: \"{name}\" stands for both Riverside Open and Valley Relays on 2027-05-01"
+      )
+    }
+  })
+}
+
+test "the owner's own example of one name for two meets on different dates" with scenarios {
+  rows = """
+    Club Meet,2027-05-01,203,Cy Dunn,M,800m,1:52.00,
+    Club Meet,2027-06-12,201,Al Reyes,M,800m,1:51.50,
+
+    """
+  calendar = """
+    meet,date,also
+    Riverside Open,2027-05-01,Club Meet
+    Hilltop Games,2027-06-12,Club Meet
+
+    """
+  with_owners_season(() => {
+    write_file("s/calendar.csv", calendar)
+    write_file("c.mbox", mail_from("ann@riverside.example", rows))
+    expect listing_of("update s c.mbox", "2 results counted") == """
+      Category  Event     Mark  Wind  Athlete   ID   Meet            Date
+      M         800m   1:51.50        Al Reyes  201  Hilltop Games   2027-06-12
+      M         800m   1:52.00        Cy Dunn   203  Riverside Open  2027-05-01
+
+      """
   })
 }

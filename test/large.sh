@@ -55,3 +55,18 @@ cmp listed again
 "$PROGRAM" restore season 1 > listed 2> err
 [ "$(grep -c '^now qualified: ' err)" -eq 250 ]
 cmp out listed
+
+# Now each meet has a new name, and the one in its results is the last of ten others.
+awk 'BEGIN {
+  print "meet,date,also"
+  for (m = 0; m < 400; m++) {
+    for (n = 1; n < 10; n++) print "Game " m ",2027-05-01,Name " n " of " m
+    print "Game " m ",2027-05-01,Meet " m
+  }
+}' > season/calendar.csv
+"$PROGRAM" update season mail > listed 2> err
+[ "$(tail -n 1 err)" = 'read 400 messages: 180,000 results counted (0 new), 20,000 set aside' ]
+sed '2,$s/Meet/Game/' out | cmp - listed
+"$PROGRAM" strike season --meet 'Name 1 of 320' --reason 'short track' > listed 2> err
+[ "$(head -n 1 err)" = 'made ruling 2, which covers 500 saved results' ]
+[ "$(wc -l < listed)" -eq 9751 ]
