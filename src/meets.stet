@@ -29,27 +29,32 @@ pub data MeetNames { own_key: Str, other_keys: [Text] }
 pub fn MeetNames.has(self, name: Name) -> Bool { name.key == @own_key or @other_keys.has(name.key) }
 
 // The name already stands for this meet.
-pub data NameTaken { meet: Name }
+pub data NameTaken { name: Name, meet: Name }
 
 pub fn Calendar.new() -> Calendar { Calendar {} }
 
 // Lets a name stand for a meet on one day. If it already does, the first spelling is kept. The
 // meet's own name has to be added first.
-pub fn Calendar.add(edit self, day: MeetDay, meet: Name) {
-  proved require day.name_key == meet.key
-    or @meets.get(MeetDay { name_key: meet.key, date: day.date })?.key == meet.key
-  claim fails == ((old @meets).get(day) is some(first) and first.key != meet.key)
-  claim @meets.get(day) == ((old @meets).get(day) else meet)
-  claim every other: MeetDay { other == day or @meets.get(other) == (old @meets).get(other) }
+pub fn Calendar.add(edit self, name: Name, date: time.Date, meet: Name) {
+  proved require name.key == meet.key
+    or @meets.get(MeetDay { name_key: meet.key, date })?.key == meet.key
 
+  spec added = MeetDay { name_key: name.key, date }
+  claim fails == ((old @meets).get(added) is some(first) and first.key != meet.key)
+  claim @meets.get(added) == ((old @meets).get(added) else meet)
+  claim every other: MeetDay {
+    other == added or @meets.get(other) == (old @meets).get(other)
+  }
+
+  day = MeetDay { name_key: name.key, date }
   if @meets.get(day) is some(first) {
-    if first.key != meet.key { fail NameTaken { meet: first } }
+    if first.key != meet.key { fail NameTaken { name, meet: first } }
     return
   }
 
   @meets[day] = meet
-  if day.name_key != meet.key {
-    @other_keys.get_or_insert(MeetDay { name_key: meet.key, date: day.date }, []).push(day.name_key)
+  if name.key != meet.key {
+    @other_keys.get_or_insert(MeetDay { name_key: meet.key, date }, []).push(name.key)
   }
 }
 
@@ -75,6 +80,15 @@ pub fn Calendar.shown_name(self, sent: Name, date: time.Date) -> Text {
 
   meet = @meets.get(MeetDay { name_key: sent.key, date }) else return sent.written
   if meet.key == sent.key { sent.written } else { meet.written }
+}
+
+// Without other names, meets are told apart and shown just by the names that were sent.
+pub proof fn own_names_change_nothing(calendar: Calendar, a: Name, b: Name, date: time.Date) {
+  require every day, meet in calendar.meets { day.name_key == meet.key }
+
+  claim is_same_meet(calendar, a, b, date) == (a.key == b.key)
+  claim calendar.shown_name(a, date) == a.written
+  claim calendar.own_day(MeetDay { name_key: a.key, date }) == MeetDay { name_key: a.key, date }
 }
 
 // The claims use these terms.

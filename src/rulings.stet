@@ -1,7 +1,8 @@
 // The statistician's own rulings, which strike results.
 import json { Json }
 import ./eligibility
-import ./meets { Calendar }
+import ./meets { Calendar, is_same_meet }
+import ./names { Name }
 import ./results { Performance }
 import ./season { Season }
 import ./standings { best_marks, is_matched }
@@ -110,6 +111,19 @@ pub proof fn a_ruling_touches_no_other_result(
       is_matched(performance, bests)
     }
   }
+}
+
+// Mailing a struck result under another of its meet's names doesn't bring it back.
+pub proof fn no_other_name_escapes_a_ruling(
+  calendar: Calendar,
+  register: Register,
+  struck: Performance,
+  name: Name,
+) {
+  require is_struck(register, calendar, struck)
+  require is_same_meet(calendar, name, struck.meet, struck.date)
+
+  claim is_struck(register, calendar, Performance { ..struck, meet: name })
 }
 
 pub proof fn mail_alone_never_makes_a_best_worse(

@@ -1,6 +1,5 @@
 // What the federation decides: who may send results, which meets are sanctioned, and the standards.
 import time
-import unicode
 import ./events { Event }
 import ./marks { Mark }
 import ./meets { Calendar, MeetDay }
@@ -31,34 +30,73 @@ pub fn read_calendar(text: Str) -> Calendar {
     }
   }
 
+  claim if succeeds and sheets.read_rows(text, ["meet", "date"]) returns rows {
+    means_what_rows_say(result, rows)
+  }
+
+  // Rows that can be read are refused exactly when they give one name to two meets on one date.
+  claim if sheets.read_rows(text, ["meet", "date"]) returns rows
+      and every row in rows { is_readable(row) } {
+    fails == any a in rows {
+      any b in rows { clash(a, b) }
+    }
+  }
+
+  rows = sheets.read_rows(text, ["meet", "date"])
   var calendar = Calendar.new()
-  for row in sheets.read_rows(text, ["meet", "date"]) {
-    meet = row.value<Name>("meet")
-    add_name(edit calendar, row, meet, meet)
-    if other_name(row) is some(name) { add_name(edit calendar, row, name, meet) }
+  for at, row in rows {
+    invariant means_what_rows_say(calendar, rows[..at])
+
+    add_row(edit calendar, row)
   }
 
   calendar
 }
 
-fn add_name(edit calendar: Calendar, row: sheets.Row, name: Name, meet: Name) {
-  date = row.value<time.Date>("date")
-  calendar.add(MeetDay { name_key: name.key, date }, meet) catch taken {
-    fail row.problem("\"{name}\" stands for both {taken.meet} and {meet} on {date}")
-  }
-}
-
-// `Row.cell` refuses a repeated column, which is no mistake until there's a name in it.
-fn other_name(row: sheets.Row) -> Name? {
-  require row.cells.size == row.headings.size
-
-  for at, heading in row.headings {
-    if heading == "also" and Name.read(unicode.trim(row.cells[at])) is not none {
-      return Name.read(row.cell("also"))
+fn add_row(edit calendar: Calendar, row: sheets.Row) {
+  claim if succeeds {
+    every day: MeetDay {
+      calendar.meets.get(day)
+        == if states_day(row, day) and not (old calendar).meets.has(day) {
+          name_in(row, "meet")
+        } else {
+          (old calendar).meets.get(day)
+        }
     }
   }
 
-  none
+  claim if succeeds { agrees(calendar, row) }
+  claim if fails and is_readable(row) {
+    any day, meet in (old calendar).meets {
+      states_day(row, day) and name_in(row, "meet")?.key != meet.key
+    }
+  }
+
+  meet = row.value<Name>("meet")
+  date = row.value<time.Date>("date")
+  {
+    calendar.add(meet, date, meet)
+    if other_name(row) is some(name) { calendar.add(name, date, meet) }
+  } catch meets.NameTaken(taken) {
+    fail row.problem("\"{taken.name}\" stands for both {taken.meet} and {meet} on {date}")
+  }
+}
+
+fn other_name(row: sheets.Row) -> Name? {
+  require row.cells.size == row.headings.size
+  claim if succeeds { result == name_in(row, "also") }
+  claim if row.cell("also") returns _ { succeeds }
+
+  written = row.cell("also") catch problem {
+    // A repeated column is no mistake until there's a name in it.
+    for at, heading in row.headings {
+      if heading == "also" and Name.read(row.cells[at]) is not none { fail problem }
+    }
+
+    return none
+  }
+
+  Name.read(written)
 }
 
 pub fn read_standards(text: Str) -> Map<Contest, Mark> {
@@ -95,10 +133,41 @@ spec fn states_address(row: sheets.Row, address: Address) -> Bool {
   row.cell("address") returns written and Address.read(written) == address
 }
 
+spec fn name_in(row: sheets.Row, column: Str) -> Name? {
+  if row.cell(column) returns written { Name.read(written) } else { none }
+}
+
+spec fn date_in(row: sheets.Row) -> time.Date? {
+  if row.cell("date") returns written { time.Date.read(written) } else { none }
+}
+
 spec fn states_day(row: sheets.Row, day: MeetDay) -> Bool {
-  ((row.cell("meet") returns meet and Name.read(meet)?.key == day.name_key)
-      or (row.cell("also") returns also and Name.read(also)?.key == day.name_key))
-    and (row.cell("date") returns date and time.Date.read(date) == day.date)
+  (name_in(row, "meet")?.key == day.name_key or name_in(row, "also")?.key == day.name_key)
+    and date_in(row) == day.date
+}
+
+// Whether each name that a row gives stands for that row's meet.
+spec fn agrees(calendar: Calendar, row: sheets.Row) -> Bool {
+  every day: MeetDay {
+    if states_day(row, day) {
+      calendar.meets.get(day) is some(meet) and name_in(row, "meet")?.key == meet.key
+    }
+  }
+}
+
+spec fn means_what_rows_say(calendar: Calendar, rows: [sheets.Row]) -> Bool {
+  (every row in rows { agrees(calendar, row) }) and every day, meet in calendar.meets {
+    any row in rows { states_day(row, day) and name_in(row, "meet") == meet }
+  }
+}
+
+spec fn is_readable(row: sheets.Row) -> Bool {
+  name_in(row, "meet") is not none and date_in(row) is not none and row.cell("also") returns _
+}
+
+spec fn clash(a: sheets.Row, b: sheets.Row) -> Bool {
+  name_in(a, "meet")?.key != name_in(b, "meet")?.key
+    and any day: MeetDay { states_day(a, day) and states_day(b, day) }
 }
 
 spec fn states_standard(row: sheets.Row, contest: Contest, standard: Mark) -> Bool {
