@@ -66,7 +66,7 @@ sent as text/csv. Each begins with its headings, in any order, and other columns
 | File | Columns |
 |-|-|
 | roster.csv | `address` |
-| calendar.csv | `meet`, `date`, with a row for each day of a meet |
+| calendar.csv | `meet`, `date`, with a row for each day of a meet, and `also` if it's needed |
 | standards.csv | `category`, `event`, `standard` |
 | a director's results | `meet`, `date`, `athlete_id`, `athlete`, `category`, `event`, `mark`, and `wind` if it's needed |
 
@@ -82,6 +82,26 @@ sent as text/csv. Each begins with its headings, in any order, and other columns
   another row, or that's already saved, which takes a ruling.
 - The wind affects races of up to 200m, the long jump and the triple jump.
 
+## A meet's other names
+
+If directors call a meet something else, give that name in the calendar's `also` column. For more
+names, repeat the row:
+
+    meet,date,also
+    Riverside Open,2027-05-01,42nd Riverside Open
+    Riverside Open,2027-05-01,RO 2027
+    Hilltop Games,2027-06-12,
+
+- A result with a row's other name and date is from that row's meet, and is listed under the name in
+  the `meet` column. One that's sent under the meet's own name is shown as it was sent.
+- Each name is good only for its row's date. If one would stand for two meets on one date, every
+  command gives the name and exits with 2.
+- Changes apply at once to saved results. If you take a name off, the results sent under it stop
+  counting until it's put back. Rows that were set aside weren't saved, so after adding a new name,
+  update from that mail again.
+- `strike --meet` covers a meet's results whichever name they were sent under. It's best to give it
+  the meet's own name, since another only stands for the meet on the dates that the calendar now gives.
+
 ## What's proved, and what's tested
 
 The proofs run from an opened message to the results that count, and from the saved results to the
@@ -92,14 +112,16 @@ cells of the printed table. They rely on the claims of Stet's libraries, and cov
   character, and every mark reads back.
 - A wind reading is exactly the number in its cell, and it's missing only if the cell is blank or NWI.
 - Unless it's struck, a mark that a row states counts exactly when its sender is on the roster, its
-  meet and day are on the calendar and, in a wind-affected event, its wind cell states at most +2.0.
-  So +2.0 counts, and +2.1 and a blank don't.
+  meet's name is on the calendar for its day, in either column, and, in a wind-affected event, its wind
+  cell states at most +2.0. So +2.0 counts, and +2.1 and a blank don't.
 
 **Files and messages**
 - Every row of a CSV file that isn't blank is read, cell for cell. A file is only refused whole if
   it isn't CSV, is empty, lacks or repeats a needed column, or seems to have a stray quote in its
   headings.
 - The roster, the calendar and the standards hold just what their rows state.
+- Each name in the calendar stands for its row's meet on its row's date. A calendar whose rows can all
+  be read is refused exactly when it gives one name to two meets on one date.
 - The results that are taken from a message are exactly those that its rows state and the rules
   allow, and each carries that message's sender. A row states a result when each cell that's needed
   can be read, unless it has the wrong number of cells, a line break in any cell, or a status or a
@@ -122,12 +144,16 @@ cells of the printed table. They rely on the claims of Stet's libraries, and cov
 - The table has one row for each qualifier, or in `bests` for each best mark, and no others. Each
   cell is under its own heading. The rows are sorted by category, each event's are together, and
   better marks come first.
+- The Meet column gives the calendar's name for a result that was sent under another name, and
+  otherwise the name as it was sent.
 - The Qualified column says "yes" beside just the marks that `list` shows. Beside the others, it
   gives the standard that was missed, or says that there's none.
 
 **Rulings**
 - A result is struck exactly when it fits all the options of a ruling in force, whoever sent it. The
   lists and the warnings are made from all the saved results but those, in the same order.
+- A result fits `--meet` exactly when that's the name it was sent with, or both names stand for one
+  meet on its date. So a struck result is still struck under any of its meet's names.
 - So no best mark is a struck one, and each other counted mark is equalled or bettered by its
   athlete's best. Under the same rulings, adding results never makes a best mark worse.
 - A new ruling has a higher number than any before it, cancelled or not, and changes none of them.
@@ -147,6 +173,7 @@ These are only tested:
   numbering its lines, and the reason that a report gives.
 - Reading dates, event names and addresses, the matching of names and of ids that aren't numbers, and
   which event is listed first.
+- A calendar with two `also` columns, and the message about a name for two meets.
 - Reading a ruling's options and refusing wrong ones, the ruling that a report names, the tallies, the
   list of rulings, and naming who's no longer or now qualified.
 - Saving the results and the rulings and reading them back, in their order, and which list is printed.
@@ -154,7 +181,8 @@ These are only tested:
 
 The tests compare whole runs with a simple model, kill an update, a strike and a restore at each of
 their file operations, run two at once, and put 200,000 results through the built program, which takes
-about a second and 300 MB. With 1,000 rulings as well, a command takes 2 to 6 seconds.
+about a second and 300 MB. With 1,000 rulings as well, a command takes 2 to 6 seconds, or up to 11 if
+they're all about meets and every meet has ten other names.
 
 ## Limits
 
