@@ -104,16 +104,18 @@ names, repeat the row:
 
 ## What's proved, and what's tested
 
-The proofs run from an opened message to the results that count, and from the saved results to the
-cells of the printed table. They rely on the claims of Stet's libraries, and cover calls that return.
+The proofs cover two stretches: from an opened message to the results that count, and from the saved
+results to the cells of the printed table. So they take it on trust that a message's sender was found
+rightly, and that each cell of a CSV file was read under the right heading. They also rely on the
+claims of Stet's libraries, and don't rule out a crash or a hang.
 
 **Marks and wind**
 - A mark is worth what was written, so 1:52.34 is 11,234 hundredths. It's written back character for
   character, and every mark reads back.
 - A wind reading is exactly the number in its cell, and it's missing only if the cell is blank or NWI.
-- Unless it's struck, a mark that a row states counts exactly when its sender is on the roster, its
-  meet's name is on the calendar for its day, in either column, and, in a wind-affected event, its wind
-  cell states at most +2.0. So +2.0 counts, and +2.1 and a blank don't.
+- Unless it's struck, a result counts exactly when its sender is on the roster, the calendar gives its
+  meet's name for its day, in either column, and it has any wind reading that it needs. A wind-affected
+  event needs one of at most +2.0, so +2.0 counts, and +2.1 and a blank don't.
 
 **Files and messages**
 - Every row of a CSV file that isn't blank is read, cell for cell. A file is only refused whole if
@@ -122,12 +124,12 @@ cells of the printed table. They rely on the claims of Stet's libraries, and cov
 - The roster, the calendar and the standards hold just what their rows state.
 - Each name in the calendar stands for its row's meet on its row's date. A calendar whose rows can all
   be read is refused exactly when it gives one name to two meets on one date.
-- The results that are taken from a message are exactly those that its rows state and the rules
-  allow, and each carries that message's sender. A row states a result when each cell that's needed
-  can be read, unless it has the wrong number of cells, a line break in any cell, or a status or a
-  place that begins with DQ, DSQ, DNF or DNS.
-- So stray quotes can't join two rows into a result. A disqualified athlete's row gives none either,
-  and always gets a report.
+- A row gives a result when each cell that's needed can be read. It gives none if it has the wrong
+  number of cells, or a line break in any cell, so stray quotes can't join two rows into a result.
+- A row whose `status` or `place` begins with DQ, DSQ, DNF or DNS gives no result either, and always
+  gets a report. Other words, such as Disqualified, don't stop a mark.
+- The results that are taken from a message are exactly those that its rows give and the rules allow,
+  and each carries that message's sender.
 - Each row of a director's file is taken, or gets a report with its line. A file or a message
   that's refused whole, or is empty, gets one report. Lines that quotes join are one row here.
 - A message's files aren't opened unless its sender is on the roster.
@@ -150,16 +152,20 @@ cells of the printed table. They rely on the claims of Stet's libraries, and cov
   gives the standard that was missed, or says that there's none.
 
 **Rulings**
+
+These hold for the calendar as it now stands. If you rename a meet, or take off a name that a ruling
+uses, struck results can count again with no warning, so check `rulings` afterwards.
+
 - A result is struck exactly when it fits all the options of a ruling in force, whoever sent it. The
   lists and the warnings are made from all the saved results but those, in the same order.
-- A result fits `--meet` exactly when that's the name it was sent with, or both names stand for one
-  meet on its date. So a struck result is still struck under any of its meet's names.
-- So no best mark is a struck one, and each other counted mark is equalled or bettered by its
-  athlete's best. Under the same rulings, adding results never makes a best mark worse.
+- A result fits `--meet` exactly when that's the name it was sent with, or another name for its meet
+  on its date. So a struck result is still struck under any of its meet's names. A name that stands
+  for different meets on different dates covers them all.
+- No best mark is a struck one, and an athlete's best is as good as any counted mark of theirs that
+  isn't struck. Under the same rulings, adding results never makes a best mark worse.
 - A new ruling has a higher number than any before it, cancelled or not, and changes none of them.
   `restore` cancels just the ruling with its number, and is refused exactly when that isn't in force.
-- Which results are struck depends only on the rulings in force, so a cancelled one has no effect.
-  That rulings don't change what's saved is only tested.
+- A cancelled ruling has no effect on which results are struck.
 - Each row that's taken from the mail and is struck has one report, with its line.
 
 **Saving**
@@ -169,14 +175,17 @@ cells of the printed table. They rely on the claims of Stet's libraries, and cov
 These are only tested:
 - Splitting a mailbox into messages, noticing one that's cut short or runs into the next, passing each
   on, and finding its sender and its files.
-- Choosing a file's separator, matching its headings' spelling, spotting a stray quote in them,
-  numbering its lines, and the reason that a report gives.
+- Choosing a file's separator, matching its headings' spelling, reading each cell under its heading,
+  spotting a stray quote in the headings, numbering the lines, and the reason that a report gives. Only
+  a file's first row is taken for headings, even if a second table below it has others.
 - Reading dates, event names and addresses, the matching of names and of ids that aren't numbers, and
   which event is listed first.
 - A calendar with two `also` columns, and the message about a name for two meets.
 - Reading a ruling's options and refusing wrong ones, the ruling that a report names, the tallies, the
   list of rulings, and naming who's no longer or now qualified.
-- Saving the results and the rulings and reading them back, in their order, and which list is printed.
+- Saving the results and the rulings and reading them back, in their order, and that a ruling leaves
+  the saved results as they are.
+- Handing the season's files and its rulings to the proved rules, and which list is printed.
 - Lining up the table's columns, printing, the warnings and the exit codes.
 
 The tests compare whole runs with a simple model, kill an update, a strike and a restore at each of
@@ -188,11 +197,11 @@ they're all about meets and every meet has ten other names.
 
 - A sender is known only by the From line, which can be forged, so the federation's mail server has
   to turn forged mail away.
-- A mailbox needs no blank line after a message, so a cut in the last cell can go unnoticed. If an
-  unencoded message with one part is cut there, and something then adds a line break, +2.1 can be
-  read as +2.
+- A mailbox needs no blank line after a message, so a cut in the last cell can go unnoticed. If a
+  message with one part is cut there, and something then adds a line break or a blank line, +2.1 can
+  be read as +2.
 - Headings may have line breaks, so a stray quote in them that closes in the next row's first cell
   makes that row part of the headings. It gets no report of its own, but the rows below it are
   reported for their length, or the file for having no results.
 
-NOTES.md has the finer rules.
+NOTES.md has the finer rules, and REVIEWS.md has the bugs that the last review found.
