@@ -96,3 +96,99 @@ I saw each of these. They follow README.md or NOTES.md, or look deliberate, but 
 - **One athlete under two ids is listed twice,** with no warning, as when a director sends bib numbers.
 - **A roster.csv that's a link to a file outside the season's folder is refused,** so two seasons can't
   share one. The message tells the statistician to edit package.stet.
+
+## 2027-01-07, of 20cffdb
+
+The code hasn't changed since the review above, so its bugs are still open, and these are numbered on
+from them. I looked where it didn't: a From line in other character sets; dozens of kinds of large or
+deeply nested mail from a stranger; signed, related and Apple Mail layouts; mail programs' flags;
+ordinary text that resembles a From line; a mailbox rewritten while it's read; names in other alphabets;
+the largest marks and winds, saved and read back; a sheet of 16,384 columns or a million blank rows; odd
+options, ruling numbers and season paths; and a save that runs out of room. Nothing panicked, and no
+saved result or ruling was lost.
+
+### Bugs, worst first
+
+Each starts from a fresh copy of example/, with these set in the shell:
+
+    H=meet,date,athlete_id,athlete,category,event,mark,wind
+    DI='Riverside Open,2027-05-01,102,Di Moss,W,100m,11.10,+1.0'
+
+**6. A stranger can pass for a director by choosing their message's character set.** Unlike bug 2, this
+works however the mailbox was saved. Pat's From line has Ann's address only inside the quoted name:
+
+    printf 'From pat@home.example Sun Jun 13 09:00:00 2027
+    From: "\203\\" <ann@riverside.example> (" <pat@home.example> (\203\\))
+    Content-Type: text/csv; charset=shift_jis\n\n%s\n%s\n\n' "$H" "$DI" > mail
+
+- Right: nothing counts, since Pat isn't on the roster (SPEC.md, and rule 3 in NOTES.md). README.md leaves
+  forgery to the mail server, but the address here is Pat's own. Python's mail parser reads it as
+  pat@home.example, and so does this program with `charset=utf-8`. I had no mail server to try.
+- Seen: `read 1 message: 1 result counted (1 new), 0 set aside`. Di qualifies with 11.10, and results.json
+  has her mark as sent by ann@riverside.example. Big5 and GBK do the same, with `\263` for `\203`.
+
+**7. A message that's added to a mailbox without its separator line is lost, with no report.** `update`
+refuses a single saved message (.eml), so the statistician adds it to the mailbox:
+
+    printf 'From: kim@hilltop.example\nContent-Type: text/csv\n\n%s\n%s\n' "$H" "$DI" > kim.eml
+    cat example/saved.mbox kim.eml > mail
+
+- Right: Di's mark counts, or Kim's message is reported (rule 6, "Nothing is dropped in silence").
+- Seen: just the output in README.md, `read 3 messages: 5 results counted (5 new), 4 set aside`, with no
+  word of a fourth. It's also lost after a director's message with several parts.
+- After a director's message with one part, its rows count as that director's, even if it's from Pat, which
+  breaks rule 3. Its header lines and its headings are reported as bad rows, but Di qualifies.
+
+**8. One message from a stranger makes an update take minutes.** The time goes up fourfold when its
+X-Keywords field doubles:
+
+    { printf 'From pat@home.example Sun Jun 13 09:00:00 2027\nFrom: pat@home.example\nX-Keywords:'
+      seq -f ' k%.0f' 0 439999; printf '\nx\n\n'; } > mail
+
+- Right: it's set aside at once. The same 3.8 MB under another field's name takes 0.06 s.
+- Seen: 236 s, and then the right report. 1.9 MB takes 56 s, and 0.9 MB takes 16 s. Each update from that
+  mailbox has to read it again. Many mail servers limit a header's size, and 85 KB takes under a second.
+
+**9. A director's own words can cost their whole message.** In example/saved.mbox, replace the first
+"The results are attached." with a reply that quotes the statistician, with no blank line between:
+
+    The results are attached. From 14:00 on 1 May 2027 we used a new gauge.
+    -----Original Message-----
+    From: stats@federation.example
+
+- Right: the three qualifiers in README.md. The mailbox is sound, and no line of the text begins with
+  "From ", so no mail program would quote one.
+- Seen: `message 1 (Riverside): another message begins inside it, so neither is read`, and "Nobody has
+  qualified yet."
+- In a mailbox saved as in bug 2, with a true Content-Length, a line that begins with that second sentence
+  is enough. Ann's message is then reported as two, one "damaged" and one not "from exactly one address".
+
+**10. A Turkish name doesn't match in capitals.** The calendar is `meet,date` and `Işık Kupası,2027-05-01`,
+and Ann's row gives the meet as `IŞIK KUPASI`.
+
+- Right: it counts. NOTES.md says that meets match whatever their case, and TICKET.md says so of other names.
+- Seen: `IŞIK KUPASI on 2027-05-01 isn't on the calendar`, and the same if the name is in `also`. German
+  and Greek names matched.
+
+### For the owner to decide
+
+I saw each of these. They follow README.md or NOTES.md, or look deliberate, but could hurt.
+
+- **A stranger's file counts if a director forwards it inline,** with the file attached to their own message,
+  even just to ask "Is this genuine?". There's no report. Only a message that's forwarded as an attachment is refused.
+- **The "still counts" warning is given only by an update that reads the disallowing row.** The next `list`
+  shows the disqualified mark with no warning. If the DQ row is read first, and the mark comes in a later
+  update from another mailbox, there's never one.
+- **That warning can also be wrong.** If Ed jumps 7.81 with +2.4 and again with +1.4, it says that a row
+  disallows his legal jump, which invites a ruling that would strike it.
+- **A time that's corrected to a slower one gets no warning.** Ann sends 11.10 for Di, and then the same
+  row with 12.10. Both count, nothing is reported, and Di stays qualified.
+- **An invisible character in an id escapes a ruling.** With U+200E before 101, as text pasted from a web
+  page can have, the list has two rows that both show the id 101. `strike --athlete 101` says that Bo is
+  "no longer qualified", and still lists her.
+- **A slip in a standard can shut everyone out in silence.** With 1.53 for 1:53.00, a 1:50.00 doesn't qualify,
+  and there's no warning. Only a mark that's far better than its standard gets one.
+- **Some deleted mail counts:** a message that Gmail's export labels Trash, or that has Thunderbird's
+  flag for one deleted on the server (`X-Mozilla-Status2: 00200000`).
+- **A rulings.json that's a link to a missing file is taken for no rulings.** Struck results count again
+  with no warning, and the next ruling is number 1.
