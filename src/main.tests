@@ -1323,3 +1323,48 @@ test "the owner's own example of one name for two meets on different dates" with
       """
   })
 }
+
+const only_bo_li = """
+  Category  Event   Mark  Wind  Athlete  ID   Meet            Date
+  W         100m   11.72  +1.0  Bo Li    101  Riverside Open  2027-05-01
+
+  """
+
+test "a place in a second table isn't taken for a wind reading" with scenarios {
+  results = """
+    meet,date,athlete_id,athlete,category,event,mark,wind,place
+    Riverside Open,2027-05-01,101,Bo Li,W,100m,11.72,+1.0,1
+    Meet,Date,Athlete ID,Athlete,Category,Event,Mark,Place,Wind
+    Riverside Open,2027-05-01,102,Di Moss,W,100m,11.50,1,+3.4
+    Riverside Open,2027-05-01,202,Ed Novak,M,LJ,7.95,2,+2.1
+    """
+  with_owners_season(() => {
+    expect update_from_ann(results) == CommandResult {
+      stdout: only_bo_li,
+      stderr: """
+        set aside: in, message 1 (Results), r.csv, line 3: these headings differ from the first ones, so no row below them counts
+        set aside: in, message 1 (Results), r.csv, line 4: the row is below the different headings on line 3
+        set aside: in, message 1 (Results), r.csv, line 5: the row is below the different headings on line 3
+        read 1 message: 1 result counted (1 new), 3 set aside
+
+        """,
+    }
+  })
+}
+
+test "the same headings again cost no row, and a status isn't taken for a lane" with scenarios {
+  results = """
+    meet,date,athlete_id,athlete,category,event,mark,wind,lane
+    Riverside Open,2027-05-01,101,Bo Li,W,100m,11.72,+1.0,4
+
+    \u{feff}Meet,Date,Athlete ID,Athlete,Category,Event,Mark,Wind,Lane
+    Riverside Open,2027-05-01,102,Di Moss,W,100m,11.10,+1.0,5
+    meet,date,athlete_id,athlete,category,event,mark,wind,status
+    Riverside Open,2027-05-01,203,Cy Dunn,M,800m,1:50.00,,DQ
+    """
+  with_owners_season(() => {
+    outcome = update_from_ann(results)
+    expect printed_qualifiers(outcome.stdout) == ["100m 11.10 Di Moss", "100m 11.72 Bo Li"]
+    expect outcome.stderr.ends_with("2 results counted (2 new), 3 set aside\n")
+  })
+}
