@@ -25,6 +25,7 @@
 12. After `restore`, the lists are just as if that ruling had never been made.
 13. Rulings are numbered from 1, and no number is reused.
 14. A calendar with no other names gives the same answers as one with no `also` column.
+15. A row below a different set of headings never counts.
 
 ## Other rules
 - The From line is enough to name the sender, whatever a spam label says. No signature is checked.
@@ -59,6 +60,9 @@
   that isn't read. Its report gives its first line and its last. A blank row is still passed over.
   A lone CR is a line break too, but doesn't add to the line numbers.
 - A heading can have a line break, but not together with a separator.
+- Headings that are repeated are reported as a bad row. Different ones, and each row below them, get a
+  report each, and none of those rows causes a "still counts" warning. Headings with an extra cell, even
+  a blank one, are different. So are different ones on a line between two stray quotes.
 - Cells may be separated by commas, semicolons, tabs or bars.
 - An attachment that names no character set has to be UTF-8.
 - What's set aside isn't saved, unless it's only struck. After adding to the roster or the calendar,

@@ -80,6 +80,8 @@ sent as text/csv. Each begins with its headings, in any order, and other columns
 - A director's file may also have any number of `status` or `place` columns. A row is set aside if one
   of them begins with DQ, DSQ, DNF or DNS, in any case. That doesn't take back a mark that counts from
   another row, or that's already saved, which takes a ruling.
+- A later row of a director's file that has both `event` and `mark` as cells is taken for headings. Unless
+  they're the first headings again, in order, no row below them in that file counts. The rows above do.
 - The wind affects races of up to 200m, the long jump and the triple jump.
 
 ## A meet's other names
@@ -126,6 +128,8 @@ claims of Stet's libraries, and don't rule out a crash or a hang.
   be read is refused exactly when it gives one name to two meets on one date.
 - A row gives a result when each cell that's needed can be read. It gives none if it has the wrong
   number of cells, or a line break in any cell, so stray quotes can't join two rows into a result.
+- Once a row is found to hold different headings, neither it nor any row below it gives a result, and
+  the rows above it aren't affected. Spotting those headings is only tested.
 - A row whose `status` or `place` begins with DQ, DSQ, DNF or DNS gives no result either, and always
   gets a report. Other words, such as Disqualified, don't stop a mark.
 - The results that are taken from a message are exactly those that its rows give and the rules allow,
@@ -176,8 +180,7 @@ These are only tested:
 - Splitting a mailbox into messages, noticing one that's cut short or runs into the next, passing each
   on, and finding its sender and its files.
 - Choosing a file's separator, matching its headings' spelling, reading each cell under its heading,
-  spotting a stray quote in the headings, numbering the lines, and the reason that a report gives. Only
-  a file's first row is taken for headings, even if a second table below it has others.
+  spotting a stray quote in the headings, numbering the lines, and the reason that a report gives.
 - Reading dates, event names and addresses, the matching of names and of ids that aren't numbers, and
   which event is listed first.
 - A calendar with two `also` columns, and the message about a name for two meets.
@@ -203,5 +206,9 @@ they're all about meets and every meet has ten other names.
 - Headings may have line breaks, so a stray quote in them that closes in the next row's first cell
   makes that row part of the headings. It gets no report of its own, but the rows below it are
   reported for their length, or the file for having no results.
+- A second table is known only by `event` and `mark` in its headings. If it has no headings, or calls
+  either column something else, its rows are read under the first ones. If it has another separator,
+  its rows are reported for their length. Broken quoting in any table still costs the whole file, and a
+  byte-order mark just before a quote, below the first line, is broken quoting.
 
 NOTES.md has the finer rules, and REVIEWS.md has the bugs that the last review found.

@@ -5,7 +5,7 @@ import ./mail
 import ./mailboxes { Stored }
 import ./meets { Calendar }
 import ./names { Address }
-import ./results { Attempt, Line, Performance, required_columns, states }
+import ./results { Attempt, Line, Performance, required_columns, states, telltales }
 import ./rulings { Register, is_struck }
 import ./season { Season }
 import ./sheets
@@ -132,7 +132,7 @@ fn Intake.add_file(edit self, season: Season, place: Str, sender: Address, text:
   claim @outcome_count() == (old self).outcome_count() + outcomes_owed_for_file(text)
 
   // Each row is counted, or has a report that gives its line.
-  claim if sheets.read_rows(text, required_columns) returns rows {
+  claim if sheets.read_rows(text, required_columns, telltales) returns rows {
     every row in rows {
       (any performance in @counted { states(row, sender, performance) })
         or has_report(@set_aside, place, row.line)
@@ -140,7 +140,7 @@ fn Intake.add_file(edit self, season: Season, place: Str, sender: Address, text:
   }
 
   // A disqualified athlete's row is reported, even if the same result counts from another.
-  claim if sheets.read_rows(text, required_columns) returns rows {
+  claim if sheets.read_rows(text, required_columns, telltales) returns rows {
     every row in rows {
       if results.is_ruled_out(row) { has_report(@set_aside, place, row.line) }
     }
@@ -224,7 +224,7 @@ pub fn Intake.struck_rows(self, register: Register, calendar: Calendar) -> List<
 
 // The claims use these terms.
 spec fn is_in_file(text: Str, sender: Address, performance: Performance) -> Bool {
-  sheets.read_rows(text, required_columns) returns rows
+  sheets.read_rows(text, required_columns, telltales) returns rows
     and any row in rows { states(row, sender, performance) }
 }
 
@@ -247,7 +247,11 @@ spec fn outcomes_owed(attachment: mail.Attachment) -> Int {
 }
 
 spec fn outcomes_owed_for_file(text: Str) -> Int {
-  if sheets.read_rows(text, required_columns) returns rows { max(rows.size, 1) } else { 1 }
+  if sheets.read_rows(text, required_columns, telltales) returns rows {
+    max(rows.size, 1)
+  } else {
+    1
+  }
 }
 
 spec fn has_report(reports: [Text], place: Str, line: Int) -> Bool {

@@ -350,3 +350,22 @@ test "joined tables count just as they would alone, down to the first with other
     expect intake.counted.size + intake.set_aside.size == max(text.count("\n") - 1, 1)
   }
 }
+
+test "stray quotes can't hide a second table's headings" {
+  (columns, counted) = each(("wind,place", 1), ("place,wind", 0))
+  results = """
+    meet,date,athlete_id,athlete,category,event,mark,wind,place
+    Open,2027-05-01,2,Cy,",100m,11.90,+1.0,2
+    meet,date,athlete_id,athlete,category,event,mark,{columns}
+    Open,2027-05-01,3,Di,",100m,11.60,2,2
+    Open,2027-05-01,4,Em,W,100m,11.50,1,3
+    """
+  intake = intake_of_file(results)
+  expect intake.counted.size == counted and intake.set_aside.size == 2 - counted
+  expect intake.set_aside[0].ends_with("line 2: {run_on_quote} 4")
+}
+
+test "a row with only one of event and mark as a cell isn't taken for headings" {
+  title = each("Event,100m", "Event mark", "\"event,mark\"", "events,mark")
+  expect intake_of_file("{heading}{title}\n{good_row}").counted.size == 1
+}

@@ -61,14 +61,17 @@ pub const required_columns: [Str] = [
   "meet", "date", "athlete_id", "athlete", "category", "event", "mark",
 ]
 
+// No result has both of these as cells, so a row that does is a table's headings.
+pub const telltales: [Str] = ["event", "mark"]
+
 // Returns an item for each row. It only fails if the file as a whole can't be read.
 pub fn read_file(text: Str, sender: Address) -> List<Line> {
-  claim succeeds == (sheets.read_rows(text, required_columns) returns _)
-  claim if succeeds and sheets.read_rows(text, required_columns) returns rows {
+  claim succeeds == (sheets.read_rows(text, required_columns, telltales) returns _)
+  claim if succeeds and sheets.read_rows(text, required_columns, telltales) returns rows {
     result.size == rows.size and every at, row in rows { is_line_for(row, sender, result[at]) }
   }
 
-  sheets.read_rows(text, required_columns).map(row => read_line(row, sender))
+  sheets.read_rows(text, required_columns, telltales).map(row => read_line(row, sender))
 }
 
 fn read_line(row: sheets.Row, sender: Address) -> Line {
@@ -164,6 +167,7 @@ fn read_wind(row: sheets.Row) -> Wind? {
 pub spec fn states(row: sheets.Row, sender: Address, performance: Performance) -> Bool {
   performance.sender == sender
     and sheets.is_one_line(row)
+    and row.second_table_line is none
     and not is_ruled_out(row)
     and (row.cell("meet") returns meet and Name.read(meet) == performance.meet)
     and (row.cell("date") returns date and time.Date.read(date) == performance.date)

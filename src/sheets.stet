@@ -14,16 +14,23 @@ pub type Row {
   pub readonly headings: Frozen<List<Text>>,
   pub readonly cells: List<Text>,
   has_line_break: Bool,
+  // Where a table with other headings begins, if that's in this row or above it.
+  pub readonly second_table_line: Size?,
 }
   claim @has_line_break == @cells.any(cell => cell.has('\n') or cell.has('\r'))
 
 // Returns each row below the headings that isn't blank. It fails if the file isn't CSV or lacks a
 // required column. A misshapen row only fails when it's read, so a caller can go on to the next.
-pub fn read_rows(text: Str, required: [Str]) -> List<Row> {
+// If there are `telltales`, a later row that has them all as cells is taken for headings too.
+pub fn read_rows(text: Str, required: [Str], telltales: [Str] = []) -> List<Row> {
   spec records = records_of(text, separator_of(text, required))
   claim if succeeds { records.size == result.size + 1 }
   claim if succeeds {
     every at, row in result { has_cells(row.cells, records[at + 1]) }
+  }
+
+  claim if succeeds {
+    knows_its_table(result, separator_of(text, required), telltales)
   }
 
   claim if fails {
@@ -35,20 +42,62 @@ pub fn read_rows(text: Str, required: [Str]) -> List<Row> {
   if not advance(edit reader) { fail Problem { line: 1, message: "the file is empty" } }
 
   headings = Frozen.of(read_headings(reader.row, separator, reader.line, required))
-  var rows = List<Row>()
+  var rows = List<Row>(), second_table_line: Size? = none
   while advance(edit reader) {
     invariant not reader.is_exact() and (is_sound(reader) or not is_csv(text, separator))
     invariant rows.size + 1 <= records.size and unread(reader) == records[rows.size + 1..]
 
     // The rows so far are the file's first ones, after its headings.
     invariant every at, row in rows { has_cells(row.cells, records[at + 1]) }
+    invariant knows_its_table(rows, separator, telltales)
+    invariant (second_table_line is not none)
+      == any row in rows { begins_table(row.cells, row.headings, separator, telltales) }
+
+    if second_table_line is none and begins_table(reader.row, headings, separator, telltales) {
+      second_table_line = reader.line
+    }
 
     has_line_break = reader.row.any(cell => cell.has('\n') or cell.has('\r'))
-    rows.push(Row { line: reader.line, headings, cells: reader.row, has_line_break })
+    rows.push(Row {
+      line: reader.line,
+      headings,
+      cells: reader.row,
+      has_line_break,
+      second_table_line,
+    })
   }
 
   rows
 }
+
+// Whether a row holds headings other than the file's first ones.
+fn begins_table(cells: [Text], first: [Text], separator: csv.Separator, telltales: [Str]) -> Bool {
+  if telltales.is_empty() { return false }
+  if are_headings(cells, telltales) { return not are_alike(cells, first) }
+
+  // Two stray quotes make one cell of all the lines between them, which may include headings.
+  cells.any(
+    cell => cell.has('\n') and cell.lines().any(line => {
+      hidden = line.split(separator).map(part => copy part)
+      are_headings(hidden, telltales) and not are_alike(hidden, first)
+    })
+  )
+}
+
+// It's asked of every row, and a telltale is one word, so `heading_of` needn't make its copy.
+fn are_headings(cells: [Text], telltales: [Str]) -> Bool {
+  telltales.all(
+    word => cells.any(cell => unicode.trim(without_bom(cell)).equals_no_case_ascii(word))
+  )
+}
+
+fn are_alike(cells: [Text], headings: [Text]) -> Bool {
+  cells.map(cell => heading_of(without_bom(cell)))
+    == headings.map(heading => copy without_bom(heading))
+}
+
+// When files are joined, each may bring its own byte-order mark.
+fn without_bom(cell: Str) -> Str { cell.trim_prefix("\u{feff}") }
 
 // The library guesses from the rows, where a title can mislead it, so the headings have the last
 // word.
@@ -146,6 +195,15 @@ pub spec fn has_cells(cells: [Text], record: [List<u8>]) -> Bool {
   cells.size == record.size and every at, cell in cells { cell.bytes == record[at] }
 }
 
+// Whether just the rows from the first other headings down are known to be in a second table.
+spec fn knows_its_table(rows: [Row], separator: csv.Separator, telltales: [Str]) -> Bool {
+  every at, row in rows {
+    (row.second_table_line is not none) == any above in rows[..at + 1] {
+      begins_table(above.cells, above.headings, separator, telltales)
+    }
+  }
+}
+
 pub spec fn is_one_line(row: Row) -> Bool {
   every cell in row.cells { not cell.has('\n') and not cell.has('\r') }
 }
@@ -155,6 +213,7 @@ pub fn Row.cell(self, column: Str) -> Str {
   claim succeeds
     == (@cells.size == @headings.size
       and is_one_line(self)
+      and @second_table_line is none
       and @headings.count(heading => heading == column) <= 1)
   claim if succeeds and not @headings.has(column) { result == "" }
   claim if succeeds and @headings.has(column) {
@@ -178,6 +237,16 @@ pub fn Row.check_shape(self) {
     last_line = @line + @cells.join("").count("\n")
     fail @problem(
       "a quote runs on into the rows below, which are left out too, down to line {last_line}"
+    )
+  }
+
+  if @second_table_line is some(line) {
+    fail @problem(
+      if line == @line {
+        "these headings differ from the first ones, so no row below them counts"
+      } else {
+        "the row is below the different headings on line {line}"
+      }
     )
   }
 
