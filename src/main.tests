@@ -1368,3 +1368,30 @@ test "the same headings again cost no row, and a status isn't taken for a lane" 
     expect outcome.stderr.ends_with("2 results counted (2 new), 3 set aside\n")
   })
 }
+
+test "every command warns of a ruling whose meet has lost its name on the calendar" with scenarios {
+  (struck, sent, changed) = each(
+    ("Riverside Open", "RO 2027", "Riverside Spring Open,2027-05-01,RO 2027"),
+    ("RO 2027", "Riverside Open", "Riverside Open,2027-05-01,"),
+  )
+  warning = "warning: ruling 2 names {struck}, which isn't on the calendar\n"
+  with_owners_season(() => {
+    write_file("s/calendar.csv", owners_calendar)
+    row = "{sent},2027-05-01,101,Bo Li,W,100m,11.72,+1.0\n"
+    write_file("may", mail_from("ann@riverside.example", row))
+    expect run_command("update s may").stdout == only_bo_li
+    expect run_command("strike s --athlete 7 --reason banned").exit_code == 0
+    expect listing_of("strike s --meet '{struck}' --reason gauge", "made ruling 2") == nobody
+
+    write_file("s/calendar.csv", "meet,date,also\n{changed}\n")
+    for command in every_command { expect run_command(command).stderr.count(warning) == 1 }
+    expect run_command("restore s 3").exit_code == 0
+    outcome = run_command("list s")
+    expect printed_qualifiers(outcome.stdout) == ["100m 11.72 Bo Li"] and outcome.stderr == warning
+
+    // The old name is put back as another name.
+    meet = changed.cut(',').0
+    write_file("s/calendar.csv", "meet,date,also\n{changed}\n{meet},2027-05-01,{struck}\n")
+    expect run_command("list s") == CommandResult { stdout: nobody }
+  })
+}
