@@ -1048,6 +1048,35 @@ fn Model.entrants(self) -> Set<(Discipline, Athlete)> {
   Set.of(qualifying.map(sent => (sent.discipline, sent.athlete)))
 }
 
+// Returns a warning for each ruling whose meet has no day on the calendar within the ruling's
+// dates.
+fn Model.lost_meets(self) -> List<Text> {
+  var lines = List<Text>()
+  for number, order in @in_force {
+    name: Text = match order.subject {
+      :athlete(_) => continue
+      :meet(meet) | :both(_, meet) => meet.title()
+      :other_name => "Club"
+    }
+
+    is_given = Meet.all.any(meet => {
+      meet.is_sanctioned
+        and (name == meet.title() or (name == "Club" and @gives_names))
+        and [(order.from else meet).day(), meet.day(), (order.to else meet).day()].is_sorted()
+    })
+
+    if not is_given {
+      lines.push("warning: ruling {number} names {name}, which isn't on the calendar")
+    }
+  }
+
+  lines.sorted()
+}
+
+fn printed_lost_meets(outcome: CommandResult) -> List<Text> {
+  outcome.stderr.lines().filter(line => line.contains(" names ")).map(line => copy line).sorted()
+}
+
 // Runs a step's command, and does the same to the model. Returns none if there's no list to check.
 fn Model.take_step(edit self, step: Step) -> CommandResult? {
   match step {
@@ -1107,6 +1136,7 @@ test "any mix of mail and rulings matches a simple model" (
       if model.take_step(step) is some(outcome) {
         expect outcome.exit_code == 0
         expect printed_qualifiers(outcome.stdout) == model_qualifiers(model.unstruck())
+        expect printed_lost_meets(outcome) == model.lost_meets()
         if step is not :update(_) {
           after = model.entrants()
           expect outcome.stderr.count("no longer qualified") == before.difference(after).size
@@ -1114,7 +1144,9 @@ test "any mix of mail and rulings matches a simple model" (
         }
       }
 
-      expect printed_rows(run_command("bests s").stdout) == model_bests(model.unstruck())
+      bests = run_command("bests s")
+      expect printed_rows(bests.stdout) == model_bests(model.unstruck())
+      expect printed_lost_meets(bests) == model.lost_meets()
     }
   })
 }
