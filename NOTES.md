@@ -1,10 +1,8 @@
 # Notes
 
 ## Open questions
-- What should `strike --meet` cover when it's given one of a meet's other names? For now it's the whole
-  meet on that name's dates, so that a struck result can't return by being mailed under another name.
-  If the name is later taken off the calendar, that ruling covers only the results sent under it, and
-  the meet's other results count again. A ruling under the meet's own name has no such catch.
+- Should there be a warning when a ruling's meet is renamed on only some of its days? For now there's one
+  only if the name is on none of the ruling's dates, so results from the renamed day can return without one.
 
 ## Rules that must always hold
 1. A mark that's read and written back is the same mark, character for character.
@@ -26,6 +24,7 @@
 13. Rulings are numbered from 1, and no number is reused.
 14. A calendar with no other names gives the same answers as one with no `also` column.
 15. A row below a different set of headings never counts.
+16. Every command warns of each ruling in force whose meet isn't on the calendar for any of its dates.
 
 ## Other rules
 - The From line is enough to name the sender, whatever a spam label says. No signature is checked.
@@ -97,7 +96,8 @@
   longer count. A result that two directors sent is saved twice, and so is two.
 - `update` reports a struck row after the other things that it set aside, under the lowest ruling that
   covers it, and doesn't tally it as counted or new. A row that wouldn't count anyway gets that reason.
-- Struck results cause no warnings.
+- Struck results cause no warnings. A ruling whose meet isn't on the calendar does, even if it still covers
+  results or names an athlete too. That warning gives the name as it was typed, and comes before those on marks.
 - `rulings` shows a tab or another control character in a value or a reason as U+FFFD, as the lists do.
 - Rulings outlast results.json. If they're damaged, every command exits with 2.
 - Every command warns of each counted mark, best or not, that's a time under half its standard, or a

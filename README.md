@@ -55,6 +55,12 @@ and the athlete's next best takes its place. It needs `--athlete` or `--meet`, a
     cancelled ruling 1, which covers 1 saved result
     now qualified: Al Reyes (id 201), M 800m
 
+A ruling goes by the calendar as it now stands. If you rename its meet, or take off the name that it uses,
+struck results can count again. So every command warns of a ruling whose `--meet` isn't on the calendar,
+in either column, for any date that the ruling covers. Put the old name back under `also`, or rule again.
+
+    warning: ruling 1 names Riverside Open, which isn't on the calendar
+
 `update` reports a struck row as set aside, but saves it, so `restore` needs no mail. The rulings are
 kept in SEASON/rulings.json, so results.json can be deleted and rebuilt without losing them.
 
@@ -157,8 +163,7 @@ claims of Stet's libraries, and don't rule out a crash or a hang.
 
 **Rulings**
 
-These hold for the calendar as it now stands. If you rename a meet, or take off a name that a ruling
-uses, struck results can count again with no warning, so check `rulings` afterwards.
+These hold for the calendar as it now stands.
 
 - A result is struck exactly when it fits all the options of a ruling in force, whoever sent it. The
   lists and the warnings are made from all the saved results but those, in the same order.
@@ -171,6 +176,8 @@ uses, struck results can count again with no warning, so check `rulings` afterwa
   `restore` cancels just the ruling with its number, and is refused exactly when that isn't in force.
 - A cancelled ruling has no effect on which results are struck.
 - Each row that's taken from the mail and is struck has one report, with its line.
+- A warning with its number is made for each ruling in force whose meet the calendar gives for none of
+  the ruling's dates, and for no other. That every command prints it is only tested.
 
 **Saving**
 - `list`, `bests` and `rulings` write no file. `update` only writes after it has read every mailbox
@@ -189,7 +196,7 @@ These are only tested:
 - Saving the results and the rulings and reading them back, in their order, and that a ruling leaves
   the saved results as they are.
 - Handing the season's files and its rulings to the proved rules, and which list is printed.
-- Lining up the table's columns, printing, the warnings and the exit codes.
+- Lining up the table's columns, printing, the other warnings and the exit codes.
 
 The tests compare whole runs with a simple model, kill an update, a strike and a restore at each of
 their file operations, run two at once, and put 200,000 results through the built program, which takes
@@ -210,5 +217,8 @@ they're all about meets and every meet has ten other names.
   either column something else, its rows are read under the first ones. If it has another separator,
   its rows are reported for their length. Broken quoting in any table still costs the whole file, and a
   byte-order mark just before a quote, below the first line, is broken quoting.
+- A ruling gets no warning while its name is on the calendar for even one of its dates. So struck results
+  can return without one if you rename only one day of a meet, or give the name to another meet. The
+  numbers in `rulings` show it.
 
 NOTES.md has the finer rules, and REVIEWS.md has the bugs that the last review found.

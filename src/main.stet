@@ -109,8 +109,9 @@ fn run(command: Command, edit reports: List<Text>) -> Text {
     ""
   }
 
+  lost_meets = warnings.lost_meets(records.register, rules.calendar)
   performances = records.unstruck(rules.calendar)
-  for warning in warnings.find(rules, performances, disallowed) {
+  for warning in lost_meets + warnings.find(rules, performances, disallowed) {
     reports.push("warning: {warning}")
   }
 

@@ -755,6 +755,7 @@ test "rulings lists those in force, with their options as typed but in order" wi
         4 (0 results): meet Fete: a\u{fffd}[2J
 
         """,
+      stderr: "warning: ruling 4 names Fete, which isn't on the calendar\n",
     }
 
     for number in [1, 3, 4] { expect run_command("restore s {number}").exit_code == 0 }
@@ -1251,7 +1252,10 @@ test "a ruling goes by the calendar as it now stands" with scenarios {
     write_file("s/calendar.csv", calendar_with_names)
     expect run_command("list s") == CommandResult { stdout: nobody }
     write_file("s/calendar.csv", helpers.calendar)
-    expect run_command("list s") == CommandResult { stdout: may_list }
+    expect run_command("list s") == CommandResult {
+      stdout: may_list,
+      stderr: "warning: ruling 1 names RO, which isn't on the calendar\n",
+    }
   })
 }
 

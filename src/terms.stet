@@ -93,8 +93,14 @@ pub fn Terms.covers(self, performance: Performance, meet_names: MeetNames) -> Bo
   if @category is some(label) and label.value.key != performance.category.key { return false }
   if @event is some(event) and event.value != performance.event { return false }
   if @mark is some(mark) and mark.value.hundredths != performance.mark.hundredths { return false }
-  if @from is some(first) and performance.date < first.value { return false }
-  if @to is some(last) and performance.date > last.value { return false }
+  @covers_date(performance.date)
+}
+
+pub fn Terms.covers_date(self, date: time.Date) -> Bool {
+  claim result == ((@from?.value else date) <= date and date <= (@to?.value else date))
+
+  if @from is some(first) and date < first.value { return false }
+  if @to is some(last) and date > last.value { return false }
   true
 }
 

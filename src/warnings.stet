@@ -1,7 +1,10 @@
-// Things about the saved results that could make the list wrong without anyone noticing.
+// Things about the saved results and the rulings that could make the list wrong without anyone
+// noticing.
 import ./eligibility
 import ./marks { Mark }
+import ./meets { Calendar }
 import ./results { Attempt, Performance }
+import ./rulings { Register, Ruling }
 import ./season { Contest, Season }
 
 // A struck result causes no warning, so the caller leaves those out. `disallowed` is from the
@@ -25,6 +28,38 @@ pub fn find(
     + shared_ids(counted)
     + impossible_marks(season, counted)
     + still_counting(season, counted, disallowed)
+}
+
+// A ruling goes by the calendar as it now stands, so renaming its meet can bring back what it
+// struck.
+pub fn lost_meets(register: Register, calendar: Calendar) -> List<Text> {
+  claim result.size == register.rulings.count(ruling => has_lost_its_meet(ruling, calendar))
+  claim every ruling in register.rulings {
+    if has_lost_its_meet(ruling, calendar) {
+      any warning in result {
+        warning.starts_with("ruling " + decimal(ruling.number) + " names ")
+      }
+    }
+  }
+
+  var warnings = List<Text>()
+  for ruling in register.rulings {
+    meet = ruling.terms.meet else continue
+    is_given = calendar.meets.any(
+      (day, _) => day.name_key == meet.value.key and ruling.terms.covers_date(day.date)
+    )
+    if ruling.is_in_force and not is_given {
+      warnings.push("ruling {ruling.number} names {meet}, which isn't on the calendar")
+    }
+  }
+
+  warnings
+}
+
+spec fn has_lost_its_meet(ruling: Ruling, calendar: Calendar) -> Bool {
+  ruling.is_in_force and ruling.terms.meet is some(meet) and every day, _ in calendar.meets {
+    if ruling.terms.covers_date(day.date) { day.name_key != meet.value.key }
+  }
 }
 
 // Mail never makes a best worse, so only a ruling can act on a director's correction.

@@ -55,3 +55,18 @@ test "an impossible mark that's sent under two names is named once, under its me
     "Bo (id 1), long jump 61.00 at Open on 2027-05-01 looks impossible, since the standard is 6.10",
   ]
 }
+
+test "a ruling's meet only has to be on the calendar for one of the ruling's dates" {
+  calendar = season.read_calendar("meet,date,also\nOpen,2027-05-01,RO\nOpen,2027-05-02,\n")
+  register = helpers.register_of([
+    "--meet OPEN --from 2027-05-02",
+    "--meet ro --from 2027-05-01 --to 2027-05-01",
+    "--meet ro --from 2027-05-02",
+    "--meet Open --to 2027-04-30",
+    "--athlete 1 --from 2028-01-01",
+  ])
+  expect lost_meets(register, calendar) == [
+    "ruling 3 names ro, which isn't on the calendar",
+    "ruling 4 names Open, which isn't on the calendar",
+  ]
+}
