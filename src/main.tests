@@ -1431,3 +1431,47 @@ test "every command warns of a ruling whose meet has lost its name on the calend
     expect run_command("list s") == CommandResult { stdout: nobody }
   })
 }
+
+const di_moss = "Riverside Open,2027-05-01,102,Di Moss,W,100m,11.10,+1.0\n"
+const runs_on = "another message begins inside it, so neither is read"
+
+fn one_part_from(sender: Str, rows: Str) -> Text {
+  "From: {sender}\nContent-Type: text/csv\n\n{heading}{rows}"
+}
+
+fn al_reyes_from_kim() -> Text {
+  mail_from("kim@hilltop.example", "Hilltop Games,2027-06-12,201,Al Reyes,M,800m,1:52.00,\n")
+}
+
+const only_al_reyes = """
+  Category  Event     Mark  Wind  Athlete   ID   Meet           Date
+  M         800m   1:52.00        Al Reyes  201  Hilltop Games  2027-06-12
+
+  """
+
+test "a message that's added without its separator line isn't lost, or taken for another's"
+    with scenarios {
+  bo_li = "Riverside Open,2027-05-01,101,Bo Li,W,100m,11.72,+1.0\n"
+  (ann, kim, pat) = ("ann@riverside.example", "kim@hilltop.example", "pat@home.example")
+  (mailbox, place) = each(
+    (al_reyes_from_kim() + mail_from(ann, bo_li) + one_part_from(kim, di_moss), "2 (Results)"),
+    (
+      mailbox_of([one_part_from(ann, bo_li)])
+        + one_part_from(pat, di_moss)
+        + "\n"
+        + al_reyes_from_kim(),
+      "1",
+    ),
+  )
+  with_owners_season(() => {
+    write_file("in", mailbox)
+    expect run_command("update s in") == CommandResult {
+      stdout: only_al_reyes,
+      stderr: """
+        set aside: in, message {place}: {runs_on}
+        read 2 messages: 1 result counted (1 new), 1 set aside
+
+        """,
+    }
+  })
+}
