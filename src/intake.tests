@@ -369,3 +369,35 @@ test "a row with only one of event and mark as a cell isn't taken for headings" 
   title = each("Event,100m", "Event mark", "\"event,mark\"", "events,mark")
   expect intake_of_file("{heading}{title}\n{good_row}").counted.size == 1
 }
+
+const uuencoded = "begin 644 a.csv\n#86)C\n`\nend\n"
+
+// Returns each way to lay out a message, as all that follows its From field.
+fn message_forms() -> List<Text> {
+  results = heading + good_row
+  in_parts = from_ann(good_row).cut('\n').1 else panic("it has more than one line")
+  [
+    in_parts,
+    in_parts.replace("cut", "other"),
+    "Content-Type: text/csv\n\n{results}",
+    "content-type: text/plain; name=a.CSV\n\n{results}",
+    "Content-Type: text/csv\n{encoded("base64", results)}",
+    "Content-Type: text/plain\n\nThey'll follow.\n",
+    "Content-Type: application/pdf; name=a.pdf\n\n%PDF\n",
+    "Subject: Results\n\nHere they are.\n{uuencoded}",
+  ]
+}
+
+test "whatever two messages lack a separator line between them, both are set aside" {
+  start = each("From: ann@example.org", "From: eve@evil.test", "X-Status: D\nFrom: ann@example.org")
+  added = each("From: eve@evil.test", "Return-Path: <>\nFROM:kim@example.org")
+  (gap, line_ending) = (each("", "\n"), each("\n", "\r\n"))
+  for first in message_forms().map(form => "{start}\n{form}") + [folder_data] {
+    for second in message_forms().map(form => "{added}\n{form}") {
+      mailbox = mailbox_of(["{first}{gap}{second}", naming_its_sender("kim@example.org", true)])
+      intake = intake_of(mailbox.replace("\n", line_ending))
+      expect intake.counted.map(found => found.athlete.written) == ["kim@example.org"]
+      expect intake.set_aside is [report] and report.ends_with("so neither is read")
+    }
+  }
+}
