@@ -25,6 +25,8 @@
 14. A calendar with no other names gives the same answers as one with no `also` column.
 15. A row below a different set of headings never counts.
 16. Every command warns of each ruling in force whose meet isn't on the calendar for any of its dates.
+17. A message from a stranger's own address never gives a counted mark, and no message is lost without
+    a report. README.md's limits say where a mailbox can't show this.
 
 ## Other rules
 - The From line is enough to name the sender, whatever a spam label says. No signature is checked.
@@ -48,6 +50,10 @@
 - A message is set aside whole if it's damaged, marked as deleted, or not from exactly one address.
 - If a message has an unquoted From line in its body, with a sender below it, two messages have run
   together, and both are set aside under one report. Mend that line in the mailbox, and update again.
+- In a one-part message's results, or after a message's last part, `From:` in the middle of a line also
+  begins another message, if there's a `Content-Type:` line too. In any other one-part message, a `From:`
+  line with a uuencoded file below it needs no `Content-Type:`, since the file could be a stranger's.
+- Messages that have run together are one message in the reports' numbers and in the tally.
 - A mailbox needs no blank line after a message. README.md says what can then go unnoticed.
 - A message with one part is taken to be cut short if no blank line follows it in the mailbox and its
   file doesn't end with a line break. A cut just after a row isn't noticed, and the rows above it count.

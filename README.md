@@ -110,6 +110,17 @@ names, repeat the row:
 - `strike --meet` covers a meet's results whichever name they were sent under. It's best to give it
   the meet's own name, since another only stands for the meet on the dates that the calendar now gives.
 
+## Messages that run together
+
+Each message in a mailbox begins with a separator line, such as
+`From ann@riverside.example Sat May  1 18:00:00 2027`. Where it isn't clear whose message is whose, they're
+all set aside under one report, "another message begins inside it". Mend the mailbox, and update again.
+
+- A saved message (.eml) has no separator line, so put one above it if you add it to a mailbox. A line that
+  begins `From:`, in any case, is taken for the start of another message if it's after a message's last
+  part, or in a one-part message's results. In any other one-part message's body it takes a
+  `Content-Type:` line too, so a quoted reply usually costs nothing.
+
 ## What's proved, and what's tested
 
 The proofs cover two stretches: from an opened message to the results that count, and from the saved
@@ -207,6 +218,10 @@ they're all about meets and every meet has ten other names.
 
 - A sender is known only by the From line, which can be forged, so the federation's mail server has
   to turn forged mail away.
+- A message with no separator line can go unnoticed. After a one-part message that isn't results, that
+  happens if it has no `Content-Type:` line and no file. After a message that was cut short, it may only
+  get that message's report. It can even count as that sender's, if the cut was in the header or the
+  middle of a line, or if both messages have the same boundary between their parts.
 - A mailbox needs no blank line after a message, so a cut in the last cell can go unnoticed. If a
   message with one part is cut there, and something then adds a line break or a blank line, +2.1 can
   be read as +2.

@@ -401,3 +401,44 @@ test "whatever two messages lack a separator line between them, both are set asi
     }
   }
 }
+
+const stray_from = "in, message 1: another message begins inside it, so neither is read"
+
+test "a From line is enough in a one-part message's results, or after the last part" {
+  line = each("From: kim@example.org\n", "from:\n")
+  message = "From: ann@example.org\nContent-Type: text/csv\n\n{heading}{line}{good_row}"
+  expect intake_of(mailbox_of([message])).set_aside == [stray_from]
+  expect intake_of(mailbox_of([from_ann(good_row) + line])).set_aside == [runs_on]
+}
+
+test "in other text it takes a Content-Type line too, above it or below" {
+  (text, report) = each(
+    ("Thanks.\n\nFrom: kim@example.org\nSubject: Results\n", "in, message 1: nothing is attached"),
+    ("> From: kim@example.org\nContent-Type: text/csv\n", "in, message 1: nothing is attached"),
+    ("content-type: text/csv\nFrom: kim@example.org\n", stray_from),
+    ("{uuencoded}From: kim@example.org\n", "in, message 1, a.csv, line 1: there's no meet column"),
+  )
+  expect intake_of(mailbox_of(["From: ann@example.org\n\n{text}"])).set_aside is [found]
+    and found.starts_with(report)
+}
+
+test "a header that's quoted in one of several parts, or a note that says From, costs nothing" {
+  header = "From: kim@example.org\nContent-Type: text/csv\n\n"
+  noted = "{heading.trim()},note\n{good_row.trim()},From: lane 4\n"
+  message = each(
+    from_ann(good_row).replace("Here", header),
+    from_ann(good_row).replace("--cut--", "--cut\n\n{header}--cut--"),
+    "From: ann@example.org\nContent-Type: text/csv\n\n{noted}",
+  )
+  intake = intake_of(mailbox_of([message]))
+  expect intake.counted.size == 1 and intake.set_aside == []
+}
+
+test "wherever a director's results stop, a stranger's that are added to them don't count" {
+  first = mailbox_of([naming_its_sender("ann@example.org", false)])
+  second = naming_its_sender("eve@evil.test", each(false, true))
+  for end in first.size - "{heading}{good_row}".size..=first.size {
+    intake = intake_of(first[..end] + second)
+    expect intake.counted == [] and intake.set_aside == [runs_on]
+  }
+}

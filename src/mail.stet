@@ -32,6 +32,43 @@ fn is_cut_short(stored: Stored, root: mime.Part) -> Bool {
   not stored.message.bytes.ends_with("\n") or not root.decoded_body_lossy().ends_with("\n")
 }
 
+// Whether another message seems to have been added to this one, with no separator line.
+pub fn has_second_header(message: [u8]) -> Bool {
+  (root, _) = mime.parse(message, mime.Limits {})
+  if root.is_multipart {
+    return names_a_sender(message[root.parts.last()?.end else root.body_start..])
+  }
+
+  if is_results_file(root.headers) { return names_a_sender(root.body) }
+
+  // A quoted reply has a From line too, so it takes a second sign. Files that are uuencoded need no
+  // Content-Type, and one below that line could be a stranger's.
+  at = find_line(root.body, "From:") else return false
+  find_line(root.body, "Content-Type:") is not none
+    or root.body[at..].split('\n').any(line => begins_uuencoded_file(line))
+}
+
+// If the first message had no last line break, the second begins in the middle of a line.
+fn names_a_sender(text: [u8]) -> Bool {
+  find_line(text, "From:") is not none
+    or (text.contains("From:") and find_line(text, "Content-Type:") is not none)
+}
+
+// Returns where the first line that has this start is, whatever its case.
+fn find_line(text: [u8], start: Str) -> Size? {
+  var at = 0
+  for line in text.split('\n') {
+    if line.first_items(start.size).equals_no_case_ascii(start) { return at }
+    at += line.size + 1
+  }
+
+  none
+}
+
+fn begins_uuencoded_file(line: [u8]) -> Bool {
+  line.strip_prefix("begin ")?.first() is some(byte) and byte.is_digit()
+}
+
 pub fn subject_of(message: [u8]) -> Text? { mime.Headers.parse(message).get_text("subject") }
 
 // Mail programs disagree about who sent a message that names two senders, so it has none here.
@@ -75,20 +112,21 @@ fn without_quotes_and_comments(field: [u8]) -> List<u8> {
 
 fn read_attachment(part: mime.Part) -> Attachment {
   name = part.headers.file_name() else "unnamed attachment"
-  Attachment { name, content: content_of(part, name) }
+  Attachment { name, content: content_of(part) }
 }
 
-fn content_of(part: mime.Part, name: Str) -> Content {
-  content_type = part.headers.content_type()
-  if content_type.starts_with("message/") {
+fn content_of(part: mime.Part) -> Content {
+  if part.headers.content_type().starts_with("message/") {
     return :unusable("it's a forwarded message, and a director has to send results directly")
   }
 
-  // Many mail programs label a CSV file as a spreadsheet or as plain bytes, so its name will do.
-  if content_type != "text/csv" and not name.lower_ascii().ends_with(".csv") {
-    return :unusable("it isn't a CSV file")
-  }
-
+  if not is_results_file(part.headers) { return :unusable("it isn't a CSV file") }
   text = part.text_strict() catch e { return :unusable("it can't be decoded: {e}") }
   :csv(text)
+}
+
+// Many mail programs label a CSV file as a spreadsheet or as plain bytes, so its name will do.
+fn is_results_file(headers: mime.Headers) -> Bool {
+  headers.content_type() == "text/csv"
+    or (headers.file_name() is some(name) and name.lower_ascii().ends_with(".csv"))
 }
