@@ -1475,3 +1475,20 @@ test "a message that's added without its separator line isn't lost, or taken for
     }
   })
 }
+
+test "a character set can't turn a stranger's address into a director's" with scenarios {
+  (charset, x) = each(("shift_jis", [u8(0x83)]), ("big5", [u8(0xb3)]))
+  from = concat([`"`, x, `\" <ann@riverside.example> (" <pat@home.example> (`, x, `\))`])
+  rest = "\nContent-Type: text/csv; charset={charset}\n\n{heading}{di_moss}\n"
+  with_owners_season(() => {
+    write_file("in", concat(["From pat@home.example Sun Jun 13 09:00:00 2027\nFrom: ", from, rest]))
+    expect run_command("update s in") == CommandResult {
+      stdout: nobody,
+      stderr: """
+        set aside: in, message 1: it isn't from exactly one address
+        read 1 message: 0 results counted (0 new), 1 set aside
+
+        """,
+    }
+  })
+}
