@@ -147,3 +147,72 @@ test "a message that was cut short is refused" {
   message = message_with("ann@example.org", [("day1.csv", "a,b\n1,2\n")])
   expect open_whole(message.trim_suffix("--cut--\n")) fails Unreadable { .. }
 }
+
+// Returns the sender's address, or "nobody". Each X in the field becomes a byte that begins a
+// character of two bytes.
+fn sender_in(charset: Str, from: [u8]) -> Text {
+  first_byte: u8 = if charset == "shift_jis" { 0x83 } else { 0xb3 }
+  field = from.map(byte => if byte == 'X' { first_byte } else { byte })
+  message = concat(["From: ", field, "\nContent-Type: text/csv; charset={charset}\n\na\n"])
+  open_whole(message).sender.text() catch _ { "nobody" }
+}
+
+// Returns each way to join up to three of these pieces.
+fn mixes_of(pieces: [Str]) -> List<Text> {
+  var mixes: List<Text> = [""]
+  for _ in 0..3 {
+    mixes = [""] + mixes.flat_map(mix => pieces.map(piece => mix + piece))
+  }
+
+  mixes
+}
+
+test "in no character set does a quoted name or a comment become the sender" {
+  charset = each("shift_jis", "big5", "gbk", "gb18030", "euc-kr", "windows-1252", "utf-8")
+  own = each("<eve@evil.test>", "<eve>", "<eve@evil.test>, <kim@example.org>")
+  for name in mixes_of([`X\"`, " <ann@example.org> ", "("]) {
+    for comment in mixes_of([`X\)`, `X\(`, "<ann@example.org>", `"`]) {
+      for from in ["\"{name}\" {own} ({comment})", "({comment}) \"{name}\" {own}"] {
+        expect ["eve@evil.test", "nobody"].has(sender_in(charset, from))
+      }
+    }
+  }
+}
+
+test "no character set hides a second address, or the end of a stranger's" {
+  from = each(
+    `ann@example.org (X\( ).evil.test (X\))`,
+    `ann@example.org (X\( ).evil.test, eve (X\))`,
+    `(X\( ) <eve@evil.test>, (X\)) <ann@example.org>`,
+    `(X\( ) <eveX@evil.test> (X\)) <ann@example.org>`,
+  )
+  expect sender_in(each("shift_jis", "big5"), from) == "nobody"
+}
+
+const name_forms: [Str] = [
+  "NAME <Ann@example.org>",
+  `"NAME" <ann@example.org>`,
+  `"Dr. NAME, NAME" <ann@example.org>`,
+  "<ann@example.org> (NAME)",
+  "ann@example.org (NAME)",
+]
+
+test "a director is recognized whichever ASCII bytes are inside the characters of their name" {
+  (charset, form) = (each("shift_jis", "big5", "gbk"), each(name_forms))
+  for first in `@[\]A|`.chars {
+    for second in 0x40..=0x7e {
+      from = form.replace("NAME", "X{first}X{Char(u8(second))}".replace("XX", "XA"))
+      expect sender_in(charset, from) == "ann@example.org"
+    }
+  }
+}
+
+test "a director is recognized in ISO-2022-JP, whose characters are made of any ASCII bytes" {
+  form = each(name_forms[..3])
+  for first in `0<>@`.chars {
+    for second in `"(),:;<>@[\]`.chars {
+      from = form.replace("NAME", "\u{1b}$B{first}{second};3\u{1b}(B")
+      expect sender_in("iso-2022-jp", from) == "ann@example.org"
+    }
+  }
+}
