@@ -30,6 +30,9 @@
 
 ## Other rules
 - The From line is enough to name the sender, whatever a spam label says. No signature is checked.
+- A From line in the message's character set isn't "from exactly one address" if its bytes, read as a mail
+  server would read them, give another. If they give none, the address has to begin or end the line, with
+  no full stop in the rest of it after an @.
 - Any rostered director may report any sanctioned meet.
 - A director, a meet or a meet's other name that's taken off stops counting, saved marks included,
   until it's put back.

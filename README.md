@@ -218,6 +218,11 @@ they're all about meets and every meet has ten other names.
 
 - A sender is known only by the From line, which can be forged, so the federation's mail server has
   to turn forged mail away.
+- A From line has to give the same address in its message's character set as in its plain bytes, or the
+  message is set aside. A name in Shift_JIS, Big5 or the like is fine, but a few can't be told from a
+  second address, mostly in ISO-2022-JP, and with a comment in brackets. Those are set aside too.
+- Marks that are already saved aren't read from the mail again. To have them all checked by today's
+  rules, delete results.json and update from all the mail. The rulings are kept.
 - A message with no separator line can go unnoticed. After a one-part message that isn't results, that
   happens if it has no `Content-Type:` line and no file. After a message that was cut short, it may only
   get that message's report. It can even count as that sender's, if the cut was in the header or the

@@ -73,7 +73,31 @@ pub fn subject_of(message: [u8]) -> Text? { mime.Headers.parse(message).get_text
 
 // Mail programs disagree about who sent a message that names two senders, so it has none here.
 fn sender_of(headers: mime.Headers) -> Address? {
-  [field] = headers.get_all("from") else return none
+  [field] = headers.fields().filter(each => each.name.equals_no_case_ascii("from")) else return none
+
+  // `get` converts from the character set that the sender names, in which a backslash or a bracket
+  // can be half of a character. A mail server goes by the bytes, so they have to bear it out.
+  sender = try address_in(try headers.get("from"))
+  as_sent = field.unfolded_value()
+  is_borne_out = if address_in(as_sent) is some(seen) {
+    seen == sender
+  } else {
+    holds_only(as_sent, sender)
+  }
+
+  if is_borne_out { sender } else { none }
+}
+
+// A director's own name can make the bytes unreadable. Then the address has to begin or end them,
+// where no quote or comment can be around it, and nothing else in them may look like a domain.
+fn holds_only(field: [u8], address: Address) -> Bool {
+  lower_case = field.lower_ascii()
+  (before, some(after)) = lower_case.cut_bytes(address.text()) else return false
+  if before.is_empty() or before == "<" { return not after.has('.') }
+  before.ends_with("<") and after == ">" and not (before.cut('@').1 is some(rest) and rest.has('.'))
+}
+
+fn address_in(field: [u8]) -> Address? {
   if has_second_address(field) { return none }
   mailboxes = mime.parse_mailboxes_strict(field) catch _ { return none }
   [mailbox] = mailboxes else return none
