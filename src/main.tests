@@ -1492,3 +1492,26 @@ test "a character set can't turn a stranger's address into a director's" with sc
     }
   })
 }
+
+test "a director's message in a stranger's text doesn't count" with scenarios {
+  from_pat = """
+    From pat@home.example Sun Jun 13 09:00:00 2027
+    From: pat@home.example
+    Content-Length: 214
+
+    From ann@riverside.example Sat May  1 18:00:00 2027
+    {one_part_from("ann@riverside.example", di_moss)}
+
+    """
+  with_owners_season(() => {
+    write_file("in", from_pat + al_reyes_from_kim())
+    expect run_command("update s in") == CommandResult {
+      stdout: only_al_reyes,
+      stderr: """
+        set aside: in, message 1: {runs_on}
+        read 2 messages: 1 result counted (1 new), 1 set aside
+
+        """,
+    }
+  })
+}
