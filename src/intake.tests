@@ -442,3 +442,48 @@ test "wherever a director's results stop, a stranger's that are added to them do
     expect intake.counted == [] and intake.set_aside == [runs_on]
   }
 }
+
+// What a stranger may write in their text. No length is enough to take in a real message as well.
+type FalseLength = Int where 0 <= it <= 250
+
+type Forgery =
+  | words
+  | blank_line
+  | bare_separator
+  | message(is_multipart: Bool, length: FalseLength?)
+
+type Forgeries = List<Forgery> where it.size <= 4
+
+fn Forgery.text(self) -> Text {
+  match self {
+    :words => "Hello"
+    :blank_line => "\n"
+    :bare_separator => "From - Sat May  1 18:00:00 2027\n"
+    :message(is_multipart, length) => {
+      field: Text = if length is some(size) { "Content-Length: {size}\n" } else { "" }
+      mailbox_of([field + naming_its_sender("ann@example.org", is_multipart)]).trim_suffix("\n")
+    }
+  }
+}
+
+test "whatever a stranger's text holds, only the real messages around it count" (
+  forgeries: Forgeries,
+  is_last: Bool,
+  has_cr_lf: Bool,
+) {
+  line_ending = if has_cr_lf { "\r\n" } else { "\n" }
+  body = forgeries.map(forgery => forgery.text()).join("").replace("\n", line_ending)
+  header = "From: eve@evil.test\nContent-Length: {body.size}\n"
+  real = mailbox_of([naming_its_sender("kim@example.org", true)])
+
+  // This is how mutt and Dovecot save it.
+  mailbox = (real + mailbox_of([header])).replace("\n", line_ending)
+    + body
+    + (if is_last { "\n" } else { "\n" + real }).replace("\n", line_ending)
+  var pieces = mailbox.bytes.chunks(each(7, 4096)).map(piece => copy piece).reversed()
+  var intake = Intake.new()
+  intake.add_mailbox(sample_season(), "in", () => pieces.pop())
+  expect intake.counted.map(found => found.athlete.written[..])
+    == List.filled(if is_last { 1 } else { 2 }, "kim@example.org"[..])
+  expect intake.set_aside is [report] and report.starts_with("in, message 2: ")
+}
