@@ -120,6 +120,9 @@ all set aside under one report, "another message begins inside it". Mend the mai
   begins `From:`, in any case, is taken for the start of another message if it's after a message's last
   part, or in a one-part message's results. In any other one-part message's body it takes a
   `Content-Type:` line too, so a quoted reply usually costs nothing.
+- Some mail programs save a body unquoted, and give its size as Content-Length, so a stranger's text could
+  look like a director's message. If that length takes in what look like further messages, and ends exactly
+  where one of them does, they're all set aside. Any other Content-Length is ignored.
 
 ## What's proved, and what's tested
 
@@ -195,8 +198,8 @@ These hold for the calendar as it now stands.
   that it was given.
 
 These are only tested:
-- Splitting a mailbox into messages, noticing one that's cut short or runs into the next, passing each
-  on, and finding its sender and its files.
+- Splitting a mailbox into messages, noticing one that's cut short, runs into the next or holds others,
+  passing each on, and finding its sender, in any character set, and its files.
 - Choosing a file's separator, matching its headings' spelling, reading each cell under its heading,
   spotting a stray quote in the headings, numbering the lines, and the reason that a report gives.
 - Reading dates, event names and addresses, the matching of names and of ids that aren't numbers, and
@@ -227,6 +230,12 @@ they're all about meets and every meet has ten other names.
   happens if it has no `Content-Type:` line and no file. After a message that was cut short, it may only
   get that message's report. It can even count as that sender's, if the cut was in the header or the
   middle of a line, or if both messages have the same boundary between their parts.
+- A stranger who guesses the size of the next messages can get them set aside with a false Content-Length.
+  If they're real, delete that field and update again. A length that's too large has the mailbox read into
+  memory as far as it reaches.
+- A message in a stranger's text does count if that text is saved unquoted with no exact Content-Length.
+  That can happen if the mailbox is cut or edited, or its line endings are converted, or if you add their
+  .eml by hand.
 - A mailbox needs no blank line after a message, so a cut in the last cell can go unnoticed. If a
   message with one part is cut there, and something then adds a line break or a blank line, +2.1 can
   be read as +2.

@@ -48,18 +48,17 @@ pub fn Intake.add_mailbox<E>(
     var stored = reader.next(() => next_chunk()) else return
     subject = mail.subject_of(stored.message.bytes)
     is_first = replace(edit is_at_start, false)
-    holds_another = stored.runs_into_another or mail.has_second_header(stored.message.bytes)
 
     // `is_folder_data` only looks for a field that any sender can write.
     is_folder_data = is_first and stored.message.is_folder_data() and subject == folder_data_subject
-    if is_folder_data and not holds_another { continue }
+    if is_folder_data and not stored.runs_into_another { continue }
     number += 1
     @message_count += 1
 
     var place = "{name}, message {number}"
     if subject is some(text) { place.add(" ({text})") }
 
-    if holds_another {
+    if stored.runs_into_another {
       @set_aside.push("{place}: another message begins inside it, so neither is read")
     } else if stored.message.take_flags().standard.has(:deleted) {
       // Mail programs leave a deleted message in the file until it's compacted.

@@ -88,11 +88,18 @@ test "each result carries the sender of its own message" {
     == ["kim@example.org", "ann@example.org", "kim@example.org"]
 }
 
-test "a false Content-Length doesn't hide the next message" {
-  hidden = mailbox_of([from_ann(good_row)])
-  size = "Hello\n\n".size + hidden.size - 1
-  mailbox = mailbox_of(["From: eve@evil.test\nContent-Length: {size}\n\nHello\n"]) + hidden
-  expect intake_of(mailbox).counted.size == 1
+test "a Content-Length sets aside the messages that it takes in exactly, and any other is ignored" {
+  line_ending = each("\n", "\r\n")
+  text = "Hello\n\n".replace("\n", line_ending)
+  later = mailbox_of([naming_its_sender("ann@example.org", false)]).replace("\n", line_ending)
+  for length in 0..text.size + 2 * later.size + 5 {
+    // A message ends at the next separator, or in the blank line before it.
+    taken = [1, 2].first_where(n => 0 <= text.size + n * later.size - length <= line_ending.size)
+    header = mailbox_of(["From: eve@evil.test\nContent-Length: {length}\n"])
+    intake = intake_of(header.replace("\n", line_ending) + text + later + later)
+    expect intake.counted.size == 2 - (taken else 0)
+    expect intake.set_aside is [report] and (report == stray_from) == (taken is not none)
+  }
 }
 
 const runs_on = "in, message 1 (Results): another message begins inside it, so neither is read"
@@ -486,4 +493,33 @@ test "whatever a stranger's text holds, only the real messages around it count" 
   expect intake.counted.map(found => found.athlete.written[..])
     == List.filled(if is_last { 1 } else { 2 }, "kim@example.org"[..])
   expect intake.set_aside is [report] and report.starts_with("in, message 2: ")
+}
+
+test "a stranger's other fields don't cancel a true Content-Length" {
+  forged = mailbox_of([from_ann(good_row)])
+  size = forged.size - 1
+  fields = each(
+    "content-length:{size} ",
+    "Content-Length:\n\t{size}",
+    "Content-Length: 0\nContent-Length: {size}\nContent-Length: {Int.max_value()}",
+    "Content-Length: -1\nContent-Length: 99999999999999999999\nContent-Length: {size}",
+    "not a field\nContent-Length: {size}",
+  )
+  intake = intake_of(each("", "\n") + mailbox_of(["From: eve@evil.test\n{fields}\n"]) + forged)
+  expect intake.counted == [] and intake.set_aside == [stray_from]
+}
+
+test "a false Content-Length doesn't cancel the true one of a message that it takes in" {
+  forged = mailbox_of([from_ann(good_row)])
+  second = mailbox_of(["From: eve@evil.test\nContent-Length: {forged.size - 1}\n"])
+  first = mailbox_of(["From: eve@evil.test\nContent-Length: {second.size - 1}\n"])
+  intake = intake_of(first + second + forged)
+  expect intake.counted == [] and intake.set_aside == [stray_from]
+}
+
+test "a true Content-Length is heeded even if the next message has no proper separator line" {
+  forged = mailbox_of([from_ann(good_row), from_ann(good_row)])
+  header = mailbox_of(["From: eve@evil.test\nContent-Length: {forged.size - 1}\n"])
+  intake = intake_of(header + forged + each("", "From root\n") + from_ann(good_row))
+  expect intake.counted == [] and intake.set_aside == [stray_from]
 }
