@@ -523,3 +523,13 @@ test "a true Content-Length is heeded even if the next message has no proper sep
   intake = intake_of(header + forged + each("", "From root\n") + from_ann(good_row))
   expect intake.counted == [] and intake.set_aside == [stray_from]
 }
+
+test "wherever a director's parts stop, a stranger's with the same boundary aren't taken for them" {
+  first = mailbox_of([naming_its_sender("ann@example.org", true)])
+  second = naming_its_sender("eve@evil.test", true).replace("=cut", each("=cut", "=\"cut\""))
+  line_ending = each("\n", "\r\n")
+  for end in first.cut_text("--cut").0.size..=first.size {
+    intake = intake_of((first[..end] + second).replace("\n", line_ending))
+    expect intake.counted == [] and intake.set_aside == [runs_on]
+  }
+}
