@@ -56,6 +56,8 @@
 - In a one-part message's results, or after a message's last part, `From:` in the middle of a line also
   begins another message, if there's a `Content-Type:` line too. In any other one-part message, a `From:`
   line with a uuencoded file below it needs no `Content-Type:`, since the file could be a stranger's.
+- A `From:` line in any of a message's parts begins another message if the body also gives the message's
+  own boundary again, as `boundary=`.
 - A Content-Length may end just before the next separator line or the file's end, or one line break earlier.
   Among messages that have run together, it may end after any line. Every such field in a header is
   heeded, and so are those of the messages that it takes in.

@@ -228,8 +228,8 @@ they're all about meets and every meet has ten other names.
   rules, delete results.json and update from all the mail. The rulings are kept.
 - A message with no separator line can go unnoticed. After a one-part message that isn't results, that
   happens if it has no `Content-Type:` line and no file. After a message that was cut short, it may only
-  get that message's report. It can even count as that sender's, if the cut was in the header or the
-  middle of a line, or if both messages have the same boundary between their parts.
+  get that message's report. It can even count as that sender's, if the cut was in the header, or
+  was in the middle of a line and the added message has no `Content-Type:` line.
 - A stranger who guesses the size of the next messages can get them set aside with a false Content-Length.
   If they're real, delete that field and update again. A length that's too large has the mailbox read into
   memory as far as it reaches.

@@ -36,7 +36,8 @@ fn is_cut_short(stored: Stored, root: mime.Part) -> Bool {
 pub fn has_second_header(message: [u8]) -> Bool {
   (root, _) = mime.parse(message, mime.Limits {})
   if root.is_multipart {
-    return names_a_sender(message[root.parts.last()?.end else root.body_start..])
+    after_last_part = message[root.parts.last()?.end else root.body_start..]
+    return names_a_sender(after_last_part) or (repeats_boundary(root) and names_a_sender(root.body))
   }
 
   if is_results_file(root.headers) { return names_a_sender(root.body) }
@@ -46,6 +47,13 @@ pub fn has_second_header(message: [u8]) -> Bool {
   at = find_line(root.body, "From:") else return false
   find_line(root.body, "Content-Type:") is not none
     or root.body[at..].split('\n').any(line => begins_uuencoded_file(line))
+}
+
+// After a message that was cut short, the parts of one with the same boundary pass for its own.
+fn repeats_boundary(root: mime.Part) -> Bool {
+  boundary = root.headers.param_lossy("content-type", "boundary") else return false
+  forms = ["\"{boundary}\"", "{boundary};", "{boundary}\n", "{boundary}\r"]
+  root.body.contains("boundary=") and forms.any(form => root.body.contains("boundary={form}"))
 }
 
 // If the first message had no last line break, the second begins in the middle of a line.
