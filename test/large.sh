@@ -70,3 +70,22 @@ sed '2,$s/Meet/Game/' out | cmp - listed
 "$PROGRAM" strike season --meet 'Name 1 of 320' --reason 'short track' > listed 2> err
 [ "$(head -n 1 err)" = 'made ruling 2, which covers 500 saved results' ]
 [ "$(wc -l < listed)" -eq 9751 ]
+
+# A stranger's Content-Length that takes in the whole season sets it aside. One that's a byte longer, or
+# longer than any file, is ignored.
+size=$(wc -c < mail)
+update_behind_length() {
+  printf 'From eve@evil.test Sat May  1 18:00:00 2027\nFrom: eve@evil.test\nContent-Length: %d\n\n' "$1" \
+    | cat - mail | "$PROGRAM" update season /dev/stdin 2>&1 > /dev/null | tail -n 1
+}
+[ "$(update_behind_length $((size)))" = 'read 1 message: 0 results counted (0 new), 1 set aside' ]
+for length in $((size + 1)) 999999999999; do
+  [ "$(update_behind_length "$length")" \
+    = 'read 401 messages: 179,500 results counted (0 new), 20,501 set aside' ]
+done
+
+# Other headings after the first 500 rows of a single attachment cost all the rest.
+awk '{ print } NR == 505 { print "meet,date,athlete_id,athlete,category,event,wind,mark" }' one_message \
+  > two_tables
+"$PROGRAM" update season two_tables > listed 2> err
+[ "$(tail -n 1 err)" = 'read 1 message: 500 results counted (0 new), 199,501 set aside' ]
