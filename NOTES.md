@@ -3,6 +3,8 @@
 ## Open questions
 - Should there be a warning when a ruling's meet is renamed on only some of its days? For now there's one
   only if the name is on none of the ruling's dates, so results from the renamed day can return without one.
+- Should a director's one-part reply count if it quotes a `From:` line above a uuencoded file? It can't be
+  told from a stranger's message that was added without its separator line, so for now it's set aside.
 
 ## Rules that must always hold
 1. A mark that's read and written back is the same mark, character for character.

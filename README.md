@@ -223,7 +223,7 @@ they're all about meets and every meet has ten other names.
   to turn forged mail away.
 - A From line has to give the same address in its message's character set as in its plain bytes, or the
   message is set aside. A name in Shift_JIS, Big5 or the like is fine, but a few can't be told from a
-  second address, mostly in ISO-2022-JP, and with a comment in brackets. Those are set aside too.
+  second address, mostly in ISO-2022-JP with a comment in parentheses. Those are set aside too.
 - Marks that are already saved aren't read from the mail again. To have them all checked by today's
   rules, delete results.json and update from all the mail. The rulings are kept.
 - A message with no separator line can go unnoticed. After a one-part message that isn't results, that
@@ -250,4 +250,5 @@ they're all about meets and every meet has ten other names.
   can return without one if you rename only one day of a meet, or give the name to another meet. The
   numbers in `rulings` show it.
 
-NOTES.md has the finer rules, and REVIEWS.md has the bugs that the last review found.
+NOTES.md has the finer rules, and REVIEWS.md has what the reviews found. Their bugs 4, 5, 8, 9 and 10
+are still open.
