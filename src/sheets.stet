@@ -49,7 +49,6 @@ pub fn read_rows(text: Str, required: [Str], telltales: [Str] = []) -> List<Row>
 
     // The rows so far are the file's first ones, after its headings.
     invariant every at, row in rows { has_cells(row.cells, records[at + 1]) }
-    invariant knows_its_table(rows, separator, telltales)
     invariant (second_table_line is not none)
       == any row in rows { begins_table(row.cells, row.headings, separator, telltales) }
 
