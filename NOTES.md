@@ -1,34 +1,24 @@
 # Notes
 
-## Open questions
-- Should there be a warning when a ruling's meet is renamed on only some of its days? For now there's one
-  only if the name is on none of the ruling's dates, so results from the renamed day can return without one.
-- Should a director's one-part reply count if it quotes a `From:` line above a uuencoded file? It can't be
-  told from a stranger's message that was added without its separator line, so for now it's set aside.
-
 ## Rules that must always hold
 1. A mark that's read and written back is the same mark, character for character.
 2. In a wind-affected event, a mark counts only with a reading of at most +2.0 m/s.
-3. A mark from an unrostered sender or an unsanctioned meet never counts. So a result never counts
-   unless the calendar gives its meet's name, as `meet` or as `also`, for its date.
-4. Adding results never makes an athlete's best counted mark worse, so mail alone never does.
-5. An athlete is listed exactly when a counted mark of theirs meets the standard, and with their best.
-6. Nothing is dropped in silence: each message, file or row that doesn't count is reported, with why.
-7. A run that fails, is interrupted or overlaps another loses no saved result or ruling.
-8. A row whose status or place says DQ, DSQ, DNF or DNS never gives a counted mark, and is reported.
-9. Every counted mark comes from one line of a director's file, and no row is lost without a report.
-   A row that a stray quote joins to the headings needs none of its own: the file or its other rows get one.
-10. An athlete is listed at most once for a category and event, however many leading zeros their number
-    was sent with.
-11. A result that a ruling in force covers never counts, however often or by whom it's mailed. A ruling
-    touches no other result.
-12. After `restore`, the lists are just as if that ruling had never been made.
-13. Rulings are numbered from 1, and no number is reused.
-14. A calendar with no other names gives the same answers as one with no `also` column.
-15. A row below a different set of headings never counts.
-16. Every command warns of each ruling in force whose meet isn't on the calendar for any of its dates.
-17. A message from a stranger's own address never gives a counted mark, and no message is lost without
-    a report. README.md's limits say where a mailbox can't show this.
+3. A mark never counts unless its sender is on the roster, and the calendar gives its meet's name, as
+   `meet` or as `also`, for its date. So a message from a stranger's own address never gives a counted mark.
+4. Every counted mark comes from one line of a director's file. That's never a row whose status or place
+   says DQ, DSQ, DNF or DNS, or a row below a different set of headings.
+5. Nothing is dropped in silence: each message, file or row that doesn't count is reported, with why. A row
+   that a stray quote joins to the headings needs no report of its own, since the file or its other rows get one.
+6. Adding results never makes an athlete's best counted mark worse, so mail alone never does.
+7. An athlete is listed exactly when a counted mark of theirs meets the standard. They're listed once for a
+   category and event, with their best, however many leading zeros their number was sent with.
+8. A result that a ruling in force covers never counts, however often or by whom it's mailed. A ruling
+   touches no other result, and after `restore` the lists are just as if it had never been made.
+9. Rulings are numbered from 1, and no number is reused.
+10. Every command warns of each ruling in force whose meet isn't on the calendar for any of its dates.
+11. A run that fails, is interrupted or overlaps another loses no saved result or ruling.
+
+README.md's limits say where a mailbox or a file can defeat rules 3 to 5.
 
 ## Other rules
 - The From line is enough to name the sender, whatever a spam label says. No signature is checked.
@@ -57,7 +47,8 @@
   together, and both are set aside under one report. Mend that line in the mailbox, and update again.
 - In a one-part message's results, or after a message's last part, `From:` in the middle of a line also
   begins another message, if there's a `Content-Type:` line too. In any other one-part message, a `From:`
-  line with a uuencoded file below it needs no `Content-Type:`, since the file could be a stranger's.
+  line with a uuencoded file below it needs no `Content-Type:`, since the file could be a stranger's. So a
+  director's reply that quotes a `From:` line above such a file is set aside too.
 - A `From:` line in any of a message's parts begins another message if the body also gives the message's
   own boundary again, as `boundary=`.
 - A Content-Length may end just before the next separator line or the file's end, or one line break earlier.
@@ -114,6 +105,7 @@
   covers it, and doesn't tally it as counted or new. A row that wouldn't count anyway gets that reason.
 - Struck results cause no warnings. A ruling whose meet isn't on the calendar does, even if it still covers
   results or names an athlete too. That warning gives the name as it was typed, and comes before those on marks.
+- A meet that's renamed on only some of a ruling's days causes no warning.
 - `rulings` shows a tab or another control character in a value or a reason as U+FFFD, as the lists do.
 - Rulings outlast results.json. If they're damaged, every command exits with 2.
 - Every command warns of each counted mark, best or not, that's a time under half its standard, or a
