@@ -21,8 +21,8 @@
 README.md's limits say where a mailbox or a file can defeat rules 3 to 5.
 
 ## Other rules
-- The From line is enough to name the sender, whatever a spam label says. No signature is checked.
-- A From line in the message's character set isn't "from exactly one address" if its bytes, read as a mail
+- The `From:` field is enough to name the sender, whatever a spam label says. No signature is checked.
+- A `From:` field in the message's character set isn't "from exactly one address" if its bytes, read as a mail
   server would read them, give another. If they give none, the address has to begin or end the line, with
   no full stop in the rest of it after an @.
 - Any rostered director may report any sanctioned meet.
@@ -43,7 +43,7 @@ README.md's limits say where a mailbox or a file can defeat rules 3 to 5.
   On the same day, the lower id comes first (compared as text, without a number's leading zeros), and
   the one that was read first is kept.
 - A message is set aside whole if it's damaged, marked as deleted, or not from exactly one address.
-- If a message has an unquoted From line in its body, with a sender below it, two messages have run
+- If a message has an unquoted separator line in its body, with a sender below it, two messages have run
   together, and both are set aside under one report. Mend that line in the mailbox, and update again.
 - In a one-part message's results, or after a message's last part, `From:` in the middle of a line also
   begins another message, if there's a `Content-Type:` line too. In any other one-part message, a `From:`

@@ -219,9 +219,9 @@ they're all about meets and every meet has ten other names.
 
 ## Limits
 
-- A sender is known only by the From line, which can be forged, so the federation's mail server has
+- A sender is known only by the `From:` field, which can be forged, so the federation's mail server has
   to turn forged mail away.
-- A From line has to give the same address in its message's character set as in its plain bytes, or the
+- A `From:` field has to give the same address in its message's character set as in its plain bytes, or the
   message is set aside. A name in Shift_JIS, Big5 or the like is fine, but a few can't be told from a
   second address, mostly in ISO-2022-JP with a comment in parentheses. Those are set aside too.
 - Marks that are already saved aren't read from the mail again. To have them all checked by today's

@@ -7,6 +7,7 @@ import ./meets { Calendar }
 import ./names { Address }
 import ./results { Attempt, Line, Performance, required_columns, states, telltales }
 import ./rulings { Register, is_struck }
+import ./run_together
 import ./season { Season }
 import ./sheets
 
@@ -43,22 +44,23 @@ pub fn Intake.add_mailbox<E>(
   claim (old @set_aside).is_prefix_of(@set_aside)
   claim @outcome_count() - (old self).outcome_count() >= @message_count - old @message_count
 
-  var reader = mailboxes.Reader.new(), number = 0, is_at_start = true
+  var reader = run_together.Reader.new(), number = 0, is_at_start = true
   loop {
-    var stored = reader.next(() => next_chunk()) else return
+    var found = reader.next(() => next_chunk()) else return
+    edit stored = found.stored
     subject = mail.subject_of(stored.message.bytes)
     is_first = replace(edit is_at_start, false)
 
     // `is_folder_data` only looks for a field that any sender can write.
     is_folder_data = is_first and stored.message.is_folder_data() and subject == folder_data_subject
-    if is_folder_data and not stored.runs_into_another { continue }
+    if is_folder_data and not found.runs_into_another { continue }
     number += 1
     @message_count += 1
 
     var place = "{name}, message {number}"
     if subject is some(text) { place.add(" ({text})") }
 
-    if stored.runs_into_another {
+    if found.runs_into_another {
       @set_aside.push("{place}: another message begins inside it, so neither is read")
     } else if stored.message.take_flags().standard.has(:deleted) {
       // Mail programs leave a deleted message in the file until it's compacted.

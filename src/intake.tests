@@ -111,10 +111,10 @@ test "a stranger's file isn't taken for a director's whose message was cut short
   expect intake.counted == [] and intake.set_aside == [runs_on]
 }
 
-test "a message isn't lost in silence because of an odd From line" {
-  from_line = each("From root", "From MAILER-DAEMON", "\u{feff}From - Sat May  1 18:00:00 2027")
+test "a message isn't lost in silence because of an odd separator line" {
+  separator = each("From root", "From MAILER-DAEMON", "\u{feff}From - Sat May  1 18:00:00 2027")
   second = from_ann(good_row).replace("cut", "other")
-  intake = intake_of("{mailbox_of([from_ann(good_row)])}{from_line}\n{second}\n")
+  intake = intake_of("{mailbox_of([from_ann(good_row)])}{separator}\n{second}\n")
   expect intake.set_aside == [runs_on]
 }
 
@@ -379,7 +379,7 @@ test "a row with only one of event and mark as a cell isn't taken for headings" 
 
 const uuencoded = "begin 644 a.csv\n#86)C\n`\nend\n"
 
-// Returns each way to lay out a message, as all that follows its From field.
+// Returns each way to lay out a message, as all that follows its From: field.
 fn message_forms() -> List<Text> {
   results = heading + good_row
   in_parts = from_ann(good_row).cut('\n').1 else panic("it has more than one line")
@@ -411,7 +411,7 @@ test "whatever two messages lack a separator line between them, both are set asi
 
 const stray_from = "in, message 1: another message begins inside it, so neither is read"
 
-test "a From line is enough in a one-part message's results, or after the last part" {
+test "a From: field is enough in a one-part message's results, or after the last part" {
   line = each("From: kim@example.org\n", "from:\n")
   message = "From: ann@example.org\nContent-Type: text/csv\n\n{heading}{line}{good_row}"
   expect intake_of(mailbox_of([message])).set_aside == [stray_from]

@@ -32,51 +32,6 @@ fn is_cut_short(stored: Stored, root: mime.Part) -> Bool {
   not stored.message.bytes.ends_with("\n") or not root.decoded_body_lossy().ends_with("\n")
 }
 
-// Whether another message seems to have been added to this one, with no separator line.
-pub fn has_second_header(message: [u8]) -> Bool {
-  (root, _) = mime.parse(message, mime.Limits {})
-  if root.is_multipart {
-    after_last_part = message[root.parts.last()?.end else root.body_start..]
-    return names_a_sender(after_last_part) or (repeats_boundary(root) and names_a_sender(root.body))
-  }
-
-  if is_results_file(root.headers) { return names_a_sender(root.body) }
-
-  // A quoted reply has a From line too, so it takes a second sign. Files that are uuencoded need no
-  // Content-Type, and one below that line could be a stranger's.
-  at = find_line(root.body, "From:") else return false
-  find_line(root.body, "Content-Type:") is not none
-    or root.body[at..].split('\n').any(line => begins_uuencoded_file(line))
-}
-
-// After a message that was cut short, the parts of one with the same boundary pass for its own.
-fn repeats_boundary(root: mime.Part) -> Bool {
-  boundary = root.headers.param_lossy("content-type", "boundary") else return false
-  forms = ["\"{boundary}\"", "{boundary};", "{boundary}\n", "{boundary}\r"]
-  root.body.contains("boundary=") and forms.any(form => root.body.contains("boundary={form}"))
-}
-
-// If the first message had no last line break, the second begins in the middle of a line.
-fn names_a_sender(text: [u8]) -> Bool {
-  find_line(text, "From:") is not none
-    or (text.contains("From:") and find_line(text, "Content-Type:") is not none)
-}
-
-// Returns where the first line that has this start is, whatever its case.
-fn find_line(text: [u8], start: Str) -> Size? {
-  var at = 0
-  for line in text.split('\n') {
-    if line.first_items(start.size).equals_no_case_ascii(start) { return at }
-    at += line.size + 1
-  }
-
-  none
-}
-
-fn begins_uuencoded_file(line: [u8]) -> Bool {
-  line.strip_prefix("begin ")?.first() is some(byte) and byte.is_digit()
-}
-
 pub fn subject_of(message: [u8]) -> Text? { mime.Headers.parse(message).get_text("subject") }
 
 // Mail programs disagree about who sent a message that names two senders, so it has none here.
@@ -158,7 +113,7 @@ fn content_of(part: mime.Part) -> Content {
 }
 
 // Many mail programs label a CSV file as a spreadsheet or as plain bytes, so its name will do.
-fn is_results_file(headers: mime.Headers) -> Bool {
+pub fn is_results_file(headers: mime.Headers) -> Bool {
   headers.content_type() == "text/csv"
     or (headers.file_name() is some(name) and name.lower_ascii().ends_with(".csv"))
 }
