@@ -1,4 +1,4 @@
-// A small season that the tests share.
+// The one sample season, and other things that the tests share.
 import cli
 import codec
 import shlex
@@ -12,8 +12,16 @@ import ./terms { Terms }
 pub const roster = "address\nann@example.org\nkim@example.org\n"
 pub const calendar = "meet,date\nOpen,2027-05-01\nOpen,2027-05-02\nCup,2027-06-12\n"
 
-pub const standards =
-  "category,event,standard\nW,100m,11.80\nW,800m,2:08.00\nW,LJ,6.10\nM,100m,10.60\n"
+pub const standards = """
+  category,event,standard
+  W,100m,11.80
+  W,800m,2:08.00
+  W,LJ,6.10
+  M,100m,10.60
+  M,800m,1:53.00
+  M,long jump,7.40
+
+  """
 
 pub const heading = "meet,date,athlete_id,athlete,category,event,mark,wind\n"
 

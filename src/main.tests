@@ -10,7 +10,7 @@ fn mail_from(sender: Str, rows: Str) -> Text {
 }
 
 // Runs a test's commands on a machine that has the season s, and the mailboxes may and june.
-fn with_tool(scene: fn()) {
+fn with_season(scene: fn()) {
   may = mail_from(
     "Ann <ann@example.org>",
     "Open,2027-05-01,1,Bo,W,100m,11.70,+2.0\nOpen,2027-05-01,2,Cy,W,100m,11.60,+2.1\n",
@@ -31,7 +31,7 @@ const may_list = "{headings}W         100m   11.70  +2.0  Bo       1   Open  202
 const june_list = "{headings}W         100m   11.65  -0.2  Bo       1   Cup   2027-06-12\n"
 
 test "an update lists the qualifiers, and reports what it set aside" with scenarios {
-  with_tool(() => {
+  with_season(() => {
     expect run_command("list s") == CommandResult { stdout: "Nobody has qualified yet.\n" }
     expect run_command("update s may") == CommandResult {
       stdout: may_list,
@@ -47,7 +47,7 @@ test "an update lists the qualifiers, and reports what it set aside" with scenar
 }
 
 test "marks carry over between runs, and older or repeated mail changes nothing" with scenarios {
-  with_tool(() => {
+  with_season(() => {
     expect run_command("update s june").stdout == june_list
     expect run_command("update s may").stdout == june_list
     saved = read_file("s/results.json")
@@ -58,7 +58,7 @@ test "marks carry over between runs, and older or repeated mail changes nothing"
 }
 
 test "a best mark that misses the standard is only shown by bests" with scenarios {
-  with_tool(() => {
+  with_season(() => {
     expect run_command("bests s") == CommandResult { stdout: "No marks count yet.\n" }
     write_file("in", mail_from("ann@example.org", "Open,2027-05-01,1,Bo,W,100m,11.81,0.0\n"))
     expect run_command("update s in").stdout == "Nobody has qualified yet.\n"
@@ -72,7 +72,7 @@ test "a saved mark only counts while its meet and its sender are approved" with 
     ("s/calendar.csv", "meet,date\nOpen,2027-05-01\n", "Cup on 2027-06-12 isn't on the calendar"),
     ("s/roster.csv", "address\nann@example.org\n", "kim@example.org isn't on the roster"),
   )
-  with_tool(() => {
+  with_season(() => {
     expect run_command("update s may june").stdout == june_list
     original = read_file(path) else panic("the season has that file")
     write_file(path, without)
@@ -89,7 +89,7 @@ test "a saved mark only counts while its meet and its sender are approved" with 
 
 test "every report and warning is printed, and each mailbox numbers its own messages"
     with scenarios {
-  with_tool(() => {
+  with_season(() => {
     rows = ["1,Di,W,HJ,1.70,", "1,Bo,W,PV,4.00,", "3,Em,W,SP,NM,"]
     write_file(
       "in",
@@ -108,7 +108,7 @@ test "every report and warning is printed, and each mailbox numbers its own mess
 }
 
 test "a sender can't add a line to the report" with scenarios {
-  with_tool(() => {
+  with_season(() => {
     write_file("in", mailbox_of(["From: eve@evil.test\nSubject: =?utf-8?Q?a=0Ab=1B?=\n\nHi\n"]))
     expect run_command("update s in").stderr.lines()[0]
       == "set aside: in, message 1 (a\u{fffd}b\u{fffd}): eve@evil.test isn't on the roster"
@@ -120,7 +120,7 @@ fn failure(message: Str) -> CommandResult {
 }
 
 test "a file that can't be used stops the run, and nothing is saved" with scenarios {
-  with_tool(() => {
+  with_season(() => {
     expect run_command("update s may july") == failure("july: no such file or folder")
     expect run_command("update s may s/roster.csv") == failure(
       "s/roster.csv: the file isn't an mbox, because it doesn't begin with a From line that ends in LF or CR LF"
@@ -136,7 +136,7 @@ test "a file that can't be used stops the run, and nothing is saved" with scenar
 }
 
 test "damaged results are never saved over" with scenarios {
-  with_tool(() => {
+  with_season(() => {
     write_file("s/results.json", "[]")
     for command in ["update s may", "list s"] {
       expect run_command(command) == failure("s/results.json is damaged: must be an object")
@@ -147,7 +147,7 @@ test "damaged results are never saved over" with scenarios {
 }
 
 test "results that can't be read aren't taken for an empty season" with scenarios {
-  with_tool(() => {
+  with_season(() => {
     write_file("s/results.json/inside", "")
     expect run_command(each("update s may", "list s", "bests s"))
       == failure("s/results.json: it's a folder")
@@ -164,11 +164,11 @@ test "two commands at once act as if one ran after the other" (
   first: Concurrent,
   second: Concurrent,
 ) with scenarios {
-  with_tool(() => check_concurrent(first.arguments, second.arguments))
+  with_season(() => check_concurrent(first.arguments, second.arguments))
 }
 
 test "whatever fails, the saved results are the old ones or the new ones" with scenarios {
-  with_tool(() => {
+  with_season(() => {
     expect run_command("update s may").exit_code == 0
     check_all_or_nothing("update s june", reads: ["list s"])
   })
@@ -185,7 +185,7 @@ const overlapping: [Str] = [
 
 test "a ruling and another command at once act as if one ran after the other" with scenarios {
   (first, second) = (each(overlapping), each(overlapping))
-  with_tool(() => {
+  with_season(() => {
     expect run_command("update s may").exit_code == 0
     expect run_command("strike s --meet Open --reason void").exit_code == 0
     check_concurrent(first, second)
@@ -193,11 +193,11 @@ test "a ruling and another command at once act as if one ran after the other" wi
 }
 
 test "the first two rulings at once are both kept" with scenarios {
-  with_tool(() => check_concurrent(overlapping[1], overlapping[2]))
+  with_season(() => check_concurrent(overlapping[1], overlapping[2]))
 }
 
 test "whatever fails, the rulings are the old ones or the new ones" with scenarios {
-  with_tool(() => {
+  with_season(() => {
     expect run_command("update s may").exit_code == 0
     expect run_command("strike s --meet Open --reason void").exit_code == 0
     check_all_or_nothing(each(overlapping[..4]), reads: ["list s", "rulings s"])
@@ -205,7 +205,7 @@ test "whatever fails, the rulings are the old ones or the new ones" with scenari
 }
 
 test "a reader that goes away ends the tool with 141" with scenarios {
-  with_tool(() => {
+  with_season(() => {
     process = start_command("list s")
     process.close_output()
     expect process.wait_for_exit(1m) == 141
@@ -360,7 +360,7 @@ fn printed_rows(listing: Str) -> List<Text> {
 
 test "two updates match a simple model" (first: Batch, second: Batch, gives_names: Bool)
     with scenarios {
-  with_tool(() => {
+  with_season(() => {
     write_calendar(gives_names)
     var all_sent = List<Sent>()
     for batch in [first, second] {
@@ -379,7 +379,7 @@ test "two updates match a simple model" (first: Batch, second: Batch, gives_name
 test "of two equal marks on one day, the first to be read is kept from run to run" with scenarios {
   (first, second) = each(("+1.0", "-1.0"), ("-1.0", "+1.0"))
   rows = [first, second].map(wind => "Open,2027-05-01,1,Bo,W,100m,11.70,{wind}\n")
-  with_tool(() => {
+  with_season(() => {
     for batch in [rows, rows.reversed()] {
       write_file("in", mail_from("ann@example.org", batch.join("")))
       expect run_command("update s in").stdout == may_list.replace("+2.0", first)
@@ -387,38 +387,25 @@ test "of two equal marks on one day, the first to be read is kept from run to ru
   })
 }
 
-// Runs a test's commands on a machine that has the season of the owner's own examples.
-fn with_owners_season(scene: fn()) {
-  files: List<(Str, [u8])> = [
-    ("s/roster.csv", "address\nann@riverside.example\nkim@hilltop.example\n"),
-    ("s/calendar.csv", "meet,date\nRiverside Open,2027-05-01\nHilltop Games,2027-06-12\n"),
-    (
-      "s/standards.csv",
-      "category,event,standard\nM,800m,1:53.00\nM,long jump,7.40\nW,100m,11.80\n",
-    ),
-  ]
-  scenarios.run(main, autostart: false, files: files, scene)
-}
-
 fn update_from_ann(results: Str) -> CommandResult {
-  write_file("in", mailbox_of([message_with("ann@riverside.example", [("r.csv", results)])]))
+  write_file("in", mailbox_of([message_with("ann@example.org", [("r.csv", results)])]))
   run_command("update s in")
 }
 
 const only_cy_dunn = """
-  Category  Event     Mark  Wind  Athlete  ID   Meet            Date
-  M         800m   1:52.00        Cy Dunn  203  Riverside Open  2027-05-01
+  Category  Event     Mark  Wind  Athlete  ID   Meet  Date
+  M         800m   1:52.00        Cy Dunn  203  Open  2027-05-01
 
   """
 
 test "a disqualified athlete doesn't qualify, and keeps the mark from another row" with scenarios {
   results = """
     meet,date,athlete_id,athlete,category,event,mark,wind,status
-    Riverside Open,2027-05-01,201,Al Reyes,M,800m,1:50.00,,DQ
-    Riverside Open,2027-05-01,201,Al Reyes,M,800m,1:54.00,,Q
-    Riverside Open,2027-05-01,203,Cy Dunn,M,800m,1:52.00,,
+    Open,2027-05-01,201,Al Reyes,M,800m,1:50.00,,DQ
+    Open,2027-05-01,201,Al Reyes,M,800m,1:54.00,,Q
+    Open,2027-05-01,203,Cy Dunn,M,800m,1:52.00,,
     """
-  with_owners_season(() => {
+  with_season(() => {
     expect update_from_ann(results) == CommandResult {
       stdout: only_cy_dunn,
       stderr: """
@@ -429,9 +416,9 @@ test "a disqualified athlete doesn't qualify, and keeps the mark from another ro
     }
 
     expect run_command("bests s").stdout == """
-      Category  Event     Mark  Wind  Athlete   ID   Meet            Date        Qualified
-      M         800m   1:52.00        Cy Dunn   203  Riverside Open  2027-05-01  yes
-      M         800m   1:54.00        Al Reyes  201  Riverside Open  2027-05-01  no, needs 1:53.00
+      Category  Event     Mark  Wind  Athlete   ID   Meet  Date        Qualified
+      M         800m   1:52.00        Cy Dunn   203  Open  2027-05-01  yes
+      M         800m   1:54.00        Al Reyes  201  Open  2027-05-01  no, needs 1:53.00
 
       """
   })
@@ -440,18 +427,18 @@ test "a disqualified athlete doesn't qualify, and keeps the mark from another ro
 test "either of two place columns can stop a mark, and a club's name can't" with scenarios {
   results = """
     Place,meet,date,athlete_id,athlete,category,event,mark,wind,Place,club
-    1,Riverside Open,2027-05-01,101,Bo Li,W,100m,11.72,+1.0,PB,DQ Harriers
-     dsq ,Riverside Open,2027-05-01,102,Di Moss,W,100m,11.60,+1.0,,City
-    2,Riverside Open,2027-05-01,103,Fay Orr,W,100m,11.75,+1.0,DQ TR17.3,City
-    DNF,Riverside Open,2027-05-01,201,Al Reyes,M,800m,1:10.00,,,City
-    DNS,Riverside Open,2027-05-01,203,Cy Dunn,M,800m,1:51.00,,,City
-    DQ,Riverside Open,2027-05-01,101,Bo Li,W,100m,11.72,+1.0,,DQ Harriers
+    1,Open,2027-05-01,101,Bo Li,W,100m,11.72,+1.0,PB,DQ Harriers
+     dsq ,Open,2027-05-01,102,Di Moss,W,100m,11.60,+1.0,,City
+    2,Open,2027-05-01,103,Fay Orr,W,100m,11.75,+1.0,DQ TR17.3,City
+    DNF,Open,2027-05-01,201,Al Reyes,M,800m,1:10.00,,,City
+    DNS,Open,2027-05-01,203,Cy Dunn,M,800m,1:51.00,,,City
+    DQ,Open,2027-05-01,101,Bo Li,W,100m,11.72,+1.0,,DQ Harriers
     """
-  with_owners_season(() => {
+  with_season(() => {
     expect update_from_ann(results) == CommandResult {
       stdout: """
-        Category  Event   Mark  Wind  Athlete  ID   Meet            Date
-        W         100m   11.72  +1.0  Bo Li    101  Riverside Open  2027-05-01
+        Category  Event   Mark  Wind  Athlete  ID   Meet  Date
+        W         100m   11.72  +1.0  Bo Li    101  Open  2027-05-01
 
         """,
       stderr: """
@@ -461,7 +448,7 @@ test "either of two place columns can stop a mark, and a club's name can't" with
         set aside: in, message 1 (Results), r.csv, line 6: place "DNS" stops the mark from counting
         set aside: in, message 1 (Results), r.csv, line 7: place "DQ" stops the mark from counting
         read 1 message: 1 result counted (1 new), 5 set aside
-        warning: Bo Li (id 101), 100m 11.72 at Riverside Open on 2027-05-01 still counts, though a row in this mail disallows it
+        warning: Bo Li (id 101), 100m 11.72 at Open on 2027-05-01 still counts, though a row in this mail disallows it
 
         """,
     }
@@ -469,14 +456,14 @@ test "either of two place columns can stop a mark, and a club's name can't" with
 }
 
 test "a disqualification doesn't take back a saved mark" with scenarios {
-  results = "{heading.trim()},status\nRiverside Open,2027-05-01,203,Cy Dunn,M,800m,1:52.00,,"
-  with_owners_season(() => {
+  results = "{heading.trim()},status\nOpen,2027-05-01,203,Cy Dunn,M,800m,1:52.00,,"
+  with_season(() => {
     expect update_from_ann(results).stdout == only_cy_dunn
     later = update_from_ann("{results}DQ")
     expect later.stdout == only_cy_dunn
     expect later.stderr.lines()[1..] == [
       "read 1 message: 0 results counted (0 new), 1 set aside",
-      "warning: Cy Dunn (id 203), 800m 1:52.00 at Riverside Open on 2027-05-01 still counts, though a row in this mail disallows it",
+      "warning: Cy Dunn (id 203), 800m 1:52.00 at Open on 2027-05-01 still counts, though a row in this mail disallows it",
     ]
   })
 }
@@ -485,9 +472,9 @@ test "stray quotes in two short rows qualify nobody" with scenarios {
   results = """
     athlete_id,athlete,mark,category,event,meet,date
     201,"Al Reyes,1:59.00
-    Bo Li",1:50.00,M,800m,Riverside Open,2027-05-01
+    Bo Li",1:50.00,M,800m,Open,2027-05-01
     """
-  with_owners_season(() => {
+  with_season(() => {
     expect update_from_ann(results) == CommandResult {
       stdout: "Nobody has qualified yet.\n",
       stderr: """
@@ -502,12 +489,12 @@ test "stray quotes in two short rows qualify nobody" with scenarios {
 test "a note with line breaks costs its row, and no other" with scenarios {
   results = """
     meet,date,athlete_id,athlete,category,event,mark,wind,note
-    Riverside Open,2027-05-01,201,Al Reyes,M,800m,1:50.00,,"PB
+    Open,2027-05-01,201,Al Reyes,M,800m,1:50.00,,"PB
     club record
     ratified"
-    Riverside Open,2027-05-01,203,Cy Dunn,M,800m,1:52.00,,"PB, club record"
+    Open,2027-05-01,203,Cy Dunn,M,800m,1:52.00,,"PB, club record"
     """
-  with_owners_season(() => {
+  with_season(() => {
     expect update_from_ann(results) == CommandResult {
       stdout: only_cy_dunn,
       stderr: """
@@ -521,11 +508,11 @@ test "a note with line breaks costs its row, and no other" with scenarios {
 
 test "a line break in a cell of the season's own files stops the run" with scenarios {
   (path, start) = each(
-    ("s/roster.csv", "address,note\nann@riverside.example"),
-    ("s/calendar.csv", "meet,date,note\nRiverside Open,2027-05-01"),
+    ("s/roster.csv", "address,note\nann@example.org"),
+    ("s/calendar.csv", "meet,date,note\nOpen,2027-05-01"),
     ("s/standards.csv", "category,event,standard,note\nM,800m,1:53.00"),
   )
-  with_owners_season(() => {
+  with_season(() => {
     write_file(path, "{start},\"Riverside\nweekends only\"\n")
     expect run_command("list s") == failure(
       "{path}, line 2: a quote runs on into the rows below, which are left out too, down to line 3"
@@ -536,29 +523,29 @@ test "a line break in a cell of the season's own files stops the run" with scena
 test "an athlete whose leading zero was dropped is listed once, with the id of the best mark"
     with scenarios {
   from_ann = """
-    Riverside Open,2027-05-01,0101,Al Reyes,M,800m,1:52.00,
-    Riverside Open,2027-05-01,0205,Ed Novak,M,800m,1:52.50,
-    Riverside Open,2027-05-01,203,Cy Dunn,M,800m,1:52.50,
-    Riverside Open,2027-05-01,A01,Gus Hale,M,800m,1:52.80,
-    Riverside Open,2027-05-01,A1,Ian Bell,M,800m,1:52.90,
+    Open,2027-05-01,0101,Al Reyes,M,800m,1:52.00,
+    Open,2027-05-01,0205,Ed Novak,M,800m,1:52.50,
+    Open,2027-05-01,203,Cy Dunn,M,800m,1:52.50,
+    Open,2027-05-01,A01,Gus Hale,M,800m,1:52.80,
+    Open,2027-05-01,A1,Ian Bell,M,800m,1:52.90,
     """
   from_kim = """
-    Hilltop Games,2027-06-12,101,Al Reyes,M,800m,1:51.00,
-    Hilltop Games,2027-06-12,205,Ed Novak,M,800m,1:52.70,
+    Cup,2027-06-12,101,Al Reyes,M,800m,1:51.00,
+    Cup,2027-06-12,205,Ed Novak,M,800m,1:52.70,
     """
-  with_owners_season(() => {
+  with_season(() => {
     write_file(
       "in",
-      mail_from("ann@riverside.example", from_ann) + mail_from("kim@hilltop.example", from_kim),
+      mail_from("ann@example.org", from_ann) + mail_from("kim@example.org", from_kim),
     )
     expect run_command("update s in") == CommandResult {
       stdout: """
-        Category  Event     Mark  Wind  Athlete   ID    Meet            Date
-        M         800m   1:51.00        Al Reyes  101   Hilltop Games   2027-06-12
-        M         800m   1:52.50        Cy Dunn   203   Riverside Open  2027-05-01
-        M         800m   1:52.50        Ed Novak  0205  Riverside Open  2027-05-01
-        M         800m   1:52.80        Gus Hale  A01   Riverside Open  2027-05-01
-        M         800m   1:52.90        Ian Bell  A1    Riverside Open  2027-05-01
+        Category  Event     Mark  Wind  Athlete   ID    Meet  Date
+        M         800m   1:51.00        Al Reyes  101   Cup   2027-06-12
+        M         800m   1:52.50        Cy Dunn   203   Open  2027-05-01
+        M         800m   1:52.50        Ed Novak  0205  Open  2027-05-01
+        M         800m   1:52.80        Gus Hale  A01   Open  2027-05-01
+        M         800m   1:52.90        Ian Bell  A1    Open  2027-05-01
 
         """,
       stderr: "read 2 messages: 7 results counted (7 new), 0 set aside\n",
@@ -569,15 +556,15 @@ test "an athlete whose leading zero was dropped is listed once, with the id of t
 test "leading zeros are ignored in saved results too, and in the warning about two names"
     with scenarios {
   results = [
-    `"meet":"Riverside Open","date":"2027-05-01","athlete_id":"0101","athlete":"Al Reyes","mark":"1:51.00"`,
-    `"meet":"Hilltop Games","date":"2027-06-12","athlete_id":"101","athlete":"Alan Reyes","mark":"1:52.00"`,
-  ].map(own => `{"sender":"ann@riverside.example","category":"M","event":"800m",` + own + `}`)
-  with_owners_season(() => {
+    `"meet":"Open","date":"2027-05-01","athlete_id":"0101","athlete":"Al Reyes","mark":"1:51.00"`,
+    `"meet":"Cup","date":"2027-06-12","athlete_id":"101","athlete":"Alan Reyes","mark":"1:52.00"`,
+  ].map(own => `{"sender":"ann@example.org","category":"M","event":"800m",` + own + `}`)
+  with_season(() => {
     write_file("s/results.json", `{"results":[` + results.join(",") + `]}`)
     expect run_command("list s") == CommandResult {
       stdout: """
-        Category  Event     Mark  Wind  Athlete   ID    Meet            Date
-        M         800m   1:51.00        Al Reyes  0101  Riverside Open  2027-05-01
+        Category  Event     Mark  Wind  Athlete   ID    Meet  Date
+        M         800m   1:51.00        Al Reyes  0101  Open  2027-05-01
 
         """,
       stderr: "warning: Al Reyes and Alan Reyes share the id 101, so they count as one athlete\n",
@@ -588,7 +575,7 @@ test "leading zeros are ignored in saved results too, and in the warning about t
 const nobody = "Nobody has qualified yet.\n"
 
 test "a struck result gives way to the athlete's next best, if there is one" with scenarios {
-  with_tool(() => {
+  with_season(() => {
     expect run_command("update s may june").stdout == june_list
     saved = read_file("s/results.json")
     expect run_command("strike s --meet cup --reason 'short track'")
@@ -608,7 +595,7 @@ test "a struck result gives way to the athlete's next best, if there is one" wit
 }
 
 test "a ruling covers later mail from anyone, and outlasts the saved results" with scenarios {
-  with_tool(() => {
+  with_season(() => {
     expect run_command("strike s --meet Cup --reason 'short track'") == CommandResult {
       stdout: nobody,
       stderr: "made ruling 1, which covers 0 saved results\nwarning: ruling 1 covers no saved result\n",
@@ -622,7 +609,7 @@ test "a ruling covers later mail from anyone, and outlasts the saved results" wi
 }
 
 test "a struck result causes no warning" with scenarios {
-  with_tool(() => {
+  with_season(() => {
     write_file("in", mail_from("kim@example.org", "Cup,2027-06-12,1,Di,W,HJ,1.70,\n"))
     expect run_command("update s may june in").stderr.count("warning: ") == 2
     expect not run_command("strike s --meet Cup --reason void").stderr.contains("warning")
@@ -640,7 +627,7 @@ test "a strike that's refused changes nothing" with scenarios {
     "--athlete 1 --athlete 2 --reason slip",
     "--athlete 1 --mark 11.70 --reason slip",
   )
-  with_tool(() => {
+  with_season(() => {
     outcome = run_command("strike s {options}")
     expect outcome.exit_code == 2 and outcome.stdout == ""
     expect read_file("s/rulings.json") is none
@@ -657,7 +644,7 @@ const every_command: [Str] = [
 ]
 
 test "damaged rulings stop every command, and nothing is saved" with scenarios {
-  with_tool(() => {
+  with_season(() => {
     write_file("s/rulings.json", "[]")
     for command in every_command {
       expect run_command(command) == failure("s/rulings.json is damaged: must be an object")
@@ -668,14 +655,14 @@ test "damaged rulings stop every command, and nothing is saved" with scenarios {
 }
 
 test "rulings that can't be read aren't taken for none" with scenarios {
-  with_tool(() => {
+  with_season(() => {
     write_file("s/rulings.json/inside", "")
     expect run_command(each(every_command)) == failure("s/rulings.json: it's a folder")
   })
 }
 
 test "no ruling is made while the saved results are damaged" with scenarios {
-  with_tool(() => {
+  with_season(() => {
     write_file("s/results.json", "[]")
     expect run_command("strike s --meet Cup --reason void")
       == failure("s/results.json is damaged: must be an object")
@@ -684,7 +671,7 @@ test "no ruling is made while the saved results are damaged" with scenarios {
 }
 
 test "restore brings back what no other ruling covers, and needs no mail" with scenarios {
-  with_tool(() => {
+  with_season(() => {
     expect run_command("strike s --meet Cup --reason 'short track'").exit_code == 0
     expect run_command("strike s --athlete 1 --reason banned").exit_code == 0
     expect run_command("update s may june").stdout == nobody
@@ -703,7 +690,7 @@ test "restore brings back what no other ruling covers, and needs no mail" with s
 }
 
 test "restoring a number that isn't in force changes nothing" with scenarios {
-  with_tool(() => {
+  with_season(() => {
     expect run_command("restore s 1") == failure("ruling 1 isn't in force")
     expect read_file("s/rulings.json") is none
     expect run_command("strike s --meet Cup --reason void").exit_code == 0
@@ -724,7 +711,7 @@ test "restoring a number that isn't in force changes nothing" with scenarios {
 
 test "a mark that was struck when it was read keeps its place in a tie" with scenarios {
   rows = "Open,2027-05-01,1,Bo,W,100m,11.70,+2.0\nCup,2027-05-01,1,Bo,W,100m,11.70,0.0\n"
-  with_tool(() => {
+  with_season(() => {
     write_file("s/calendar.csv", "{helpers.calendar}Cup,2027-05-01\n")
     write_file("in", mail_from("ann@example.org", rows))
     expect run_command("strike s --meet Open --reason void").exit_code == 0
@@ -735,7 +722,7 @@ test "a mark that was struck when it was read keeps its place in a tie" with sce
 
 test "rulings lists those in force, with their options as typed but in order" with scenarios {
   backwards = "--to 2027-06-12 --from 2027-05-01 --mark 0:11.65 --event 100 --category w"
-  with_tool(() => {
+  with_season(() => {
     expect run_command("rulings s") == CommandResult { stdout: "No rulings.\n" }
     for command in [
       "update s may june",
@@ -764,7 +751,7 @@ test "rulings lists those in force, with their options as typed but in order" wi
 }
 
 test "a struck row is set aside each time, under the lowest ruling in force" with scenarios {
-  with_tool(() => {
+  with_season(() => {
     for command in [
       "strike s --athlete 1 --reason banned",
       "strike s --meet Cup --reason 'short track'",
@@ -793,7 +780,7 @@ test "a struck row is set aside each time, under the lowest ruling in force" wit
 
 test "every command warns of an impossible mark, which counts until it's struck" with scenarios {
   warning = "warning: Di (id 3), 800m 2.05 at Cup on 2027-06-12 looks impossible"
-  with_tool(() => {
+  with_season(() => {
     write_file("in", mail_from("kim@example.org", "Cup,2027-06-12,3,Di,W,800m,2.05,\n"))
     expect run_command("update s in").stdout.contains(" 2.05 ")
     for command in every_command { expect run_command(command).stderr.count(warning) == 1 }
@@ -823,7 +810,7 @@ test "a result still counts after a row disallows it, whichever comes first" wit
     "open,2027-05-01,01,,,100 m,0:11.70,gale,,dsq",
   )
   rows = [good_sprint, correction, correction]
-  with_tool(() => {
+  with_season(() => {
     expect still_counting_after(each(rows, rows.reversed())) == 1
 
     // It's one warning even if two directors sent the result, and it's only about this run's mail.
@@ -851,14 +838,14 @@ test "a row about another result, or set aside for another reason, disallows not
     "Open,2027-05-01,1,Bo,W,100m,11.70,NWI,,",
     "Open,2027-05-01,1,Bo,W,100m,11.70,+2.04,,",
   ]
-  with_tool(() => {
+  with_season(() => {
     write_file("s/calendar.csv", "{helpers.calendar}Cup,2027-05-01\n")
     expect still_counting_after([good_sprint] + others.map(row => row[..])) == 0
   })
 }
 
 test "a saved result whose sender is off the roster doesn't still count" with scenarios {
-  with_tool(() => {
+  with_season(() => {
     expect still_counting_after([good_sprint], "ann@example.org") == 0
     write_file("s/roster.csv", "address\nkim@example.org\n")
     expect still_counting_after([good_sprint.replace("+2.0", "+2.1")]) == 0
@@ -873,71 +860,69 @@ fn listing_of(command: Str, words: Str) -> Text {
 }
 
 test "the owner's own example of striking and restoring" with scenarios {
-  riverside = """
-    Riverside Open,2027-05-01,201,Al Reyes,M,800m,1.52,
-    Riverside Open,2027-05-01,203,Cy Dunn,M,800m,1:52.50,
-    Riverside Open,2027-05-01,202,Ed Novak,M,long jump,7.50,+1.0
-    Riverside Open,2027-05-01,101,Bo Li,W,100m,11.75,+0.5
+  at_open = """
+    Open,2027-05-01,201,Al Reyes,M,800m,1.52,
+    Open,2027-05-01,203,Cy Dunn,M,800m,1:52.50,
+    Open,2027-05-01,202,Ed Novak,M,long jump,7.50,+1.0
+    Open,2027-05-01,101,Bo Li,W,100m,11.75,+0.5
 
     """
-  hilltop = """
-    Hilltop Games,2027-06-12,201,Al Reyes,M,800m,1:54.00,
-    Hilltop Games,2027-06-12,202,Ed Novak,M,long jump,7.81,+1.4
-    Hilltop Games,2027-06-12,101,Bo Li,W,100m,11.60,+1.2
+  at_cup = """
+    Cup,2027-06-12,201,Al Reyes,M,800m,1:54.00,
+    Cup,2027-06-12,202,Ed Novak,M,long jump,7.81,+1.4
+    Cup,2027-06-12,101,Bo Li,W,100m,11.60,+1.2
 
     """
   late = """
-    Riverside Open,2027-05-01,201,Al Reyes,M,800m,1:52.00,
-    Hilltop Games,2027-06-12,204,Gus Hale,M,Long Jump,7.60,+0.8
+    Open,2027-05-01,201,Al Reyes,M,800m,1:52.00,
+    Cup,2027-06-12,204,Gus Hale,M,Long Jump,7.60,+0.8
 
     """
-  correction = "Hilltop Games,2027-06-12,101,Bo Li,W,100m,11.60,+2.1\n"
-  with_owners_season(() => {
-    (ann, kim) = ("ann@riverside.example", "kim@hilltop.example")
+  correction = "Cup,2027-06-12,101,Bo Li,W,100m,11.60,+2.1\n"
+  with_season(() => {
+    (ann, kim) = ("ann@example.org", "kim@example.org")
     write_file(
       "m.mbox",
-      mail_from(ann, riverside) + mail_from(kim, hilltop) + mail_from(kim, correction),
+      mail_from(ann, at_open) + mail_from(kim, at_cup) + mail_from(kim, correction),
     )
     write_file("late.mbox", mail_from(ann, late))
 
     expect listing_of("update s m.mbox", "still counts") == """
-      Category  Event         Mark  Wind  Athlete   ID   Meet            Date
-      M         800m          1.52        Al Reyes  201  Riverside Open  2027-05-01
-      M         800m       1:52.50        Cy Dunn   203  Riverside Open  2027-05-01
-      M         long jump     7.81  +1.4  Ed Novak  202  Hilltop Games   2027-06-12
-      W         100m         11.60  +1.2  Bo Li     101  Hilltop Games   2027-06-12
+      Category  Event         Mark  Wind  Athlete   ID   Meet  Date
+      M         800m          1.52        Al Reyes  201  Open  2027-05-01
+      M         800m       1:52.50        Cy Dunn   203  Open  2027-05-01
+      M         long jump     7.81  +1.4  Ed Novak  202  Cup   2027-06-12
+      W         100m         11.60  +1.2  Bo Li     101  Cup   2027-06-12
 
       """
 
-    expect listing_of(
-      "strike s --event LJ --meet 'hilltop games' --reason 'faulty gauge'",
-      "looks impossible",
-    ) == """
-      Category  Event         Mark  Wind  Athlete   ID   Meet            Date
-      M         800m          1.52        Al Reyes  201  Riverside Open  2027-05-01
-      M         800m       1:52.50        Cy Dunn   203  Riverside Open  2027-05-01
-      M         long jump     7.50  +1.0  Ed Novak  202  Riverside Open  2027-05-01
-      W         100m         11.60  +1.2  Bo Li     101  Hilltop Games   2027-06-12
+    expect listing_of("strike s --event LJ --meet cup --reason 'faulty gauge'", "looks impossible")
+      == """
+        Category  Event         Mark  Wind  Athlete   ID   Meet  Date
+        M         800m          1.52        Al Reyes  201  Open  2027-05-01
+        M         800m       1:52.50        Cy Dunn   203  Open  2027-05-01
+        M         long jump     7.50  +1.0  Ed Novak  202  Open  2027-05-01
+        W         100m         11.60  +1.2  Bo Li     101  Cup   2027-06-12
 
-      """
+        """
 
     expect listing_of(
       "strike s --reason 'typing slip' --athlete 0201 --event 800m --mark 1.52",
       "no longer qualified",
     ) == """
-      Category  Event         Mark  Wind  Athlete   ID   Meet            Date
-      M         800m       1:52.50        Cy Dunn   203  Riverside Open  2027-05-01
-      M         long jump     7.50  +1.0  Ed Novak  202  Riverside Open  2027-05-01
-      W         100m         11.60  +1.2  Bo Li     101  Hilltop Games   2027-06-12
+      Category  Event         Mark  Wind  Athlete   ID   Meet  Date
+      M         800m       1:52.50        Cy Dunn   203  Open  2027-05-01
+      M         long jump     7.50  +1.0  Ed Novak  202  Open  2027-05-01
+      W         100m         11.60  +1.2  Bo Li     101  Cup   2027-06-12
 
       """
 
     expect listing_of("update s m.mbox late.mbox", "ruling 1") == """
-      Category  Event         Mark  Wind  Athlete   ID   Meet            Date
-      M         800m       1:52.00        Al Reyes  201  Riverside Open  2027-05-01
-      M         800m       1:52.50        Cy Dunn   203  Riverside Open  2027-05-01
-      M         long jump     7.50  +1.0  Ed Novak  202  Riverside Open  2027-05-01
-      W         100m         11.60  +1.2  Bo Li     101  Hilltop Games   2027-06-12
+      Category  Event         Mark  Wind  Athlete   ID   Meet  Date
+      M         800m       1:52.00        Al Reyes  201  Open  2027-05-01
+      M         800m       1:52.50        Cy Dunn   203  Open  2027-05-01
+      M         long jump     7.50  +1.0  Ed Novak  202  Open  2027-05-01
+      W         100m         11.60  +1.2  Bo Li     101  Cup   2027-06-12
 
       """
 
@@ -945,21 +930,21 @@ test "the owner's own example of striking and restoring" with scenarios {
       "strike s --athlete 202 --to 2027-12-31 --from 2027-06-12 --reason banned",
       "ruling 3",
     ) == """
-      Category  Event         Mark  Wind  Athlete   ID   Meet            Date
-      M         800m       1:52.00        Al Reyes  201  Riverside Open  2027-05-01
-      M         800m       1:52.50        Cy Dunn   203  Riverside Open  2027-05-01
-      M         long jump     7.50  +1.0  Ed Novak  202  Riverside Open  2027-05-01
-      W         100m         11.60  +1.2  Bo Li     101  Hilltop Games   2027-06-12
+      Category  Event         Mark  Wind  Athlete   ID   Meet  Date
+      M         800m       1:52.00        Al Reyes  201  Open  2027-05-01
+      M         800m       1:52.50        Cy Dunn   203  Open  2027-05-01
+      M         long jump     7.50  +1.0  Ed Novak  202  Open  2027-05-01
+      W         100m         11.60  +1.2  Bo Li     101  Cup   2027-06-12
 
       """
 
     expect listing_of("restore s 1", "now qualified") == """
-      Category  Event         Mark  Wind  Athlete   ID   Meet            Date
-      M         800m       1:52.00        Al Reyes  201  Riverside Open  2027-05-01
-      M         800m       1:52.50        Cy Dunn   203  Riverside Open  2027-05-01
-      M         long jump     7.60  +0.8  Gus Hale  204  Hilltop Games   2027-06-12
-      M         long jump     7.50  +1.0  Ed Novak  202  Riverside Open  2027-05-01
-      W         100m         11.60  +1.2  Bo Li     101  Hilltop Games   2027-06-12
+      Category  Event         Mark  Wind  Athlete   ID   Meet  Date
+      M         800m       1:52.00        Al Reyes  201  Open  2027-05-01
+      M         800m       1:52.50        Cy Dunn   203  Open  2027-05-01
+      M         long jump     7.60  +0.8  Gus Hale  204  Cup   2027-06-12
+      M         long jump     7.50  +1.0  Ed Novak  202  Open  2027-05-01
+      W         100m         11.60  +1.2  Bo Li     101  Cup   2027-06-12
 
       """
 
@@ -1129,7 +1114,7 @@ test "any mix of mail and rulings matches a simple model" (
 ) with scenarios {
   // Most of what's drawn wouldn't count, which would leave little to strike.
   good = start.map(sent => Sent { ..sent, sender: :ann, reading: :limit, status: :blank })
-  with_tool(() => {
+  with_season(() => {
     write_calendar(gives_names)
     var model = Model { gives_names }
     for step in [Step.update(good)] + steps {
@@ -1165,7 +1150,7 @@ const calendar_with_names = """
 test "a result under another name only counts while the calendar gives that name for its date"
     with scenarios {
   rows = "ro,2027-05-01,1,Bo,W,100m,11.70,+2.0\nRO,2027-05-02,2,Cy,W,100m,11.60,0.0\n"
-  with_tool(() => {
+  with_season(() => {
     write_file("s/calendar.csv", calendar_with_names)
     write_file("in", mail_from("ann@example.org", rows))
     outcome = run_command("update s in")
@@ -1188,7 +1173,7 @@ test "a result under another name only counts while the calendar gives that name
 }
 
 test "a name for two meets stops every command, and nothing is changed" with scenarios {
-  with_tool(() => {
+  with_season(() => {
     expect run_command("update s june").exit_code == 0
     expect run_command("strike s --meet Cup --reason void").exit_code == 0
     saved = (read_file("s/results.json"), read_file("s/rulings.json"))
@@ -1205,7 +1190,7 @@ test "a name for two meets stops every command, and nothing is changed" with sce
 test "another name is shown as the calendar now has its meet, and the meet's own as it was sent"
     with scenarios {
   rows = "ro,2027-05-01,1,Bo,W,100m,11.70,+2.0\nOPEN,2027-05-01,2,Cy,W,100m,11.75,0.0\n"
-  with_tool(() => {
+  with_season(() => {
     write_file("s/calendar.csv", calendar_with_names)
     write_file("in", mail_from("ann@example.org", rows))
     cy = "W 100m 11.75 0.0 Cy 2 OPEN 2027-05-01"
@@ -1222,7 +1207,7 @@ test "a struck result can't return by being mailed under another of its meet's n
     with scenarios {
   meet = each("Open", "RO")
   rows = ["Open", "RO", "42nd Open"].map(name => "{name},2027-05-01,1,Bo,W,100m,11.70,+2.0\n")
-  with_tool(() => {
+  with_season(() => {
     write_file("s/calendar.csv", calendar_with_names)
     expect run_command("update s may").stdout == may_list
     expect run_command("strike s --meet {meet} --reason void") == CommandResult {
@@ -1244,7 +1229,7 @@ test "a struck result can't return by being mailed under another of its meet's n
 }
 
 test "a ruling goes by the calendar as it now stands" with scenarios {
-  with_tool(() => {
+  with_season(() => {
     write_file("s/calendar.csv", "{helpers.calendar}RO,2027-05-01\n")
     write_file("in", mail_from("ann@example.org", "RO,2027-05-01,2,Cy,W,100m,11.75,0.0\n"))
     expect run_command("update s may in").exit_code == 0
@@ -1263,7 +1248,7 @@ test "a row disallows a result whichever of the meet's names each was sent under
   names = ["Open", "RO", "42nd Open"]
   sent = good_sprint.replace("Open", each(names))
   correction = "{each(names)},2027-05-01,1,Bo,W,100m,11.70,{each("+2.1,,", "+2.0,DQ,")}"
-  with_tool(() => {
+  with_season(() => {
     write_file("s/calendar.csv", "{calendar_with_names}Relays,2027-05-01,RR\n")
     expect still_counting_after([sent, "RR,2027-05-01,1,Bo,W,100m,11.70,+2.1,,"]) == 0
     expect still_counting_after([correction, good_sprint.replace("Open", "ro")]) == 1
@@ -1273,64 +1258,61 @@ test "a row disallows a result whichever of the meet's names each was sent under
 
 const owners_calendar = """
   meet,date,also
-  Riverside Open,2027-05-01,42nd Riverside Open
-  Riverside Open,2027-05-01,RO 2027
-  Hilltop Games,2027-06-12,
+  Open,2027-05-01,42nd Open
+  Open,2027-05-01,RO 2027
+  Cup,2027-06-12,
 
   """
 
 test "the owner's own example of a meet's other names" with scenarios {
-  riverside = """
-    42nd Riverside Open,2027-05-01,203,Cy Dunn,M,800m,1:52.00,
+  at_open = """
+    42nd Open,2027-05-01,203,Cy Dunn,M,800m,1:52.00,
     ro  2027,2027-05-01,202,Ed Novak,M,LJ,7.55,+1.4
     RO 2027,2027-05-01,202,Ed Novak,M,LJ,7.90,+2.1
-    Riverside Open,2027-05-01,101,Bo Li,W,100m,11.72,+2.0
+    Open,2027-05-01,101,Bo Li,W,100m,11.72,+2.0
     RO 2027,2027-05-01,102,Di Moss,W,100m,11.95,-0.3
 
     """
-  hilltop = "HILLTOP GAMES,2027-06-12,203,Cy Dunn,M,800m,1:52.90,\n"
+  at_cup = "CUP,2027-06-12,203,Cy Dunn,M,800m,1:52.90,\n"
   wrong_day = "RO 2027,2027-06-12,102,Di Moss,W,100m,11.60,+0.5\n"
   listed = """
-    Category  Event         Mark  Wind  Athlete   ID   Meet            Date
-    M         800m       1:52.00        Cy Dunn   203  Riverside Open  2027-05-01
-    M         long jump     7.55  +1.4  Ed Novak  202  Riverside Open  2027-05-01
-    W         100m         11.72  +2.0  Bo Li     101  Riverside Open  2027-05-01
+    Category  Event         Mark  Wind  Athlete   ID   Meet  Date
+    M         800m       1:52.00        Cy Dunn   203  Open  2027-05-01
+    M         long jump     7.55  +1.4  Ed Novak  202  Open  2027-05-01
+    W         100m         11.72  +2.0  Bo Li     101  Open  2027-05-01
 
     """
-  with_owners_season(() => {
-    (ann, kim) = ("ann@riverside.example", "kim@hilltop.example")
+  with_season(() => {
+    (ann, kim) = ("ann@example.org", "kim@example.org")
     write_file("s/calendar.csv", owners_calendar)
-    write_file("a.mbox", mail_from(ann, riverside) + mail_from(kim, hilltop))
+    write_file("a.mbox", mail_from(ann, at_open) + mail_from(kim, at_cup))
     write_file("b.mbox", mail_from(ann, wrong_day))
     expect listing_of("update s a.mbox", "5 results counted (5 new), 1 set aside") == listed
     expect listing_of("update s b.mbox", "isn't on the calendar") == listed
 
-    write_file(
-      "s/calendar.csv",
-      owners_calendar.replace("Riverside Open,2027-05-01,42nd Riverside Open\n", ""),
-    )
+    write_file("s/calendar.csv", owners_calendar.replace("Open,2027-05-01,42nd Open\n", ""))
     expect listing_of("list s", "no longer counts") == """
-      Category  Event         Mark  Wind  Athlete   ID   Meet            Date
-      M         800m       1:52.90        Cy Dunn   203  HILLTOP GAMES   2027-06-12
-      M         long jump     7.55  +1.4  Ed Novak  202  Riverside Open  2027-05-01
-      W         100m         11.72  +2.0  Bo Li     101  Riverside Open  2027-05-01
+      Category  Event         Mark  Wind  Athlete   ID   Meet  Date
+      M         800m       1:52.90        Cy Dunn   203  CUP   2027-06-12
+      M         long jump     7.55  +1.4  Ed Novak  202  Open  2027-05-01
+      W         100m         11.72  +2.0  Bo Li     101  Open  2027-05-01
 
       """
 
     write_file("s/calendar.csv", owners_calendar)
     expect listing_of("bests s", "") == """
-      Category  Event         Mark  Wind  Athlete   ID   Meet            Date        Qualified
-      M         800m       1:52.00        Cy Dunn   203  Riverside Open  2027-05-01  yes
-      M         long jump     7.55  +1.4  Ed Novak  202  Riverside Open  2027-05-01  yes
-      W         100m         11.72  +2.0  Bo Li     101  Riverside Open  2027-05-01  yes
-      W         100m         11.95  -0.3  Di Moss   102  Riverside Open  2027-05-01  no, needs 11.80
+      Category  Event         Mark  Wind  Athlete   ID   Meet  Date        Qualified
+      M         800m       1:52.00        Cy Dunn   203  Open  2027-05-01  yes
+      M         long jump     7.55  +1.4  Ed Novak  202  Open  2027-05-01  yes
+      W         100m         11.72  +2.0  Bo Li     101  Open  2027-05-01  yes
+      W         100m         11.95  -0.3  Di Moss   102  Open  2027-05-01  no, needs 11.80
 
       """
 
-    for name in ["RO 2027", "Riverside Open"] {
+    for name in ["RO 2027", "Open"] {
       write_file("s/calendar.csv", "{owners_calendar}Valley Relays,2027-05-01,{name}\n")
       expect run_command("list s") == failure(
-        "s/calendar.csv, line 5: \"{name}\" stands for both Riverside Open and Valley Relays on 2027-05-01"
+        "s/calendar.csv, line 5: \"{name}\" stands for both Open and Valley Relays on 2027-05-01"
       )
     }
   })
@@ -1344,37 +1326,37 @@ test "the owner's own example of one name for two meets on different dates" with
     """
   calendar = """
     meet,date,also
-    Riverside Open,2027-05-01,Club Meet
-    Hilltop Games,2027-06-12,Club Meet
+    Open,2027-05-01,Club Meet
+    Cup,2027-06-12,Club Meet
 
     """
-  with_owners_season(() => {
+  with_season(() => {
     write_file("s/calendar.csv", calendar)
-    write_file("c.mbox", mail_from("ann@riverside.example", rows))
+    write_file("c.mbox", mail_from("ann@example.org", rows))
     expect listing_of("update s c.mbox", "2 results counted") == """
-      Category  Event     Mark  Wind  Athlete   ID   Meet            Date
-      M         800m   1:51.50        Al Reyes  201  Hilltop Games   2027-06-12
-      M         800m   1:52.00        Cy Dunn   203  Riverside Open  2027-05-01
+      Category  Event     Mark  Wind  Athlete   ID   Meet  Date
+      M         800m   1:51.50        Al Reyes  201  Cup   2027-06-12
+      M         800m   1:52.00        Cy Dunn   203  Open  2027-05-01
 
       """
   })
 }
 
 const only_bo_li = """
-  Category  Event   Mark  Wind  Athlete  ID   Meet            Date
-  W         100m   11.72  +1.0  Bo Li    101  Riverside Open  2027-05-01
+  Category  Event   Mark  Wind  Athlete  ID   Meet  Date
+  W         100m   11.72  +1.0  Bo Li    101  Open  2027-05-01
 
   """
 
 test "a place in a second table isn't taken for a wind reading" with scenarios {
   results = """
     meet,date,athlete_id,athlete,category,event,mark,wind,place
-    Riverside Open,2027-05-01,101,Bo Li,W,100m,11.72,+1.0,1
+    Open,2027-05-01,101,Bo Li,W,100m,11.72,+1.0,1
     Meet,Date,Athlete ID,Athlete,Category,Event,Mark,Place,Wind
-    Riverside Open,2027-05-01,102,Di Moss,W,100m,11.50,1,+3.4
-    Riverside Open,2027-05-01,202,Ed Novak,M,LJ,7.95,2,+2.1
+    Open,2027-05-01,102,Di Moss,W,100m,11.50,1,+3.4
+    Open,2027-05-01,202,Ed Novak,M,LJ,7.95,2,+2.1
     """
-  with_owners_season(() => {
+  with_season(() => {
     expect update_from_ann(results) == CommandResult {
       stdout: only_bo_li,
       stderr: """
@@ -1391,14 +1373,14 @@ test "a place in a second table isn't taken for a wind reading" with scenarios {
 test "the same headings again cost no row, and a status isn't taken for a lane" with scenarios {
   results = """
     meet,date,athlete_id,athlete,category,event,mark,wind,lane
-    Riverside Open,2027-05-01,101,Bo Li,W,100m,11.72,+1.0,4
+    Open,2027-05-01,101,Bo Li,W,100m,11.72,+1.0,4
 
     \u{feff}Meet,Date,Athlete ID,Athlete,Category,Event,Mark,Wind,Lane
-    Riverside Open,2027-05-01,102,Di Moss,W,100m,11.10,+1.0,5
+    Open,2027-05-01,102,Di Moss,W,100m,11.10,+1.0,5
     meet,date,athlete_id,athlete,category,event,mark,wind,status
-    Riverside Open,2027-05-01,203,Cy Dunn,M,800m,1:50.00,,DQ
+    Open,2027-05-01,203,Cy Dunn,M,800m,1:50.00,,DQ
     """
-  with_owners_season(() => {
+  with_season(() => {
     outcome = update_from_ann(results)
     expect printed_qualifiers(outcome.stdout) == ["100m 11.10 Di Moss", "100m 11.72 Bo Li"]
     expect outcome.stderr.ends_with("2 results counted (2 new), 3 set aside\n")
@@ -1407,14 +1389,14 @@ test "the same headings again cost no row, and a status isn't taken for a lane" 
 
 test "every command warns of a ruling whose meet has lost its name on the calendar" with scenarios {
   (struck, sent, changed) = each(
-    ("Riverside Open", "RO 2027", "Riverside Spring Open,2027-05-01,RO 2027"),
-    ("RO 2027", "Riverside Open", "Riverside Open,2027-05-01,"),
+    ("Open", "RO 2027", "Spring Open,2027-05-01,RO 2027"),
+    ("RO 2027", "Open", "Open,2027-05-01,"),
   )
   warning = "warning: ruling 2 names {struck}, which isn't on the calendar\n"
-  with_owners_season(() => {
+  with_season(() => {
     write_file("s/calendar.csv", owners_calendar)
     row = "{sent},2027-05-01,101,Bo Li,W,100m,11.72,+1.0\n"
-    write_file("may", mail_from("ann@riverside.example", row))
+    write_file("may", mail_from("ann@example.org", row))
     expect run_command("update s may").stdout == only_bo_li
     expect run_command("strike s --athlete 7 --reason banned").exit_code == 0
     expect listing_of("strike s --meet '{struck}' --reason gauge", "made ruling 2") == nobody
@@ -1432,7 +1414,7 @@ test "every command warns of a ruling whose meet has lost its name on the calend
   })
 }
 
-const di_moss = "Riverside Open,2027-05-01,102,Di Moss,W,100m,11.10,+1.0\n"
+const di_moss = "Open,2027-05-01,102,Di Moss,W,100m,11.10,+1.0\n"
 const runs_on = "another message begins inside it, so neither is read"
 
 fn one_part_from(sender: Str, rows: Str) -> Text {
@@ -1440,19 +1422,19 @@ fn one_part_from(sender: Str, rows: Str) -> Text {
 }
 
 fn al_reyes_from_kim() -> Text {
-  mail_from("kim@hilltop.example", "Hilltop Games,2027-06-12,201,Al Reyes,M,800m,1:52.00,\n")
+  mail_from("kim@example.org", "Cup,2027-06-12,201,Al Reyes,M,800m,1:52.00,\n")
 }
 
 const only_al_reyes = """
-  Category  Event     Mark  Wind  Athlete   ID   Meet           Date
-  M         800m   1:52.00        Al Reyes  201  Hilltop Games  2027-06-12
+  Category  Event     Mark  Wind  Athlete   ID   Meet  Date
+  M         800m   1:52.00        Al Reyes  201  Cup   2027-06-12
 
   """
 
 test "a message that's added without its separator line isn't lost, or taken for another's"
     with scenarios {
-  bo_li = "Riverside Open,2027-05-01,101,Bo Li,W,100m,11.72,+1.0\n"
-  (ann, kim, pat) = ("ann@riverside.example", "kim@hilltop.example", "pat@home.example")
+  bo_li = "Open,2027-05-01,101,Bo Li,W,100m,11.72,+1.0\n"
+  (ann, kim, pat) = ("ann@example.org", "kim@example.org", "pat@home.example")
   (mailbox, place) = each(
     (al_reyes_from_kim() + mail_from(ann, bo_li) + one_part_from(kim, di_moss), "2 (Results)"),
     (
@@ -1463,7 +1445,7 @@ test "a message that's added without its separator line isn't lost, or taken for
       "1",
     ),
   )
-  with_owners_season(() => {
+  with_season(() => {
     write_file("in", mailbox)
     expect run_command("update s in") == CommandResult {
       stdout: only_al_reyes,
@@ -1478,9 +1460,9 @@ test "a message that's added without its separator line isn't lost, or taken for
 
 test "a character set can't turn a stranger's address into a director's" with scenarios {
   (charset, x) = each(("shift_jis", [u8(0x83)]), ("big5", [u8(0xb3)]))
-  from = concat([`"`, x, `\" <ann@riverside.example> (" <pat@home.example> (`, x, `\))`])
+  from = concat([`"`, x, `\" <ann@example.org> (" <pat@home.example> (`, x, `\))`])
   rest = "\nContent-Type: text/csv; charset={charset}\n\n{heading}{di_moss}\n"
-  with_owners_season(() => {
+  with_season(() => {
     write_file("in", concat(["From pat@home.example Sun Jun 13 09:00:00 2027\nFrom: ", from, rest]))
     expect run_command("update s in") == CommandResult {
       stdout: nobody,
@@ -1494,16 +1476,17 @@ test "a character set can't turn a stranger's address into a director's" with sc
 }
 
 test "a director's message in a stranger's text doesn't count" with scenarios {
+  text =
+    "From ann@example.org Sat May  1 18:00:00 2027\n{one_part_from("ann@example.org", di_moss)}"
   from_pat = """
     From pat@home.example Sun Jun 13 09:00:00 2027
     From: pat@home.example
-    Content-Length: 214
+    Content-Length: {text.size}
 
-    From ann@riverside.example Sat May  1 18:00:00 2027
-    {one_part_from("ann@riverside.example", di_moss)}
+    {text}
 
     """
-  with_owners_season(() => {
+  with_season(() => {
     write_file("in", from_pat + al_reyes_from_kim())
     expect run_command("update s in") == CommandResult {
       stdout: only_al_reyes,
