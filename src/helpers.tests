@@ -23,7 +23,7 @@ pub const standards = """
 
   """
 
-pub const heading = "meet,date,athlete_id,athlete,category,event,mark,wind\n"
+pub const csv_headings = "meet,date,athlete_id,athlete,category,event,mark,wind\n"
 
 pub fn sample_calendar() -> Calendar { season.read_calendar(calendar) }
 
@@ -38,7 +38,7 @@ pub fn sample_season() -> Season {
 // Makes a performance from a row of a results file.
 pub fn performance_of(row: Str, sender: Str = "ann@example.org") -> Performance {
   address = Address.read(sender) else panic("{sender} isn't an address")
-  [:readable(_, performance)] = results.read_file("{heading}{row}", address) else {
+  [:readable(_, performance)] = results.read_file("{csv_headings}{row}", address) else {
     panic("{row} isn't a result")
   }
 

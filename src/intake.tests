@@ -1,7 +1,7 @@
 import codec
 import tasks
 import extra/mbox
-import ./helpers { heading, mailbox_of, message_with, sample_season }
+import ./helpers { csv_headings, mailbox_of, message_with, sample_season }
 
 const good_row = "Open,2027-05-01,1,Bo,W,100m,11.50,+2.0\n"
 
@@ -12,7 +12,7 @@ fn intake_of(mailbox: [u8]) -> Intake {
 }
 
 fn from_ann(rows: Str) -> Text {
-  message_with("ann@example.org", [("a.csv", "{heading}{rows}")])
+  message_with("ann@example.org", [("a.csv", "{csv_headings}{rows}")])
 }
 
 test "each row is counted or reported" {
@@ -57,7 +57,7 @@ test "ditto marks don't give one athlete another's mark when a row leaves off it
 }
 
 test "each message and file that gives no results is reported, and the rest are still read" {
-  results = "{heading}{good_row}"
+  results = "{csv_headings}{good_row}"
   intake = intake_of(mailbox_of([
     message_with("eve@evil.test", [("a.csv", results)]),
     message_with("ann@example.org", []),
@@ -65,7 +65,11 @@ test "each message and file that gives no results is reported, and the rest are 
     "X-Mozilla-Status: 0009\n{from_ann(good_row)}",
     "To: stats@example.org\n\nHello\n",
     from_ann("{good_row}\"Open"),
-    message_with("kim@example.org", [("a.pdf", "%PDF"), ("b.csv", heading), ("c.csv", results)]),
+    message_with("kim@example.org", [
+      ("a.pdf", "%PDF"),
+      ("b.csv", csv_headings),
+      ("c.csv", results),
+    ]),
   ]))
   expect intake.message_count == 7
   expect intake.counted.map(performance => performance.sender.text()) == ["kim@example.org"]
@@ -83,7 +87,7 @@ test "each message and file that gives no results is reported, and the rest are 
 
 test "each result carries the sender of its own message" {
   senders = ["kim@example.org", "eve@evil.test", "ann@example.org", "kim@example.org"]
-  messages = senders.map(from => message_with(from, [("a.csv", "{heading}{good_row}")]))
+  messages = senders.map(from => message_with(from, [("a.csv", "{csv_headings}{good_row}")]))
   expect intake_of(mailbox_of(messages)).counted.map(performance => performance.sender.text())
     == ["kim@example.org", "ann@example.org", "kim@example.org"]
 }
@@ -106,7 +110,7 @@ const runs_on = "in, message 1 (Results): another message begins inside it, so n
 
 test "a stranger's file isn't taken for a director's whose message was cut short before it" {
   (start, _) = from_ann(good_row).cut_text(" they are")
-  from_eve = message_with("eve@evil.test", [("a.csv", "{heading}{good_row}")])
+  from_eve = message_with("eve@evil.test", [("a.csv", "{csv_headings}{good_row}")])
   intake = intake_of(mailbox_of([start]).trim() + mailbox_of([from_eve]))
   expect intake.counted == [] and intake.set_aside == [runs_on]
 }
@@ -120,7 +124,7 @@ test "a message isn't lost in silence because of an odd separator line" {
 
 // Returns a message in one part or several, whose one result has its sender's name for the athlete.
 fn naming_its_sender(sender: Str, is_multipart: Bool) -> Text {
-  results = heading + good_row.replace("Bo", sender)
+  results = csv_headings + good_row.replace("Bo", sender)
   if is_multipart { return message_with(sender, [("a.csv", results)]) }
   "From: {sender}\nSubject: Results\nContent-Type: text/csv\n\n{results}"
 }
@@ -178,7 +182,7 @@ test "a director's message isn't taken for folder data because of an X-IMAP fiel
 }
 
 test "a wind-aided mark doesn't count, wherever the mailbox is cut" {
-  results = "{heading}Open,2027-05-01,1,Bo,W,100m,11.50,+2.1\n"
+  results = "{csv_headings}Open,2027-05-01,1,Bo,W,100m,11.50,+2.1\n"
   mailbox = mailbox_of(["From: ann@example.org\nContent-Type: text/csv\n\n{results}"])
   for end in mailbox.size - results.size..=mailbox.size {
     intake = intake_of(mailbox[..end])
@@ -202,7 +206,7 @@ test "wherever the mailbox is cut, only what the director sent can count" {
   athlete = each("Cy", "Cyd", "Cyra")
   rows =
     "{good_row}Open,2027-05-01,2,{athlete},W,100m,11.40,+2.1\nOpen,2027-05-01,3,Di,W,LJ,6.30,-1.5"
-  file = encoded(each("7bit", "base64", "quoted-printable"), heading + rows + each("", "\n"))
+  file = encoded(each("7bit", "base64", "quoted-printable"), csv_headings + rows + each("", "\n"))
   message = each(
     "Content-Type: text/csv\n{file}",
     "Content-Type: multipart/mixed; boundary=cut\n\n--cut\nContent-Type: text/csv\n{file}--cut--\n",
@@ -217,7 +221,7 @@ test "wherever the mailbox is cut, only what the director sent can count" {
 }
 
 test "an encoded file that's cut at the end of a line doesn't turn +2.1 into +2" {
-  start = "{heading}Open,2027-05-01,1,Bo,W,100m,11.50,+2"
+  start = "{csv_headings}Open,2027-05-01,1,Bo,W,100m,11.50,+2"
   (encoding, line) = each(("base64", codec.base64(start)), ("quoted-printable", "{start}="))
   fields = "From: ann@example.org\nContent-Type: text/csv\nContent-Transfer-Encoding: {encoding}"
   intake = intake_of(mailbox_of(["{fields}\n\n{line}"]))
@@ -225,7 +229,7 @@ test "an encoded file that's cut at the end of a line doesn't turn +2.1 into +2"
 }
 
 test "the end of each message is found, however the file arrives in pieces" {
-  file = encoded("base64", heading + good_row.trim())
+  file = encoded("base64", csv_headings + good_row.trim())
   message = "From: ann@example.org\nContent-Type: text/csv\n{file}"
   mailbox = mailbox_of([message, message, message]).trim_suffix("\n")
   var pieces = mailbox.bytes.chunks(each(1, 7, 400)).map(piece => copy piece).reversed()
@@ -235,13 +239,13 @@ test "the end of each message is found, however the file arrives in pieces" {
 }
 
 expect intake_of("").message_count == 0
-expect intake_of(heading) fails mbox.FormatError {}
+expect intake_of(csv_headings) fails mbox.FormatError {}
 
 test "damaged mail gives a result or a report, and never a panic or a hang" (
   position: u16,
   new_byte: u8?,
 ) {
-  message = "From: Ann <ann@example.org>\nContent-Type: text/csv\n\n{heading}{good_row}"
+  message = "From: Ann <ann@example.org>\nContent-Type: text/csv\n\n{csv_headings}{good_row}"
   var mailbox = mailbox_of([message]).into_bytes()
   index = Int(position) % mailbox.size
   if new_byte is some(byte) { mailbox[index] = byte } else { mailbox.truncate(index) }
@@ -266,8 +270,8 @@ test "a struck row's report names its own file and line" {
   bad_row = "Open,2027-05-01,2,Cy,W,100m,DNF,\n"
   cup_row = "Cup,2027-06-12,3,Di,W,HJ,1.70,\n"
   files: List<(Str, Str)> = [
-    ("a.csv", "{heading}{bad_row}{good_row}{cup_row}"),
-    ("b.csv", "{heading}{cup_row}{good_row}"),
+    ("a.csv", "{csv_headings}{bad_row}{good_row}{cup_row}"),
+    ("b.csv", "{csv_headings}{cup_row}{good_row}"),
   ]
   intake = intake_of(mailbox_of([from_ann(good_row), message_with("kim@example.org", files)]))
   reason = "Di, high jump 1.70: it's struck by ruling 1: --meet Cup"
@@ -280,7 +284,7 @@ test "a struck row's report names its own file and line" {
 test "a row that a stray quote joins to the headings costs the file or its other rows a report" {
   (rest, ending) =
     each(("", ": it has no results"), (good_row, ", line 3: the row has 8 cells, not 16"))
-  results = "{heading.trim()},\"note\n{good_row.replace("Open", "Open\"")}{rest}"
+  results = "{csv_headings.trim()},\"note\n{good_row.replace("Open", "Open\"")}{rest}"
   intake = intake_of(mailbox_of([message_with("ann@example.org", [("a.csv", results)])]))
   expect intake.counted == [] and intake.set_aside == ["in, message 1 (Results), a.csv{ending}"]
 }
@@ -374,14 +378,14 @@ test "stray quotes can't hide a second table's headings" {
 
 test "a row with only one of event and mark as a cell isn't taken for headings" {
   title = each("Event,100m", "Event mark", "\"event,mark\"", "events,mark")
-  expect intake_of_file("{heading}{title}\n{good_row}").counted.size == 1
+  expect intake_of_file("{csv_headings}{title}\n{good_row}").counted.size == 1
 }
 
 const uuencoded = "begin 644 a.csv\n#86)C\n`\nend\n"
 
 // Returns each way to lay out a message, as all that follows its From: field.
 fn message_forms() -> List<Text> {
-  results = heading + good_row
+  results = csv_headings + good_row
   in_parts = from_ann(good_row).cut('\n').1 else panic("it has more than one line")
   [
     in_parts,
@@ -413,7 +417,7 @@ const stray_from = "in, message 1: another message begins inside it, so neither 
 
 test "a From: field is enough in a one-part message's results, or after the last part" {
   line = each("From: kim@example.org\n", "from:\n")
-  message = "From: ann@example.org\nContent-Type: text/csv\n\n{heading}{line}{good_row}"
+  message = "From: ann@example.org\nContent-Type: text/csv\n\n{csv_headings}{line}{good_row}"
   expect intake_of(mailbox_of([message])).set_aside == [stray_from]
   expect intake_of(mailbox_of([from_ann(good_row) + line])).set_aside == [runs_on]
 }
@@ -431,7 +435,7 @@ test "in other text it takes a Content-Type line too, above it or below" {
 
 test "a header that's quoted in one of several parts, or a note that says From, costs nothing" {
   header = "From: kim@example.org\nContent-Type: text/csv\n\n"
-  noted = "{heading.trim()},note\n{good_row.trim()},From: lane 4\n"
+  noted = "{csv_headings.trim()},note\n{good_row.trim()},From: lane 4\n"
   message = each(
     from_ann(good_row).replace("Here", header),
     from_ann(good_row).replace("--cut--", "--cut\n\n{header}--cut--"),
@@ -444,7 +448,7 @@ test "a header that's quoted in one of several parts, or a note that says From, 
 test "wherever a director's results stop, a stranger's that are added to them don't count" {
   first = mailbox_of([naming_its_sender("ann@example.org", false)])
   second = naming_its_sender("eve@evil.test", each(false, true))
-  for end in first.size - "{heading}{good_row}".size..=first.size {
+  for end in first.size - "{csv_headings}{good_row}".size..=first.size {
     intake = intake_of(first[..end] + second)
     expect intake.counted == [] and intake.set_aside == [runs_on]
   }

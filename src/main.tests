@@ -3,14 +3,10 @@ import server/scenarios {
   CommandResult, check_all_or_nothing, check_concurrent, read_file, remove_file, run_command,
   start_command, write_file,
 }
-import ./helpers { heading, mailbox_of, message_with }
-
-fn mail_from(sender: Str, rows: Str) -> Text {
-  mailbox_of([message_with(sender, [("a.csv", "{heading}{rows}")])])
-}
+import ./helpers { csv_headings, mailbox_of, message_with }
 
 // Runs a test's commands on a machine that has the season s, and the mailboxes may and june.
-fn with_season(scene: fn()) {
+pub fn with_season(scene: fn()) {
   may = mail_from(
     "Ann <ann@example.org>",
     "Open,2027-05-01,1,Bo,W,100m,11.70,+2.0\nOpen,2027-05-01,2,Cy,W,100m,11.60,+2.1\n",
@@ -26,13 +22,67 @@ fn with_season(scene: fn()) {
   scenarios.run(main, autostart: false, files: files, scene)
 }
 
-const headings = "Category  Event   Mark  Wind  Athlete  ID  Meet  Date\n"
-const may_list = "{headings}W         100m   11.70  +2.0  Bo       1   Open  2027-05-01\n"
-const june_list = "{headings}W         100m   11.65  -0.2  Bo       1   Cup   2027-06-12\n"
+// Each command once, as it can be run on that machine.
+pub const every_command: [Str] = [
+  "update s may",
+  "list s",
+  "bests s",
+  "strike s --meet a --reason b",
+  "restore s 1",
+  "rulings s",
+]
+
+pub fn mail_from(sender: Str, rows: Str) -> Text {
+  mailbox_of([message_with(sender, [("a.csv", "{csv_headings}{rows}")])])
+}
+
+pub fn update_from_ann(results: Str) -> CommandResult {
+  write_file("in", mailbox_of([message_with("ann@example.org", [("r.csv", results)])]))
+  run_command("update s in")
+}
+
+// What the commands print.
+const list_headings = "Category  Event   Mark  Wind  Athlete  ID  Meet  Date\n"
+pub const may_list = "{list_headings}W         100m   11.70  +2.0  Bo       1   Open  2027-05-01\n"
+pub const june_list = "{list_headings}W         100m   11.65  -0.2  Bo       1   Cup   2027-06-12\n"
+pub const nobody = "Nobody has qualified yet.\n"
+
+pub const only_bo_li = """
+  Category  Event   Mark  Wind  Athlete  ID   Meet  Date
+  W         100m   11.72  +1.0  Bo Li    101  Open  2027-05-01
+
+  """
+
+// How a command ends if it's stopped by a mistake.
+pub fn failure(message: Str) -> CommandResult {
+  CommandResult { exit_code: 2, stderr: "qualifiers: {message}\n" }
+}
+
+// Returns what a command lists. It has to succeed, with these words on standard error.
+pub fn listing_of(command: Str, words: Str) -> Text {
+  outcome = run_command(command)
+  expect outcome.exit_code == 0 and outcome.stderr.contains(words)
+  outcome.stdout
+}
+
+// Returns the event, the mark and the athlete from each row of a printed list.
+pub fn printed_qualifiers(listing: Str) -> List<Text> {
+  lines = listing.lines()[1..].map(line => {
+    cells = line.split_text("  ").map(cell => cell.trim()).filter(cell => cell != "")
+    "{cells[1]} {cells[2]} {cells[cells.size - 4]}"
+  })
+
+  lines.sorted()
+}
+
+// Returns the rows of a printed list, with single spaces.
+pub fn printed_rows(listing: Str) -> List<Text> {
+  listing.lines()[1..].map(line => line.words().list().join(" "))
+}
 
 test "an update lists the qualifiers, and reports what it set aside" with scenarios {
   with_season(() => {
-    expect run_command("list s") == CommandResult { stdout: "Nobody has qualified yet.\n" }
+    expect run_command("list s") == CommandResult { stdout: nobody }
     expect run_command("update s may") == CommandResult {
       stdout: may_list,
       stderr: """
@@ -61,7 +111,7 @@ test "a best mark that misses the standard is only shown by bests" with scenario
   with_season(() => {
     expect run_command("bests s") == CommandResult { stdout: "No marks count yet.\n" }
     write_file("in", mail_from("ann@example.org", "Open,2027-05-01,1,Bo,W,100m,11.81,0.0\n"))
-    expect run_command("update s in").stdout == "Nobody has qualified yet.\n"
+    expect run_command("update s in").stdout == nobody
     expect run_command("bests s").stdout.lines()[1..]
       == ["W         100m   11.81   0.0  Bo       1   Open  2027-05-01  no, needs 11.80"]
   })
@@ -115,10 +165,6 @@ test "a sender can't add a line to the report" with scenarios {
   })
 }
 
-fn failure(message: Str) -> CommandResult {
-  CommandResult { exit_code: 2, stderr: "qualifiers: {message}\n" }
-}
-
 test "a file that can't be used stops the run, and nothing is saved" with scenarios {
   with_season(() => {
     expect run_command("update s may july") == failure("july: no such file or folder")
@@ -154,17 +200,9 @@ test "results that can't be read aren't taken for an empty season" with scenario
   })
 }
 
-table Concurrent | arguments: Str {
-  may            | "update s may"
-  june           | "update s june"
-  list           | "list s"
-}
-
-test "two commands at once act as if one ran after the other" (
-  first: Concurrent,
-  second: Concurrent,
-) with scenarios {
-  with_season(() => check_concurrent(first.arguments, second.arguments))
+test "two commands at once act as if one ran after the other" with scenarios {
+  commands = ["update s may", "update s june", "list s"]
+  with_season(() => check_concurrent(each(commands), each(commands)))
 }
 
 test "whatever fails, the saved results are the old ones or the new ones" with scenarios {
@@ -174,33 +212,33 @@ test "whatever fails, the saved results are the old ones or the new ones" with s
   })
 }
 
-const overlapping: [Str] = [
-  "update s june",
-  "strike s --meet Cup --reason void",
-  "strike s --athlete 1 --reason banned",
-  "restore s 1",
-  "rulings s",
-  "list s",
-]
+const strike_cup = "strike s --meet Cup --reason void"
+const strike_bo = "strike s --athlete 1 --reason banned"
+
+// Each of these changes a season that has one result and one ruling.
+const changes: [Str] = ["update s june", strike_cup, strike_bo, "restore s 1"]
+
+fn save_a_result_and_a_ruling() {
+  expect run_command("update s may").exit_code == 0
+  expect run_command("strike s --meet Open --reason void").exit_code == 0
+}
 
 test "a ruling and another command at once act as if one ran after the other" with scenarios {
-  (first, second) = (each(overlapping), each(overlapping))
+  commands = changes + ["rulings s", "list s"]
   with_season(() => {
-    expect run_command("update s may").exit_code == 0
-    expect run_command("strike s --meet Open --reason void").exit_code == 0
-    check_concurrent(first, second)
+    save_a_result_and_a_ruling()
+    check_concurrent(each(commands), each(commands))
   })
 }
 
 test "the first two rulings at once are both kept" with scenarios {
-  with_season(() => check_concurrent(overlapping[1], overlapping[2]))
+  with_season(() => check_concurrent(strike_cup, strike_bo))
 }
 
 test "whatever fails, the rulings are the old ones or the new ones" with scenarios {
   with_season(() => {
-    expect run_command("update s may").exit_code == 0
-    expect run_command("strike s --meet Open --reason void").exit_code == 0
-    check_all_or_nothing(each(overlapping[..4]), reads: ["list s", "rulings s"])
+    save_a_result_and_a_ruling()
+    check_all_or_nothing(each(changes), reads: ["list s", "rulings s"])
   })
 }
 
@@ -303,7 +341,7 @@ fn Sent.id(self) -> Text {
 fn Sent.mail(self) -> Text {
   result = "{@discipline.title},{@discipline.mark(@rank)},{@reading.cell},{@status.cell}"
   row = "{@meet_name()},{@meet.day()},{@id()},{@athlete.name},W,{result}"
-  mailbox_of([message_with(@sender.address, [("a.csv", "{heading.trim()},status\n{row}\n")])])
+  mailbox_of([message_with(@sender.address, [("a.csv", "{csv_headings.trim()},status\n{row}\n")])])
 }
 
 fn model_qualifiers(all_sent: [Sent]) -> List<Text> {
@@ -318,16 +356,6 @@ fn model_qualifiers(all_sent: [Sent]) -> List<Text> {
       }
     }
   }
-
-  lines.sorted()
-}
-
-// Returns the event, the mark and the athlete from each row of a printed list.
-fn printed_qualifiers(listing: Str) -> List<Text> {
-  lines = listing.lines()[1..].map(line => {
-    cells = line.split_text("  ").map(cell => cell.trim()).filter(cell => cell != "")
-    "{cells[1]} {cells[2]} {cells[cells.size - 4]}"
-  })
 
   lines.sorted()
 }
@@ -352,10 +380,6 @@ fn model_bests(all_sent: [Sent]) -> List<Text> {
     who_and_where = "{athlete.name} {best.id()} {best.meet.cells.replace(",", " ")}"
     "W {discipline.title} {discipline.mark(best.rank)}{wind} {who_and_where} {status}"
   })
-}
-
-fn printed_rows(listing: Str) -> List<Text> {
-  listing.lines()[1..].map(line => line.words().list().join(" "))
 }
 
 test "two updates match a simple model" (first: Batch, second: Batch, gives_names: Bool)
@@ -385,11 +409,6 @@ test "of two equal marks on one day, the first to be read is kept from run to ru
       expect run_command("update s in").stdout == may_list.replace("+2.0", first)
     }
   })
-}
-
-fn update_from_ann(results: Str) -> CommandResult {
-  write_file("in", mailbox_of([message_with("ann@example.org", [("r.csv", results)])]))
-  run_command("update s in")
 }
 
 const only_cy_dunn = """
@@ -456,7 +475,7 @@ test "either of two place columns can stop a mark, and a club's name can't" with
 }
 
 test "a disqualification doesn't take back a saved mark" with scenarios {
-  results = "{heading.trim()},status\nOpen,2027-05-01,203,Cy Dunn,M,800m,1:52.00,,"
+  results = "{csv_headings.trim()},status\nOpen,2027-05-01,203,Cy Dunn,M,800m,1:52.00,,"
   with_season(() => {
     expect update_from_ann(results).stdout == only_cy_dunn
     later = update_from_ann("{results}DQ")
@@ -476,7 +495,7 @@ test "stray quotes in two short rows qualify nobody" with scenarios {
     """
   with_season(() => {
     expect update_from_ann(results) == CommandResult {
-      stdout: "Nobody has qualified yet.\n",
+      stdout: nobody,
       stderr: """
         set aside: in, message 1 (Results), r.csv, line 2: a quote runs on into the rows below, which are left out too, down to line 3
         read 1 message: 0 results counted (0 new), 1 set aside
@@ -572,8 +591,6 @@ test "leading zeros are ignored in saved results too, and in the warning about t
   })
 }
 
-const nobody = "Nobody has qualified yet.\n"
-
 test "a struck result gives way to the athlete's next best, if there is one" with scenarios {
   with_season(() => {
     expect run_command("update s may june").stdout == june_list
@@ -633,15 +650,6 @@ test "a strike that's refused changes nothing" with scenarios {
     expect read_file("s/rulings.json") is none
   })
 }
-
-const every_command: [Str] = [
-  "update s may",
-  "list s",
-  "bests s",
-  "strike s --meet a --reason b",
-  "restore s 1",
-  "rulings s",
-]
 
 test "damaged rulings stop every command, and nothing is saved" with scenarios {
   with_season(() => {
@@ -793,7 +801,7 @@ test "every command warns of an impossible mark, which counts until it's struck"
 
 // Updates from rows that end with a status and a place, and counts the results that "still count".
 fn still_counting_after(rows: [Str], sender: Str = "kim@example.org") -> Int {
-  results = "{heading.trim()},status,place\n{rows.join("\n")}\n"
+  results = "{csv_headings.trim()},status,place\n{rows.join("\n")}\n"
   write_file("in", mailbox_of([message_with(sender, [("a.csv", results)])]))
   outcome = run_command("update s in")
   expect outcome.exit_code == 0
@@ -850,13 +858,6 @@ test "a saved result whose sender is off the roster doesn't still count" with sc
     write_file("s/roster.csv", "address\nkim@example.org\n")
     expect still_counting_after([good_sprint.replace("+2.0", "+2.1")]) == 0
   })
-}
-
-// Returns what a command lists. It has to succeed, with these words on standard error.
-fn listing_of(command: Str, words: Str) -> Text {
-  outcome = run_command(command)
-  expect outcome.exit_code == 0 and outcome.stderr.contains(words)
-  outcome.stdout
 }
 
 test "the owner's own example of striking and restoring" with scenarios {
@@ -1342,12 +1343,6 @@ test "the owner's own example of one name for two meets on different dates" with
   })
 }
 
-const only_bo_li = """
-  Category  Event   Mark  Wind  Athlete  ID   Meet  Date
-  W         100m   11.72  +1.0  Bo Li    101  Open  2027-05-01
-
-  """
-
 test "a place in a second table isn't taken for a wind reading" with scenarios {
   results = """
     meet,date,athlete_id,athlete,category,event,mark,wind,place
@@ -1418,7 +1413,7 @@ const di_moss = "Open,2027-05-01,102,Di Moss,W,100m,11.10,+1.0\n"
 const runs_on = "another message begins inside it, so neither is read"
 
 fn one_part_from(sender: Str, rows: Str) -> Text {
-  "From: {sender}\nContent-Type: text/csv\n\n{heading}{rows}"
+  "From: {sender}\nContent-Type: text/csv\n\n{csv_headings}{rows}"
 }
 
 fn al_reyes_from_kim() -> Text {
@@ -1461,7 +1456,7 @@ test "a message that's added without its separator line isn't lost, or taken for
 test "a character set can't turn a stranger's address into a director's" with scenarios {
   (charset, x) = each(("shift_jis", [u8(0x83)]), ("big5", [u8(0xb3)]))
   from = concat([`"`, x, `\" <ann@example.org> (" <pat@home.example> (`, x, `\))`])
-  rest = "\nContent-Type: text/csv; charset={charset}\n\n{heading}{di_moss}\n"
+  rest = "\nContent-Type: text/csv; charset={charset}\n\n{csv_headings}{di_moss}\n"
   with_season(() => {
     write_file("in", concat(["From pat@home.example Sun Jun 13 09:00:00 2027\nFrom: ", from, rest]))
     expect run_command("update s in") == CommandResult {

@@ -1,4 +1,4 @@
-import ./helpers { heading }
+import ./helpers { csv_headings }
 
 fn sender() -> Address {
   Address.read("ann@example.org") else panic("that's an address")
@@ -6,7 +6,7 @@ fn sender() -> Address {
 
 // Reads a row that ends with these cells, and returns its mark and wind, or what's wrong with it.
 fn reading_of(event_mark_wind: Str) -> Text {
-  lines = read_file("{heading}Open,2027-05-01,7,Bo Li,W,{event_mark_wind}\n", sender())
+  lines = read_file("{csv_headings}Open,2027-05-01,7,Bo Li,W,{event_mark_wind}\n", sender())
   match lines[0] {
     :readable(_, performance) => "{performance.mark} ({performance.wind_text()})"
     :ruled_out(problem, _) | :unreadable(problem) => problem.message
@@ -14,7 +14,7 @@ fn reading_of(event_mark_wind: Str) -> Text {
 }
 
 test "a row becomes a performance" {
-  lines = read_file("{heading}\nOpen,2027-05-01,A7,\"Li, Bo\",W,800m,2:05.10,\n", sender())
+  lines = read_file("{csv_headings}\nOpen,2027-05-01,A7,\"Li, Bo\",W,800m,2:05.10,\n", sender())
   expect lines is [:readable(3, found)]
     and "{found.sender}|{found.meet}|{found.date}|{found.athlete_id}|{found.athlete}|{found.category}"
       == "ann@example.org|Open|2027-05-01|A7|Li, Bo|W"
@@ -46,33 +46,33 @@ test "the wind column may be left out, but no other" {
   text = "meet,date,athlete_id,athlete,category,event,mark\nOpen,2027-05-01,7,Bo,W,LJ,6.20\n"
   expect read_file(text, sender()) is [:readable(2, Performance { wind: none, .. })]
   column = each("meet", "date", "athlete_id", "athlete", "category", "event", "mark")
-  renamed = heading.trim().split(',').map(name => if name == column { "other" } else { name })
+  renamed = csv_headings.trim().split(',').map(name => if name == column { "other" } else { name })
   expect read_file(renamed.join(","), sender()) fails problem
     and problem == sheets.Problem { line: 1, message: "there's no {column} column" }
 }
 
 test "a repeated column that isn't read costs nothing" {
-  text = "{heading.trim()},Points,points\nOpen,2027-05-01,7,Bo,W,LJ,6.20,+1.0,8,10\n"
+  text = "{csv_headings.trim()},Points,points\nOpen,2027-05-01,7,Bo,W,LJ,6.20,+1.0,8,10\n"
   expect read_file(text, sender()) is [:readable(2, _)]
 }
 
 test "neither of two wind columns is picked" {
   rows = "Open,2027-05-01,7,Bo,W,LJ,6.20,+1.0,+2.1\nOpen,2027-05-01,7,Bo,W,HJ,1.70,,\n"
-  expect read_file("{heading.trim()},Wind\n{rows}", sender())
+  expect read_file("{csv_headings.trim()},Wind\n{rows}", sender())
       is [:unreadable(problem), :readable(3, _)]
     and problem.message == "there are two wind columns"
 }
 
 test "a title below the headings doesn't cost a file with bars, and commas in its names" {
   rows = "Long jump\n" + "Open|2027-05-01|7|Li, Bo|W|LJ|6.20|+1.0\n".repeat(2)
-  expect read_file(heading.replace(",", "|") + rows, sender())
+  expect read_file(csv_headings.replace(",", "|") + rows, sender())
     is [:unreadable(_), :readable(3, _), :readable(4, _)]
 }
 
 // Reads a good row with three more columns, which are blank but for one cell.
 fn line_with(more_headings: [Str], column: Size, cell: Str) -> Line {
   cells = List.filled_by(3, at => if at == column { cell } else { "" })
-  text = "{more_headings[0]},{heading.trim()},{more_headings[1..].join(",")}\n"
+  text = "{more_headings[0]},{csv_headings.trim()},{more_headings[1..].join(",")}\n"
     + "{cells[0]},Open,2027-05-01,7,Bo,W,LJ,6.20,+1.0,{cells[1..].join(",")}\n"
   read_file(text, sender())[0]
 }
@@ -101,12 +101,12 @@ test "anything else in a status or place column changes nothing" {
 }
 
 test "the report quotes the status, even if the row has no mark" {
-  text = "{heading.trim()},status\nOpen,2027-05-01,7,Bo,W,LJ,,,DNS\n"
+  text = "{csv_headings.trim()},status\nOpen,2027-05-01,7,Bo,W,LJ,,,DNS\n"
   expect read_file(text, sender()) is [:ruled_out(problem, none)]
     and problem.message == "status \"DNS\" stops the mark from counting"
 }
 
-const heading_with_notes = "meet,date,athlete_id,athlete,club,category,event,mark,wind,note"
+const headings_with_notes = "meet,date,athlete_id,athlete,club,category,event,mark,wind,note"
 const row_with_notes = "Open,2027-05-01,7,Bo,Harriers,W,100m,11.50,0.0,PB"
 
 // Returns a line's first cells, with a ditto mark in place of one.
@@ -125,7 +125,7 @@ test "wherever two ditto marks are, the rows that they join give a report and no
     for lower_column in 0..lower_size {
       upper = with_ditto(row_with_notes, upper_size, upper_column)
       lower = with_ditto(row_with_notes, lower_size, lower_column)
-      text = "{heading_with_notes}\n{upper}\n{lower}\n{row_with_notes}\n"
+      text = "{headings_with_notes}\n{upper}\n{lower}\n{row_with_notes}\n"
       expect read_file(text, sender()) is [:unreadable(problem), :readable(4, _)]
         and problem.text().starts_with("line 2: a quote runs on into the rows below")
     }
@@ -133,7 +133,7 @@ test "wherever two ditto marks are, the rows that they join give a report and no
 }
 
 test "wherever a stray quote in the headings ends, it's reported" {
-  upper = with_ditto(heading_with_notes, 10, each(0..10))
+  upper = with_ditto(headings_with_notes, 10, each(0..10))
 
   // One that ends in the first column can't be told from a heading that ends with a line break.
   lower = with_ditto(row_with_notes, 10, each(1..10))
@@ -143,7 +143,7 @@ test "wherever a stray quote in the headings ends, it's reported" {
 
 test "a real line break costs nothing in a heading, and its row in a note" {
   note = each("\"PB\nand a record\"", "\"Lane 4, heat 2\nPB, and a record\"")
-  text = "{heading_with_notes.replace("note", "\"note\n(if any)\"")}\n{row_with_notes}\n"
+  text = "{headings_with_notes.replace("note", "\"note\n(if any)\"")}\n{row_with_notes}\n"
   expect read_file(text, sender()) is [:readable(3, _)]
   expect read_file(text.replace("PB", note), sender()) is [:unreadable(problem)]
     and problem.line == 3
