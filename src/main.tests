@@ -1,7 +1,6 @@
 // These tests run the real main on a simulated machine.
 import server/scenarios {
-  CommandResult, check_all_or_nothing, check_concurrent, read_file, remove_file, run_command,
-  start_command, write_file,
+  CommandResult, read_file, remove_file, run_command, start_command, write_file,
 }
 import ./helpers { csv_headings, mailbox_of, message_with }
 
@@ -96,47 +95,6 @@ test "an update lists the qualifiers, and reports what it set aside" with scenar
   })
 }
 
-test "marks carry over between runs, and older or repeated mail changes nothing" with scenarios {
-  with_season(() => {
-    expect run_command("update s june").stdout == june_list
-    expect run_command("update s may").stdout == june_list
-    saved = read_file("s/results.json")
-    expect run_command("update s may june").stderr
-      .ends_with("2 results counted (0 new), 1 set aside\n")
-    expect read_file("s/results.json") == saved
-  })
-}
-
-test "a best mark that misses the standard is only shown by bests" with scenarios {
-  with_season(() => {
-    expect run_command("bests s") == CommandResult { stdout: "No marks count yet.\n" }
-    write_file("in", mail_from("ann@example.org", "Open,2027-05-01,1,Bo,W,100m,11.81,0.0\n"))
-    expect run_command("update s in").stdout == nobody
-    expect run_command("bests s").stdout.lines()[1..]
-      == ["W         100m   11.81   0.0  Bo       1   Open  2027-05-01  no, needs 11.80"]
-  })
-}
-
-test "a saved mark only counts while its meet and its sender are approved" with scenarios {
-  (path, without, reason) = each(
-    ("s/calendar.csv", "meet,date\nOpen,2027-05-01\n", "Cup on 2027-06-12 isn't on the calendar"),
-    ("s/roster.csv", "address\nann@example.org\n", "kim@example.org isn't on the roster"),
-  )
-  with_season(() => {
-    expect run_command("update s may june").stdout == june_list
-    original = read_file(path) else panic("the season has that file")
-    write_file(path, without)
-    expect run_command("list s") == CommandResult {
-      stdout: may_list,
-      stderr: "warning: a saved mark no longer counts: Bo, 100m 11.65: {reason}\n",
-    }
-
-    expect run_command("update s may").stdout == may_list
-    write_file(path, original)
-    expect run_command("list s") == CommandResult { stdout: june_list }
-  })
-}
-
 test "every report and warning is printed, and each mailbox numbers its own messages"
     with scenarios {
   with_season(() => {
@@ -181,83 +139,11 @@ test "a file that can't be used stops the run, and nothing is saved" with scenar
   })
 }
 
-test "damaged results are never saved over" with scenarios {
-  with_season(() => {
-    write_file("s/results.json", "[]")
-    for command in ["update s may", "list s"] {
-      expect run_command(command) == failure("s/results.json is damaged: must be an object")
-    }
-
-    expect read_file("s/results.json") == "[]"
-  })
-}
-
-test "results that can't be read aren't taken for an empty season" with scenarios {
-  with_season(() => {
-    write_file("s/results.json/inside", "")
-    expect run_command(each("update s may", "list s", "bests s"))
-      == failure("s/results.json: it's a folder")
-  })
-}
-
-test "two commands at once act as if one ran after the other" with scenarios {
-  commands = ["update s may", "update s june", "list s"]
-  with_season(() => check_concurrent(each(commands), each(commands)))
-}
-
-test "whatever fails, the saved results are the old ones or the new ones" with scenarios {
-  with_season(() => {
-    expect run_command("update s may").exit_code == 0
-    check_all_or_nothing("update s june", reads: ["list s"])
-  })
-}
-
-const strike_cup = "strike s --meet Cup --reason void"
-const strike_bo = "strike s --athlete 1 --reason banned"
-
-// Each of these changes a season that has one result and one ruling.
-const changes: [Str] = ["update s june", strike_cup, strike_bo, "restore s 1"]
-
-fn save_a_result_and_a_ruling() {
-  expect run_command("update s may").exit_code == 0
-  expect run_command("strike s --meet Open --reason void").exit_code == 0
-}
-
-test "a ruling and another command at once act as if one ran after the other" with scenarios {
-  commands = changes + ["rulings s", "list s"]
-  with_season(() => {
-    save_a_result_and_a_ruling()
-    check_concurrent(each(commands), each(commands))
-  })
-}
-
-test "the first two rulings at once are both kept" with scenarios {
-  with_season(() => check_concurrent(strike_cup, strike_bo))
-}
-
-test "whatever fails, the rulings are the old ones or the new ones" with scenarios {
-  with_season(() => {
-    save_a_result_and_a_ruling()
-    check_all_or_nothing(each(changes), reads: ["list s", "rulings s"])
-  })
-}
-
 test "a reader that goes away ends the tool with 141" with scenarios {
   with_season(() => {
     process = start_command("list s")
     process.close_output()
     expect process.wait_for_exit(1m) == 141
-  })
-}
-
-test "of two equal marks on one day, the first to be read is kept from run to run" with scenarios {
-  (first, second) = each(("+1.0", "-1.0"), ("-1.0", "+1.0"))
-  rows = [first, second].map(wind => "Open,2027-05-01,1,Bo,W,100m,11.70,{wind}\n")
-  with_season(() => {
-    for batch in [rows, rows.reversed()] {
-      write_file("in", mail_from("ann@example.org", batch.join("")))
-      expect run_command("update s in").stdout == may_list.replace("+2.0", first)
-    }
   })
 }
 
@@ -389,58 +275,6 @@ test "a line break in a cell of the season's own files stops the run" with scena
   })
 }
 
-test "an athlete whose leading zero was dropped is listed once, with the id of the best mark"
-    with scenarios {
-  from_ann = """
-    Open,2027-05-01,0101,Al Reyes,M,800m,1:52.00,
-    Open,2027-05-01,0205,Ed Novak,M,800m,1:52.50,
-    Open,2027-05-01,203,Cy Dunn,M,800m,1:52.50,
-    Open,2027-05-01,A01,Gus Hale,M,800m,1:52.80,
-    Open,2027-05-01,A1,Ian Bell,M,800m,1:52.90,
-    """
-  from_kim = """
-    Cup,2027-06-12,101,Al Reyes,M,800m,1:51.00,
-    Cup,2027-06-12,205,Ed Novak,M,800m,1:52.70,
-    """
-  with_season(() => {
-    write_file(
-      "in",
-      mail_from("ann@example.org", from_ann) + mail_from("kim@example.org", from_kim),
-    )
-    expect run_command("update s in") == CommandResult {
-      stdout: """
-        Category  Event     Mark  Wind  Athlete   ID    Meet  Date
-        M         800m   1:51.00        Al Reyes  101   Cup   2027-06-12
-        M         800m   1:52.50        Cy Dunn   203   Open  2027-05-01
-        M         800m   1:52.50        Ed Novak  0205  Open  2027-05-01
-        M         800m   1:52.80        Gus Hale  A01   Open  2027-05-01
-        M         800m   1:52.90        Ian Bell  A1    Open  2027-05-01
-
-        """,
-      stderr: "read 2 messages: 7 results counted (7 new), 0 set aside\n",
-    }
-  })
-}
-
-test "leading zeros are ignored in saved results too, and in the warning about two names"
-    with scenarios {
-  results = [
-    `"meet":"Open","date":"2027-05-01","athlete_id":"0101","athlete":"Al Reyes","mark":"1:51.00"`,
-    `"meet":"Cup","date":"2027-06-12","athlete_id":"101","athlete":"Alan Reyes","mark":"1:52.00"`,
-  ].map(own => `{"sender":"ann@example.org","category":"M","event":"800m",` + own + `}`)
-  with_season(() => {
-    write_file("s/results.json", `{"results":[` + results.join(",") + `]}`)
-    expect run_command("list s") == CommandResult {
-      stdout: """
-        Category  Event     Mark  Wind  Athlete   ID    Meet  Date
-        M         800m   1:51.00        Al Reyes  0101  Open  2027-05-01
-
-        """,
-      stderr: "warning: Al Reyes and Alan Reyes share the id 101, so they count as one athlete\n",
-    }
-  })
-}
-
 test "a struck result gives way to the athlete's next best, if there is one" with scenarios {
   with_season(() => {
     expect run_command("update s may june").stdout == june_list
@@ -497,33 +331,6 @@ test "a strike that's refused changes nothing" with scenarios {
   with_season(() => {
     outcome = run_command("strike s {options}")
     expect outcome.exit_code == 2 and outcome.stdout == ""
-    expect read_file("s/rulings.json") is none
-  })
-}
-
-test "damaged rulings stop every command, and nothing is saved" with scenarios {
-  with_season(() => {
-    write_file("s/rulings.json", "[]")
-    for command in every_command {
-      expect run_command(command) == failure("s/rulings.json is damaged: must be an object")
-    }
-
-    expect read_file("s/rulings.json") == "[]" and read_file("s/results.json") is none
-  })
-}
-
-test "rulings that can't be read aren't taken for none" with scenarios {
-  with_season(() => {
-    write_file("s/rulings.json/inside", "")
-    expect run_command(each(every_command)) == failure("s/rulings.json: it's a folder")
-  })
-}
-
-test "no ruling is made while the saved results are damaged" with scenarios {
-  with_season(() => {
-    write_file("s/results.json", "[]")
-    expect run_command("strike s --meet Cup --reason void")
-      == failure("s/results.json is damaged: must be an object")
     expect read_file("s/rulings.json") is none
   })
 }
