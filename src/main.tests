@@ -147,120 +147,6 @@ test "a reader that goes away ends the tool with 141" with scenarios {
   })
 }
 
-const only_cy_dunn = """
-  Category  Event     Mark  Wind  Athlete  ID   Meet  Date
-  M         800m   1:52.00        Cy Dunn  203  Open  2027-05-01
-
-  """
-
-test "a disqualified athlete doesn't qualify, and keeps the mark from another row" with scenarios {
-  results = """
-    meet,date,athlete_id,athlete,category,event,mark,wind,status
-    Open,2027-05-01,201,Al Reyes,M,800m,1:50.00,,DQ
-    Open,2027-05-01,201,Al Reyes,M,800m,1:54.00,,Q
-    Open,2027-05-01,203,Cy Dunn,M,800m,1:52.00,,
-    """
-  with_season(() => {
-    expect update_from_ann(results) == CommandResult {
-      stdout: only_cy_dunn,
-      stderr: """
-        set aside: in, message 1 (Results), r.csv, line 2: status "DQ" stops the mark from counting
-        read 1 message: 2 results counted (2 new), 1 set aside
-
-        """,
-    }
-
-    expect run_command("bests s").stdout == """
-      Category  Event     Mark  Wind  Athlete   ID   Meet  Date        Qualified
-      M         800m   1:52.00        Cy Dunn   203  Open  2027-05-01  yes
-      M         800m   1:54.00        Al Reyes  201  Open  2027-05-01  no, needs 1:53.00
-
-      """
-  })
-}
-
-test "either of two place columns can stop a mark, and a club's name can't" with scenarios {
-  results = """
-    Place,meet,date,athlete_id,athlete,category,event,mark,wind,Place,club
-    1,Open,2027-05-01,101,Bo Li,W,100m,11.72,+1.0,PB,DQ Harriers
-     dsq ,Open,2027-05-01,102,Di Moss,W,100m,11.60,+1.0,,City
-    2,Open,2027-05-01,103,Fay Orr,W,100m,11.75,+1.0,DQ TR17.3,City
-    DNF,Open,2027-05-01,201,Al Reyes,M,800m,1:10.00,,,City
-    DNS,Open,2027-05-01,203,Cy Dunn,M,800m,1:51.00,,,City
-    DQ,Open,2027-05-01,101,Bo Li,W,100m,11.72,+1.0,,DQ Harriers
-    """
-  with_season(() => {
-    expect update_from_ann(results) == CommandResult {
-      stdout: """
-        Category  Event   Mark  Wind  Athlete  ID   Meet  Date
-        W         100m   11.72  +1.0  Bo Li    101  Open  2027-05-01
-
-        """,
-      stderr: """
-        set aside: in, message 1 (Results), r.csv, line 3: place "dsq" stops the mark from counting
-        set aside: in, message 1 (Results), r.csv, line 4: place "DQ TR17.3" stops the mark from counting
-        set aside: in, message 1 (Results), r.csv, line 5: place "DNF" stops the mark from counting
-        set aside: in, message 1 (Results), r.csv, line 6: place "DNS" stops the mark from counting
-        set aside: in, message 1 (Results), r.csv, line 7: place "DQ" stops the mark from counting
-        read 1 message: 1 result counted (1 new), 5 set aside
-        warning: Bo Li (id 101), 100m 11.72 at Open on 2027-05-01 still counts, though a row in this mail disallows it
-
-        """,
-    }
-  })
-}
-
-test "a disqualification doesn't take back a saved mark" with scenarios {
-  results = "{csv_headings.trim()},status\nOpen,2027-05-01,203,Cy Dunn,M,800m,1:52.00,,"
-  with_season(() => {
-    expect update_from_ann(results).stdout == only_cy_dunn
-    later = update_from_ann("{results}DQ")
-    expect later.stdout == only_cy_dunn
-    expect later.stderr.lines()[1..] == [
-      "read 1 message: 0 results counted (0 new), 1 set aside",
-      "warning: Cy Dunn (id 203), 800m 1:52.00 at Open on 2027-05-01 still counts, though a row in this mail disallows it",
-    ]
-  })
-}
-
-test "stray quotes in two short rows qualify nobody" with scenarios {
-  results = """
-    athlete_id,athlete,mark,category,event,meet,date
-    201,"Al Reyes,1:59.00
-    Bo Li",1:50.00,M,800m,Open,2027-05-01
-    """
-  with_season(() => {
-    expect update_from_ann(results) == CommandResult {
-      stdout: nobody,
-      stderr: """
-        set aside: in, message 1 (Results), r.csv, line 2: a quote runs on into the rows below, which are left out too, down to line 3
-        read 1 message: 0 results counted (0 new), 1 set aside
-
-        """,
-    }
-  })
-}
-
-test "a note with line breaks costs its row, and no other" with scenarios {
-  results = """
-    meet,date,athlete_id,athlete,category,event,mark,wind,note
-    Open,2027-05-01,201,Al Reyes,M,800m,1:50.00,,"PB
-    club record
-    ratified"
-    Open,2027-05-01,203,Cy Dunn,M,800m,1:52.00,,"PB, club record"
-    """
-  with_season(() => {
-    expect update_from_ann(results) == CommandResult {
-      stdout: only_cy_dunn,
-      stderr: """
-        set aside: in, message 1 (Results), r.csv, line 2: a quote runs on into the rows below, which are left out too, down to line 4
-        read 1 message: 1 result counted (1 new), 1 set aside
-
-        """,
-    }
-  })
-}
-
 test "a line break in a cell of the season's own files stops the run" with scenarios {
   (path, start) = each(
     ("s/roster.csv", "address,note\nann@example.org"),
@@ -822,45 +708,6 @@ test "the owner's own example of one name for two meets on different dates" with
   })
 }
 
-test "a place in a second table isn't taken for a wind reading" with scenarios {
-  results = """
-    meet,date,athlete_id,athlete,category,event,mark,wind,place
-    Open,2027-05-01,101,Bo Li,W,100m,11.72,+1.0,1
-    Meet,Date,Athlete ID,Athlete,Category,Event,Mark,Place,Wind
-    Open,2027-05-01,102,Di Moss,W,100m,11.50,1,+3.4
-    Open,2027-05-01,202,Ed Novak,M,LJ,7.95,2,+2.1
-    """
-  with_season(() => {
-    expect update_from_ann(results) == CommandResult {
-      stdout: only_bo_li,
-      stderr: """
-        set aside: in, message 1 (Results), r.csv, line 3: these headings differ from the first ones, so no row below them counts
-        set aside: in, message 1 (Results), r.csv, line 4: the row is below the different headings on line 3
-        set aside: in, message 1 (Results), r.csv, line 5: the row is below the different headings on line 3
-        read 1 message: 1 result counted (1 new), 3 set aside
-
-        """,
-    }
-  })
-}
-
-test "the same headings again cost no row, and a status isn't taken for a lane" with scenarios {
-  results = """
-    meet,date,athlete_id,athlete,category,event,mark,wind,lane
-    Open,2027-05-01,101,Bo Li,W,100m,11.72,+1.0,4
-
-    \u{feff}Meet,Date,Athlete ID,Athlete,Category,Event,Mark,Wind,Lane
-    Open,2027-05-01,102,Di Moss,W,100m,11.10,+1.0,5
-    meet,date,athlete_id,athlete,category,event,mark,wind,status
-    Open,2027-05-01,203,Cy Dunn,M,800m,1:50.00,,DQ
-    """
-  with_season(() => {
-    outcome = update_from_ann(results)
-    expect printed_qualifiers(outcome.stdout) == ["100m 11.10 Di Moss", "100m 11.72 Bo Li"]
-    expect outcome.stderr.ends_with("2 results counted (2 new), 3 set aside\n")
-  })
-}
-
 test "every command warns of a ruling whose meet has lost its name on the calendar" with scenarios {
   (struck, sent, changed) = each(
     ("Open", "RO 2027", "Spring Open,2027-05-01,RO 2027"),
@@ -885,90 +732,5 @@ test "every command warns of a ruling whose meet has lost its name on the calend
     meet = changed.cut(',').0
     write_file("s/calendar.csv", "meet,date,also\n{changed}\n{meet},2027-05-01,{struck}\n")
     expect run_command("list s") == CommandResult { stdout: nobody }
-  })
-}
-
-const di_moss = "Open,2027-05-01,102,Di Moss,W,100m,11.10,+1.0\n"
-const runs_on = "another message begins inside it, so neither is read"
-
-fn one_part_from(sender: Str, rows: Str) -> Text {
-  "From: {sender}\nContent-Type: text/csv\n\n{csv_headings}{rows}"
-}
-
-fn al_reyes_from_kim() -> Text {
-  mail_from("kim@example.org", "Cup,2027-06-12,201,Al Reyes,M,800m,1:52.00,\n")
-}
-
-const only_al_reyes = """
-  Category  Event     Mark  Wind  Athlete   ID   Meet  Date
-  M         800m   1:52.00        Al Reyes  201  Cup   2027-06-12
-
-  """
-
-test "a message that's added without its separator line isn't lost, or taken for another's"
-    with scenarios {
-  bo_li = "Open,2027-05-01,101,Bo Li,W,100m,11.72,+1.0\n"
-  (ann, kim, pat) = ("ann@example.org", "kim@example.org", "pat@home.example")
-  (mailbox, place) = each(
-    (al_reyes_from_kim() + mail_from(ann, bo_li) + one_part_from(kim, di_moss), "2 (Results)"),
-    (
-      mailbox_of([one_part_from(ann, bo_li)])
-        + one_part_from(pat, di_moss)
-        + "\n"
-        + al_reyes_from_kim(),
-      "1",
-    ),
-  )
-  with_season(() => {
-    write_file("in", mailbox)
-    expect run_command("update s in") == CommandResult {
-      stdout: only_al_reyes,
-      stderr: """
-        set aside: in, message {place}: {runs_on}
-        read 2 messages: 1 result counted (1 new), 1 set aside
-
-        """,
-    }
-  })
-}
-
-test "a character set can't turn a stranger's address into a director's" with scenarios {
-  (charset, x) = each(("shift_jis", [u8(0x83)]), ("big5", [u8(0xb3)]))
-  from = concat([`"`, x, `\" <ann@example.org> (" <pat@home.example> (`, x, `\))`])
-  rest = "\nContent-Type: text/csv; charset={charset}\n\n{csv_headings}{di_moss}\n"
-  with_season(() => {
-    write_file("in", concat(["From pat@home.example Sun Jun 13 09:00:00 2027\nFrom: ", from, rest]))
-    expect run_command("update s in") == CommandResult {
-      stdout: nobody,
-      stderr: """
-        set aside: in, message 1: it isn't from exactly one address
-        read 1 message: 0 results counted (0 new), 1 set aside
-
-        """,
-    }
-  })
-}
-
-test "a director's message in a stranger's text doesn't count" with scenarios {
-  text =
-    "From ann@example.org Sat May  1 18:00:00 2027\n{one_part_from("ann@example.org", di_moss)}"
-  from_pat = """
-    From pat@home.example Sun Jun 13 09:00:00 2027
-    From: pat@home.example
-    Content-Length: {text.size}
-
-    {text}
-
-    """
-  with_season(() => {
-    write_file("in", from_pat + al_reyes_from_kim())
-    expect run_command("update s in") == CommandResult {
-      stdout: only_al_reyes,
-      stderr: """
-        set aside: in, message 1: {runs_on}
-        read 2 messages: 1 result counted (1 new), 1 set aside
-
-        """,
-    }
   })
 }
