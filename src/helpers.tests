@@ -12,6 +12,16 @@ import ./terms { Terms }
 pub const roster = "address\nann@example.org\nkim@example.org\n"
 pub const calendar = "meet,date\nOpen,2027-05-01\nOpen,2027-05-02\nCup,2027-06-12\n"
 
+// The same calendar, in which the Open's first day has two other names.
+pub const calendar_with_names = """
+  meet,date,also
+  Open,2027-05-01,42nd Open
+  Open,2027-05-01,RO
+  Open,2027-05-02,
+  Cup,2027-06-12,
+
+  """
+
 pub const standards = """
   category,event,standard
   W,100m,11.80
