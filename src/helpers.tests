@@ -34,6 +34,7 @@ pub const standards = """
   """
 
 pub const csv_headings = "meet,date,athlete_id,athlete,category,event,mark,wind\n"
+pub const good_row = "Open,2027-05-01,1,Bo,W,100m,11.50,+2.0\n"
 
 pub fn sample_calendar() -> Calendar { season.read_calendar(calendar) }
 
@@ -85,6 +86,41 @@ pub fn message_with(from: Str, files: [(Str, Str)]) -> Text {
   message + "--cut--\n"
 }
 
+// Makes a message with one results file attached, which has these rows.
+pub fn message_from(from: Str, rows: Str) -> Text {
+  message_with(from, [("a.csv", "{csv_headings}{rows}")])
+}
+
+pub fn from_ann(rows: Str) -> Text { message_from("ann@example.org", rows) }
+
+// Makes a message whose whole body is a CSV file. `fields` are any more lines for its header.
+pub fn one_part_message(from: Str, file: Str, fields: Str = "") -> Text {
+  "From: {from}\n{fields}Content-Type: text/csv\n\n{file}"
+}
+
+// Makes the last fields and the body of a message or a part that's an encoded CSV file. The lines
+// are short, so one ends at each place in a row, depending on the length of what's before it.
+pub fn encoded_part(encoding: Str, file: [u8]) -> Text {
+  body: Text = match encoding {
+    "base64" => file.chunks(3).map(chunk => codec.base64(chunk)).join("\n")
+    "quoted-printable" => file.map(byte => "={Int(byte).hex(2).upper_ascii()}").join("=\n") + "="
+    else => file.utf8_lossy().trim_suffix("\n")
+  }
+
+  "Content-Type: text/csv\nContent-Transfer-Encoding: {encoding}\n\n{body}\n"
+}
+
 pub fn mailbox_of(messages: [Text]) -> Text {
   messages.map(message => "From MAILER-DAEMON Sat May  1 18:00:00 2027\n{message}\n").join("")
+}
+
+// The report on messages that have run together in the mailbox "in". `message` is the first one's
+// number, with any subject.
+pub fn run_together_at(message: Str) -> Text {
+  "in, message {message}: another message begins inside it, so neither is read"
+}
+
+// The reason that's given for rows that stray quotes have joined.
+pub fn stray_quote_to(last_line: Int) -> Text {
+  "a quote runs on into the rows below, which are left out too, down to line {last_line}"
 }

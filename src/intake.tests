@@ -1,9 +1,10 @@
 import codec
 import tasks
 import extra/mbox
-import ./helpers { csv_headings, mailbox_of, message_with, sample_season }
-
-const good_row = "Open,2027-05-01,1,Bo,W,100m,11.50,+2.0\n"
+import ./helpers {
+  csv_headings, encoded_part, from_ann, good_row, mailbox_of, message_from, message_with,
+  one_part_message, run_together_at, sample_season, stray_quote_to,
+}
 
 fn intake_of(mailbox: [u8]) -> Intake {
   var intake = Intake.new(), unread: List<u8>? = copy mailbox
@@ -11,8 +12,14 @@ fn intake_of(mailbox: [u8]) -> Intake {
   intake
 }
 
-fn from_ann(rows: Str) -> Text {
-  message_with("ann@example.org", [("a.csv", "{csv_headings}{rows}")])
+fn intake_of_chunks(mailbox: [u8], chunk_size: Size) -> Intake {
+  var intake = Intake.new(), unread = mailbox.chunks(chunk_size).map(chunk => copy chunk).reversed()
+  intake.add_mailbox(sample_season(), "in", () => unread.pop())
+  intake
+}
+
+fn intake_of_file(text: Str) -> Intake {
+  intake_of(mailbox_of([message_with("ann@example.org", [("a.csv", text)])]))
 }
 
 test "each row is counted or reported" {
@@ -22,7 +29,7 @@ test "each row is counted or reported" {
     Fete,2027-05-01,4,Em,W,800m,2:01.00,
     Open,2027-05-01,5,Flo,W,800m,DNF,
     """
-  intake = intake_of(mailbox_of([from_ann("{rows}\n{good_row}")]))
+  intake = intake_of_file("{csv_headings}{rows}\n{good_row}")
   expect intake.counted.map(performance => performance.athlete.written) == ["Bo"]
   expect intake.set_aside.join("\n") == """
     in, message 1 (Results), a.csv, line 2: Cy, 100m 11.40: the wind was +2.1, which is over +2.0
@@ -32,17 +39,16 @@ test "each row is counted or reported" {
     """
 }
 
-const run_on_quote = "a quote runs on into the rows below, which are left out too, down to line"
-
 test "stray quotes don't give one athlete another's mark, or hide the rows between them" {
   rows = """
     Open,2027-05-01,2,"Cy,W,100m,12.00,0.0
     Open,2027-05-01,3,Di,W,100m,11.70,0.0
     Open,2027-05-01,4,Em",W,100m,11.00,0.0
     """
-  intake = intake_of(mailbox_of([from_ann("{rows}\n{good_row}")]))
+  intake = intake_of_file("{csv_headings}{rows}\n{good_row}")
   expect intake.counted.map(performance => performance.athlete.written) == ["Bo"]
-  expect intake.set_aside.join("\n") == "in, message 1 (Results), a.csv, line 2: {run_on_quote} 4"
+  expect intake.set_aside.join("\n")
+    == "in, message 1 (Results), a.csv, line 2: {stray_quote_to(4)}"
 }
 
 test "ditto marks don't give one athlete another's mark when a row leaves off its wind" {
@@ -51,15 +57,15 @@ test "ditto marks don't give one athlete another's mark when a row leaves off it
     Open,2027-05-01,2,Cy,",W,800m,2:30.00
     Open,2027-05-01,4,Em,",W,100m,11.00,0.0
     """
-  intake = intake_of(mailbox_of([message_with("ann@example.org", [("a.csv", results)])]))
+  intake = intake_of_file(results)
   expect intake.counted == []
-  expect intake.set_aside == ["in, message 1 (Results), a.csv, line 2: {run_on_quote} 3"]
+  expect intake.set_aside == ["in, message 1 (Results), a.csv, line 2: {stray_quote_to(3)}"]
 }
 
 test "each message and file that gives no results is reported, and the rest are still read" {
   results = "{csv_headings}{good_row}"
   intake = intake_of(mailbox_of([
-    message_with("eve@evil.test", [("a.csv", results)]),
+    message_from("eve@evil.test", good_row),
     message_with("ann@example.org", []),
     "Status: RO\nX-Status: D\n{from_ann(good_row)}",
     "X-Mozilla-Status: 0009\n{from_ann(good_row)}",
@@ -87,7 +93,7 @@ test "each message and file that gives no results is reported, and the rest are 
 
 test "each result carries the sender of its own message" {
   senders = ["kim@example.org", "eve@evil.test", "ann@example.org", "kim@example.org"]
-  messages = senders.map(from => message_with(from, [("a.csv", "{csv_headings}{good_row}")]))
+  messages = senders.map(from => message_from(from, good_row))
   expect intake_of(mailbox_of(messages)).counted.map(performance => performance.sender.text())
     == ["kim@example.org", "ann@example.org", "kim@example.org"]
 }
@@ -102,31 +108,29 @@ test "a Content-Length sets aside the messages that it takes in exactly, and any
     header = mailbox_of(["From: eve@evil.test\nContent-Length: {length}\n"])
     intake = intake_of(header.replace("\n", line_ending) + text + later + later)
     expect intake.counted.size == 2 - (taken else 0)
-    expect intake.set_aside is [report] and (report == stray_from) == (taken is not none)
+    expect intake.set_aside is [report] and (report == run_together_at("1")) == (taken is not none)
   }
 }
 
-const runs_on = "in, message 1 (Results): another message begins inside it, so neither is read"
-
 test "a stranger's file isn't taken for a director's whose message was cut short before it" {
   (start, _) = from_ann(good_row).cut_text(" they are")
-  from_eve = message_with("eve@evil.test", [("a.csv", "{csv_headings}{good_row}")])
+  from_eve = message_from("eve@evil.test", good_row)
   intake = intake_of(mailbox_of([start]).trim() + mailbox_of([from_eve]))
-  expect intake.counted == [] and intake.set_aside == [runs_on]
+  expect intake.counted == [] and intake.set_aside == [run_together_at("1 (Results)")]
 }
 
 test "a message isn't lost in silence because of an odd separator line" {
   separator = each("From root", "From MAILER-DAEMON", "\u{feff}From - Sat May  1 18:00:00 2027")
   second = from_ann(good_row).replace("cut", "other")
   intake = intake_of("{mailbox_of([from_ann(good_row)])}{separator}\n{second}\n")
-  expect intake.set_aside == [runs_on]
+  expect intake.set_aside == [run_together_at("1 (Results)")]
 }
 
 // Returns a message in one part or several, whose one result has its sender's name for the athlete.
 fn naming_its_sender(sender: Str, is_multipart: Bool) -> Text {
-  results = csv_headings + good_row.replace("Bo", sender)
-  if is_multipart { return message_with(sender, [("a.csv", results)]) }
-  "From: {sender}\nSubject: Results\nContent-Type: text/csv\n\n{results}"
+  row = good_row.replace("Bo", sender)
+  if is_multipart { return message_from(sender, row) }
+  one_part_message(sender, csv_headings + row, "Subject: Results\n")
 }
 
 test "whatever a message is added after, it's read as its own sender's or there's a report" {
@@ -183,34 +187,20 @@ test "a director's message isn't taken for folder data because of an X-IMAP fiel
 
 test "a wind-aided mark doesn't count, wherever the mailbox is cut" {
   results = "{csv_headings}Open,2027-05-01,1,Bo,W,100m,11.50,+2.1\n"
-  mailbox = mailbox_of(["From: ann@example.org\nContent-Type: text/csv\n\n{results}"])
+  mailbox = mailbox_of([one_part_message("ann@example.org", results)])
   for end in mailbox.size - results.size..=mailbox.size {
     intake = intake_of(mailbox[..end])
     expect intake.counted == [] and intake.set_aside.size == 1
   }
 }
 
-// Returns a message's last field and its body. The lines are short, so one ends at each place in a
-// row, depending on the length of what's before it.
-fn encoded(encoding: Str, text: [u8]) -> Text {
-  body: Text = match encoding {
-    "base64" => text.chunks(3).map(chunk => codec.base64(chunk)).join("\n")
-    "quoted-printable" => text.map(byte => "={Int(byte).hex(2).upper_ascii()}").join("=\n") + "="
-    else => text.utf8_lossy().trim_suffix("\n")
-  }
-
-  "Content-Transfer-Encoding: {encoding}\n\n{body}\n"
-}
-
 test "wherever the mailbox is cut, only what the director sent can count" {
   athlete = each("Cy", "Cyd", "Cyra")
   rows =
     "{good_row}Open,2027-05-01,2,{athlete},W,100m,11.40,+2.1\nOpen,2027-05-01,3,Di,W,LJ,6.30,-1.5"
-  file = encoded(each("7bit", "base64", "quoted-printable"), csv_headings + rows + each("", "\n"))
-  message = each(
-    "Content-Type: text/csv\n{file}",
-    "Content-Type: multipart/mixed; boundary=cut\n\n--cut\nContent-Type: text/csv\n{file}--cut--\n",
-  )
+  part =
+    encoded_part(each("7bit", "base64", "quoted-printable"), csv_headings + rows + each("", "\n"))
+  message = each(part, "Content-Type: multipart/mixed; boundary=cut\n\n--cut\n{part}--cut--\n")
   mailbox = mailbox_of(["From: ann@example.org\n{message}"]).replace("\n", each("\n", "\r\n"))
 
   sent = intake_of(mailbox).counted
@@ -223,18 +213,15 @@ test "wherever the mailbox is cut, only what the director sent can count" {
 test "an encoded file that's cut at the end of a line doesn't turn +2.1 into +2" {
   start = "{csv_headings}Open,2027-05-01,1,Bo,W,100m,11.50,+2"
   (encoding, line) = each(("base64", codec.base64(start)), ("quoted-printable", "{start}="))
-  fields = "From: ann@example.org\nContent-Type: text/csv\nContent-Transfer-Encoding: {encoding}"
-  intake = intake_of(mailbox_of(["{fields}\n\n{line}"]))
+  message = one_part_message("ann@example.org", line, "Content-Transfer-Encoding: {encoding}\n")
+  intake = intake_of(mailbox_of([message]))
   expect intake.counted == [] and intake.set_aside == ["in, message 1: it's cut short"]
 }
 
 test "the end of each message is found, however the file arrives in pieces" {
-  file = encoded("base64", csv_headings + good_row.trim())
-  message = "From: ann@example.org\nContent-Type: text/csv\n{file}"
+  message = "From: ann@example.org\n" + encoded_part("base64", csv_headings + good_row.trim())
   mailbox = mailbox_of([message, message, message]).trim_suffix("\n")
-  var pieces = mailbox.bytes.chunks(each(1, 7, 400)).map(piece => copy piece).reversed()
-  var intake = Intake.new()
-  intake.add_mailbox(sample_season(), "in", () => pieces.pop())
+  intake = intake_of_chunks(mailbox, each(1, 7, 400))
   expect intake.counted.size == 2 and intake.set_aside == ["in, message 3: it's cut short"]
 }
 
@@ -245,7 +232,7 @@ test "damaged mail gives a result or a report, and never a panic or a hang" (
   position: u16,
   new_byte: u8?,
 ) {
-  message = "From: Ann <ann@example.org>\nContent-Type: text/csv\n\n{csv_headings}{good_row}"
+  message = one_part_message("Ann <ann@example.org>", csv_headings + good_row)
   var mailbox = mailbox_of([message]).into_bytes()
   index = Int(position) % mailbox.size
   if new_byte is some(byte) { mailbox[index] = byte } else { mailbox.truncate(index) }
@@ -285,7 +272,7 @@ test "a row that a stray quote joins to the headings costs the file or its other
   (rest, ending) =
     each(("", ": it has no results"), (good_row, ", line 3: the row has 8 cells, not 16"))
   results = "{csv_headings.trim()},\"note\n{good_row.replace("Open", "Open\"")}{rest}"
-  intake = intake_of(mailbox_of([message_with("ann@example.org", [("a.csv", results)])]))
+  intake = intake_of_file(results)
   expect intake.counted == [] and intake.set_aside == ["in, message 1 (Results), a.csv{ending}"]
 }
 
@@ -341,10 +328,6 @@ fn Entry.cell(self, column: Str) -> Text {
   }
 }
 
-fn intake_of_file(text: Str) -> Intake {
-  intake_of(mailbox_of([message_with("ann@example.org", [("a.csv", text)])]))
-}
-
 test "joined tables count just as they would alone, down to the first with other headings" (
   first: Export,
   later: Exports,
@@ -373,7 +356,7 @@ test "stray quotes can't hide a second table's headings" {
     """
   intake = intake_of_file(results)
   expect intake.counted.size == counted and intake.set_aside.size == 2 - counted
-  expect intake.set_aside[0].ends_with("line 2: {run_on_quote} 4")
+  expect intake.set_aside[0].ends_with("line 2: {stray_quote_to(4)}")
 }
 
 test "a row with only one of event and mark as a cell isn't taken for headings" {
@@ -392,7 +375,7 @@ fn message_forms() -> List<Text> {
     in_parts.replace("cut", "other"),
     "Content-Type: text/csv\n\n{results}",
     "content-type: text/plain; name=a.CSV\n\n{results}",
-    "Content-Type: text/csv\n{encoded("base64", results)}",
+    encoded_part("base64", results),
     "Content-Type: text/plain\n\nThey'll follow.\n",
     "Content-Type: application/pdf; name=a.pdf\n\n%PDF\n",
     "Subject: Results\n\nHere they are.\n{uuencoded}",
@@ -413,20 +396,19 @@ test "whatever two messages lack a separator line between them, both are set asi
   }
 }
 
-const stray_from = "in, message 1: another message begins inside it, so neither is read"
-
 test "a From: field is enough in a one-part message's results, or after the last part" {
   line = each("From: kim@example.org\n", "from:\n")
-  message = "From: ann@example.org\nContent-Type: text/csv\n\n{csv_headings}{line}{good_row}"
-  expect intake_of(mailbox_of([message])).set_aside == [stray_from]
-  expect intake_of(mailbox_of([from_ann(good_row) + line])).set_aside == [runs_on]
+  message = one_part_message("ann@example.org", "{csv_headings}{line}{good_row}")
+  expect intake_of(mailbox_of([message])).set_aside == [run_together_at("1")]
+  expect intake_of(mailbox_of([from_ann(good_row) + line])).set_aside
+    == [run_together_at("1 (Results)")]
 }
 
 test "in other text it takes a Content-Type line too, above it or below" {
   (text, report) = each(
     ("Thanks.\n\nFrom: kim@example.org\nSubject: Results\n", "in, message 1: nothing is attached"),
     ("> From: kim@example.org\nContent-Type: text/csv\n", "in, message 1: nothing is attached"),
-    ("content-type: text/csv\nFrom: kim@example.org\n", stray_from),
+    ("content-type: text/csv\nFrom: kim@example.org\n", run_together_at("1")),
     ("{uuencoded}From: kim@example.org\n", "in, message 1, a.csv, line 1: there's no meet column"),
   )
   expect intake_of(mailbox_of(["From: ann@example.org\n\n{text}"])).set_aside is [found]
@@ -434,12 +416,12 @@ test "in other text it takes a Content-Type line too, above it or below" {
 }
 
 test "a header that's quoted in one of several parts, or a note that says From, costs nothing" {
-  header = "From: kim@example.org\nContent-Type: text/csv\n\n"
+  header = one_part_message("kim@example.org", "")
   noted = "{csv_headings.trim()},note\n{good_row.trim()},From: lane 4\n"
   message = each(
     from_ann(good_row).replace("Here", header),
     from_ann(good_row).replace("--cut--", "--cut\n\n{header}--cut--"),
-    "From: ann@example.org\nContent-Type: text/csv\n\n{noted}",
+    one_part_message("ann@example.org", noted),
   )
   intake = intake_of(mailbox_of([message]))
   expect intake.counted.size == 1 and intake.set_aside == []
@@ -450,7 +432,7 @@ test "wherever a director's results stop, a stranger's that are added to them do
   second = naming_its_sender("eve@evil.test", each(false, true))
   for end in first.size - "{csv_headings}{good_row}".size..=first.size {
     intake = intake_of(first[..end] + second)
-    expect intake.counted == [] and intake.set_aside == [runs_on]
+    expect intake.counted == [] and intake.set_aside == [run_together_at("1 (Results)")]
   }
 }
 
@@ -491,9 +473,7 @@ test "whatever a stranger's text holds, only the real messages around it count" 
   mailbox = (real + mailbox_of([header])).replace("\n", line_ending)
     + body
     + (if is_last { "\n" } else { "\n" + real }).replace("\n", line_ending)
-  var pieces = mailbox.bytes.chunks(each(7, 4096)).map(piece => copy piece).reversed()
-  var intake = Intake.new()
-  intake.add_mailbox(sample_season(), "in", () => pieces.pop())
+  intake = intake_of_chunks(mailbox, each(7, 4096))
   expect intake.counted.map(found => found.athlete.written[..])
     == List.filled(if is_last { 1 } else { 2 }, "kim@example.org"[..])
   expect intake.set_aside is [report] and report.starts_with("in, message 2: ")
@@ -510,7 +490,7 @@ test "a stranger's other fields don't cancel a true Content-Length" {
     "not a field\nContent-Length: {size}",
   )
   intake = intake_of(each("", "\n") + mailbox_of(["From: eve@evil.test\n{fields}\n"]) + forged)
-  expect intake.counted == [] and intake.set_aside == [stray_from]
+  expect intake.counted == [] and intake.set_aside == [run_together_at("1")]
 }
 
 test "a false Content-Length doesn't cancel the true one of a message that it takes in" {
@@ -518,14 +498,14 @@ test "a false Content-Length doesn't cancel the true one of a message that it ta
   second = mailbox_of(["From: eve@evil.test\nContent-Length: {forged.size - 1}\n"])
   first = mailbox_of(["From: eve@evil.test\nContent-Length: {second.size - 1}\n"])
   intake = intake_of(first + second + forged)
-  expect intake.counted == [] and intake.set_aside == [stray_from]
+  expect intake.counted == [] and intake.set_aside == [run_together_at("1")]
 }
 
 test "a true Content-Length is heeded even if the next message has no proper separator line" {
   forged = mailbox_of([from_ann(good_row), from_ann(good_row)])
   header = mailbox_of(["From: eve@evil.test\nContent-Length: {forged.size - 1}\n"])
   intake = intake_of(header + forged + each("", "From root\n") + from_ann(good_row))
-  expect intake.counted == [] and intake.set_aside == [stray_from]
+  expect intake.counted == [] and intake.set_aside == [run_together_at("1")]
 }
 
 test "wherever a director's parts stop, a stranger's with the same boundary aren't taken for them" {
@@ -534,6 +514,6 @@ test "wherever a director's parts stop, a stranger's with the same boundary aren
   line_ending = each("\n", "\r\n")
   for end in first.cut_text("--cut").0.size..=first.size {
     intake = intake_of((first[..end] + second).replace("\n", line_ending))
-    expect intake.counted == [] and intake.set_aside == [runs_on]
+    expect intake.counted == [] and intake.set_aside == [run_together_at("1 (Results)")]
   }
 }

@@ -2,7 +2,7 @@
 // what's printed and of the exit codes. The other tests are in whole_runs/, a file for each
 // subject.
 import server/scenarios { CommandResult, read_file, run_command, start_command, write_file }
-import ./helpers { csv_headings, mailbox_of, message_with }
+import ./helpers { mailbox_of, message_from, message_with }
 
 // Runs a test's commands on a machine that has the season s, and the mailboxes may and june.
 pub fn with_season(scene: fn()) {
@@ -31,9 +31,7 @@ pub const every_command: [Str] = [
   "rulings s",
 ]
 
-pub fn mail_from(sender: Str, rows: Str) -> Text {
-  mailbox_of([message_with(sender, [("a.csv", "{csv_headings}{rows}")])])
-}
+pub fn mail_from(sender: Str, rows: Str) -> Text { mailbox_of([message_from(sender, rows)]) }
 
 pub fn update_from_ann(results: Str) -> CommandResult {
   write_file("in", mailbox_of([message_with("ann@example.org", [("r.csv", results)])]))
@@ -147,9 +145,7 @@ test "a line break in a cell of the season's own files stops the run" with scena
   )
   with_season(() => {
     write_file(path, "{start},\"Riverside\nweekends only\"\n")
-    expect run_command("list s") == failure(
-      "{path}, line 2: a quote runs on into the rows below, which are left out too, down to line 3"
-    )
+    expect run_command("list s") == failure("{path}, line 2: {helpers.stray_quote_to(3)}")
   })
 }
 

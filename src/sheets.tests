@@ -1,14 +1,11 @@
 import time
+import ./helpers { stray_quote_to }
 
 // Returns each row's line and its cells in the columns a and b_c, of which only a is required.
 fn rows_of(text: Str) -> List<Text> {
   read_rows(text, ["a"]).map(row => {
     "{row.line}: {row.cell("a")} {row.cell("b_c")}" catch e { "{e}" }
   })
-}
-
-fn runs_on_to(last_line: Int) -> Text {
-  "a quote runs on into the rows below, which are left out too, down to line {last_line}"
 }
 
 test "columns are found by heading, however the spreadsheet saved them" {
@@ -27,11 +24,11 @@ test "a row of the wrong length doesn't stop the rest" {
 
 test "ditto marks are noticed, even in a column that isn't read" {
   text = "a,b_c,note\n1,2,\"\n3,4,\"\n5,6,\n".replace(",", each(",", ";"))
-  expect rows_of(text) == ["line 2: {runs_on_to(3)}", "4: 5 6"]
+  expect rows_of(text) == ["line 2: {stray_quote_to(3)}", "4: 5 6"]
 }
 
 test "ditto marks in different columns are reported for the rows that they hide" {
-  expect rows_of("a,b_c,note\n1,2,\"\n3,4,\n5,\",\n") == ["line 2: {runs_on_to(4)}"]
+  expect rows_of("a,b_c,note\n1,2,\"\n3,4,\n5,\",\n") == ["line 2: {stray_quote_to(4)}"]
 }
 
 test "a stray quote in the headings doesn't hide the first rows" {
@@ -42,7 +39,7 @@ test "a stray quote in the headings doesn't hide the first rows" {
 }
 
 expect rows_of("a,b_c,note\n1,2,\"two,\nlines\"\n3,4,\"a,b,c\"\n")
-  == ["line 2: {runs_on_to(3)}", "4: 3 4"]
+  == ["line 2: {stray_quote_to(3)}", "4: 3 4"]
 
 expect rows_of("") fails Problem { line: 1, message: "the file is empty" }
 expect rows_of("x,y\n") fails Problem { line: 1, message: "there's no a column" }
@@ -93,7 +90,7 @@ test "each row is read from one line, or its report gives its first line and its
     text.add("1,{row}\n")
     expected.push(
       if row.has('\n') or row.has('\r') {
-        "line {first_line}: {runs_on_to(text.count("\n"))}"
+        "line {first_line}: {stray_quote_to(text.count("\n"))}"
       } else {
         "{first_line}: 1 {unicode.trim(cells[0])}"
       }
@@ -104,7 +101,7 @@ test "each row is read from one line, or its report gives its first line and its
 }
 
 // A lone CR is a line break too, though it isn't counted in a line's number.
-expect rows_of("a,b_c\n1,\"2\r3\"\n4,5\n") == ["line 2: {runs_on_to(2)}", "3: 4 5"]
+expect rows_of("a,b_c\n1,\"2\r3\"\n4,5\n") == ["line 2: {stray_quote_to(2)}", "3: 4 5"]
 
 // A blank row is passed over, even if it has a line break.
 expect rows_of("a,b_c\n\"\n\",\n1,2\n") == ["4: 1 2"]

@@ -1,15 +1,9 @@
 // Which messages in a mailbox count, and whose they're taken to be.
 import server/scenarios { CommandResult, run_command, write_file }
-import ../helpers { csv_headings, mailbox_of }
+import ../helpers { csv_headings, mailbox_of, one_part_message, run_together_at }
 import ../main { mail_from, nobody, with_season }
 
 const di_moss = "Open,2027-05-01,102,Di Moss,W,100m,11.10,+1.0\n"
-
-const runs_on = "another message begins inside it, so neither is read"
-
-fn one_part_from(sender: Str, rows: Str) -> Text {
-  "From: {sender}\nContent-Type: text/csv\n\n{csv_headings}{rows}"
-}
 
 fn al_reyes_from_kim() -> Text {
   mail_from("kim@example.org", "Cup,2027-06-12,201,Al Reyes,M,800m,1:52.00,\n")
@@ -26,10 +20,13 @@ test "a message that's added without its separator line isn't lost, or taken for
   bo_li = "Open,2027-05-01,101,Bo Li,W,100m,11.72,+1.0\n"
   (ann, kim, pat) = ("ann@example.org", "kim@example.org", "pat@home.example")
   (mailbox, place) = each(
-    (al_reyes_from_kim() + mail_from(ann, bo_li) + one_part_from(kim, di_moss), "2 (Results)"),
     (
-      mailbox_of([one_part_from(ann, bo_li)])
-        + one_part_from(pat, di_moss)
+      al_reyes_from_kim() + mail_from(ann, bo_li) + one_part_message(kim, csv_headings + di_moss),
+      "2 (Results)",
+    ),
+    (
+      mailbox_of([one_part_message(ann, csv_headings + bo_li)])
+        + one_part_message(pat, csv_headings + di_moss)
         + "\n"
         + al_reyes_from_kim(),
       "1",
@@ -40,7 +37,7 @@ test "a message that's added without its separator line isn't lost, or taken for
     expect run_command("update s in") == CommandResult {
       stdout: only_al_reyes,
       stderr: """
-        set aside: in, message {place}: {runs_on}
+        set aside: {run_together_at(place)}
         read 2 messages: 1 result counted (1 new), 1 set aside
 
         """,
@@ -49,8 +46,8 @@ test "a message that's added without its separator line isn't lost, or taken for
 }
 
 test "a director's message in a stranger's text doesn't count" with scenarios {
-  text =
-    "From ann@example.org Sat May  1 18:00:00 2027\n{one_part_from("ann@example.org", di_moss)}"
+  forged = one_part_message("ann@example.org", csv_headings + di_moss)
+  text = "From ann@example.org Sat May  1 18:00:00 2027\n{forged}"
   from_pat = """
     From pat@home.example Sun Jun 13 09:00:00 2027
     From: pat@home.example
@@ -64,7 +61,7 @@ test "a director's message in a stranger's text doesn't count" with scenarios {
     expect run_command("update s in") == CommandResult {
       stdout: only_al_reyes,
       stderr: """
-        set aside: in, message 1: {runs_on}
+        set aside: {run_together_at("1")}
         read 2 messages: 1 result counted (1 new), 1 set aside
 
         """,
