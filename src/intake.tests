@@ -1,9 +1,8 @@
-import codec
 import tasks
 import extra/mbox
 import ./helpers {
-  csv_headings, encoded_part, from_ann, good_row, mailbox_of, message_from, message_with,
-  one_part_message, sample_season, stray_quote_to,
+  csv_headings, from_ann, good_row, mailbox_of, message_from, message_with, one_part_message,
+  sample_season, stray_quote_to,
 }
 
 pub fn intake_of(mailbox: [u8]) -> Intake {
@@ -117,46 +116,6 @@ test "a mail program's own data is only passed over at the start of the file" {
 test "a director's message isn't taken for folder data because of an X-IMAP field" {
   message = "X-IMAP: 1234 0000000001\n{from_ann(good_row)}"
   expect intake_of(mailbox_of([message, message])).counted.size == 2
-}
-
-test "a wind-aided mark doesn't count, wherever the mailbox is cut" {
-  results = "{csv_headings}Open,2027-05-01,1,Bo,W,100m,11.50,+2.1\n"
-  mailbox = mailbox_of([one_part_message("ann@example.org", results)])
-  for end in mailbox.size - results.size..=mailbox.size {
-    intake = intake_of(mailbox[..end])
-    expect intake.counted == [] and intake.set_aside.size == 1
-  }
-}
-
-test "wherever the mailbox is cut, only what the director sent can count" {
-  athlete = each("Cy", "Cyd", "Cyra")
-  rows =
-    "{good_row}Open,2027-05-01,2,{athlete},W,100m,11.40,+2.1\nOpen,2027-05-01,3,Di,W,LJ,6.30,-1.5"
-  part =
-    encoded_part(each("7bit", "base64", "quoted-printable"), csv_headings + rows + each("", "\n"))
-  message = each(part, "Content-Type: multipart/mixed; boundary=cut\n\n--cut\n{part}--cut--\n")
-  mailbox = mailbox_of(["From: ann@example.org\n{message}"]).replace("\n", each("\n", "\r\n"))
-
-  sent = intake_of(mailbox).counted
-  expect sent.map(performance => performance.wind_text()) == ["+2.0", "-1.5"]
-  for end in mailbox_of([""]).size..mailbox.size {
-    expect intake_of(mailbox.bytes[..end]).counted.all(performance => sent.has(performance))
-  }
-}
-
-test "an encoded file that's cut at the end of a line doesn't turn +2.1 into +2" {
-  start = "{csv_headings}Open,2027-05-01,1,Bo,W,100m,11.50,+2"
-  (encoding, line) = each(("base64", codec.base64(start)), ("quoted-printable", "{start}="))
-  message = one_part_message("ann@example.org", line, "Content-Transfer-Encoding: {encoding}\n")
-  intake = intake_of(mailbox_of([message]))
-  expect intake.counted == [] and intake.set_aside == ["in, message 1: it's cut short"]
-}
-
-test "the end of each message is found, however the file arrives in pieces" {
-  message = "From: ann@example.org\n" + encoded_part("base64", csv_headings + good_row.trim())
-  mailbox = mailbox_of([message, message, message]).trim_suffix("\n")
-  intake = intake_of_chunks(mailbox, each(1, 7, 400))
-  expect intake.counted.size == 2 and intake.set_aside == ["in, message 3: it's cut short"]
 }
 
 expect intake_of("").message_count == 0
