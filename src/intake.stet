@@ -5,11 +5,10 @@ import ./mail
 import ./mailboxes { Stored }
 import ./meets { Calendar }
 import ./names { Address }
-import ./results { Attempt, Line, Performance, required_columns, states, telltales }
+import ./results { Attempt, Line, Performance, states }
 import ./rulings { Register, is_struck }
 import ./run_together
 import ./season { Season }
-import ./sheets
 
 // Dovecot and Alpine begin a mailbox with a message of their own, which isn't mail.
 const folder_data_subject = "DON'T DELETE THIS MESSAGE -- FOLDER INTERNAL DATA"
@@ -134,7 +133,7 @@ fn Intake.add_file(edit self, season: Season, place: Str, sender: Address, text:
   claim @outcome_count() == (old self).outcome_count() + outcomes_owed_for_file(text)
 
   // Each row is counted, or has a report that gives its line.
-  claim if sheets.read_rows(text, required_columns, telltales) returns rows {
+  claim if results.read_rows(text) returns rows {
     every row in rows {
       (any performance in @counted { states(row, sender, performance) })
         or has_report(@set_aside, place, row.line)
@@ -142,7 +141,7 @@ fn Intake.add_file(edit self, season: Season, place: Str, sender: Address, text:
   }
 
   // A disqualified athlete's row is reported, even if the same result counts from another.
-  claim if sheets.read_rows(text, required_columns, telltales) returns rows {
+  claim if results.read_rows(text) returns rows {
     every row in rows {
       if results.is_ruled_out(row) { has_report(@set_aside, place, row.line) }
     }
@@ -226,8 +225,7 @@ pub fn Intake.struck_rows(self, register: Register, calendar: Calendar) -> List<
 
 // The claims use these terms.
 spec fn is_in_file(text: Str, sender: Address, performance: Performance) -> Bool {
-  sheets.read_rows(text, required_columns, telltales) returns rows
-    and any row in rows { states(row, sender, performance) }
+  results.read_rows(text) returns rows and any row in rows { states(row, sender, performance) }
 }
 
 spec fn is_attached(
@@ -249,11 +247,7 @@ spec fn outcomes_owed(attachment: mail.Attachment) -> Int {
 }
 
 spec fn outcomes_owed_for_file(text: Str) -> Int {
-  if sheets.read_rows(text, required_columns, telltales) returns rows {
-    max(rows.size, 1)
-  } else {
-    1
-  }
+  if results.read_rows(text) returns rows { max(rows.size, 1) } else { 1 }
 }
 
 spec fn has_report(reports: [Text], place: Str, line: Int) -> Bool {

@@ -61,6 +61,14 @@ test "ditto marks don't give one athlete another's mark when a row leaves off it
   expect intake.set_aside == ["in, message 1 (Results), a.csv, line 2: {stray_quote_to(3)}"]
 }
 
+test "a row that a stray quote joins to the headings costs the file or its other rows a report" {
+  (rest, ending) =
+    each(("", ": it has no results"), (good_row, ", line 3: the row has 8 cells, not 16"))
+  results = "{csv_headings.trim()},\"note\n{good_row.replace("Open", "Open\"")}{rest}"
+  intake = intake_of_file(results)
+  expect intake.counted == [] and intake.set_aside == ["in, message 1 (Results), a.csv{ending}"]
+}
+
 test "each message and file that gives no results is reported, and the rest are still read" {
   results = "{csv_headings}{good_row}"
   intake = intake_of(mailbox_of([
@@ -159,100 +167,4 @@ test "a struck row's report names its own file and line" {
     "in, message 2 (Results), a.csv, line 4: {reason}",
     "in, message 2 (Results), b.csv, line 2: {reason}",
   ]
-}
-
-test "a row that a stray quote joins to the headings costs the file or its other rows a report" {
-  (rest, ending) =
-    each(("", ": it has no results"), (good_row, ", line 3: the row has 8 cells, not 16"))
-  results = "{csv_headings.trim()},\"note\n{good_row.replace("Open", "Open\"")}{rest}"
-  intake = intake_of_file(results)
-  expect intake.counted == [] and intake.set_aside == ["in, message 1 (Results), a.csv{ending}"]
-}
-
-// Any of these cells can be taken for another, and only the first three are legal as a wind.
-type Figure = Int where 0 <= it <= 3
-data Entry { wind: Figure, place: Figure, is_disqualified: Bool }
-
-table Layout | columns: Str {
-  plain      | "meet date athlete_id athlete category event mark wind place"
-  swapped    | "meet date athlete_id athlete category event mark place wind"
-  status     | "meet date athlete_id athlete category event mark wind status"
-  longer     | "meet date athlete_id athlete category event mark wind place status"
-  by_event   | "event date athlete_id athlete category meet mark wind place"
-  by_mark    | "mark date athlete_id athlete category event meet wind place"
-  short      | "event mark"
-}
-
-type Spelling = plain | capitals | spaces | quotes | byte_order_mark
-type Entries = List<Entry> where it.size <= 3
-data Export { layout: Layout, spelling: Spelling, entries: Entries }
-type Exports = List<Export> where it.size <= 4
-
-fn Export.text(self, separator: Str) -> Text {
-  columns = @layout.columns.words().list()
-  headings = columns.map(column => match @spelling {
-    :plain | :byte_order_mark => copy column
-    :capitals => column.upper_ascii()
-    :spaces => " {column.replace("_", "  ")}\u{a0}"
-    :quotes => "\"{column}\""
-  })
-
-  var text: Text = if @spelling is :byte_order_mark { "\u{feff}" } else { "" }
-  text.add("{headings.join(separator)}\n")
-  for entry in @entries {
-    text.add("{columns.map(name => entry.cell(name)).join(separator)}\n")
-  }
-
-  text
-}
-
-fn Entry.cell(self, column: Str) -> Text {
-  match column {
-    "meet" => "Open"
-    "date" => "2027-05-01"
-    "athlete_id" => "1"
-    "athlete" => "Mark"
-    "category" => "W"
-    "event" => "100m"
-    "mark" => "11.50"
-    "wind" => "{@wind}"
-    "place" => "{@place}"
-    else => if @is_disqualified { "DQ" } else { "" }
-  }
-}
-
-test "joined tables count just as they would alone, down to the first with other headings" (
-  first: Export,
-  later: Exports,
-) {
-  separator = each(",", ";")
-  exports = [first] + later
-  alike = exports[..exports.find_where(export => export.layout != first.layout) else exports.size]
-  text = exports.map(export => export.text(separator)).join("")
-  intake = intake_of_file(text)
-  expect intake.counted == alike.flat_map(export => intake_of_file(export.text(separator)).counted)
-
-  // Unless the whole file is refused, each line below the first gives a result or a report.
-  if first.layout is not :short {
-    expect intake.counted.size + intake.set_aside.size == max(text.count("\n") - 1, 1)
-  }
-}
-
-test "stray quotes can't hide a second table's headings" {
-  (columns, counted) = each(("wind,place", 1), ("place,wind", 0))
-  results = """
-    meet,date,athlete_id,athlete,category,event,mark,wind,place
-    Open,2027-05-01,2,Cy,",100m,11.90,+1.0,2
-    meet,date,athlete_id,athlete,category,event,mark,{columns}
-    Open,2027-05-01,3,Di,",100m,11.60,2,2
-    Open,2027-05-01,4,Em,W,100m,11.50,1,3
-    """
-  intake = intake_of_file(results)
-  expect intake.counted.size == counted and intake.set_aside.size == 2 - counted
-  expect intake.set_aside[0].ends_with("line 2: {stray_quote_to(4)}")
-}
-
-test "a row with only one of event and mark as a cell isn't taken for headings" {
-  title = each("Event,100m", "Event mark", "\"event,mark\"", "events,mark")
-  expect intake_of_file("{csv_headings}{title}\n{good_row}").counted.size == 1
 }

@@ -57,21 +57,26 @@ pub type Line =
   | unreadable(sheets.Problem)
 
 // A meet with no wind-affected events has no use for a wind column, so that one is optional.
-pub const required_columns: [Str] = [
+const required_columns: [Str] = [
   "meet", "date", "athlete_id", "athlete", "category", "event", "mark",
 ]
 
 // No result has both of these as cells, so a row that does is a table's headings.
-pub const telltales: [Str] = ["event", "mark"]
+const telltales: [Str] = ["event", "mark"]
+
+// Splits a director's file into its rows, each of which knows whether it's in a second table.
+pub fn read_rows(text: Str) -> List<sheets.Row> {
+  sheets.read_rows(text, required_columns, telltales)
+}
 
 // Returns an item for each row. It only fails if the file as a whole can't be read.
 pub fn read_file(text: Str, sender: Address) -> List<Line> {
-  claim succeeds == (sheets.read_rows(text, required_columns, telltales) returns _)
-  claim if succeeds and sheets.read_rows(text, required_columns, telltales) returns rows {
+  claim succeeds == (read_rows(text) returns _)
+  claim if succeeds and read_rows(text) returns rows {
     result.size == rows.size and every at, row in rows { is_line_for(row, sender, result[at]) }
   }
 
-  sheets.read_rows(text, required_columns, telltales).map(row => read_line(row, sender))
+  read_rows(text).map(row => read_line(row, sender))
 }
 
 fn read_line(row: sheets.Row, sender: Address) -> Line {

@@ -2,6 +2,7 @@
 import csv
 import system
 import unicode
+import ./headings { begins_second_table, heading_of, spells }
 
 pub data Problem { line: Size, message: Text }
 
@@ -49,10 +50,12 @@ pub fn read_rows(text: Str, required: [Str], telltales: [Str] = []) -> List<Row>
 
     // The rows so far are the file's first ones, after its headings.
     invariant every at, row in rows { has_cells(row.cells, records[at + 1]) }
-    invariant (second_table_line is not none)
-      == any row in rows { begins_table(row.cells, row.headings, separator, telltales) }
+    invariant (second_table_line is not none) == any row in rows {
+      begins_second_table(row.cells, row.headings, separator, telltales)
+    }
 
-    if second_table_line is none and begins_table(reader.row, headings, separator, telltales) {
+    if second_table_line is none
+        and begins_second_table(reader.row, headings, separator, telltales) {
       second_table_line = reader.line
     }
 
@@ -69,47 +72,19 @@ pub fn read_rows(text: Str, required: [Str], telltales: [Str] = []) -> List<Row>
   rows
 }
 
-// Whether a row holds headings other than the file's first ones.
-fn begins_table(cells: [Text], first: [Text], separator: csv.Separator, telltales: [Str]) -> Bool {
-  if telltales.is_empty() { return false }
-  if are_headings(cells, telltales) { return not are_alike(cells, first) }
-
-  // Two stray quotes make one cell of all the lines between them, which may include headings.
-  cells.any(
-    cell => cell.has('\n') and cell.lines().any(line => {
-      hidden = line.split(separator).map(part => copy part)
-      are_headings(hidden, telltales) and not are_alike(hidden, first)
-    })
-  )
-}
-
-// It's asked of every row, and a telltale is one word, so `heading_of` needn't make its copy.
-fn are_headings(cells: [Text], telltales: [Str]) -> Bool {
-  telltales.all(
-    word => cells.any(cell => unicode.trim(without_bom(cell)).equals_no_case_ascii(word))
-  )
-}
-
-fn are_alike(cells: [Text], headings: [Text]) -> Bool {
-  cells.map(cell => heading_of(without_bom(cell)))
-    == headings.map(heading => copy without_bom(heading))
-}
-
-// When files are joined, each may bring its own byte-order mark.
-fn without_bom(cell: Str) -> Str { cell.trim_prefix("\u{feff}") }
-
 // The library guesses from the rows, where a title can mislead it, so the headings have the last
 // word.
 fn separator_of(text: Str, required: [Str]) -> csv.Separator {
   guess = csv.guess_separator(text)
   choices: [csv.Separator; 5] = [guess, ',', ';', '\t', '|']
-  choices.first_where(separator => has_headings(text, separator, required)) else guess
+  choices.first_where(separator => finds_columns(text, separator, required)) else guess
 }
 
-fn has_headings(text: Str, separator: csv.Separator, required: [Str]) -> Bool {
+// Whether the first row has every required column, if it's split at this separator.
+fn finds_columns(text: Str, separator: csv.Separator, required: [Str]) -> Bool {
   var reader = csv.reader(text, separator)
   has_row = advance(edit reader) catch _ { false }
-  has_row and required.all(column => reader.row.any(cell => heading_of(cell) == column))
+  has_row and required.all(column => reader.row.any(cell => spells(cell, column)))
 }
 
 fn read_headings(cells: [Text], separator: u8, line: Size, required: [Str]) -> List<Text> {
@@ -135,8 +110,6 @@ fn read_headings(cells: [Text], separator: u8, line: Size, required: [Str]) -> L
 
   headings
 }
-
-fn heading_of(cell: Str) -> Text { unicode.words(cell).join("_").lower_ascii() }
 
 // Moves to the next row that isn't blank, and returns false if there's none.
 fn advance(edit reader: csv.Reader) -> Bool {
@@ -198,7 +171,7 @@ pub spec fn has_cells(cells: [Text], record: [List<u8>]) -> Bool {
 spec fn knows_its_table(rows: [Row], separator: csv.Separator, telltales: [Str]) -> Bool {
   every at, row in rows {
     (row.second_table_line is not none) == any above in rows[..at + 1] {
-      begins_table(above.cells, above.headings, separator, telltales)
+      begins_second_table(above.cells, above.headings, separator, telltales)
     }
   }
 }
