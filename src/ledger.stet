@@ -30,4 +30,7 @@ pub fn Ledger.add(edit self, performances: [Performance]) -> Int {
 
 pub fn Ledger.encode(self) -> List<u8> { (json.pretty(json.encode(self)) + "\n").into_bytes() }
 
-pub fn decode(saved: [u8]) -> Ledger { json.decode_saved<Ledger>(saved) }
+// `saved` is none if there's no file yet.
+pub fn decode(saved: [u8]?) -> Ledger {
+  if saved is some(bytes) { json.decode_saved<Ledger>(bytes) } else { Ledger.new() }
+}

@@ -1,6 +1,7 @@
 // The command line, and all of the program's files and output.
 import cli
 import io
+import json
 import printf
 import system
 import extra/mbox
@@ -159,11 +160,11 @@ fn update(
 
   // The mail may have been slow to read, so the rulings are only read now.
   _turn = take_turn(folder)
-  register = read_register(folder)
+  register = read_saved(register_path(folder), rulings.decode)
   path = ledger_path(folder)
   var updated = Ledger.new(), new_count = 0
   io.update(path, contents => {
-    updated = if contents is some(bytes) { decode_ledger(path, bytes) } else { Ledger.new() }
+    updated = decode_saved(path, contents, ledger.decode)
     new_count = updated.add(found.counted)
     updated.encode()
   })
@@ -186,11 +187,11 @@ fn amend<E>(
   change: pure fn(edit Register) -> Ruling fails E,
 ) -> Records {
   _turn = take_turn(folder)
-  saved = read_ledger(folder).performances()
+  saved = read_saved(ledger_path(folder), ledger.decode).performances()
   path = register_path(folder)
   var made: Amendment? = none
   io.update(path, contents => {
-    before = if contents is some(bytes) { decode_register(path, bytes) } else { Register.new() }
+    before = decode_saved(path, contents, rulings.decode)
     var after = copy before
     ruling = change(edit after)
     made = Amendment { ruling, before, after }
@@ -207,8 +208,8 @@ fn take_turn(folder: Path) -> io.Lock { io.lock("{folder}/") }
 
 // The rulings are read last, so a result that was struck before it was saved is never missed.
 fn read_records(folder: Path) -> Records {
-  saved = read_ledger(folder).performances()
-  Records { saved, register: read_register(folder) }
+  saved = read_saved(ledger_path(folder), ledger.decode).performances()
+  Records { saved, register: read_saved(register_path(folder), rulings.decode) }
 }
 
 fn summary(found: Intake, struck_count: Int, new_count: Int) -> Text {
@@ -220,27 +221,23 @@ fn summary(found: Intake, struck_count: Int, new_count: Int) -> Text {
 
 fn ledger_path(folder: Path) -> Path { "{folder}/results.json" }
 
-fn read_ledger(folder: Path) -> Ledger {
-  path = ledger_path(folder)
-  saved = io.read(path) catch io.Error { reason: :missing, .. } { return Ledger.new() }
-  decode_ledger(path, saved)
-}
-
-fn decode_ledger(path: Path, saved: [u8]) -> Ledger {
-  ledger.decode(saved) catch e { fail BadFile { message: "{path} is damaged: {e}" } }
-}
-
 // They have a file of their own, so that the results can be deleted and read again from the mail.
 fn register_path(folder: Path) -> Path { "{folder}/rulings.json" }
 
-fn read_register(folder: Path) -> Register {
-  path = register_path(folder)
-  saved = io.read(path) catch io.Error { reason: :missing, .. } { return Register.new() }
-  decode_register(path, saved)
+fn read_saved<T: Owned>(path: Path, decode: fn([u8]?) -> T fails json.Error) -> T {
+  contents = io.read(path) catch io.Error { reason: :missing, .. } {
+    return decode_saved(path, none, decode)
+  }
+
+  decode_saved(path, contents, decode)
 }
 
-fn decode_register(path: Path, saved: [u8]) -> Register {
-  rulings.decode(saved) catch e { fail BadFile { message: "{path} is damaged: {e}" } }
+fn decode_saved<T: Owned>(
+  path: Path,
+  contents: [u8]?,
+  decode: fn([u8]?) -> T fails json.Error,
+) -> T {
+  decode(contents) catch e { fail BadFile { message: "{path} is damaged: {e}" } }
 }
 
 // Prints one line on standard error, even if a sender has put a line break in it. Returns whether

@@ -164,7 +164,10 @@ pub proof fn only_the_terms_in_force_matter(
 
 pub fn Register.encode(self) -> List<u8> { (json.pretty(json.encode(self)) + "\n").into_bytes() }
 
-pub fn decode(saved: [u8]) -> Register { json.decode_saved<Register>(saved) }
+// `saved` is none if there's no file yet.
+pub fn decode(saved: [u8]?) -> Register {
+  if saved is some(bytes) { json.decode_saved<Register>(bytes) } else { Register.new() }
+}
 
 // The claims use these terms.
 pub spec fn strikes(ruling: Ruling, calendar: Calendar, performance: Performance) -> Bool {
