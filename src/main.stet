@@ -39,12 +39,26 @@ data BadFile { message: Text }
 // What's kept from run to run. The saved results include the struck ones.
 data Records { saved: List<Performance>, register: Register }
 
-fn Records.unstruck(take self, calendar: Calendar) -> List<Performance> {
-  claim result == (old @saved).filter(
-    performance => not rulings.is_struck(old @register, calendar, performance)
+// Returns the results that aren't struck, and adds the warnings to `reports`. It takes the records,
+// so that the results needn't be copied. `disallowed` is from any mail that this run has read.
+fn Records.review(
+  take self,
+  season: Season,
+  edit reports: List<Text>,
+  disallowed: Set<Attempt> = Set(),
+) -> List<Performance> {
+  spec unstruck = (old @saved).filter(
+    performance => not rulings.is_struck(old @register, season.calendar, performance)
   )
+  claim result == unstruck
+  claim before warnings.find(_, _, given, _) { given == unstruck }
 
-  @register.unstruck(calendar, take @saved)
+  kept = @register.unstruck(season.calendar, take @saved)
+  for warning in warnings.find(season, @register, kept, disallowed) {
+    reports.push("warning: {warning}")
+  }
+
+  kept
 }
 
 // `io.update` takes turns with other runs, and leaves either the old file or the new one.
@@ -79,9 +93,12 @@ fn run(command: Command, edit reports: List<Text>) -> Text {
   claim if command is not (:strike(_, _) | :restore(_, _)) { amend never called }
 
   // The lists and the warnings get all the saved results but the struck ones.
-  claim before warnings.find(_, given, _) { last Records.unstruck returned kept and given == kept }
-  claim before report.qualifiers(_, given) { last Records.unstruck returned kept and given == kept }
-  claim before report.best_marks(_, given) { last Records.unstruck returned kept and given == kept }
+  claim before warnings.find(_, _, given, _) {
+    last Register.unstruck returned kept and given == kept
+  }
+
+  claim before report.qualifiers(_, given) { last Records.review returned kept and given == kept }
+  claim before report.best_marks(_, given) { last Records.review returned kept and given == kept }
 
   folder = match command {
     :update(named, _)
@@ -110,12 +127,7 @@ fn run(command: Command, edit reports: List<Text>) -> Text {
     ""
   }
 
-  lost_meets = warnings.lost_meets(records.register, rules.calendar)
-  performances = records.unstruck(rules.calendar)
-  for warning in lost_meets + warnings.find(rules, performances, disallowed) {
-    reports.push("warning: {warning}")
-  }
-
+  performances = records.review(rules, edit reports, disallowed)
   match command {
     :update(_, _) | :list(_) | :strike(_, _) | :restore(_, _) =>
       report.qualifiers(rules, performances)

@@ -7,14 +7,15 @@ import ./results { Attempt, Performance }
 import ./rulings { Register, Ruling }
 import ./season { Contest, Season }
 
-// A struck result causes no warning, so the caller leaves those out. `disallowed` is from the
-// mail that this run has read.
+// Returns the warnings on a season. A struck result causes none, so the caller leaves those out.
+// `disallowed` is from the mail that this run has read.
 pub fn find(
   season: Season,
+  register: Register,
   unstruck: [Performance],
   disallowed: Set<Attempt> = Set(),
 ) -> List<Text> {
-  var warnings = List<Text>(), counted = List<Performance>()
+  var warnings = lost_meets(register, season.calendar), counted = List<Performance>()
   for performance in unstruck {
     match eligibility.refusal(season, performance) {
       some(refusal) =>
@@ -32,7 +33,7 @@ pub fn find(
 
 // A ruling goes by the calendar as it now stands, so renaming its meet can bring back what it
 // struck.
-pub fn lost_meets(register: Register, calendar: Calendar) -> List<Text> {
+fn lost_meets(register: Register, calendar: Calendar) -> List<Text> {
   claim result.size == register.rulings.count(ruling => has_lost_its_meet(ruling, calendar))
   claim every ruling in register.rulings {
     if has_lost_its_meet(ruling, calendar) {
