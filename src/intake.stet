@@ -203,8 +203,30 @@ fn Intake.add_line(edit self, season: Season, place: Frozen<Text>, take line: Li
   }
 }
 
+// Returns what the statistician is told: a report on each thing that's set aside, and then a tally.
+// `added` are the results that hadn't been saved before.
+pub fn Intake.explain(
+  self,
+  register: Register,
+  calendar: Calendar,
+  added: [Performance],
+) -> List<Text> {
+  struck_rows = @struck_rows(register, calendar)
+  new_count = added.count(performance => register.ruling_on(calendar, performance) is none)
+  var lines = (@set_aside + struck_rows).map(report => "set aside: {report}")
+  lines.push(@tally(struck_rows.size, new_count))
+  lines
+}
+
+fn Intake.tally(self, struck_count: Int, new_count: Int) -> Text {
+  messages = @message_count.with_noun("message", "messages")
+  counted = (@counted.size - struck_count).with_noun("result", "results")
+  set_aside = (@set_aside.size + struck_count).with_commas()
+  "read {messages}: {counted} counted ({new_count.with_commas()} new), {set_aside} set aside"
+}
+
 // Returns a report, like those in `set_aside`, on each row that would count but for a ruling.
-pub fn Intake.struck_rows(self, register: Register, calendar: Calendar) -> List<Text> {
+fn Intake.struck_rows(self, register: Register, calendar: Calendar) -> List<Text> {
   claim result.size == @counted.count(performance => is_struck(register, calendar, performance))
   claim every at, performance in @counted {
     if is_struck(register, calendar, performance) {

@@ -8,7 +8,6 @@ import extra/mbox
 import ./amendments { Amendment }
 import ./intake { Intake }
 import ./ledger { Ledger }
-import ./meets { Calendar }
 import ./report
 import ./results { Attempt, Performance }
 import ./rulings { Register, Ruling }
@@ -100,40 +99,61 @@ fn run(command: Command, edit reports: List<Text>) -> Text {
   claim before report.qualifiers(_, given) { last Records.review returned kept and given == kept }
   claim before report.best_marks(_, given) { last Records.review returned kept and given == kept }
 
-  folder = match command {
-    :update(named, _)
-      | :list(named)
-      | :bests(named)
-      | :strike(named, _)
-      | :restore(named, _)
-      | :rulings(named) => named.path()
-  }
-
-  rules = read_season(folder)
-  var disallowed = Set<Attempt>()
-  records = match command {
-    :update(_, mailboxes) => update(folder, rules, mailboxes, edit reports, edit disallowed)
-    :strike(_, terms) =>
-      amend(folder, rules, edit reports, (edit register) => register.strike(terms))
-    :restore(_, number) =>
-      amend(folder, rules, edit reports, (edit register) => register.restore(number))
-    :list(_) | :bests(_) | :rulings(_) => read_records(folder)
-  }
-
-  // Only this needs the struck results, so it comes first, and the rest needn't be copied.
-  in_force = if command is :rulings(_) {
-    report.rulings_in_force(records.register, rules.calendar, records.saved)
-  } else {
-    ""
-  }
-
-  performances = records.review(rules, edit reports, disallowed)
   match command {
-    :update(_, _) | :list(_) | :strike(_, _) | :restore(_, _) =>
-      report.qualifiers(rules, performances)
-    :bests(_) => report.best_marks(rules, performances)
-    :rulings(_) => in_force
+    :update(folder, mailboxes) => update(folder.path(), mailboxes, edit reports)
+    :list(folder) => list_qualifiers(folder.path(), edit reports)
+    :bests(folder) => list_bests(folder.path(), edit reports)
+    :strike(folder, terms) =>
+      amend(folder.path(), edit reports, (edit register) => register.strike(terms))
+    :restore(folder, number) =>
+      amend(folder.path(), edit reports, (edit register) => register.restore(number))
+    :rulings(folder) => list_rulings(folder.path(), edit reports)
   }
+}
+
+// Saves nothing unless every mailbox can be read.
+fn update(folder: Path, mailboxes: [cli.File], edit reports: List<Text>) -> Text {
+  claim before io.update(_, _, _, _) {
+    Intake.add_mailbox never failed and Intake.add_mailbox.calls.size == mailboxes.size
+  }
+
+  season = read_season(folder)
+  intake = read_mail(season, mailboxes)
+  (records, new_count) = save_results(folder, intake.counted)
+  reports.append(
+    intake.explain(records.register, season.calendar, records.saved.last_items(new_count))
+  )
+  report.qualifiers(season, records.review(season, edit reports, intake.disallowed))
+}
+
+// Makes or cancels a ruling.
+fn amend<E>(
+  folder: Path,
+  edit reports: List<Text>,
+  change: pure fn(edit Register) -> Ruling fails E,
+) -> Text {
+  season = read_season(folder)
+  (records, amendment) = save_ruling(folder, change)
+  reports.append(amendment.explain(season, records.saved))
+  report.qualifiers(season, records.review(season, edit reports))
+}
+
+fn list_qualifiers(folder: Path, edit reports: List<Text>) -> Text {
+  season = read_season(folder)
+  report.qualifiers(season, read_records(folder).review(season, edit reports))
+}
+
+fn list_bests(folder: Path, edit reports: List<Text>) -> Text {
+  season = read_season(folder)
+  report.best_marks(season, read_records(folder).review(season, edit reports))
+}
+
+fn list_rulings(folder: Path, edit reports: List<Text>) -> Text {
+  season = read_season(folder)
+  records = read_records(folder)
+  listing = report.rulings_in_force(records.register, season.calendar, records.saved)
+  _ = records.review(season, edit reports)
+  listing
 }
 
 fn read_season(folder: Path) -> Season {
@@ -149,27 +169,20 @@ fn read_sheet<T: Owned>(path: Path, parse: fn(Str) -> T fails sheets.Problem) ->
   parse(text) catch problem { fail BadFile { message: "{path}, {problem}" } }
 }
 
-// Saves nothing unless every mailbox can be read. `disallowed` gets the attempts that the mail
-// disallows.
-fn update(
-  folder: Path,
-  rules: Season,
-  mailboxes: [cli.File],
-  edit reports: List<Text>,
-  edit disallowed: Set<Attempt>,
-) -> Records {
-  claim before io.update(_, _, _, _) {
-    Intake.add_mailbox never failed and Intake.add_mailbox.calls.size == mailboxes.size
-  }
-
-  var found = Intake.new()
+fn read_mail(season: Season, mailboxes: [cli.File]) -> Intake {
+  var intake = Intake.new()
   for mailbox in mailboxes {
     var reader = io.reader(mailbox.path())
-    found.add_mailbox(rules, mailbox.text(), () => reader.next()) catch mbox.FormatError(e) {
+    intake.add_mailbox(season, mailbox.text(), () => reader.next()) catch mbox.FormatError(e) {
       fail BadFile { message: "{mailbox.text()}: {e}" }
     }
   }
 
+  intake
+}
+
+// Also returns how many of the results are new, which are the last ones in the records.
+fn save_results(folder: Path, performances: [Performance]) -> (Records, Int) {
   // The mail may have been slow to read, so the rulings are only read now.
   _turn = take_turn(folder)
   register = read_saved(register_path(folder), rulings.decode)
@@ -177,27 +190,18 @@ fn update(
   var updated = Ledger.new(), new_count = 0
   io.update(path, contents => {
     updated = decode_saved(path, contents, ledger.decode)
-    new_count = updated.add(found.counted)
+    new_count = updated.add(performances)
     updated.encode()
   })
 
-  saved = updated.performances()
-  struck_rows = found.struck_rows(register, rules.calendar)
-  for line in found.set_aside + struck_rows { reports.push("set aside: {line}") }
-  newly_counted =
-    saved.last_items(new_count).count(added => register.ruling_on(rules.calendar, added) is none)
-  reports.push(summary(found, struck_rows.size, newly_counted))
-  disallowed.add_all(found.disallowed)
-  Records { saved, register }
+  (Records { saved: updated.performances(), register }, new_count)
 }
 
-// Makes or cancels a ruling. Saves nothing unless the results and the rulings can both be read.
-fn amend<E>(
+// Saves nothing unless the results and the rulings can both be read.
+fn save_ruling<E>(
   folder: Path,
-  rules: Season,
-  edit reports: List<Text>,
   change: pure fn(edit Register) -> Ruling fails E,
-) -> Records {
+) -> (Records, Amendment) {
   _turn = take_turn(folder)
   saved = read_saved(ledger_path(folder), ledger.decode).performances()
   path = register_path(folder)
@@ -211,8 +215,7 @@ fn amend<E>(
   })
 
   amendment = made else panic("an update that succeeds has called its closure")
-  reports.extend(amendment.explain(rules, saved))
-  Records { saved, register: amendment.after }
+  (Records { saved, register: amendment.after }, amendment)
 }
 
 // A run that changes the results or the rulings reports on both, so neither may change under it.
@@ -222,13 +225,6 @@ fn take_turn(folder: Path) -> io.Lock { io.lock("{folder}/") }
 fn read_records(folder: Path) -> Records {
   saved = read_saved(ledger_path(folder), ledger.decode).performances()
   Records { saved, register: read_saved(register_path(folder), rulings.decode) }
-}
-
-fn summary(found: Intake, struck_count: Int, new_count: Int) -> Text {
-  messages = found.message_count.with_noun("message", "messages")
-  counted = (found.counted.size - struck_count).with_noun("result", "results")
-  set_aside = (found.set_aside.size + struck_count).with_commas()
-  "read {messages}: {counted} counted ({new_count.with_commas()} new), {set_aside} set aside"
 }
 
 fn ledger_path(folder: Path) -> Path { "{folder}/results.json" }
