@@ -1,5 +1,5 @@
 // What the statistician is told when a ruling is made or cancelled.
-import ./report
+import ./lists
 import ./results { Performance }
 import ./rulings { Register, Ruling }
 import ./season { Season }
@@ -17,11 +17,11 @@ pub fn Amendment.explain(self, season: Season, saved: [Performance]) -> List<Tex
 
   was_listed = standings.qualifiers(season, @before.unstruck(season.calendar, saved))
   is_listed = standings.qualifiers(season, @after.unstruck(season.calendar, saved))
-  for best in report.ranked(standings.only_in(was_listed, is_listed)) {
+  for best in lists.ranked(standings.only_in(was_listed, is_listed)) {
     lines.push("no longer qualified: {entrant(best)}")
   }
 
-  for best in report.ranked(standings.only_in(is_listed, was_listed)) {
+  for best in lists.ranked(standings.only_in(is_listed, was_listed)) {
     lines.push("now qualified: {entrant(best)}")
   }
 

@@ -22,7 +22,7 @@ test "a byte-order mark doesn't make headings different, unless there's a space 
     (" \u{feff}note", " \u{feff}note", true),
   )
   text = "{csv_headings.trim()},{first}\n{csv_headings.trim()},{later}\n{good_row.trim()},\n"
-  expect intake_of_file(text).counted.is_empty() == is_different
+  expect intake_of_file(text).eligible.is_empty() == is_different
 }
 
 // Any of these cells can be taken for another, and only the first three are legal as a wind.
@@ -86,11 +86,12 @@ test "joined tables count just as they would alone, down to the first with other
   alike = exports[..exports.find_where(export => export.layout != first.layout) else exports.size]
   text = exports.map(export => export.text(separator)).join("")
   intake = intake_of_file(text)
-  expect intake.counted == alike.flat_map(export => intake_of_file(export.text(separator)).counted)
+  expect intake.eligible
+    == alike.flat_map(export => intake_of_file(export.text(separator)).eligible)
 
   // Unless the whole file is refused, each line below the first gives a result or a report.
   if first.layout is not :short {
-    expect intake.counted.size + intake.set_aside.size == max(text.count("\n") - 1, 1)
+    expect intake.eligible.size + intake.set_aside.size == max(text.count("\n") - 1, 1)
   }
 }
 
@@ -104,11 +105,11 @@ test "stray quotes can't hide a second table's headings" {
     Open,2027-05-01,4,Em,W,100m,11.50,1,3
     """
   intake = intake_of_file(results)
-  expect intake.counted.size == counted and intake.set_aside.size == 2 - counted
+  expect intake.eligible.size == counted and intake.set_aside.size == 2 - counted
   expect intake.set_aside[0].ends_with("line 2: {stray_quote_to(4)}")
 }
 
 test "a row with only one of event and mark as a cell isn't taken for headings" {
   title = each("Event,100m", "Event mark", "\"event,mark\"", "events,mark")
-  expect intake_of_file("{csv_headings}{title}\n{good_row}").counted.size == 1
+  expect intake_of_file("{csv_headings}{title}\n{good_row}").eligible.size == 1
 }

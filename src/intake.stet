@@ -1,4 +1,4 @@
-// Sorts saved mail into the results that count, and everything else, which is set aside.
+// Sorts saved mail into the eligible results, and everything else, which is set aside.
 import extra/mime
 import ./eligibility { counts }
 import ./mail
@@ -20,14 +20,14 @@ data Origin { place: Frozen<Text>, line: Size }
 pub type Intake {
   pub readonly message_count: Int = 0,
   // These count unless a ruling strikes them.
-  pub readonly counted: List<Performance> = [],
+  pub readonly eligible: List<Performance> = [],
   origins: List<Origin> = [],
   // Each says where something was found, and what's wrong.
   pub readonly set_aside: List<Text> = [],
   // What the rows that were set aside for their status, their place or a tailwind are about.
   pub readonly disallowed: Set<Attempt> = Set(),
 }
-  claim @origins.size == @counted.size
+  claim @origins.size == @eligible.size
 
 pub fn Intake.new() -> Intake { Intake {} }
 
@@ -39,7 +39,7 @@ pub fn Intake.add_mailbox<E>(
   next_chunk: fn() -> List<u8>? fails E,
 ) {
   // No result is lost, and each message that's numbered gives a result or a report.
-  claim every performance in old @counted { @counted.has(performance) }
+  claim every performance in old @eligible { @eligible.has(performance) }
   claim (old @set_aside).is_prefix_of(@set_aside)
   claim @outcome_count() - (old self).outcome_count() >= @message_count - old @message_count
 
@@ -71,10 +71,10 @@ pub fn Intake.add_mailbox<E>(
 }
 
 fn Intake.add_message(edit self, season: Season, place: Str, stored: Stored) {
-  // What counts is exactly what the rules allow of the message's files, under its own sender.
+  // What's eligible is exactly what the rules allow of the message's files, under its own sender.
   claim every performance: Performance {
-    @counted.has(performance)
-      == ((old @counted).has(performance)
+    @eligible.has(performance)
+      == ((old @eligible).has(performance)
         or (mail.open(stored) returns letter
           and is_attached(letter.attachments(), letter.sender, performance)
           and counts(season, performance)))
@@ -108,8 +108,8 @@ fn Intake.add_message(edit self, season: Season, place: Str, stored: Stored) {
     invariant @outcome_count() == start + attachments[..at].sum(done => outcomes_owed(done))
     invariant (old @set_aside).is_prefix_of(@set_aside)
     invariant every performance: Performance {
-      @counted.has(performance)
-        == ((old @counted).has(performance)
+      @eligible.has(performance)
+        == ((old @eligible).has(performance)
           or (is_attached(attachments[..at], letter.sender, performance)
             and counts(season, performance)))
     }
@@ -124,18 +124,18 @@ fn Intake.add_message(edit self, season: Season, place: Str, stored: Stored) {
 
 fn Intake.add_file(edit self, season: Season, place: Str, sender: Address, text: Str) {
   claim every performance: Performance {
-    @counted.has(performance)
-      == ((old @counted).has(performance)
+    @eligible.has(performance)
+      == ((old @eligible).has(performance)
         or (is_in_file(text, sender, performance) and counts(season, performance)))
   }
 
   claim (old @set_aside).is_prefix_of(@set_aside)
   claim @outcome_count() == (old self).outcome_count() + outcomes_owed_for_file(text)
 
-  // Each row is counted, or has a report that gives its line.
+  // Each row is eligible, or has a report that gives its line.
   claim if results.read_rows(text) returns rows {
     every row in rows {
-      (any performance in @counted { states(row, sender, performance) })
+      (any performance in @eligible { states(row, sender, performance) })
         or has_report(@set_aside, place, row.line)
     }
   }
@@ -143,7 +143,7 @@ fn Intake.add_file(edit self, season: Season, place: Str, sender: Address, text:
   // A disqualified athlete's row is reported, even if the same result counts from another.
   claim if results.read_rows(text) returns rows {
     every row in rows {
-      if results.is_ruled_out(row) { has_report(@set_aside, place, row.line) }
+      if results.is_stopped(row) { has_report(@set_aside, place, row.line) }
     }
   }
 
@@ -157,8 +157,8 @@ fn Intake.add_file(edit self, season: Season, place: Str, sender: Address, text:
   for at, line in take lines {
     invariant @outcome_count() == (old self).outcome_count() + at
     invariant every performance: Performance {
-      @counted.has(performance)
-        == ((old @counted).has(performance)
+      @eligible.has(performance)
+        == ((old @eligible).has(performance)
           or (counts(season, performance) and any done in all_lines[..at] {
             done is :readable(_, found) and found == performance
           }))
@@ -172,11 +172,11 @@ fn Intake.add_file(edit self, season: Season, place: Str, sender: Address, text:
 
 fn Intake.add_line(edit self, season: Season, place: Frozen<Text>, take line: Line) {
   claim if old line is :readable(number, performance) and counts(season, performance) {
-    @counted == old @counted + [performance]
+    @eligible == old @eligible + [performance]
       and @set_aside == old @set_aside
       and @origins == old @origins + [Origin { place, line: number }]
   } else {
-    @counted == old @counted
+    @eligible == old @eligible
       and @origins == old @origins
       and @set_aside.last() is some(report)
       and @set_aside == old @set_aside + [report]
@@ -186,7 +186,7 @@ fn Intake.add_line(edit self, season: Season, place: Frozen<Text>, take line: Li
 
   match take line {
     :unreadable(problem) => @set_aside.push("{place}, {problem}")
-    :ruled_out(problem, attempt) => {
+    :stopped(problem, attempt) => {
       @set_aside.push("{place}, {problem}")
       if attempt is some(known) { _ = @disallowed.add(known) }
     }
@@ -196,7 +196,7 @@ fn Intake.add_line(edit self, season: Season, place: Frozen<Text>, take line: Li
         if refusal is :wind_aided { _ = @disallowed.add(performance.attempt()) }
       }
       none => {
-        @counted.push(performance)
+        @eligible.push(performance)
         @origins.push(Origin { place, line: number })
       }
     }
@@ -220,22 +220,22 @@ pub fn Intake.explain(
 
 fn Intake.tally(self, struck_count: Int, new_count: Int) -> Text {
   messages = @message_count.with_noun("message", "messages")
-  counted = (@counted.size - struck_count).with_noun("result", "results")
+  counted = (@eligible.size - struck_count).with_noun("result", "results")
   set_aside = (@set_aside.size + struck_count).with_commas()
   "read {messages}: {counted} counted ({new_count.with_commas()} new), {set_aside} set aside"
 }
 
 // Returns a report, like those in `set_aside`, on each row that would count but for a ruling.
 fn Intake.struck_rows(self, register: Register, calendar: Calendar) -> List<Text> {
-  claim result.size == @counted.count(performance => is_struck(register, calendar, performance))
-  claim every at, performance in @counted {
+  claim result.size == @eligible.count(performance => is_struck(register, calendar, performance))
+  claim every at, performance in @eligible {
     if is_struck(register, calendar, performance) {
       has_report(result, @origins[at].place, @origins[at].line)
     }
   }
 
   var reports = List<Text>()
-  for at, performance in @counted {
+  for at, performance in @eligible {
     ruling = register.ruling_on(calendar, performance) else continue
     Origin { place, line } = @origins[at]
     reason = "it's struck by ruling {ruling.number}: {ruling.terms.reason}"
@@ -260,7 +260,7 @@ spec fn is_attached(
   }
 }
 
-spec fn Intake.outcome_count(self) -> Int { @counted.size + @set_aside.size }
+spec fn Intake.outcome_count(self) -> Int { @eligible.size + @set_aside.size }
 
 spec fn outcomes_owed(attachment: mail.Attachment) -> Int {
   claim result >= 1
@@ -279,7 +279,7 @@ spec fn has_report(reports: [Text], place: Str, line: Int) -> Bool {
 spec fn Intake.has_settled(self, place: Str, line: Line) -> Bool {
   match line {
     :readable(number, performance) =>
-      @counted.has(performance) or has_report(@set_aside, place, number)
-    :ruled_out(problem, _) | :unreadable(problem) => has_report(@set_aside, place, problem.line)
+      @eligible.has(performance) or has_report(@set_aside, place, number)
+    :stopped(problem, _) | :unreadable(problem) => has_report(@set_aside, place, problem.line)
   }
 }

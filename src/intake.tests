@@ -29,7 +29,7 @@ test "each row is counted or reported" {
     Open,2027-05-01,5,Flo,W,800m,DNF,
     """
   intake = intake_of_file("{csv_headings}{rows}\n{good_row}")
-  expect intake.counted.map(performance => performance.athlete.written) == ["Bo"]
+  expect intake.eligible.map(performance => performance.athlete.written) == ["Bo"]
   expect intake.set_aside.join("\n") == """
     in, message 1 (Results), a.csv, line 2: Cy, 100m 11.40: the wind was +2.1, which is over +2.0
     in, message 1 (Results), a.csv, line 3: Di, long jump 6.30: there's no wind reading
@@ -45,7 +45,7 @@ test "stray quotes don't give one athlete another's mark, or hide the rows betwe
     Open,2027-05-01,4,Em",W,100m,11.00,0.0
     """
   intake = intake_of_file("{csv_headings}{rows}\n{good_row}")
-  expect intake.counted.map(performance => performance.athlete.written) == ["Bo"]
+  expect intake.eligible.map(performance => performance.athlete.written) == ["Bo"]
   expect intake.set_aside.join("\n")
     == "in, message 1 (Results), a.csv, line 2: {stray_quote_to(4)}"
 }
@@ -57,7 +57,7 @@ test "ditto marks don't give one athlete another's mark when a row leaves off it
     Open,2027-05-01,4,Em,",W,100m,11.00,0.0
     """
   intake = intake_of_file(results)
-  expect intake.counted == []
+  expect intake.eligible == []
   expect intake.set_aside == ["in, message 1 (Results), a.csv, line 2: {stray_quote_to(3)}"]
 }
 
@@ -66,7 +66,7 @@ test "a row that a stray quote joins to the headings costs the file or its other
     each(("", ": it has no results"), (good_row, ", line 3: the row has 8 cells, not 16"))
   results = "{csv_headings.trim()},\"note\n{good_row.replace("Open", "Open\"")}{rest}"
   intake = intake_of_file(results)
-  expect intake.counted == [] and intake.set_aside == ["in, message 1 (Results), a.csv{ending}"]
+  expect intake.eligible == [] and intake.set_aside == ["in, message 1 (Results), a.csv{ending}"]
 }
 
 test "each message and file that gives no results is reported, and the rest are still read" {
@@ -85,7 +85,7 @@ test "each message and file that gives no results is reported, and the rest are 
     ]),
   ]))
   expect intake.message_count == 7
-  expect intake.counted.map(performance => performance.sender.text()) == ["kim@example.org"]
+  expect intake.eligible.map(performance => performance.sender.text()) == ["kim@example.org"]
   expect intake.set_aside.join("\n") == """
     in, message 1 (Results): eve@evil.test isn't on the roster
     in, message 2 (Results): nothing is attached
@@ -101,7 +101,7 @@ test "each message and file that gives no results is reported, and the rest are 
 test "each result carries the sender of its own message" {
   senders = ["kim@example.org", "eve@evil.test", "ann@example.org", "kim@example.org"]
   messages = senders.map(from => message_from(from, good_row))
-  expect intake_of(mailbox_of(messages)).counted.map(performance => performance.sender.text())
+  expect intake_of(mailbox_of(messages)).eligible.map(performance => performance.sender.text())
     == ["kim@example.org", "ann@example.org", "kim@example.org"]
 }
 
@@ -116,14 +116,14 @@ pub const folder_data = """
 
 test "a mail program's own data is only passed over at the start of the file" {
   intake = intake_of(mailbox_of([folder_data, from_ann(good_row), folder_data]))
-  expect intake.message_count == 2 and intake.counted.size == 1
+  expect intake.message_count == 2 and intake.eligible.size == 1
   expect intake.set_aside.size == 1 and intake.set_aside[0].starts_with("in, message 2 (DON'T")
   expect intake_of(mailbox_of([folder_data, folder_data])).message_count == 1
 }
 
 test "a director's message isn't taken for folder data because of an X-IMAP field" {
   message = "X-IMAP: 1234 0000000001\n{from_ann(good_row)}"
-  expect intake_of(mailbox_of([message, message])).counted.size == 2
+  expect intake_of(mailbox_of([message, message])).eligible.size == 2
 }
 
 expect intake_of("").message_count == 0
@@ -139,7 +139,7 @@ test "damaged mail gives a result or a report, and never a panic or a hang" (
   if new_byte is some(byte) { mailbox[index] = byte } else { mailbox.truncate(index) }
   expect tasks.isolated(limits: tasks.Limits { cpu: :total(1s), memory: 1 << 28 }, () => {
     intake = intake_of(mailbox) catch mbox.FormatError(_) { return true }
-    intake.counted.size + intake.set_aside.size >= intake.message_count
+    intake.eligible.size + intake.set_aside.size >= intake.message_count
   })
 }
 
@@ -150,7 +150,7 @@ test "a stranger's small message can't use up the memory" {
   mailbox = mailbox_of(["From: eve@evil.test\n{fields}\n{files}", from_ann(good_row)])
   expect tasks.isolated(limits: tasks.Limits { memory: 1 << 26 }, () => {
     intake = intake_of(mailbox)
-    intake.counted.size == 1 and intake.set_aside.size == 1
+    intake.eligible.size == 1 and intake.set_aside.size == 1
   })
 }
 

@@ -35,7 +35,7 @@ test "a wind-aided mark doesn't count, wherever the mailbox is cut" {
   mailbox = mailbox_of([one_part_message("ann@example.org", results)])
   for end in mailbox.size - results.size..=mailbox.size {
     intake = intake_of(mailbox[..end])
-    expect intake.counted == [] and intake.set_aside.size == 1
+    expect intake.eligible == [] and intake.set_aside.size == 1
   }
 }
 
@@ -48,10 +48,10 @@ test "wherever the mailbox is cut, only what the director sent can count" {
   message = each(part, "Content-Type: multipart/mixed; boundary=cut\n\n--cut\n{part}--cut--\n")
   mailbox = mailbox_of(["From: ann@example.org\n{message}"]).replace("\n", each("\n", "\r\n"))
 
-  sent = intake_of(mailbox).counted
+  sent = intake_of(mailbox).eligible
   expect sent.map(performance => performance.wind_text()) == ["+2.0", "-1.5"]
   for end in mailbox_of([""]).size..mailbox.size {
-    expect intake_of(mailbox.bytes[..end]).counted.all(performance => sent.has(performance))
+    expect intake_of(mailbox.bytes[..end]).eligible.all(performance => sent.has(performance))
   }
 }
 
@@ -60,12 +60,12 @@ test "an encoded file that's cut at the end of a line doesn't turn +2.1 into +2"
   (encoding, line) = each(("base64", codec.base64(start)), ("quoted-printable", "{start}="))
   message = one_part_message("ann@example.org", line, "Content-Transfer-Encoding: {encoding}\n")
   intake = intake_of(mailbox_of([message]))
-  expect intake.counted == [] and intake.set_aside == ["in, message 1: it's cut short"]
+  expect intake.eligible == [] and intake.set_aside == ["in, message 1: it's cut short"]
 }
 
 test "the end of each message is found, however the file arrives in pieces" {
   message = "From: ann@example.org\n" + encoded_part("base64", csv_headings + good_row.trim())
   mailbox = mailbox_of([message, message, message]).trim_suffix("\n")
   intake = intake_of_chunks(mailbox, each(1, 7, 400))
-  expect intake.counted.size == 2 and intake.set_aside == ["in, message 3: it's cut short"]
+  expect intake.eligible.size == 2 and intake.set_aside == ["in, message 3: it's cut short"]
 }

@@ -8,7 +8,7 @@ import extra/mbox
 import ./amendments { Amendment }
 import ./intake { Intake }
 import ./ledger { Ledger }
-import ./report
+import ./lists
 import ./results { Attempt, Performance }
 import ./rulings { Register, Ruling }
 import ./season { Season }
@@ -96,8 +96,8 @@ fn run(command: Command, edit reports: List<Text>) -> Text {
     last Register.unstruck returned kept and given == kept
   }
 
-  claim before report.qualifiers(_, given) { last Records.review returned kept and given == kept }
-  claim before report.best_marks(_, given) { last Records.review returned kept and given == kept }
+  claim before lists.qualifiers(_, given) { last Records.review returned kept and given == kept }
+  claim before lists.best_marks(_, given) { last Records.review returned kept and given == kept }
 
   match command {
     :update(folder, mailboxes) => update(folder.path(), mailboxes, edit reports)
@@ -119,11 +119,11 @@ fn update(folder: Path, mailboxes: [cli.File], edit reports: List<Text>) -> Text
 
   season = read_season(folder)
   intake = read_mail(season, mailboxes)
-  (records, new_count) = save_results(folder, intake.counted)
+  (records, new_count) = save_results(folder, intake.eligible)
   reports.append(
     intake.explain(records.register, season.calendar, records.saved.last_items(new_count))
   )
-  report.qualifiers(season, records.review(season, edit reports, intake.disallowed))
+  lists.qualifiers(season, records.review(season, edit reports, intake.disallowed))
 }
 
 // Makes or cancels a ruling.
@@ -135,23 +135,23 @@ fn amend<E>(
   season = read_season(folder)
   (records, amendment) = save_ruling(folder, change)
   reports.append(amendment.explain(season, records.saved))
-  report.qualifiers(season, records.review(season, edit reports))
+  lists.qualifiers(season, records.review(season, edit reports))
 }
 
 fn list_qualifiers(folder: Path, edit reports: List<Text>) -> Text {
   season = read_season(folder)
-  report.qualifiers(season, read_records(folder).review(season, edit reports))
+  lists.qualifiers(season, read_records(folder).review(season, edit reports))
 }
 
 fn list_bests(folder: Path, edit reports: List<Text>) -> Text {
   season = read_season(folder)
-  report.best_marks(season, read_records(folder).review(season, edit reports))
+  lists.best_marks(season, read_records(folder).review(season, edit reports))
 }
 
 fn list_rulings(folder: Path, edit reports: List<Text>) -> Text {
   season = read_season(folder)
   records = read_records(folder)
-  listing = report.rulings_in_force(records.register, season.calendar, records.saved)
+  listing = lists.rulings_in_force(records.register, season.calendar, records.saved)
   _ = records.review(season, edit reports)
   listing
 }

@@ -53,7 +53,7 @@ pub fn Performance.brief(self) -> Text { "{@athlete}, {@event} {@mark}" }
 pub type Line =
   | readable(line: Size, Performance)
   // Its status or place stops the mark. It may still say which attempt it's about.
-  | ruled_out(sheets.Problem, Attempt?)
+  | stopped(sheets.Problem, Attempt?)
   | unreadable(sheets.Problem)
 
 // A meet with no wind-affected events has no use for a wind column, so that one is optional.
@@ -83,12 +83,12 @@ fn read_line(row: sheets.Row, sender: Address) -> Line {
   claim is_line_for(row, sender, result)
 
   row.check_shape() catch problem { return :unreadable(problem) }
-  if status_problem(row) is some(problem) { return :ruled_out(problem, read_attempt(row)) }
+  if status_problem(row) is some(problem) { return :stopped(problem, read_attempt(row)) }
   Line.readable(row.line, read_row(row, sender)) catch problem { :unreadable(problem) }
 }
 
 fn read_row(row: sheets.Row, sender: Address) -> Performance {
-  proved require not is_ruled_out(row)
+  proved require not is_stopped(row)
   claim if succeeds { states(row, sender, result) }
   claim every stated: Performance {
     if states(row, sender, stated) { succeeds and result == stated }
@@ -110,8 +110,7 @@ fn read_row(row: sheets.Row, sender: Address) -> Performance {
   }
 }
 
-// A row that's ruled out has its report already, and often has no mark, so a bad cell isn't an
-// error.
+// A row that's stopped has its report already, and often has no mark, so a bad cell isn't an error.
 fn read_attempt(row: sheets.Row) -> Attempt? {
   {
     event = row.value<Event>("event")
@@ -130,7 +129,7 @@ fn read_attempt(row: sheets.Row) -> Attempt? {
 // repeated.
 fn status_problem(row: sheets.Row) -> sheets.Problem? {
   require row.cells.size == row.headings.size
-  claim (result is not none) == is_ruled_out(row)
+  claim (result is not none) == is_stopped(row)
   claim if result is some(problem) { problem.line == row.line }
 
   for at, heading in row.headings {
@@ -145,7 +144,7 @@ fn status_problem(row: sheets.Row) -> sheets.Problem? {
 }
 
 fn stops_mark(status: [u8]) -> Bool {
-  claim result == rules_out(status)
+  claim result == has_stop_code(status)
 
   ["DQ", "DSQ", "DNF", "DNS"].any(code => status.first_items(code.size).equals_no_case_ascii(code))
 }
@@ -173,7 +172,7 @@ pub spec fn states(row: sheets.Row, sender: Address, performance: Performance) -
   performance.sender == sender
     and sheets.is_one_line(row)
     and row.second_table_line is none
-    and not is_ruled_out(row)
+    and not is_stopped(row)
     and (row.cell("meet") returns meet and Name.read(meet) == performance.meet)
     and (row.cell("date") returns date and time.Date.read(date) == performance.date)
     and (row.cell("athlete_id") returns id and AthleteId.read(id) == performance.athlete_id)
@@ -189,15 +188,15 @@ pub spec fn states(row: sheets.Row, sender: Address, performance: Performance) -
 }
 
 // Whether any status or place cell begins with DQ, DSQ, DNF or DNS.
-pub spec fn is_ruled_out(row: sheets.Row) -> Bool {
+pub spec fn is_stopped(row: sheets.Row) -> Bool {
   any at, cell in row.cells {
     at < row.headings.size
       and (row.headings[at] == "status" or row.headings[at] == "place")
-      and rules_out(unicode.trim(cell))
+      and has_stop_code(unicode.trim(cell))
   }
 }
 
-spec fn rules_out(cell: [u8]) -> Bool {
+spec fn has_stop_code(cell: [u8]) -> Bool {
   lower = cell.lower_ascii()
   lower.starts_with("dq")
     or lower.starts_with("dsq")
@@ -213,7 +212,7 @@ pub spec fn is_line_for(row: sheets.Row, sender: Address, line: Line) -> Bool {
       and every stated: Performance {
         if states(row, sender, stated) { stated == performance }
       }
-    :ruled_out(problem, _) | :unreadable(problem) => problem.line == row.line
+    :stopped(problem, _) | :unreadable(problem) => problem.line == row.line
       and every stated: Performance { not states(row, sender, stated) }
   }
 }

@@ -9,7 +9,7 @@ fn reading_of(event_mark_wind: Str) -> Text {
   lines = read_file("{csv_headings}Open,2027-05-01,7,Bo Li,W,{event_mark_wind}\n", sender())
   match lines[0] {
     :readable(_, performance) => "{performance.mark} ({performance.wind_text()})"
-    :ruled_out(problem, _) | :unreadable(problem) => problem.message
+    :stopped(problem, _) | :unreadable(problem) => problem.message
   }
 }
 
@@ -87,7 +87,7 @@ test "each code stops a mark from any status or place column, and from no other"
       if name == "club" or name == "placed" {
         expect line is :readable(2, _)
       } else {
-        expect line is :ruled_out(problem, some(_))
+        expect line is :stopped(problem, some(_))
           and problem.text() == "line 2: {name} \"{code}\" stops the mark from counting"
       }
     }
@@ -102,7 +102,7 @@ test "anything else in a status or place column changes nothing" {
 
 test "the report quotes the status, even if the row has no mark" {
   text = "{csv_headings.trim()},status\nOpen,2027-05-01,7,Bo,W,LJ,,,DNS\n"
-  expect read_file(text, sender()) is [:ruled_out(problem, none)]
+  expect read_file(text, sender()) is [:stopped(problem, none)]
     and problem.message == "status \"DNS\" stops the mark from counting"
 }
 

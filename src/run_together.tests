@@ -18,7 +18,7 @@ test "a stranger's file isn't taken for a director's whose message was cut short
   (start, _) = from_ann(good_row).cut_text(" they are")
   from_eve = message_from("eve@evil.test", good_row)
   intake = intake_of(mailbox_of([start]).trim() + mailbox_of([from_eve]))
-  expect intake.counted == [] and intake.set_aside == [run_together_at("1 (Results)")]
+  expect intake.eligible == [] and intake.set_aside == [run_together_at("1 (Results)")]
 }
 
 test "a message isn't lost in silence because of an odd separator line" {
@@ -36,8 +36,8 @@ test "whatever a message is added after, it's read as its own sender's or there'
   whole = mailbox_of([first]).replace("\n", line_ending)
   for end in mailbox_of([""]).size..=whole.size {
     intake = intake_of(concat([whole.bytes[..end], second.replace("\n", line_ending)]))
-    expect intake.counted.all(found => found.athlete.written == found.sender.text())
-    expect intake.counted.any(found => found.sender.text() == sender) or intake.set_aside != []
+    expect intake.eligible.all(found => found.athlete.written == found.sender.text())
+    expect intake.eligible.any(found => found.sender.text() == sender) or intake.set_aside != []
   }
 }
 
@@ -50,7 +50,7 @@ test "a message that only quotes or encloses another isn't taken for two" {
   )
   message = "Subject: From 10:30 on 1 May 2027\n" + from_ann(good_row).replace("Here", "{quoted}\n")
   intake = intake_of(mailbox_of([message]))
-  expect intake.counted.size == 1 and intake.set_aside == []
+  expect intake.eligible.size == 1 and intake.set_aside == []
 }
 
 test "a message that's passed over anyway can't hide the next one" {
@@ -87,7 +87,7 @@ test "whatever two messages lack a separator line between them, both are set asi
     for second in message_forms().map(form => "{added}\n{form}") {
       mailbox = mailbox_of(["{first}{gap}{second}", naming_its_sender("kim@example.org", true)])
       intake = intake_of(mailbox.replace("\n", line_ending))
-      expect intake.counted.map(found => found.athlete.written) == ["kim@example.org"]
+      expect intake.eligible.map(found => found.athlete.written) == ["kim@example.org"]
       expect intake.set_aside is [report] and report.ends_with("so neither is read")
     }
   }
@@ -121,7 +121,7 @@ test "a header that's quoted in one of several parts, or a note that says From, 
     one_part_message("ann@example.org", noted),
   )
   intake = intake_of(mailbox_of([message]))
-  expect intake.counted.size == 1 and intake.set_aside == []
+  expect intake.eligible.size == 1 and intake.set_aside == []
 }
 
 test "wherever a director's results stop, a stranger's that are added to them don't count" {
@@ -129,7 +129,7 @@ test "wherever a director's results stop, a stranger's that are added to them do
   second = naming_its_sender("eve@evil.test", each(false, true))
   for end in first.size - "{csv_headings}{good_row}".size..=first.size {
     intake = intake_of(first[..end] + second)
-    expect intake.counted == [] and intake.set_aside == [run_together_at("1 (Results)")]
+    expect intake.eligible == [] and intake.set_aside == [run_together_at("1 (Results)")]
   }
 }
 
@@ -139,7 +139,7 @@ test "wherever a director's parts stop, a stranger's with the same boundary aren
   line_ending = each("\n", "\r\n")
   for end in first.cut_text("--cut").0.size..=first.size {
     intake = intake_of((first[..end] + second).replace("\n", line_ending))
-    expect intake.counted == [] and intake.set_aside == [run_together_at("1 (Results)")]
+    expect intake.eligible == [] and intake.set_aside == [run_together_at("1 (Results)")]
   }
 }
 
@@ -154,7 +154,7 @@ test "a Content-Length sets aside the messages that it takes in exactly, and any
     taken = [1, 2].first_where(n => 0 <= text.size + n * later.size - length <= line_ending.size)
     header = mailbox_of(["From: eve@evil.test\nContent-Length: {length}\n"])
     intake = intake_of(header.replace("\n", line_ending) + text + later + later)
-    expect intake.counted.size == 2 - (taken else 0)
+    expect intake.eligible.size == 2 - (taken else 0)
     expect intake.set_aside is [report] and (report == run_together_at("1")) == (taken is not none)
   }
 }
@@ -197,7 +197,7 @@ test "whatever a stranger's text holds, only the real messages around it count" 
     + body
     + (if is_last { "\n" } else { "\n" + real }).replace("\n", line_ending)
   intake = intake_of_chunks(mailbox, each(7, 4096))
-  expect intake.counted.map(found => found.athlete.written[..])
+  expect intake.eligible.map(found => found.athlete.written[..])
     == List.filled(if is_last { 1 } else { 2 }, "kim@example.org"[..])
   expect intake.set_aside is [report] and report.starts_with("in, message 2: ")
 }
@@ -213,7 +213,7 @@ test "a stranger's other fields don't cancel a true Content-Length" {
     "not a field\nContent-Length: {size}",
   )
   intake = intake_of(each("", "\n") + mailbox_of(["From: eve@evil.test\n{fields}\n"]) + forged)
-  expect intake.counted == [] and intake.set_aside == [run_together_at("1")]
+  expect intake.eligible == [] and intake.set_aside == [run_together_at("1")]
 }
 
 test "a false Content-Length doesn't cancel the true one of a message that it takes in" {
@@ -221,12 +221,12 @@ test "a false Content-Length doesn't cancel the true one of a message that it ta
   second = mailbox_of(["From: eve@evil.test\nContent-Length: {forged.size - 1}\n"])
   first = mailbox_of(["From: eve@evil.test\nContent-Length: {second.size - 1}\n"])
   intake = intake_of(first + second + forged)
-  expect intake.counted == [] and intake.set_aside == [run_together_at("1")]
+  expect intake.eligible == [] and intake.set_aside == [run_together_at("1")]
 }
 
 test "a true Content-Length is heeded even if the next message has no proper separator line" {
   forged = mailbox_of([from_ann(good_row), from_ann(good_row)])
   header = mailbox_of(["From: eve@evil.test\nContent-Length: {forged.size - 1}\n"])
   intake = intake_of(header + forged + each("", "From root\n") + from_ann(good_row))
-  expect intake.counted == [] and intake.set_aside == [run_together_at("1")]
+  expect intake.eligible == [] and intake.set_aside == [run_together_at("1")]
 }
