@@ -1,6 +1,6 @@
 // What the statistician is told when a ruling is made or cancelled.
 import ./lists
-import ./results { Performance }
+import ./results { MeetResult }
 import ./rulings { Register, Ruling }
 import ./season { Season }
 import ./standings
@@ -8,7 +8,7 @@ import ./standings
 // `ruling` is the one that was made or cancelled, as it is in `after`.
 pub data Amendment { ruling: Ruling, before: Register, after: Register }
 
-pub fn Amendment.explain(self, season: Season, saved: [Performance]) -> List<Text> {
+pub fn Amendment.explain(self, season: Season, saved: [MeetResult]) -> List<Text> {
   number = @ruling.number
   count = rulings.count_covered([@ruling], season.calendar, saved)[0]
   covered = count.with_noun("saved result", "saved results")
@@ -32,6 +32,6 @@ pub fn Amendment.explain(self, season: Season, saved: [Performance]) -> List<Tex
   lines
 }
 
-fn entrant(best: Performance) -> Text {
+fn entrant(best: MeetResult) -> Text {
   "{best.athlete} (id {best.athlete_id}), {best.category} {best.event}"
 }

@@ -1,7 +1,7 @@
-import ./helpers { performance_of, sample_season }
+import ./helpers { result_of, sample_season }
 
 fn verdict(row: Str, sender: Str = "ann@example.org") -> Refusal? {
-  refusal(sample_season(), performance_of(row, sender))
+  refusal(sample_season(), result_of(row, sender))
 }
 
 test "+2.0 counts, +2.1 doesn't, and neither does a missing reading" {
@@ -29,6 +29,6 @@ test "only a rostered sender's marks count" {
 }
 
 test "a refusal is explained" {
-  expect Refusal.wind_aided.explain(performance_of("Open,2027-05-01,7,Bo,W,100m,11.50,2.1"))
+  expect Refusal.wind_aided.explain(result_of("Open,2027-05-01,7,Bo,W,100m,11.50,2.1"))
     == "Bo, 100m 11.50: the wind was +2.1, which is over +2.0"
 }

@@ -4,7 +4,7 @@ import codec
 import shlex
 import ./meets { Calendar }
 import ./names { Address }
-import ./results { Performance }
+import ./results { MeetResult }
 import ./rulings { Register }
 import ./season { Season }
 import ./terms { Terms }
@@ -46,14 +46,14 @@ pub fn sample_season() -> Season {
   }
 }
 
-// Makes a performance from a row of a results file.
-pub fn performance_of(row: Str, sender: Str = "ann@example.org") -> Performance {
+// Makes a result from a row of a results file.
+pub fn result_of(row: Str, sender: Str = "ann@example.org") -> MeetResult {
   address = Address.read(sender) else panic("{sender} isn't an address")
-  [:readable(_, performance)] = results.read_file("{csv_headings}{row}", address) else {
+  [:readable(_, meet_result)] = results.read_file("{csv_headings}{row}", address) else {
     panic("{row} isn't a result")
   }
 
-  performance
+  meet_result
 }
 
 // Makes a ruling's terms from the options of `strike`.

@@ -5,7 +5,7 @@ import ./mail
 import ./mailboxes { Stored }
 import ./meets { Calendar }
 import ./names { Address }
-import ./results { Attempt, Line, Performance, states }
+import ./results { Attempt, Line, MeetResult, states }
 import ./rulings { Register, is_struck }
 import ./run_together
 import ./season { Season }
@@ -20,7 +20,7 @@ data Origin { place: Frozen<Text>, line: Size }
 pub type Intake {
   pub readonly message_count: Int = 0,
   // These count unless a ruling strikes them.
-  pub readonly eligible: List<Performance> = [],
+  pub readonly eligible: List<MeetResult> = [],
   origins: List<Origin> = [],
   // Each says where something was found, and what's wrong.
   pub readonly set_aside: List<Text> = [],
@@ -39,7 +39,7 @@ pub fn Intake.add_mailbox<E>(
   next_chunk: fn() -> List<u8>? fails E,
 ) {
   // No result is lost, and each message that's numbered gives a result or a report.
-  claim every performance in old @eligible { @eligible.has(performance) }
+  claim every meet_result in old @eligible { @eligible.has(meet_result) }
   claim (old @set_aside).is_prefix_of(@set_aside)
   claim @outcome_count() - (old self).outcome_count() >= @message_count - old @message_count
 
@@ -72,12 +72,12 @@ pub fn Intake.add_mailbox<E>(
 
 fn Intake.add_message(edit self, season: Season, place: Str, stored: Stored) {
   // What's eligible is exactly what the rules allow of the message's files, under its own sender.
-  claim every performance: Performance {
-    @eligible.has(performance)
-      == ((old @eligible).has(performance)
+  claim every meet_result: MeetResult {
+    @eligible.has(meet_result)
+      == ((old @eligible).has(meet_result)
         or (mail.open(stored) returns letter
-          and is_attached(letter.attachments(), letter.sender, performance)
-          and counts(season, performance)))
+          and is_attached(letter.attachments(), letter.sender, meet_result)
+          and counts(season, meet_result)))
   }
 
   // There's a result or a report for each row of each file, or else a report on the message.
@@ -107,11 +107,11 @@ fn Intake.add_message(edit self, season: Season, place: Str, stored: Stored) {
   for at, attachment in attachments {
     invariant @outcome_count() == start + attachments[..at].sum(done => outcomes_owed(done))
     invariant (old @set_aside).is_prefix_of(@set_aside)
-    invariant every performance: Performance {
-      @eligible.has(performance)
-        == ((old @eligible).has(performance)
-          or (is_attached(attachments[..at], letter.sender, performance)
-            and counts(season, performance)))
+    invariant every meet_result: MeetResult {
+      @eligible.has(meet_result)
+        == ((old @eligible).has(meet_result)
+          or (is_attached(attachments[..at], letter.sender, meet_result)
+            and counts(season, meet_result)))
     }
 
     file_place = "{place}, {attachment.name}"
@@ -123,10 +123,10 @@ fn Intake.add_message(edit self, season: Season, place: Str, stored: Stored) {
 }
 
 fn Intake.add_file(edit self, season: Season, place: Str, sender: Address, text: Str) {
-  claim every performance: Performance {
-    @eligible.has(performance)
-      == ((old @eligible).has(performance)
-        or (is_in_file(text, sender, performance) and counts(season, performance)))
+  claim every meet_result: MeetResult {
+    @eligible.has(meet_result)
+      == ((old @eligible).has(meet_result)
+        or (is_in_file(text, sender, meet_result) and counts(season, meet_result)))
   }
 
   claim (old @set_aside).is_prefix_of(@set_aside)
@@ -135,7 +135,7 @@ fn Intake.add_file(edit self, season: Season, place: Str, sender: Address, text:
   // Each row is eligible, or has a report that gives its line.
   claim if results.read_rows(text) returns rows {
     every row in rows {
-      (any performance in @eligible { states(row, sender, performance) })
+      (any meet_result in @eligible { states(row, sender, meet_result) })
         or has_report(@set_aside, place, row.line)
     }
   }
@@ -156,11 +156,11 @@ fn Intake.add_file(edit self, season: Season, place: Str, sender: Address, text:
   spec all_lines = lines
   for at, line in take lines {
     invariant @outcome_count() == (old self).outcome_count() + at
-    invariant every performance: Performance {
-      @eligible.has(performance)
-        == ((old @eligible).has(performance)
-          or (counts(season, performance) and any done in all_lines[..at] {
-            done is :readable(_, found) and found == performance
+    invariant every meet_result: MeetResult {
+      @eligible.has(meet_result)
+        == ((old @eligible).has(meet_result)
+          or (counts(season, meet_result) and any done in all_lines[..at] {
+            done is :readable(_, found) and found == meet_result
           }))
     }
 
@@ -171,8 +171,8 @@ fn Intake.add_file(edit self, season: Season, place: Str, sender: Address, text:
 }
 
 fn Intake.add_line(edit self, season: Season, place: Frozen<Text>, take line: Line) {
-  claim if old line is :readable(number, performance) and counts(season, performance) {
-    @eligible == old @eligible + [performance]
+  claim if old line is :readable(number, meet_result) and counts(season, meet_result) {
+    @eligible == old @eligible + [meet_result]
       and @set_aside == old @set_aside
       and @origins == old @origins + [Origin { place, line: number }]
   } else {
@@ -190,13 +190,13 @@ fn Intake.add_line(edit self, season: Season, place: Frozen<Text>, take line: Li
       @set_aside.push("{place}, {problem}")
       if attempt is some(known) { _ = @disallowed.add(known) }
     }
-    :readable(number, performance) => match eligibility.refusal(season, performance) {
+    :readable(number, meet_result) => match eligibility.refusal(season, meet_result) {
       some(refusal) => {
-        @set_aside.push("{place}, line {number}: {refusal.explain(performance)}")
-        if refusal is :wind_aided { _ = @disallowed.add(performance.attempt()) }
+        @set_aside.push("{place}, line {number}: {refusal.explain(meet_result)}")
+        if refusal is :wind_aided { _ = @disallowed.add(meet_result.attempt()) }
       }
       none => {
-        @eligible.push(performance)
+        @eligible.push(meet_result)
         @origins.push(Origin { place, line: number })
       }
     }
@@ -209,10 +209,10 @@ pub fn Intake.explain(
   self,
   register: Register,
   calendar: Calendar,
-  added: [Performance],
+  added: [MeetResult],
 ) -> List<Text> {
   struck_rows = @struck_rows(register, calendar)
-  new_count = added.count(performance => register.ruling_on(calendar, performance) is none)
+  new_count = added.count(meet_result => register.ruling_on(calendar, meet_result) is none)
   var lines = (@set_aside + struck_rows).map(report => "set aside: {report}")
   lines.push(@tally(struck_rows.size, new_count))
   lines
@@ -227,36 +227,36 @@ fn Intake.tally(self, struck_count: Int, new_count: Int) -> Text {
 
 // Returns a report, like those in `set_aside`, on each row that would count but for a ruling.
 fn Intake.struck_rows(self, register: Register, calendar: Calendar) -> List<Text> {
-  claim result.size == @eligible.count(performance => is_struck(register, calendar, performance))
-  claim every at, performance in @eligible {
-    if is_struck(register, calendar, performance) {
+  claim result.size == @eligible.count(meet_result => is_struck(register, calendar, meet_result))
+  claim every at, meet_result in @eligible {
+    if is_struck(register, calendar, meet_result) {
       has_report(result, @origins[at].place, @origins[at].line)
     }
   }
 
   var reports = List<Text>()
-  for at, performance in @eligible {
-    ruling = register.ruling_on(calendar, performance) else continue
+  for at, meet_result in @eligible {
+    ruling = register.ruling_on(calendar, meet_result) else continue
     Origin { place, line } = @origins[at]
     reason = "it's struck by ruling {ruling.number}: {ruling.terms.reason}"
-    reports.push("{place}, line {line}: {performance.brief()}: {reason}")
+    reports.push("{place}, line {line}: {meet_result.brief()}: {reason}")
   }
 
   reports
 }
 
 // The claims use these terms.
-spec fn is_in_file(text: Str, sender: Address, performance: Performance) -> Bool {
-  results.read_rows(text) returns rows and any row in rows { states(row, sender, performance) }
+spec fn is_in_file(text: Str, sender: Address, meet_result: MeetResult) -> Bool {
+  results.read_rows(text) returns rows and any row in rows { states(row, sender, meet_result) }
 }
 
 spec fn is_attached(
   attachments: [mail.Attachment],
   sender: Address,
-  performance: Performance,
+  meet_result: MeetResult,
 ) -> Bool {
   any attachment in attachments {
-    attachment.content is :csv(text) and is_in_file(text, sender, performance)
+    attachment.content is :csv(text) and is_in_file(text, sender, meet_result)
   }
 }
 
@@ -278,8 +278,8 @@ spec fn has_report(reports: [Text], place: Str, line: Int) -> Bool {
 
 spec fn Intake.has_settled(self, place: Str, line: Line) -> Bool {
   match line {
-    :readable(number, performance) =>
-      @eligible.has(performance) or has_report(@set_aside, place, number)
+    :readable(number, meet_result) =>
+      @eligible.has(meet_result) or has_report(@set_aside, place, number)
     :stopped(problem, _) | :unreadable(problem) => has_report(@set_aside, place, problem.line)
   }
 }

@@ -29,7 +29,7 @@ test "each row is counted or reported" {
     Open,2027-05-01,5,Flo,W,800m,DNF,
     """
   intake = intake_of_file("{csv_headings}{rows}\n{good_row}")
-  expect intake.eligible.map(performance => performance.athlete.written) == ["Bo"]
+  expect intake.eligible.map(meet_result => meet_result.athlete.written) == ["Bo"]
   expect intake.set_aside.join("\n") == """
     in, message 1 (Results), a.csv, line 2: Cy, 100m 11.40: the wind was +2.1, which is over +2.0
     in, message 1 (Results), a.csv, line 3: Di, long jump 6.30: there's no wind reading
@@ -45,7 +45,7 @@ test "stray quotes don't give one athlete another's mark, or hide the rows betwe
     Open,2027-05-01,4,Em",W,100m,11.00,0.0
     """
   intake = intake_of_file("{csv_headings}{rows}\n{good_row}")
-  expect intake.eligible.map(performance => performance.athlete.written) == ["Bo"]
+  expect intake.eligible.map(meet_result => meet_result.athlete.written) == ["Bo"]
   expect intake.set_aside.join("\n")
     == "in, message 1 (Results), a.csv, line 2: {stray_quote_to(4)}"
 }
@@ -85,7 +85,7 @@ test "each message and file that gives no results is reported, and the rest are 
     ]),
   ]))
   expect intake.message_count == 7
-  expect intake.eligible.map(performance => performance.sender.text()) == ["kim@example.org"]
+  expect intake.eligible.map(meet_result => meet_result.sender.text()) == ["kim@example.org"]
   expect intake.set_aside.join("\n") == """
     in, message 1 (Results): eve@evil.test isn't on the roster
     in, message 2 (Results): nothing is attached
@@ -101,7 +101,7 @@ test "each message and file that gives no results is reported, and the rest are 
 test "each result carries the sender of its own message" {
   senders = ["kim@example.org", "eve@evil.test", "ann@example.org", "kim@example.org"]
   messages = senders.map(from => message_from(from, good_row))
-  expect intake_of(mailbox_of(messages)).eligible.map(performance => performance.sender.text())
+  expect intake_of(mailbox_of(messages)).eligible.map(meet_result => meet_result.sender.text())
     == ["kim@example.org", "ann@example.org", "kim@example.org"]
 }
 

@@ -2,29 +2,29 @@
 // worked out from these on each run, and aren't saved, so that a mark that's struck or a meet that
 // loses its sanction gives way to the athlete's next best.
 import json { Json }
-import ./results { Performance }
+import ./results { MeetResult }
 
 // It's a set, so reading the same mail again adds nothing.
-pub type Ledger { results: Set<Performance> }
+pub type Ledger { results: Set<MeetResult> }
 
 Ledger is Json { is_saved = true }
 
 pub fn Ledger.new() -> Ledger { Ledger { results: Set() } }
 
-pub fn Ledger.performances(self) -> List<Performance> {
-  claim every performance: Performance { result.has(performance) == @results.has(performance) }
+pub fn Ledger.meet_results(self) -> List<MeetResult> {
+  claim every meet_result: MeetResult { result.has(meet_result) == @results.has(meet_result) }
 
   @results.keys()
 }
 
 // Returns how many of the results are new. Those go at the end.
-pub fn Ledger.add(edit self, performances: [Performance]) -> Int {
-  claim every performance: Performance {
-    @results.has(performance) == ((old @results).has(performance) or performances.has(performance))
+pub fn Ledger.add(edit self, meet_results: [MeetResult]) -> Int {
+  claim every meet_result: MeetResult {
+    @results.has(meet_result) == ((old @results).has(meet_result) or meet_results.has(meet_result))
   }
 
   size_before = @results.size
-  @results.extend(performances)
+  @results.extend(meet_results)
   @results.size - size_before
 }
 

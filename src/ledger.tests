@@ -1,21 +1,21 @@
 import time
 import ./events { Event }
-import ./helpers { performance_of }
+import ./helpers { result_of }
 import ./marks { Mark }
 import ./names { AthleteId, Name }
 import ./winds { Wind }
 
-fn sprint() -> Performance { performance_of("Open,2027-05-01,A1,Zoë Li,W,100,11.50,-0.4") }
+fn sprint() -> MeetResult { result_of("Open,2027-05-01,A1,Zoë Li,W,100,11.50,-0.4") }
 
-fn race() -> Performance {
-  performance_of("Cup,2027-06-12,2,\"Cy \"\"C\"\" O\",W,800m,2:05.10,")
+fn race() -> MeetResult {
+  result_of("Cup,2027-06-12,2,\"Cy \"\"C\"\" O\",W,800m,2:05.10,")
 }
 
 test "a result is only added once" {
   var ledger = Ledger.new()
   expect ledger.add([sprint(), sprint()]) == 1
   expect ledger.add([race(), sprint()]) == 1
-  expect ledger.performances() == [sprint(), race()]
+  expect ledger.meet_results() == [sprint(), race()]
 }
 
 // Of two equal marks on one day, the first is kept.
@@ -24,12 +24,12 @@ test "results stay in the order in which they arrived, even after a save" {
   var ledger = Ledger.new()
   _ = ledger.add([first])
   _ = ledger.add([second, first])
-  expect decode(ledger.encode()).performances() == [first, second]
+  expect decode(ledger.encode()).meet_results() == [first, second]
 }
 
 const saved_by_first_version = `{"results":[{"sender":"ann@example.org","meet":"Open","date":"2027-05-01","athlete_id":"A1","athlete":"Zoë Li","category":"W","event":"100m","mark":"11.50","wind":-0.4}]}`
 
-expect decode(saved_by_first_version).performances() == [sprint()]
+expect decode(saved_by_first_version).meet_results() == [sprint()]
 
 test "a saved result that's been edited is refused, and not guessed at" {
   (right, wrong) = each(("wind", "wnd"), ("-0.4", "2.04"), ("11.50", "11.5"), ("100m", "dash"))
@@ -39,7 +39,7 @@ test "a saved result that's been edited is refused, and not guessed at" {
 test "a ledger reads back as it was saved" {
   var ledger = Ledger.new()
   _ = ledger.add([sprint(), race()])
-  expect decode(ledger.encode()).performances() == [sprint(), race()]
+  expect decode(ledger.encode()).meet_results() == [sprint(), race()]
 }
 
 test "a damaged file isn't taken for an empty ledger" {
@@ -49,8 +49,8 @@ test "a damaged file isn't taken for an empty ledger" {
 test "an id reads back as it was sent, with its leading zeros" {
   written = each("0101", "000", "A01")
   var ledger = Ledger.new()
-  _ = ledger.add([performance_of("Open,2027-05-01,{written},Bo,W,HJ,1.70,")])
-  expect decode(ledger.encode()).performances() is [saved] and saved.athlete_id.written == written
+  _ = ledger.add([result_of("Open,2027-05-01,{written},Bo,W,HJ,1.70,")])
+  expect decode(ledger.encode()).meet_results() is [saved] and saved.athlete_id.written == written
 }
 
 // Ids used to be saved as names.
@@ -67,8 +67,8 @@ test "whatever a director writes reads back" (
   wind: Wind?,
 ) {
   name = Name.read("{text}\u{0}") else panic("that isn't blank")
-  original = Performance { ..sprint(), meet: name, athlete: name, date, event, mark, wind }
+  original = MeetResult { ..sprint(), meet: name, athlete: name, date, event, mark, wind }
   var ledger = Ledger.new()
   _ = ledger.add([original])
-  expect decode(ledger.encode()).performances() == [original]
+  expect decode(ledger.encode()).meet_results() == [original]
 }

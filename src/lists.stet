@@ -4,7 +4,7 @@ import unicode
 import ./eligibility { counts }
 import ./events { Event }
 import ./meets { Calendar, is_shown_as }
-import ./results { Performance }
+import ./results { MeetResult }
 import ./rulings { Register }
 import ./season { Contest, Season }
 import ./standings { is_qualifying, outranks }
@@ -12,8 +12,8 @@ import ./winds
 
 const headings: List<Text> = ["Category", "Event", "Mark", "Wind", "Athlete", "ID", "Meet", "Date"]
 
-pub fn qualifiers(season: Season, performances: [Performance]) -> Text {
-  claim if performances.any(performance => is_qualifying(season, performance)) {
+pub fn qualifiers(season: Season, meet_results: [MeetResult]) -> Text {
+  claim if meet_results.any(meet_result => is_qualifying(season, meet_result)) {
     last unicode.format_table returned table and result == table
   } else {
     result == "Nobody has qualified yet.\n"
@@ -22,20 +22,20 @@ pub fn qualifiers(season: Season, performances: [Performance]) -> Text {
   // Below its headings, the table has one row for each qualifier, in order, and no others.
   claim before unicode.format_table(rows, _) {
     last ranked returned listed
-      and is_permutation(listed, standings.qualifiers(season, performances))
+      and is_permutation(listed, standings.qualifiers(season, meet_results))
       and is_in_order(listed)
       and rows.size == listed.size + 1
       and every at, best in listed { shows(season, rows[0], rows[at + 1], best) }
   }
 
-  listed = standings.qualifiers(season, performances)
+  listed = standings.qualifiers(season, meet_results)
   if listed.is_empty() { return "Nobody has qualified yet.\n" }
   format([headings] + ranked(listed).map(best => cells(season, best)))
 }
 
 // Lists every athlete's best counted marks, whether or not they meet a standard.
-pub fn best_marks(season: Season, performances: [Performance]) -> Text {
-  claim if performances.any(performance => counts(season, performance)) {
+pub fn best_marks(season: Season, meet_results: [MeetResult]) -> Text {
+  claim if meet_results.any(meet_result => counts(season, meet_result)) {
     last unicode.format_table returned table and result == table
   } else {
     result == "No marks count yet.\n"
@@ -43,7 +43,7 @@ pub fn best_marks(season: Season, performances: [Performance]) -> Text {
 
   claim before unicode.format_table(rows, _) {
     last ranked returned listed
-      and is_permutation(listed, standings.best_marks(season, performances))
+      and is_permutation(listed, standings.best_marks(season, meet_results))
       and is_in_order(listed)
       and rows.size == listed.size + 1
       and every at, best in listed {
@@ -54,13 +54,13 @@ pub fn best_marks(season: Season, performances: [Performance]) -> Text {
       }
   }
 
-  listed = standings.best_marks(season, performances)
+  listed = standings.best_marks(season, meet_results)
   if listed.is_empty() { return "No marks count yet.\n" }
   rows = ranked(listed).map(best => cells(season, best) + [status(season, best)])
   format([headings + ["Qualified"]] + rows)
 }
 
-pub fn rulings_in_force(register: Register, calendar: Calendar, saved: [Performance]) -> Text {
+pub fn rulings_in_force(register: Register, calendar: Calendar, saved: [MeetResult]) -> Text {
   in_force = register.rulings.filter(ruling => ruling.is_in_force)
   result_counts = rulings.count_covered(in_force, calendar, saved)
   var listing = ""
@@ -73,7 +73,7 @@ pub fn rulings_in_force(register: Register, calendar: Calendar, saved: [Performa
   if listing.is_empty() { "No rulings.\n" } else { listing }
 }
 
-fn status(season: Season, best: Performance) -> Text {
+fn status(season: Season, best: MeetResult) -> Text {
   claim if counts(season, best) { is_status_of(season, best, result) }
 
   standard = season.standards.get(best.contest()) else return "no standard"
@@ -81,7 +81,7 @@ fn status(season: Season, best: Performance) -> Text {
 }
 
 // Sorts by category and event, and then puts the best mark first.
-pub fn ranked(bests: [Performance]) -> List<Performance> {
+pub fn ranked(bests: [MeetResult]) -> List<MeetResult> {
   claim is_permutation(result, bests) and is_in_order(result)
 
   bests.sorted_by(best => {
@@ -99,7 +99,7 @@ fn program_order(event: Event) -> (Int, Int, Int) {
   }
 }
 
-fn cells(season: Season, best: Performance) -> List<Text> {
+fn cells(season: Season, best: MeetResult) -> List<Text> {
   claim shows(season, headings, result, best)
 
   [
@@ -117,20 +117,20 @@ fn cells(season: Season, best: Performance) -> List<Text> {
 fn format(rows: [List<Text>]) -> Text { unicode.format_table(rows, [:left, :left, :right, :right]) }
 
 // The claims use these terms.
-spec fn is_in_order(listed: [Performance]) -> Bool {
+spec fn is_in_order(listed: [MeetResult]) -> Bool {
   every below in 0..listed.size {
     every above in 0..below { may_come_before(listed[above], listed[below]) }
   }
 }
 
-spec fn may_come_before(a: Performance, b: Performance) -> Bool {
+spec fn may_come_before(a: MeetResult, b: MeetResult) -> Bool {
   if a.category.key != b.category.key { return a.category.key < b.category.key }
   if a.event != b.event { return program_order(a.event) < program_order(b.event) }
   outranks(a, b) or (not outranks(b, a) and a.athlete_id.key <= b.athlete_id.key)
 }
 
 // Whether each part of a result is in the column that has its heading.
-spec fn shows(season: Season, top: [Text], row: [Text], best: Performance) -> Bool {
+spec fn shows(season: Season, top: [Text], row: [Text], best: MeetResult) -> Bool {
   row.size == top.size
     and top.size >= 8
     and (top[0] == "Category" and row[0] == best.category.written)
@@ -148,7 +148,7 @@ spec fn shows(season: Season, top: [Text], row: [Text], best: Performance) -> Bo
     and (top[7] == "Date" and row[7] == "{best.date}")
 }
 
-spec fn is_status_of(season: Season, best: Performance, cell: Str) -> Bool {
+spec fn is_status_of(season: Season, best: MeetResult, cell: Str) -> Bool {
   if is_qualifying(season, best) { return cell == "yes" }
   match season.standards.get(Contest { category_key: best.category.key, event: best.event }) {
     some(standard) => cell == "no, needs " + standard.text()

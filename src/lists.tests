@@ -1,4 +1,4 @@
-import ./helpers { performance_of, sample_season }
+import ./helpers { result_of, sample_season }
 
 test "qualifiers are listed by category and event, with the best first" {
   rows = [
@@ -10,7 +10,7 @@ test "qualifiers are listed by category and event, with the best first" {
     "Open,2027-05-01,1,Bo Li,W,100m,11.80,0.0",
     "Open,2027-05-01,6,Al\u{1b}[2J,M,100m,10.41,+1.1",
   ]
-  expect qualifiers(sample_season(), rows.map(row => performance_of(row))) == """
+  expect qualifiers(sample_season(), rows.map(row => result_of(row))) == """
     Category  Event         Mark  Wind  Athlete   ID  Meet  Date
     M         100m         10.41  +1.1  Al\u{fffd}[2J    6   Open  2027-05-01
     W         100m         11.80   0.0  Bo Li     1   Open  2027-05-01
@@ -44,13 +44,13 @@ test "events are in the order of a program, and each one's marks stay together" 
     "DT,50.00",
     "HT,60.00",
     "JT,55.00",
-  ].map(result => performance_of("Open,2027-05-01,1,Bo,W,{result},0.0"))
+  ].map(result => result_of("Open,2027-05-01,1,Bo,W,{result},0.0"))
   expect ranked(in_order.reversed()) == in_order
 }
 
 test "ids break a tie as text, without their leading zeros" {
   in_order = ["#7", "000", "0A", "10", "0100", "02", "203", "0205", "9", "A01", "A1"].map(
-    id => performance_of("Open,2027-05-01,{id},Bo,W,HJ,1.70,")
+    id => result_of("Open,2027-05-01,{id},Bo,W,HJ,1.70,")
   )
   expect ranked(in_order.reversed()) == in_order
 }
@@ -59,13 +59,12 @@ expect qualifiers(sample_season(), []) == "Nobody has qualified yet.\n"
 
 test "the list of best marks says who has qualified" {
   rows = ["1,Bo,W,HJ,1.70,", "2,Cy,W,LJ,6.09,0", "3,Di,W,LJ,6.10,0", "4,Em,W,mile,4:40.00,"]
-  expect best_marks(sample_season(), rows.map(row => performance_of("Open,2027-05-01,{row}")))
-    == """
-      Category  Event         Mark  Wind  Athlete  ID  Meet  Date        Qualified
-      W         mile       4:40.00        Em       4   Open  2027-05-01  no standard
-      W         high jump     1.70        Bo       1   Open  2027-05-01  no standard
-      W         long jump     6.10   0.0  Di       3   Open  2027-05-01  yes
-      W         long jump     6.09   0.0  Cy       2   Open  2027-05-01  no, needs 6.10
+  expect best_marks(sample_season(), rows.map(row => result_of("Open,2027-05-01,{row}"))) == """
+    Category  Event         Mark  Wind  Athlete  ID  Meet  Date        Qualified
+    W         mile       4:40.00        Em       4   Open  2027-05-01  no standard
+    W         high jump     1.70        Bo       1   Open  2027-05-01  no standard
+    W         long jump     6.10   0.0  Di       3   Open  2027-05-01  yes
+    W         long jump     6.09   0.0  Cy       2   Open  2027-05-01  no, needs 6.10
 
-      """
+    """
 }

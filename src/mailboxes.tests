@@ -49,9 +49,9 @@ test "wherever the mailbox is cut, only what the director sent can count" {
   mailbox = mailbox_of(["From: ann@example.org\n{message}"]).replace("\n", each("\n", "\r\n"))
 
   sent = intake_of(mailbox).eligible
-  expect sent.map(performance => performance.wind_text()) == ["+2.0", "-1.5"]
+  expect sent.map(meet_result => meet_result.wind_text()) == ["+2.0", "-1.5"]
   for end in mailbox_of([""]).size..mailbox.size {
-    expect intake_of(mailbox.bytes[..end]).eligible.all(performance => sent.has(performance))
+    expect intake_of(mailbox.bytes[..end]).eligible.all(meet_result => sent.has(meet_result))
   }
 }
 

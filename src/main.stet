@@ -9,7 +9,7 @@ import ./amendments { Amendment }
 import ./intake { Intake }
 import ./ledger { Ledger }
 import ./lists
-import ./results { Attempt, Performance }
+import ./results { Attempt, MeetResult }
 import ./rulings { Register, Ruling }
 import ./season { Season }
 import ./sheets
@@ -36,7 +36,7 @@ Command is cli.Cli
 data BadFile { message: Text }
 
 // What's kept from run to run. The saved results include the struck ones.
-data Records { saved: List<Performance>, register: Register }
+data Records { saved: List<MeetResult>, register: Register }
 
 // Returns the results that aren't struck, and adds the warnings to `reports`. It takes the records,
 // so that the results needn't be copied. `disallowed` is from any mail that this run has read.
@@ -45,9 +45,9 @@ fn Records.review(
   season: Season,
   edit reports: List<Text>,
   disallowed: Set<Attempt> = Set(),
-) -> List<Performance> {
+) -> List<MeetResult> {
   spec unstruck = (old @saved).filter(
-    performance => not rulings.is_struck(old @register, season.calendar, performance)
+    meet_result => not rulings.is_struck(old @register, season.calendar, meet_result)
   )
   claim result == unstruck
   claim before warnings.find(_, _, given, _) { given == unstruck }
@@ -182,7 +182,7 @@ fn read_mail(season: Season, mailboxes: [cli.File]) -> Intake {
 }
 
 // Also returns how many of the results are new, which are the last ones in the records.
-fn save_results(folder: Path, performances: [Performance]) -> (Records, Int) {
+fn save_results(folder: Path, meet_results: [MeetResult]) -> (Records, Int) {
   // The mail may have been slow to read, so the rulings are only read now.
   _turn = take_turn(folder)
   register = read_saved(register_path(folder), rulings.decode)
@@ -190,11 +190,11 @@ fn save_results(folder: Path, performances: [Performance]) -> (Records, Int) {
   var updated = Ledger.new(), new_count = 0
   io.update(path, contents => {
     updated = decode_saved(path, contents, ledger.decode)
-    new_count = updated.add(performances)
+    new_count = updated.add(meet_results)
     updated.encode()
   })
 
-  (Records { saved: updated.performances(), register }, new_count)
+  (Records { saved: updated.meet_results(), register }, new_count)
 }
 
 // Saves nothing unless the results and the rulings can both be read.
@@ -203,7 +203,7 @@ fn save_ruling<E>(
   change: pure fn(edit Register) -> Ruling fails E,
 ) -> (Records, Amendment) {
   _turn = take_turn(folder)
-  saved = read_saved(ledger_path(folder), ledger.decode).performances()
+  saved = read_saved(ledger_path(folder), ledger.decode).meet_results()
   path = register_path(folder)
   var made: Amendment? = none
   io.update(path, contents => {
@@ -223,7 +223,7 @@ fn take_turn(folder: Path) -> io.Lock { io.lock("{folder}/") }
 
 // The rulings are read last, so a result that was struck before it was saved is never missed.
 fn read_records(folder: Path) -> Records {
-  saved = read_saved(ledger_path(folder), ledger.decode).performances()
+  saved = read_saved(ledger_path(folder), ledger.decode).meet_results()
   Records { saved, register: read_saved(register_path(folder), rulings.decode) }
 }
 

@@ -9,7 +9,8 @@ import ./season { Contest }
 import ./sheets
 import ./winds { Wind }
 
-pub data Performance {
+// Its variables are called `meet_result`, since `result` in a claim is what a function returns.
+pub data MeetResult {
   sender: Address,
   meet: Name,
   date: time.Date,
@@ -21,16 +22,16 @@ pub data Performance {
   wind: Wind?,
 }
 
-pub fn Performance.meet_day(self) -> MeetDay { MeetDay { name_key: @meet.key, date: @date } }
+pub fn MeetResult.meet_day(self) -> MeetDay { MeetDay { name_key: @meet.key, date: @date } }
 
-pub fn Performance.contest(self) -> Contest {
+pub fn MeetResult.contest(self) -> Contest {
   Contest { category_key: @category.key, event: @event }
 }
 
 // One race, jump or throw, which several rows may report with other names, categories or winds.
 pub data Attempt { athlete_key: Text, event: Event, day: MeetDay, hundredths: marks.Hundredths }
 
-pub fn Performance.attempt(self) -> Attempt {
+pub fn MeetResult.attempt(self) -> Attempt {
   Attempt {
     athlete_key: @athlete_id.key,
     event: @event,
@@ -44,14 +45,14 @@ pub fn Attempt.under_own_name(take self, calendar: Calendar) -> Attempt {
   Attempt { ..self, day: calendar.own_day(@day) }
 }
 
-pub fn Performance.wind_text(self) -> Text {
+pub fn MeetResult.wind_text(self) -> Text {
   if @wind is some(wind) { winds.text(wind) } else { "" }
 }
 
-pub fn Performance.brief(self) -> Text { "{@athlete}, {@event} {@mark}" }
+pub fn MeetResult.brief(self) -> Text { "{@athlete}, {@event} {@mark}" }
 
 pub type Line =
-  | readable(line: Size, Performance)
+  | readable(line: Size, MeetResult)
   // Its status or place stops the mark. It may still say which attempt it's about.
   | stopped(sheets.Problem, Attempt?)
   | unreadable(sheets.Problem)
@@ -87,17 +88,17 @@ fn read_line(row: sheets.Row, sender: Address) -> Line {
   Line.readable(row.line, read_row(row, sender)) catch problem { :unreadable(problem) }
 }
 
-fn read_row(row: sheets.Row, sender: Address) -> Performance {
+fn read_row(row: sheets.Row, sender: Address) -> MeetResult {
   proved require not is_stopped(row)
   claim if succeeds { states(row, sender, result) }
-  claim every stated: Performance {
+  claim every stated: MeetResult {
     if states(row, sender, stated) { succeeds and result == stated }
   }
 
   claim if fails problem { problem.line == row.line }
 
   event = row.value<Event>("event")
-  Performance {
+  MeetResult {
     sender,
     meet: row.value<Name>("meet"),
     date: row.value<time.Date>("date"),
@@ -167,23 +168,23 @@ fn read_wind(row: sheets.Row) -> Wind? {
   wind
 }
 
-// Whether this row, from this sender, gives this performance. Each part is from its own column.
-pub spec fn states(row: sheets.Row, sender: Address, performance: Performance) -> Bool {
-  performance.sender == sender
+// Whether this row, from this sender, gives this result. Each part is from its own column.
+pub spec fn states(row: sheets.Row, sender: Address, meet_result: MeetResult) -> Bool {
+  meet_result.sender == sender
     and sheets.is_one_line(row)
     and row.second_table_line is none
     and not is_stopped(row)
-    and (row.cell("meet") returns meet and Name.read(meet) == performance.meet)
-    and (row.cell("date") returns date and time.Date.read(date) == performance.date)
-    and (row.cell("athlete_id") returns id and AthleteId.read(id) == performance.athlete_id)
-    and (row.cell("athlete") returns athlete and Name.read(athlete) == performance.athlete)
-    and (row.cell("category") returns category and Name.read(category) == performance.category)
-    and (row.cell("event") returns event and Event.read(event) == performance.event)
-    and (row.cell("mark") returns mark and performance.event.read_mark(mark) == performance.mark)
-    and if events.needs_reading(performance.event) {
-      row.cell("wind") returns wind and winds.is_read_as(wind, performance.wind)
+    and (row.cell("meet") returns meet and Name.read(meet) == meet_result.meet)
+    and (row.cell("date") returns date and time.Date.read(date) == meet_result.date)
+    and (row.cell("athlete_id") returns id and AthleteId.read(id) == meet_result.athlete_id)
+    and (row.cell("athlete") returns athlete and Name.read(athlete) == meet_result.athlete)
+    and (row.cell("category") returns category and Name.read(category) == meet_result.category)
+    and (row.cell("event") returns event and Event.read(event) == meet_result.event)
+    and (row.cell("mark") returns mark and meet_result.event.read_mark(mark) == meet_result.mark)
+    and if events.needs_reading(meet_result.event) {
+      row.cell("wind") returns wind and winds.is_read_as(wind, meet_result.wind)
     } else {
-      performance.wind is none
+      meet_result.wind is none
     }
 }
 
@@ -204,15 +205,15 @@ spec fn has_stop_code(cell: [u8]) -> Bool {
     or lower.starts_with("dns")
 }
 
-// A row is readable exactly when it states a performance, and either way it keeps its line number.
+// A row is readable exactly when it states a result, and either way it keeps its line number.
 pub spec fn is_line_for(row: sheets.Row, sender: Address, line: Line) -> Bool {
   match line {
-    :readable(number, performance) => number == row.line
-      and states(row, sender, performance)
-      and every stated: Performance {
-        if states(row, sender, stated) { stated == performance }
+    :readable(number, meet_result) => number == row.line
+      and states(row, sender, meet_result)
+      and every stated: MeetResult {
+        if states(row, sender, stated) { stated == meet_result }
       }
     :stopped(problem, _) | :unreadable(problem) => problem.line == row.line
-      and every stated: Performance { not states(row, sender, stated) }
+      and every stated: MeetResult { not states(row, sender, stated) }
   }
 }

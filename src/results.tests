@@ -8,12 +8,12 @@ fn sender() -> Address {
 fn reading_of(event_mark_wind: Str) -> Text {
   lines = read_file("{csv_headings}Open,2027-05-01,7,Bo Li,W,{event_mark_wind}\n", sender())
   match lines[0] {
-    :readable(_, performance) => "{performance.mark} ({performance.wind_text()})"
+    :readable(_, meet_result) => "{meet_result.mark} ({meet_result.wind_text()})"
     :stopped(problem, _) | :unreadable(problem) => problem.message
   }
 }
 
-test "a row becomes a performance" {
+test "a row becomes a result" {
   lines = read_file("{csv_headings}\nOpen,2027-05-01,A7,\"Li, Bo\",W,800m,2:05.10,\n", sender())
   expect lines is [:readable(3, found)]
     and "{found.sender}|{found.meet}|{found.date}|{found.athlete_id}|{found.athlete}|{found.category}"
@@ -44,7 +44,7 @@ expect reading_of("800m,DNF,") == "mark \"DNF\" must be a time, such as 10.21 or
 
 test "the wind column may be left out, but no other" {
   text = "meet,date,athlete_id,athlete,category,event,mark\nOpen,2027-05-01,7,Bo,W,LJ,6.20\n"
-  expect read_file(text, sender()) is [:readable(2, Performance { wind: none, .. })]
+  expect read_file(text, sender()) is [:readable(2, MeetResult { wind: none, .. })]
   column = each("meet", "date", "athlete_id", "athlete", "category", "event", "mark")
   renamed = csv_headings.trim().split(',').map(name => if name == column { "other" } else { name })
   expect read_file(renamed.join(","), sender()) fails problem

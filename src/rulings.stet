@@ -3,7 +3,7 @@ import json { Json }
 import ./eligibility
 import ./meets { Calendar, is_same_meet }
 import ./names { Name }
-import ./results { Performance }
+import ./results { MeetResult }
 import ./season { Season }
 import ./standings { best_marks, is_matched }
 import ./terms { Terms, fits }
@@ -14,17 +14,17 @@ pub data Ruling { number: Int, is_in_force: Bool, terms: Terms }
 pub fn count_covered(
   rulings: [Ruling],
   calendar: Calendar,
-  performances: [Performance],
+  meet_results: [MeetResult],
 ) -> List<Int> {
   claim result.size == rulings.size and every at, ruling in rulings {
-    result[at] == performances.count(performance => fits(calendar, performance, ruling.terms))
+    result[at] == meet_results.count(meet_result => fits(calendar, meet_result, ruling.terms))
   }
 
   var counts = List.filled(rulings.size, 0)
-  for performance in performances {
-    meet_names = calendar.names_of(performance.meet, performance.date)
+  for meet_result in meet_results {
+    meet_names = calendar.names_of(meet_result.meet, meet_result.date)
     for at, ruling in rulings {
-      if ruling.terms.covers(performance, meet_names) { counts[at] += 1 }
+      if ruling.terms.covers(meet_result, meet_names) { counts[at] += 1 }
     }
   }
 
@@ -67,17 +67,17 @@ pub fn Register.restore(edit self, number: Int) -> Ruling {
 }
 
 // Returns the lowest ruling in force that covers a result.
-pub fn Register.ruling_on(self, calendar: Calendar, performance: Performance) -> read Ruling? {
-  claim (result is not none) == is_struck(self, calendar, performance)
+pub fn Register.ruling_on(self, calendar: Calendar, meet_result: MeetResult) -> read Ruling? {
+  claim (result is not none) == is_struck(self, calendar, meet_result)
   claim if result is some(lowest) {
-    @rulings.has(lowest) and strikes(lowest, calendar, performance) and every ruling in @rulings {
-      if strikes(ruling, calendar, performance) { lowest.number <= ruling.number }
+    @rulings.has(lowest) and strikes(lowest, calendar, meet_result) and every ruling in @rulings {
+      if strikes(ruling, calendar, meet_result) { lowest.number <= ruling.number }
     }
   }
 
-  meet_names = calendar.names_of(performance.meet, performance.date)
+  meet_names = calendar.names_of(meet_result.meet, meet_result.date)
   @rulings.first_where(
-    ruling => ruling.is_in_force and ruling.terms.covers(performance, meet_names)
+    ruling => ruling.is_in_force and ruling.terms.covers(meet_result, meet_names)
   )
 }
 
@@ -85,30 +85,30 @@ pub fn Register.ruling_on(self, calendar: Calendar, performance: Performance) ->
 pub fn Register.unstruck(
   self,
   calendar: Calendar,
-  take performances: List<Performance>,
-) -> List<Performance> {
+  take meet_results: List<MeetResult>,
+) -> List<MeetResult> {
   claim result
-    == (old performances).filter(performance => not is_struck(self, calendar, performance))
+    == (old meet_results).filter(meet_result => not is_struck(self, calendar, meet_result))
 
-  performances.retain(performance => @ruling_on(calendar, performance) is none)
-  performances
+  meet_results.retain(meet_result => @ruling_on(calendar, meet_result) is none)
+  meet_results
 }
 
 // A ruling takes nobody's place in the list unless it covers their result.
 pub proof fn a_ruling_touches_no_other_result(
   season: Season,
   register: Register,
-  saved: [Performance],
+  saved: [MeetResult],
 ) {
   spec bests = best_marks(season, register.unstruck(season.calendar, saved))
   claim every best in bests {
     saved.has(best) and not is_struck(register, season.calendar, best)
   }
 
-  claim every performance in saved {
-    if eligibility.counts(season, performance)
-        and not is_struck(register, season.calendar, performance) {
-      is_matched(performance, bests)
+  claim every meet_result in saved {
+    if eligibility.counts(season, meet_result)
+        and not is_struck(register, season.calendar, meet_result) {
+      is_matched(meet_result, bests)
     }
   }
 }
@@ -117,22 +117,22 @@ pub proof fn a_ruling_touches_no_other_result(
 pub proof fn no_other_name_escapes_a_ruling(
   calendar: Calendar,
   register: Register,
-  struck: Performance,
+  struck: MeetResult,
   name: Name,
 ) {
   require is_struck(register, calendar, struck)
   require is_same_meet(calendar, name, struck.meet, struck.date)
 
-  claim is_struck(register, calendar, Performance { ..struck, meet: name })
+  claim is_struck(register, calendar, MeetResult { ..struck, meet: name })
 }
 
 pub proof fn mail_alone_never_makes_a_best_worse(
   season: Season,
   register: Register,
-  before: [Performance],
-  after: [Performance],
+  before: [MeetResult],
+  after: [MeetResult],
 ) {
-  require every performance in before { after.has(performance) }
+  require every meet_result in before { after.has(meet_result) }
 
   claim every best in best_marks(season, register.unstruck(season.calendar, before)) {
     is_matched(best, best_marks(season, register.unstruck(season.calendar, after)))
@@ -151,14 +151,14 @@ pub proof fn only_the_terms_in_force_matter(
   a: Register,
   b: Register,
   calendar: Calendar,
-  saved: [Performance],
+  saved: [MeetResult],
 ) {
   require every terms: Terms { has_in_force(a, terms) == has_in_force(b, terms) }
 
   claim a.unstruck(calendar, saved) == b.unstruck(calendar, saved)
 
-  prove every performance in saved {
-    is_struck(a, calendar, performance) == is_struck(b, calendar, performance)
+  prove every meet_result in saved {
+    is_struck(a, calendar, meet_result) == is_struck(b, calendar, meet_result)
   }
 }
 
@@ -170,14 +170,14 @@ pub fn decode(saved: [u8]?) -> Register {
 }
 
 // The claims use these terms.
-pub spec fn strikes(ruling: Ruling, calendar: Calendar, performance: Performance) -> Bool {
-  ruling.is_in_force and fits(calendar, performance, ruling.terms)
+pub spec fn strikes(ruling: Ruling, calendar: Calendar, meet_result: MeetResult) -> Bool {
+  ruling.is_in_force and fits(calendar, meet_result, ruling.terms)
 }
 
 pub spec fn has_in_force(register: Register, terms: Terms) -> Bool {
   any ruling in register.rulings { ruling.is_in_force and ruling.terms == terms }
 }
 
-pub spec fn is_struck(register: Register, calendar: Calendar, performance: Performance) -> Bool {
-  any ruling in register.rulings { strikes(ruling, calendar, performance) }
+pub spec fn is_struck(register: Register, calendar: Calendar, meet_result: MeetResult) -> Bool {
+  any ruling in register.rulings { strikes(ruling, calendar, meet_result) }
 }

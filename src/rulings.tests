@@ -1,12 +1,12 @@
-import ./helpers { performance_of, register_of, sample_calendar, terms_of }
+import ./helpers { result_of, register_of, sample_calendar, terms_of }
 import ./names
 
-fn results() -> List<Performance> {
+fn results() -> List<MeetResult> {
   [
     "Open,2027-05-01,1,Bo,W,HJ,1.70,",
     "Cup,2027-06-12,1,Bo,W,HJ,1.75,",
     "Cup,2027-06-12,2,Cy,W,HJ,1.80,",
-  ].map(row => performance_of(row))
+  ].map(row => result_of(row))
 }
 
 test "a result stays struck until every ruling that covers it is cancelled" {
@@ -40,7 +40,7 @@ test "a ruling covers a meet under any name that it has on the result's date" {
     "Relays,2027-05-01",
     "Cup,2027-06-12",
     "Club Meet,2027-06-12",
-  ].map(day => performance_of("{day},1,Bo,W,HJ,1.70,"))
+  ].map(day => result_of("{day},1,Bo,W,HJ,1.70,"))
 
   // There's an x for each result that's struck.
   (meet, struck) = each(
@@ -52,8 +52,8 @@ test "a ruling covers a meet under any name that it has on the result's date" {
     ("Fete", "........"),
   )
   register = register_of(["--meet {meet}"])
-  for at, performance in saved {
-    expect (register.ruling_on(calendar, performance) is not none) == (struck[at] == 'x')
+  for at, meet_result in saved {
+    expect (register.ruling_on(calendar, meet_result) is not none) == (struck[at] == 'x')
   }
 
   expect count_covered(register.rulings, calendar, saved) == [struck.count("x")]

@@ -3,18 +3,18 @@ import ./eligibility { counts }
 import ./events { Event }
 import ./marks { Mark }
 import ./names { is_number }
-import ./results { Performance }
+import ./results { MeetResult }
 import ./season { Contest, Season }
 
 // One athlete in one contest.
 pub data Entry { athlete_key: Text, contest: Contest }
 
-fn entry_of(performance: Performance) -> Entry {
-  Entry { athlete_key: performance.athlete_id.key, contest: performance.contest() }
+fn entry_of(meet_result: MeetResult) -> Entry {
+  Entry { athlete_key: meet_result.athlete_id.key, contest: meet_result.contest() }
 }
 
 // The claims use these terms, which share no helper with the code.
-pub spec fn same_entry(a: Performance, b: Performance) -> Bool {
+pub spec fn same_entry(a: MeetResult, b: MeetResult) -> Bool {
   a.athlete_id.key == b.athlete_id.key and a.category.key == b.category.key and a.event == b.event
 }
 
@@ -27,20 +27,20 @@ pub spec fn no_worse(event: Event, mark: Mark, other: Mark) -> Bool {
 }
 
 // Whether the list has a mark by the same athlete in the same contest that's at least as good.
-pub spec fn is_matched(performance: Performance, list: [Performance]) -> Bool {
+pub spec fn is_matched(meet_result: MeetResult, list: [MeetResult]) -> Bool {
   any other in list {
-    same_entry(other, performance) and no_worse(performance.event, other.mark, performance.mark)
+    same_entry(other, meet_result) and no_worse(meet_result.event, other.mark, meet_result.mark)
   }
 }
 
-pub spec fn has_no_entry_twice(list: [Performance]) -> Bool {
+pub spec fn has_no_entry_twice(list: [MeetResult]) -> Bool {
   every i in 0..list.size {
     every j in 0..i { not same_entry(list[i], list[j]) }
   }
 }
 
 // This goes by what the ids are worth as they were sent, and not by their keys.
-pub spec fn has_no_number_twice(list: [Performance]) -> Bool {
+pub spec fn has_no_number_twice(list: [MeetResult]) -> Bool {
   every i in 0..list.size {
     every j in 0..i {
       list[i].category.key != list[j].category.key
@@ -55,7 +55,7 @@ spec fn same_number(a: [u8], b: [u8]) -> Bool {
 }
 
 // Whether a result has a better mark than another, or an equal one from an earlier day.
-pub spec fn outranks(a: Performance, b: Performance) -> Bool {
+pub spec fn outranks(a: MeetResult, b: MeetResult) -> Bool {
   if a.mark.hundredths == b.mark.hundredths {
     a.date < b.date
   } else {
@@ -65,47 +65,47 @@ pub spec fn outranks(a: Performance, b: Performance) -> Bool {
 
 // Whether a result outranks its athlete's other counted ones in the contest, or ties and came
 // first.
-pub spec fn wins_its_entry(season: Season, performances: [Performance], best: Performance) -> Bool {
-  every at, other in performances {
+pub spec fn wins_its_entry(season: Season, meet_results: [MeetResult], best: MeetResult) -> Bool {
+  every at, other in meet_results {
     if counts(season, other) and same_entry(other, best) {
-      outranks(best, other) or (not outranks(other, best) and performances[..at + 1].has(best))
+      outranks(best, other) or (not outranks(other, best) and meet_results[..at + 1].has(best))
     }
   }
 }
 
 // Returns each athlete's best counted mark in each contest. Of two equal marks, it's the earlier.
-pub fn best_marks(season: Season, performances: [Performance]) -> List<Performance> {
-  claim every best in result { performances.has(best) and counts(season, best) }
-  claim every performance in performances {
-    if counts(season, performance) { is_matched(performance, result) }
+pub fn best_marks(season: Season, meet_results: [MeetResult]) -> List<MeetResult> {
+  claim every best in result { meet_results.has(best) and counts(season, best) }
+  claim every meet_result in meet_results {
+    if counts(season, meet_result) { is_matched(meet_result, result) }
   }
 
   claim has_no_entry_twice(result) and has_no_number_twice(result)
-  claim every best in result { wins_its_entry(season, performances, best) }
+  claim every best in result { wins_its_entry(season, meet_results, best) }
 
-  var bests = Map<Entry, Performance>()
-  for at, performance in performances {
+  var bests = Map<Entry, MeetResult>()
+  for at, meet_result in meet_results {
     invariant every entry, best in bests { entry == entry_of(best) }
-    invariant every _, best in bests { performances[..at].has(best) and counts(season, best) }
-    invariant every _, best in bests { wins_its_entry(season, performances[..at], best) }
+    invariant every _, best in bests { meet_results[..at].has(best) and counts(season, best) }
+    invariant every _, best in bests { wins_its_entry(season, meet_results[..at], best) }
 
     // No counted mark so far beats the best that's kept for its entry.
-    invariant every done in performances[..at] {
+    invariant every done in meet_results[..at] {
       if counts(season, done) {
         bests.get(entry_of(done)) is some(best) and no_worse(done.event, best.mark, done.mark)
       }
     }
 
-    if eligibility.refusal(season, performance) is not none { continue }
-    entry = entry_of(performance)
-    if bests.get(entry) is some(best) and not replaces(performance, best) { continue }
-    bests[entry] = performance
+    if eligibility.refusal(season, meet_result) is not none { continue }
+    entry = entry_of(meet_result)
+    if bests.get(entry) is some(best) and not replaces(meet_result, best) { continue }
+    bests[entry] = meet_result
   }
 
   bests.values()
 }
 
-fn replaces(challenger: Performance, best: Performance) -> Bool {
+fn replaces(challenger: MeetResult, best: MeetResult) -> Bool {
   if challenger.mark.hundredths == best.mark.hundredths { return challenger.date < best.date }
   challenger.event.is_as_good(challenger.mark, best.mark)
 }
@@ -113,46 +113,46 @@ fn replaces(challenger: Performance, best: Performance) -> Bool {
 // Whatever is added, and in whatever order, every best mark is kept or bettered.
 pub proof fn more_results_never_make_a_best_worse(
   season: Season,
-  before: [Performance],
-  after: [Performance],
+  before: [MeetResult],
+  after: [MeetResult],
 ) {
-  require every performance in before { after.has(performance) }
+  require every meet_result in before { after.has(meet_result) }
 
   claim every best in best_marks(season, before) { is_matched(best, best_marks(season, after)) }
 }
 
-pub spec fn is_qualifying(season: Season, performance: Performance) -> Bool {
-  contest = Contest { category_key: performance.category.key, event: performance.event }
-  counts(season, performance)
+pub spec fn is_qualifying(season: Season, meet_result: MeetResult) -> Bool {
+  contest = Contest { category_key: meet_result.category.key, event: meet_result.event }
+  counts(season, meet_result)
     and season.standards.get(contest) is some(standard)
-    and no_worse(performance.event, performance.mark, standard)
+    and no_worse(meet_result.event, meet_result.mark, standard)
 }
 
 // Returns the best marks that equal or better their contest's standard.
-pub fn qualifiers(season: Season, performances: [Performance]) -> List<Performance> {
-  claim every listed in result { performances.has(listed) and is_qualifying(season, listed) }
-  claim every performance in performances {
-    if is_qualifying(season, performance) { is_matched(performance, result) }
+pub fn qualifiers(season: Season, meet_results: [MeetResult]) -> List<MeetResult> {
+  claim every listed in result { meet_results.has(listed) and is_qualifying(season, listed) }
+  claim every meet_result in meet_results {
+    if is_qualifying(season, meet_result) { is_matched(meet_result, result) }
   }
 
   claim has_no_entry_twice(result) and has_no_number_twice(result)
-  claim every listed in result { wins_its_entry(season, performances, listed) }
+  claim every listed in result { wins_its_entry(season, meet_results, listed) }
 
-  best_marks(season, performances).filter(best => meets_standard(season, best))
+  best_marks(season, meet_results).filter(best => meets_standard(season, best))
 }
 
 // So `bests` says "yes" beside just the marks that `list` shows.
 pub proof fn the_qualifiers_are_the_best_marks_that_qualify(
   season: Season,
-  performances: [Performance],
+  meet_results: [MeetResult],
 ) {
-  claim qualifiers(season, performances)
-    == best_marks(season, performances).filter(best => is_qualifying(season, best))
+  claim qualifiers(season, meet_results)
+    == best_marks(season, meet_results).filter(best => is_qualifying(season, best))
 }
 
 // Returns the marks in one list whose athletes aren't in the other for that contest.
-pub fn only_in(listed: [Performance], others: [Performance]) -> List<Performance> {
-  claim every best: Performance {
+pub fn only_in(listed: [MeetResult], others: [MeetResult]) -> List<MeetResult> {
+  claim every best: MeetResult {
     result.has(best) == (listed.has(best) and every other in others { not same_entry(best, other) })
   }
 
@@ -160,7 +160,7 @@ pub fn only_in(listed: [Performance], others: [Performance]) -> List<Performance
   listed.filter(best => not entries.has(entry_of(best)))
 }
 
-pub fn meets_standard(season: Season, performance: Performance) -> Bool {
-  season.standards.get(performance.contest()) is some(standard)
-    and performance.event.is_as_good(performance.mark, standard)
+pub fn meets_standard(season: Season, meet_result: MeetResult) -> Bool {
+  season.standards.get(meet_result.contest()) is some(standard)
+    and meet_result.event.is_as_good(meet_result.mark, standard)
 }

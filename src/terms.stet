@@ -7,7 +7,7 @@ import ./events { Event }
 import ./marks { Mark }
 import ./meets { Calendar, MeetNames, is_same_meet }
 import ./names { AthleteId, Name }
-import ./results { Performance }
+import ./results { MeetResult }
 
 // A value that's read as it would be from a cell, and shown as the statistician typed it.
 pub type Typed<T: FromText> { pub readonly written: Text, pub readonly value: T }
@@ -81,19 +81,19 @@ pub fn Terms.options(self) -> Text {
 fn labelled<T: FromText>(name: Str, option: Typed<T>?) -> Text? { "{name} {try option}" }
 
 // The caller looks up the names of the result's meet, so that it's done once for all the rulings.
-pub fn Terms.covers(self, performance: Performance, meet_names: MeetNames) -> Bool {
+pub fn Terms.covers(self, meet_result: MeetResult, meet_names: MeetNames) -> Bool {
   claim every calendar: Calendar {
-    if meet_names == calendar.names_of(performance.meet, performance.date) {
-      result == fits(calendar, performance, self)
+    if meet_names == calendar.names_of(meet_result.meet, meet_result.date) {
+      result == fits(calendar, meet_result, self)
     }
   }
 
-  if @athlete is some(id) and id.value.key != performance.athlete_id.key { return false }
+  if @athlete is some(id) and id.value.key != meet_result.athlete_id.key { return false }
   if @meet is some(meet) and not meet_names.has(meet.value) { return false }
-  if @category is some(label) and label.value.key != performance.category.key { return false }
-  if @event is some(event) and event.value != performance.event { return false }
-  if @mark is some(mark) and mark.value.hundredths != performance.mark.hundredths { return false }
-  @covers_date(performance.date)
+  if @category is some(label) and label.value.key != meet_result.category.key { return false }
+  if @event is some(event) and event.value != meet_result.event { return false }
+  if @mark is some(mark) and mark.value.hundredths != meet_result.mark.hundredths { return false }
+  @covers_date(meet_result.date)
 }
 
 pub fn Terms.covers_date(self, date: time.Date) -> Bool {
@@ -105,14 +105,14 @@ pub fn Terms.covers_date(self, date: time.Date) -> Bool {
 }
 
 // The rule as the owner gives it: a result fits all the options given, and both dates are included.
-pub spec fn fits(calendar: Calendar, performance: Performance, terms: Terms) -> Bool {
-  (terms.athlete is none or terms.athlete?.value.key == performance.athlete_id.key)
+pub spec fn fits(calendar: Calendar, meet_result: MeetResult, terms: Terms) -> Bool {
+  (terms.athlete is none or terms.athlete?.value.key == meet_result.athlete_id.key)
     and (terms.meet is none
       or (terms.meet is some(meet)
-        and is_same_meet(calendar, meet.value, performance.meet, performance.date)))
-    and (terms.category is none or terms.category?.value.key == performance.category.key)
-    and (terms.event is none or terms.event?.value == performance.event)
-    and (terms.mark is none or terms.mark?.value.hundredths == performance.mark.hundredths)
-    and (terms.from?.value else performance.date) <= performance.date
-    and performance.date <= (terms.to?.value else performance.date)
+        and is_same_meet(calendar, meet.value, meet_result.meet, meet_result.date)))
+    and (terms.category is none or terms.category?.value.key == meet_result.category.key)
+    and (terms.event is none or terms.event?.value == meet_result.event)
+    and (terms.mark is none or terms.mark?.value.hundredths == meet_result.mark.hundredths)
+    and (terms.from?.value else meet_result.date) <= meet_result.date
+    and meet_result.date <= (terms.to?.value else meet_result.date)
 }

@@ -1,7 +1,7 @@
-import ./helpers { performance_of, terms_of }
+import ./helpers { result_of, terms_of }
 
 fn covers_the_race(options: Str) -> Bool {
-  race = performance_of("Spring Open,2027-05-02,201,Al,U20 M,800m,1:52.00,")
+  race = result_of("Spring Open,2027-05-02,201,Al,U20 M,800m,1:52.00,")
   terms_of("--reason slip {options}").covers(race, Calendar.new().names_of(race.meet, race.date))
 }
 

@@ -3,7 +3,7 @@
 import ./eligibility
 import ./marks { Mark }
 import ./meets { Calendar }
-import ./results { Attempt, Performance }
+import ./results { Attempt, MeetResult }
 import ./rulings { Register, Ruling }
 import ./season { Contest, Season }
 
@@ -12,15 +12,15 @@ import ./season { Contest, Season }
 pub fn find(
   season: Season,
   register: Register,
-  unstruck: [Performance],
+  unstruck: [MeetResult],
   disallowed: Set<Attempt> = Set(),
 ) -> List<Text> {
-  var warnings = lost_meets(register, season.calendar), counted = List<Performance>()
-  for performance in unstruck {
-    match eligibility.refusal(season, performance) {
+  var warnings = lost_meets(register, season.calendar), counted = List<MeetResult>()
+  for meet_result in unstruck {
+    match eligibility.refusal(season, meet_result) {
       some(refusal) =>
-        warnings.push("a saved mark no longer counts: {refusal.explain(performance)}")
-      none => counted.push(performance)
+        warnings.push("a saved mark no longer counts: {refusal.explain(meet_result)}")
+      none => counted.push(meet_result)
     }
   }
 
@@ -64,15 +64,15 @@ spec fn has_lost_its_meet(ruling: Ruling, calendar: Calendar) -> Bool {
 }
 
 // Mail never makes a best worse, so only a ruling can act on a director's correction.
-fn still_counting(season: Season, counted: [Performance], disallowed: Set<Attempt>) -> List<Text> {
+fn still_counting(season: Season, counted: [MeetResult], disallowed: Set<Attempt>) -> List<Text> {
   if disallowed.is_empty() { return [] }
   attempts = Set.of(disallowed.map(attempt => attempt.under_own_name(season.calendar)))
   var seen = Set<Attempt>(), warnings = List<Text>()
-  for performance in counted {
-    attempt = performance.attempt().under_own_name(season.calendar)
+  for meet_result in counted {
+    attempt = meet_result.attempt().under_own_name(season.calendar)
     if attempts.has(attempt) and seen.add(attempt) {
       warnings.push(
-        "{in_full(season, performance)} still counts, though a row in this mail disallows it"
+        "{in_full(season, meet_result)} still counts, though a row in this mail disallows it"
       )
     }
   }
@@ -81,14 +81,14 @@ fn still_counting(season: Season, counted: [Performance], disallowed: Set<Attemp
 }
 
 // The cause is often a slip, such as 1.52 for 1:52.00.
-fn impossible_marks(season: Season, counted: [Performance]) -> List<Text> {
+fn impossible_marks(season: Season, counted: [MeetResult]) -> List<Text> {
   var seen = Set<Attempt>(), warnings = List<Text>()
-  for performance in counted {
-    standard = season.standards.get(performance.contest()) else continue
-    if not looks_impossible(performance, standard) { continue }
-    if seen.add(performance.attempt().under_own_name(season.calendar)) {
+  for meet_result in counted {
+    standard = season.standards.get(meet_result.contest()) else continue
+    if not looks_impossible(meet_result, standard) { continue }
+    if seen.add(meet_result.attempt().under_own_name(season.calendar)) {
       warnings.push(
-        "{in_full(season, performance)} looks impossible, since the standard is {standard}"
+        "{in_full(season, meet_result)} looks impossible, since the standard is {standard}"
       )
     }
   }
@@ -96,35 +96,35 @@ fn impossible_marks(season: Season, counted: [Performance]) -> List<Text> {
   warnings
 }
 
-fn looks_impossible(performance: Performance, standard: Mark) -> Bool {
+fn looks_impossible(meet_result: MeetResult, standard: Mark) -> Bool {
   claim result
-    == if performance.event is :field(_) {
-      performance.mark.hundredths > 2 * standard.hundredths
+    == if meet_result.event is :field(_) {
+      meet_result.mark.hundredths > 2 * standard.hundredths
     } else {
-      2 * performance.mark.hundredths < standard.hundredths
+      2 * meet_result.mark.hundredths < standard.hundredths
     }
 
   // Doubling a director's mark could overflow.
-  mark = performance.mark.hundredths
-  match performance.event {
+  mark = meet_result.mark.hundredths
+  match meet_result.event {
     :track(_, _) | :mile => mark < standard.hundredths - mark
     :field(_) => mark - standard.hundredths > standard.hundredths
   }
 }
 
 // Gives all that `strike` needs to pick out a result.
-fn in_full(season: Season, performance: Performance) -> Text {
-  Performance { athlete, athlete_id, event, mark, meet, date, .. } = performance
+fn in_full(season: Season, meet_result: MeetResult) -> Text {
+  MeetResult { athlete, athlete_id, event, mark, meet, date, .. } = meet_result
   "{athlete} (id {athlete_id}), {event} {mark} at {season.calendar.shown_name(meet, date)} on {date}"
 }
 
 // The cause is often a director who writes "Women" where the standards say "W".
-fn missing_standards(season: Season, counted: [Performance]) -> List<Text> {
+fn missing_standards(season: Season, counted: [MeetResult]) -> List<Text> {
   var seen = Set<Contest>(), warnings = List<Text>()
-  for performance in counted {
-    contest = performance.contest()
+  for meet_result in counted {
+    contest = meet_result.contest()
     if not season.standards.has(contest) and seen.add(contest) {
-      warnings.push("{performance.category} {performance.event} has marks, but no standard")
+      warnings.push("{meet_result.category} {meet_result.event} has marks, but no standard")
     }
   }
 
@@ -132,10 +132,10 @@ fn missing_standards(season: Season, counted: [Performance]) -> List<Text> {
 }
 
 // If a director sends a bib number as the id, one athlete's mark can take the place of another's.
-fn shared_ids(counted: [Performance]) -> List<Text> {
+fn shared_ids(counted: [MeetResult]) -> List<Text> {
   var first_by_id = Map<Text, Text>(), seen = Set<(Text, Text)>(), warnings = List<Text>()
-  for performance in counted {
-    Performance { athlete_id, athlete, .. } = performance
+  for meet_result in counted {
+    MeetResult { athlete_id, athlete, .. } = meet_result
     if not seen.add((athlete_id.key, athlete.key)) { continue }
     if first_by_id.get(athlete_id.key) is some(first) {
       warnings.push("{first} and {athlete} share the id {athlete_id}, so they count as one athlete")

@@ -1,7 +1,7 @@
-import ./helpers { performance_of, sample_season }
+import ./helpers { result_of, sample_season }
 
 fn warnings_for(rows: [Str]) -> List<Text> {
-  find(sample_season(), Register.new(), rows.map(row => performance_of("Open,2027-05-01,{row}")))
+  find(sample_season(), Register.new(), rows.map(row => result_of("Open,2027-05-01,{row}")))
 }
 
 expect warnings_for(["1,Bo Li,W,LJ,6.00,0", "1,BO LI,w,LJ,6.20,0", "2,Bo Li,W,LJ,6.10,0"]) == []
@@ -50,7 +50,7 @@ test "a mark that doesn't count, or has no standard, doesn't look impossible" {
 
 test "an impossible mark that's sent under two names is named once, under its meet's own" {
   calendar = season.read_calendar("meet,date,also\nOpen,2027-05-01,RO\n")
-  saved = ["RO", "Open"].map(meet => performance_of("{meet},2027-05-01,1,Bo,W,LJ,61.00,0"))
+  saved = ["RO", "Open"].map(meet => result_of("{meet},2027-05-01,1,Bo,W,LJ,61.00,0"))
   expect find(Season { ..sample_season(), calendar }, Register.new(), saved) == [
     "Bo (id 1), long jump 61.00 at Open on 2027-05-01 looks impossible, since the standard is 6.10",
   ]
