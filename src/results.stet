@@ -67,6 +67,13 @@ const telltales: [Str] = ["event", "mark"]
 
 // Splits a director's file into its rows, each of which knows whether it's in a second table.
 pub fn read_rows(text: Str) -> List<sheets.Row> {
+  // Other claims go by this function, so it mustn't lose a row that `sheets` is proved to find.
+  claim if sheets.read_rows(text, required_columns, telltales) returns rows {
+    succeeds and result == rows
+  } else {
+    fails
+  }
+
   sheets.read_rows(text, required_columns, telltales)
 }
 
