@@ -1,7 +1,8 @@
 // Which messages in a mailbox count, and whose they're taken to be.
 import server/scenarios { CommandResult, run_command, write_file }
 import ../helpers { csv_headings, mailbox_of, one_part_message, run_together_at }
-import ../main { mail_from, nobody, with_season }
+import ../intake { folder_data }
+import ../main { failure, mail_from, nobody, with_season }
 
 const di_moss = "Open,2027-05-01,102,Di Moss,W,100m,11.10,+1.0\n"
 
@@ -83,5 +84,66 @@ test "a character set can't turn a stranger's address into a director's" with sc
 
         """,
     }
+  })
+}
+
+test "a reply with a true Content-Length counts, among messages that are set aside" with scenarios {
+  (ann, pat) = ("ann@example.org", "pat@home.example")
+  results = csv_headings + di_moss
+  in_parts = "Content-Type: multipart/mixed; boundary=p\n\n"
+  forwarded = "--p\nContent-Type: message/rfc822\n\n{one_part_message(pat, results)}--p--\n"
+  reply = """
+    --p
+
+    Here they are.
+
+    -----Original Message-----
+    From: stats@federation.example
+    Subject: Results?
+
+    Please send them.
+    --p
+    Content-Type: application/pdf; name="finish.pdf"
+
+    %PDF
+    --p
+    Content-Type: text/csv; name="r.csv"
+
+    {csv_headings}Cup,2027-06-12,201,Al Reyes,M,800m,1:52.00,
+    --p--
+
+    """
+  mailbox = mailbox_of([
+    folder_data,
+    one_part_message(ann, results, "X-Status: D\n"),
+    "From: {ann}\n{in_parts}{forwarded}",
+    one_part_message("{ann}, {pat}", results),
+    "From: kim@example.org\nSubject: RE: Results?\nContent-Length: {reply.size}\n{in_parts}{reply}",
+    one_part_message(ann, "{csv_headings}Open,2027-05-01,202,Ed Novak,M,LJ,7.95,+2"),
+  ])
+  with_season(() => {
+    write_file("in", mailbox.trim_suffix("\n"))
+    expect run_command("update s in") == CommandResult {
+      stdout: only_al_reyes,
+      stderr: """
+        set aside: in, message 1: it's marked as deleted
+        set aside: in, message 2, unnamed attachment: it's a forwarded message, and a director has to send results directly
+        set aside: in, message 3: it isn't from exactly one address
+        set aside: in, message 4 (RE: Results?), finish.pdf: it isn't a CSV file
+        set aside: in, message 5: it's cut short
+        read 5 messages: 1 result counted (1 new), 5 set aside
+
+        """,
+    }
+  })
+}
+
+test "a single saved message isn't a mailbox, and stops the whole update" with scenarios {
+  with_season(() => {
+    write_file("kim.eml", one_part_message("kim@example.org", csv_headings + di_moss))
+    expect run_command("update s may kim.eml") == failure(
+      "kim.eml: the file isn't an mbox, because it doesn't begin with a From line that ends in LF or CR LF"
+    )
+    expect run_command("bests s") == CommandResult { stdout: "No marks count yet.\n" }
   })
 }

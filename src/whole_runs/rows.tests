@@ -1,8 +1,64 @@
-// The rows of a director's file that don't count: disqualifications, stray quotes and second
-// tables.
-import server/scenarios { CommandResult, run_command }
-import ../helpers { csv_headings }
-import ../main { nobody, only_bo_li, printed_qualifiers, update_from_ann, with_season }
+// Which rows of a director's file count: how they may be written, disqualifications, stray quotes
+// and second tables.
+import codec
+import server/scenarios { CommandResult, run_command, write_file }
+import ../helpers { csv_headings, mailbox_of }
+import ../main { listing_of, nobody, only_bo_li, printed_qualifiers, update_from_ann, with_season }
+
+test "a spreadsheet's own export is read, with each way of writing an event, a mark and a wind"
+    with scenarios {
+  results = """
+    \u{feff}Meet;Date;Athlete ID;Athlete;Category;Event;Mark;Wind
+    Open;2027-05-01;101;Bo Li;W;100 m;11.80;2
+    Open;2027-05-01;102;Di Moss;W;100m;11.50;NWI
+    Open;2027-05-01;103;Fay Orr;W;100m;11.60;+2.04
+    Open;2027-05-01;202;Ed Novak;M;Long Jump;7.40;-3.1
+    Open;2027-05-01;203;Cy Dunn;M;800m;1:52.00;
+    Open;2027-05-01;201;Al Reyes;M;800;112.00;+5.0
+    Open;2027-05-01;204;Gus Hale;M;Mile;4:10.00;
+    Open;2027-05-01;205;Ian Bell;M;LJ;7.8;+1.0
+
+    """
+  message = """
+    From: "Lee, Ann" <ANN@example.org>
+    Subject: Results
+    MIME-Version: 1.0
+    Content-Type: multipart/mixed; boundary=p
+
+    --p
+
+    Here they are.
+    --p
+    Content-Type: application/vnd.ms-excel
+    Content-Transfer-Encoding: base64
+    Content-Disposition: attachment; filename="OPEN.CSV"
+
+    {codec.base64(results.replace("\n", "\r\n"))}
+    --p--
+
+    """
+  with_season(() => {
+    write_file("in", mailbox_of([message]))
+    expect listing_of("update s in", "5 results counted (5 new), 3 set aside") == """
+      Category  Event         Mark  Wind  Athlete   ID   Meet  Date
+      M         800m        112.00        Al Reyes  201  Open  2027-05-01
+      M         800m       1:52.00        Cy Dunn   203  Open  2027-05-01
+      M         long jump     7.40  -3.1  Ed Novak  202  Open  2027-05-01
+      W         100m         11.80  +2.0  Bo Li     101  Open  2027-05-01
+
+      """
+
+    expect listing_of("bests s", "M mile has marks, but no standard") == """
+      Category  Event         Mark  Wind  Athlete   ID   Meet  Date        Qualified
+      M         800m        112.00        Al Reyes  201  Open  2027-05-01  yes
+      M         800m       1:52.00        Cy Dunn   203  Open  2027-05-01  yes
+      M         mile       4:10.00        Gus Hale  204  Open  2027-05-01  no standard
+      M         long jump     7.40  -3.1  Ed Novak  202  Open  2027-05-01  yes
+      W         100m         11.80  +2.0  Bo Li     101  Open  2027-05-01  yes
+
+      """
+  })
+}
 
 const only_cy_dunn = """
   Category  Event     Mark  Wind  Athlete  ID   Meet  Date

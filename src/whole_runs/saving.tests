@@ -2,7 +2,7 @@
 import server/scenarios {
   check_all_or_nothing, check_concurrent, read_file, run_command, write_file,
 }
-import ../main { every_command, failure, june_list, with_season }
+import ../main { every_command, failure, june_list, listing_of, with_season }
 
 test "marks carry over between runs, and older or repeated mail changes nothing" with scenarios {
   with_season(() => {
@@ -12,6 +12,51 @@ test "marks carry over between runs, and older or repeated mail changes nothing"
     expect run_command("update s may june").stderr
       .ends_with("2 results counted (0 new), 1 set aside\n")
     expect read_file("s/results.json") == saved
+  })
+}
+
+const earlier_results = `
+  {"results":[
+    {"sender":"ann@example.org","meet":"Open","date":"2027-05-01","athlete_id":"101","athlete":"Bo Li","category":"W","event":"100m","mark":"11.72","wind":2.0},
+    {"sender":"ann@example.org","meet":"Open","date":"2027-05-01","athlete_id":"201","athlete":"Al Reyes","category":"M","event":"800m","mark":"1:52.34"},
+    {"sender":"ann@example.org","meet":"Open","date":"2027-05-01","athlete_id":"202","athlete":"Ed Novak","category":"M","event":"long jump","mark":"7.50","wind":1.0},
+    {"sender":"kim@example.org","meet":"Cup","date":"2027-06-12","athlete_id":"101","athlete":"Bo Li","category":"W","event":"100m","mark":"11.60","wind":-0.4},
+    {"sender":"kim@example.org","meet":"Cup","date":"2027-06-12","athlete_id":"202","athlete":"Ed Novak","category":"M","event":"long jump","mark":"7.81","wind":1.4}
+  ]}
+  `
+
+const earlier_rulings = `
+  {"rulings":[
+    {"number":1,"is_in_force":false,"terms":{"reason":"banned","athlete":"101"}},
+    {"number":2,"is_in_force":true,"terms":{"reason":"faulty gauge","meet":"Cup","event":"LJ","from":"2027-06-12","to":"2027-06-12"}}
+  ]}
+  `
+
+test "the results and the rulings that an earlier version saved still open" with scenarios {
+  with_season(() => {
+    write_file("s/results.json", earlier_results)
+    write_file("s/rulings.json", earlier_rulings)
+    expect listing_of(
+      "strike s --athlete 201 --reason ineligible",
+      "made ruling 3, which covers 1 saved result",
+    ) == """
+      Category  Event       Mark  Wind  Athlete   ID   Meet  Date
+      M         long jump   7.50  +1.0  Ed Novak  202  Open  2027-05-01
+      W         100m       11.60  -0.4  Bo Li     101  Cup   2027-06-12
+
+      """
+
+    write_file("s/roster.csv", "address\nann@example.org\n")
+    expect listing_of("list s", "Bo Li, 100m 11.60: kim@example.org isn't on the roster") == """
+      Category  Event       Mark  Wind  Athlete   ID   Meet  Date
+      M         long jump   7.50  +1.0  Ed Novak  202  Open  2027-05-01
+      W         100m       11.72  +2.0  Bo Li     101  Open  2027-05-01
+
+      """
+
+    write_file("s/rulings.json", `{"rulings":[`)
+    expect run_command("list s")
+      == failure("s/rulings.json is damaged: must be JSON, but ends too soon")
   })
 }
 
