@@ -95,20 +95,21 @@ found rightly. They rely on Stet's libraries, and don't rule out a crash or a ha
 - Unless it's struck, a result counts exactly when its sender is on the roster, its meet is on the calendar
   for its date, and any wind reading that it needs is at most +2.0.
 - Each row of a director's file gives the result that it states, or gets a report with its line, unless its
-  whole file or message gets one. A row with a line break, or with DQ, DSQ, DNF or DNS, never gives a result.
-  Nor does a row below different headings, once those have been spotted.
+  whole file or message gets one. A row never gives a result if it has a line break, if its status or place
+  says DQ, DSQ, DNF or DNS, or if different headings have been spotted above it.
 - The list has exactly the athletes with a counted mark that meets the standard. Each is there once for a
   category and event, in order and with their best, whatever their number's leading zeros.
 - Adding results never makes a best mark worse.
 - A result is struck exactly when it fits a ruling in force, under any of the names that its meet now has.
   No list shows a struck mark, a cancelled ruling strikes nothing, and no ruling's number is reused.
+- A warning is made for each ruling in force whose meet is on the calendar for none of its dates.
 - `list`, `bests` and `rulings` write no file, and `update` saves nothing until it has read every mailbox.
 
 These jobs are only tested:
 - Splitting a mailbox, noticing messages that are cut short or run together, and finding senders and files.
 - Matching headings, spotting a second table, and reading dates, events, names and a ruling's options.
 - Saving the results and the rulings, reading them back, and handing them to the proved rules.
-- The wording of the reports, the tallies, the warnings, the tables' layout and the exit codes.
+- The reports' wording, the tallies, the other warnings, laying out and printing it all, and the exit codes.
 
 The tests also compare whole runs with a simple model, kill a run at each file operation, and run two at once.
 An update of 200,000 results takes a second or two and 300 MB. With 1,000 rulings as well, a command takes
@@ -139,8 +140,8 @@ An update of 200,000 results takes a second or two and 300 MB. With 1,000 ruling
 - A Content-Length that's too large has the mailbox read into memory as far as it reaches.
 
 **Results files**
-- A stray quote in the headings can hide the first row. That's reported through the file or its other rows,
-  unless the line between them ends in a lone CR.
+- A stray quote in the headings can hide the first row, and then only the file or its other rows get a report.
+- If a lone CR joins that row to a quoted heading, there's no report at all.
 - A second table is known only by `event` and `mark` in its headings. Without those, its rows are read under
   the first ones.
 - A status of `Disqualified` or `(DQ)`, or DQ in a column headed `Pos`, doesn't stop a mark.
